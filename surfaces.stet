@@ -1,9 +1,92 @@
-// Graphs drawn on surfaces.
+// Graphs drawn on surfaces. Given the circular order of the edges at each node, this derives the
+// faces, the dual graph and the surface's handles, and classifies loops and cuts along them.
+//
+// Nodes, edges and faces are each numbered from 0. "Left" and "right" suppose that the orders are
+// counterclockwise. If yours are clockwise, the two words trade places and nothing else changes.
 
 pub module
 
 import ./src/darts
-import ./src/rings
+import ./src/rings { Rings }
 
 pub type Dart = darts.Dart
 pub type OrderError = rings.OrderError
+
+// A graph, with the closed surface that it's drawn on. It never changes, and is cheap to copy.
+pub type Surface { nodes: Frozen<Rings>, faces: Frozen<Rings> }
+  claim @faces.edge_count == @nodes.edge_count
+  // The faces follow from the order at the nodes.
+  claim every dart: Dart {
+    if dart.edge < @nodes.edge_count { @faces.after(dart) == @nodes.turn(dart) }
+  }
+
+// Two surfaces are equal if they have the same lists under the same numbers.
+Surface is Equal
+
+// Takes, for each node, the darts that leave it in counterclockwise order. The edges have to be
+// numbered from 0 with no gaps, and both darts of each have to be listed once.
+pub fn Surface.from_darts(take orders: List<List<Dart>>) -> Surface fails OrderError {
+  claim if succeeds {
+    result.node_count() == old orders.size
+      and every node, order in old orders { result.darts_at(node) == order }
+  }
+
+  nodes = Rings.of(orders)
+  faces = nodes.trace_faces()
+  Surface { nodes: Frozen.of(nodes), faces: Frozen.of(faces) }
+}
+
+pub fn Surface.node_count(self) -> Size { @nodes.lists.size }
+
+pub fn Surface.edge_count(self) -> Size { @nodes.edge_count }
+
+pub fn Surface.face_count(self) -> Size { @faces.lists.size }
+
+pub fn Surface.has(self, dart: Dart) -> Bool { dart.edge < @edge_count() }
+
+// The darts that leave a node, in the order that they were given.
+pub fn Surface.darts_at(self, node: Size) -> [Dart] {
+  require node < @node_count()
+
+  @nodes.lists[node]
+}
+
+// The darts that have a face on their right, as a walk around it. If the face is on both sides of
+// an edge, both of its darts are there.
+pub fn Surface.boundary(self, face: Size) -> [Dart] {
+  require face < @face_count()
+
+  @faces.lists[face]
+}
+
+// The node that a dart leaves.
+pub fn Surface.tail(self, dart: Dart) -> Size {
+  require @has(dart)
+
+  @nodes.ring_of(dart)
+}
+
+// The node that a dart arrives at.
+pub fn Surface.head(self, dart: Dart) -> Size { @tail(dart.reversed()) }
+
+pub fn Surface.right_face(self, dart: Dart) -> Size {
+  require @has(dart)
+
+  @faces.ring_of(dart)
+}
+
+pub fn Surface.left_face(self, dart: Dart) -> Size { @right_face(dart.reversed()) }
+
+// The next dart counterclockwise that leaves the same node.
+pub fn Surface.next_at_node(self, dart: Dart) -> Dart {
+  require @has(dart)
+
+  @nodes.after(dart)
+}
+
+// The next dart around the face on this one's right.
+pub fn Surface.next_in_face(self, dart: Dart) -> Dart {
+  require @has(dart)
+
+  @faces.after(dart)
+}

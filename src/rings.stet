@@ -2,6 +2,8 @@
 // rings, and so are the darts around each face.
 import ./darts { Dart }
 
+part proofs/rings
+
 pub type OrderError = missing(Dart) | repeated(Dart)
 
 OrderError is Shown {
@@ -30,38 +32,12 @@ pub type Rings {
     if dart.edge < @edge_count { is_at(@lists, @places[dart.index()], dart) }
   }
 
+Rings is Equal
+
 spec fn is_at(lists: [List<Dart>], place: Place, dart: Dart) -> Bool {
   place.ring < lists.size
     and place.at < lists[place.ring].size
     and lists[place.ring][place.at] == dart
-}
-
-// The darts that have a place are those that come before `lists[ring][at]`, and it's the right one.
-spec fn are_placed_before(
-  lists: [List<Dart>],
-  places: [Place],
-  is_placed: [Bool],
-  ring: Int,
-  at: Int,
-) -> Bool {
-  places.size == is_placed.size
-    and (every r, list in lists {
-      every i, dart in list {
-        if r < ring or (r == ring and i < at) {
-          dart.index() < places.size
-            and is_placed[dart.index()]
-            and places[dart.index()].ring == r
-            and places[dart.index()].at == i
-        }
-      }
-    })
-    and every dart: Dart {
-      if dart.index() < places.size and is_placed[dart.index()] {
-        is_at(lists, places[dart.index()], dart)
-          and (places[dart.index()].ring < ring
-            or (places[dart.index()].ring == ring and places[dart.index()].at < at))
-      }
-    }
 }
 
 // The edges have to be numbered from 0 with no gaps, and each of their darts listed once.
@@ -121,4 +97,72 @@ pub fn Rings.after(self, dart: Dart) -> Dart {
   place = @places[dart.index()]
   list = @lists[place.ring]
   list[if place.at + 1 < list.size { place.at + 1 } else { 0 }]
+}
+
+// The dart that follows this one in the other set of rings. Given the nodes, that's the next dart
+// around a face: go along the edge, and leave its far end by the next dart there.
+pub fn Rings.turn(self, dart: Dart) -> Dart {
+  require dart.edge < @edge_count
+  claim result.edge < @edge_count
+
+  @after(dart.reversed())
+}
+
+// Returns the faces of these nodes, in order of their lowest darts. After those come the faces of
+// the nodes that have no edges, which have no darts either.
+pub fn Rings.trace_faces(self) -> Rings {
+  claim result.edge_count == @edge_count
+  claim every dart: Dart {
+    if dart.edge < @edge_count { result.after(dart) == @turn(dart) }
+  }
+
+  var faces = List<List<Dart>>()
+  var places = List.filled(2 * @edge_count, Place { ring: 0, at: 0 })
+  var is_placed = List.filled(2 * @edge_count, false)
+  for index in 0..places.size {
+    invariant are_placed_before(faces, places, is_placed, faces.size, 0)
+    invariant every face in faces { @is_closed_walk(face) }
+    invariant every earlier in 0..index { is_placed[earlier] }
+
+    if is_placed[index] { continue }
+    face = @trace_face(Dart.at_index(index))
+    proof none_is_placed(self, faces, places, is_placed, face, 0)
+    spec placed_earlier = is_placed
+    faces.push(face)
+    for at, dart in faces[faces.size - 1] {
+      invariant are_placed_before(faces, places, is_placed, faces.size - 1, at)
+      invariant every i in 0..is_placed.size {
+        if placed_earlier[i] { is_placed[i] }
+      }
+
+      is_placed[dart.index()] = true
+      places[dart.index()] = Place { ring: faces.size - 1, at }
+    }
+  }
+
+  faces.grow_by(@lists.count(list => list.is_empty()), [])
+  Rings { lists: faces, edge_count: @edge_count, places }
+}
+
+fn Rings.trace_face(self, start: Dart) -> List<Dart> {
+  require start.edge < @edge_count
+  claim result.size > 0 and result[0] == start
+  claim @is_closed_walk(result) and result.all_distinct(dart => dart)
+
+  var face: List<Dart> = [start], next = @turn(start)
+  while next != start {
+    invariant face.size > 0 and face[0] == start and @is_walk(face)
+    invariant next == @turn(face[face.size - 1])
+    invariant face.all_distinct(dart => dart)
+
+    // No two darts lead to the same one, so the first to come up again is the start.
+    prove every i in 1..face.size { face[i] != next } by {
+      turn_is_one_to_one(self, face[i - 1], face[face.size - 1])
+    }
+
+    face.push(next)
+    next = @turn(next)
+  }
+
+  face
 }

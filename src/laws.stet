@@ -1,0 +1,32 @@
+// The package's laws, stated with its public calls alone. This file is only here for its proofs.
+import ../surfaces { Dart, Surface }
+
+// Each side of every edge is in one face's boundary, at one position, and nowhere else.
+pub proof fn each_side_is_in_exactly_one_face(surface: Surface, dart: Dart) {
+  require surface.has(dart)
+  claim surface.right_face(dart) < surface.face_count()
+  claim every face in 0..surface.face_count() {
+    surface.boundary(face).has(dart) == (face == surface.right_face(dart))
+  }
+
+  claim surface.boundary(surface.right_face(dart)).all_distinct(each => each)
+}
+
+// A boundary holds only real darts, and goes on from each by the next dart at its far end.
+pub proof fn faces_follow_the_order(surface: Surface, face: Size, at: Size) {
+  require face < surface.face_count(), at < surface.boundary(face).size
+
+  spec boundary = surface.boundary(face)
+  spec next = boundary[if at + 1 < boundary.size { at + 1 } else { 0 }]
+  claim surface.has(boundary[at])
+  claim next == surface.next_in_face(boundary[at])
+  claim next == surface.next_at_node(boundary[at].reversed())
+}
+
+pub proof fn darts_follow_the_order(surface: Surface, node: Size, at: Size) {
+  require node < surface.node_count(), at < surface.darts_at(node).size
+
+  spec order = surface.darts_at(node)
+  claim surface.has(order[at]) and surface.tail(order[at]) == node
+  claim surface.next_at_node(order[at]) == order[if at + 1 < order.size { at + 1 } else { 0 }]
+}

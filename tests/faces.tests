@@ -1,0 +1,46 @@
+import surfaces { Dart, Surface }
+import ./samples { NewEdge, all_darts, drawn, east, north, orders_of, torus }
+
+fn corners(surface: Surface, face: Size) -> List<Size> {
+  surface.boundary(face).map(dart => surface.tail(dart))
+}
+
+test "a board's faces are its squares, each on the right of its darts" {
+  board = torus(4, 3)
+  expect (board.node_count(), board.edge_count(), board.face_count()) == (12, 24, 12)
+  expect corners(board, board.right_face(north(5))) == [6, 5, 9, 10]
+  expect board.left_face(east(5)) == board.right_face(north(5))
+  expect board.head(east(3)) == 0 and board.next_at_node(east(3)) == north(3)
+  expect board.next_in_face(north(5)) == east(9)
+}
+
+test "a lone edge has one face on both sides" {
+  surface = Surface.from_darts([[Dart.forward(0)], [Dart.backward(0)]])
+  expect surface.face_count() == 1 and surface.boundary(0) == [Dart.forward(0), Dart.backward(0)]
+}
+
+test "a node with no edges has a face with no boundary, after the other faces" {
+  surface = Surface.from_darts([[], [Dart.forward(0), Dart.backward(0)]])
+  expect List.filled_by(surface.face_count(), face => surface.boundary(face).size) == [1, 1, 0]
+}
+
+expect Surface.from_darts([]).face_count() == 0
+expect Surface.from_darts([[Dart.forward(0)]]) fails :missing(Dart.backward(0))
+
+test "the faces are closed walks that use each dart once" (edges: List<NewEdge>) {
+  orders = orders_of(edges)
+  surface = drawn(edges)
+  var used = List<Dart>()
+  for face in 0..surface.face_count() {
+    boundary = surface.boundary(face)
+    used.extend(boundary)
+    for i, dart in boundary {
+      order = orders.first_where(each => each.has(dart.reversed())) else panic("it's listed")
+      at = order.find(dart.reversed()) else panic("it's listed")
+      expect boundary[(i + 1) % boundary.size] == order[(at + 1) % order.size]
+      expect surface.right_face(dart) == face
+    }
+  }
+
+  expect used.sorted_by(dart => dart.index()) == all_darts(surface)
+}
