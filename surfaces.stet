@@ -67,7 +67,11 @@ pub fn Surface.tail(self, dart: Dart) -> Size {
 }
 
 // The node that a dart arrives at.
-pub fn Surface.head(self, dart: Dart) -> Size { @tail(dart.reversed()) }
+pub fn Surface.head(self, dart: Dart) -> Size {
+  require @has(dart)
+
+  @tail(dart.reversed())
+}
 
 pub fn Surface.right_face(self, dart: Dart) -> Size {
   require @has(dart)
@@ -75,7 +79,11 @@ pub fn Surface.right_face(self, dart: Dart) -> Size {
   @faces.ring_of(dart)
 }
 
-pub fn Surface.left_face(self, dart: Dart) -> Size { @right_face(dart.reversed()) }
+pub fn Surface.left_face(self, dart: Dart) -> Size {
+  require @has(dart)
+
+  @right_face(dart.reversed())
+}
 
 // The next dart counterclockwise that leaves the same node.
 pub fn Surface.next_at_node(self, dart: Dart) -> Dart {
@@ -90,3 +98,11 @@ pub fn Surface.next_in_face(self, dart: Dart) -> Dart {
 
   @faces.after(dart)
 }
+
+// Returns the graph that has a node for each face and a face for each node, with the same numbers.
+// Each dart crosses the original dart of that name, from its right to its left. This takes constant
+// time.
+//
+// The dual is seen from the other side of the surface, so on the original's picture its orders run
+// clockwise. Otherwise a second dual would bring every edge back reversed.
+pub fn Surface.dual(self) -> Surface { Surface { nodes: @faces, faces: @nodes } }

@@ -30,3 +30,19 @@ pub proof fn darts_follow_the_order(surface: Surface, node: Size, at: Size) {
   claim surface.has(order[at]) and surface.tail(order[at]) == node
   claim surface.next_at_node(order[at]) == order[if at + 1 < order.size { at + 1 } else { 0 }]
 }
+
+pub proof fn the_dual_trades_nodes_and_faces(surface: Surface) {
+  spec dual = surface.dual()
+  claim dual.node_count() == surface.face_count() and dual.face_count() == surface.node_count()
+  claim dual.edge_count() == surface.edge_count()
+  claim every face in 0..surface.face_count() { dual.darts_at(face) == surface.boundary(face) }
+  claim every dart: Dart {
+    if surface.has(dart) {
+      dual.tail(dart) == surface.right_face(dart) and dual.head(dart) == surface.left_face(dart)
+    }
+  }
+}
+
+pub proof fn the_dual_twice_is_the_original(surface: Surface) {
+  claim surface.dual().dual() == surface
+}
