@@ -9,6 +9,8 @@ pub module
 import ./src/darts
 import ./src/rings { Rings }
 
+part src/building
+
 pub type Dart = darts.Dart
 pub type OrderError = rings.OrderError
 

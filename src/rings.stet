@@ -4,13 +4,14 @@ import ./darts { Dart }
 
 part proofs/rings
 
-pub type OrderError = missing(Dart) | repeated(Dart)
+pub type OrderError = missing(Dart) | repeated(Dart) | negative_edge(Int)
 
 OrderError is Shown {
   fn text(self) -> Text {
     match self {
       :missing(dart) => "no node lists {dart}"
       :repeated(dart) => "{dart} is listed more than once"
+      :negative_edge(number) => "edges are numbered from 0, so there's no edge {number}"
     }
   }
 }

@@ -26,6 +26,7 @@ test "lists are refused exactly when a dart is missing or repeated, and it's nam
     match e {
       :missing(dart) => expect not darts.has(dart) and darts.any(other => other.edge >= dart.edge)
       :repeated(dart) => expect darts.count(other => other == dart) > 1
+      :negative_edge(_) => expect false
     }
 
     return
