@@ -7,6 +7,7 @@
 pub module
 
 import ./src/darts
+import ./src/forest { Forest }
 import ./src/rings { Rings }
 
 part src/building
@@ -15,7 +16,7 @@ pub type Dart = darts.Dart
 pub type OrderError = rings.OrderError
 
 // A graph, with the closed surface that it's drawn on. It never changes, and is cheap to copy.
-pub type Surface { nodes: Frozen<Rings>, faces: Frozen<Rings> }
+pub type Surface { nodes: Frozen<Rings>, faces: Frozen<Rings>, components: Size }
   claim @faces.edge_count == @nodes.edge_count
   // The faces follow from the order at the nodes.
   claim every dart: Dart {
@@ -35,7 +36,8 @@ pub fn Surface.from_darts(take orders: List<List<Dart>>) -> Surface fails OrderE
 
   nodes = Rings.of(orders)
   faces = nodes.trace_faces()
-  Surface { nodes: Frozen.of(nodes), faces: Frozen.of(faces) }
+  components = Forest.of(nodes).roots.size
+  Surface { nodes: Frozen.of(nodes), faces: Frozen.of(faces), components }
 }
 
 pub fn Surface.node_count(self) -> Size { @nodes.lists.size }
@@ -43,6 +45,17 @@ pub fn Surface.node_count(self) -> Size { @nodes.lists.size }
 pub fn Surface.edge_count(self) -> Size { @nodes.edge_count }
 
 pub fn Surface.face_count(self) -> Size { @faces.lists.size }
+
+// How many connected parts the graph has. The orders can't say which face one part is in, so each
+// is on a surface of its own.
+pub fn Surface.component_count(self) -> Size { @components }
+
+// Nodes minus edges plus faces, which is 2 for a sphere and falls by 2 with each handle.
+pub fn Surface.euler_characteristic(self) -> Int { @node_count() - @edge_count() + @face_count() }
+
+// The genus, which is 0 for a sphere or a flat map and 1 for a torus. It's the total of all the
+// components.
+pub fn Surface.handle_count(self) -> Size { @components - @euler_characteristic() / 2 }
 
 pub fn Surface.has(self, dart: Dart) -> Bool { dart.edge < @edge_count() }
 
@@ -107,4 +120,6 @@ pub fn Surface.next_in_face(self, dart: Dart) -> Dart {
 //
 // The dual is seen from the other side of the surface, so on the original's picture its orders run
 // clockwise. Otherwise a second dual would bring every edge back reversed.
-pub fn Surface.dual(self) -> Surface { Surface { nodes: @faces, faces: @nodes } }
+pub fn Surface.dual(self) -> Surface {
+  Surface { nodes: @faces, faces: @nodes, components: @components }
+}

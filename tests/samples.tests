@@ -43,3 +43,13 @@ pub fn north(node: Size) -> Dart { Dart.forward(2 * node + 1) }
 pub fn all_darts(surface: Surface) -> List<Dart> {
   List.filled_by(2 * surface.edge_count(), index => Dart.at_index(index))
 }
+
+// One node, with a pair of interleaved self-loops for each handle.
+pub fn pretzel(handles: Size) -> Surface {
+  var order = List<Int>()
+  for handle in 0..handles {
+    order.extend([2 * handle, 2 * handle + 1, 2 * handle, 2 * handle + 1])
+  }
+
+  Surface.from_edges([order])
+}

@@ -1,0 +1,51 @@
+// Slow, plain answers, which use only a surface's nodes and faces.
+import surfaces { Dart, Surface }
+
+// Gives each item the lowest number that it's linked to, directly or not.
+pub fn groups(count: Size, links: [(Size, Size)]) -> List<Int> {
+  var labels = List.filled_by(count, item => Int(item))
+  for (a, b) in links {
+    (low, high) = (min(labels[a], labels[b]), max(labels[a], labels[b]))
+    labels = labels.map(label => if label == high { low } else { label })
+  }
+
+  labels
+}
+
+pub fn node_groups(surface: Surface) -> List<Int> {
+  groups(
+    surface.node_count(),
+    List.filled_by(surface.edge_count(), edge => {
+      (surface.tail(Dart.forward(edge)), surface.head(Dart.forward(edge)))
+    }),
+  )
+}
+
+// How many of these sets of edges are independent, if two sets add up to the edges that are in just
+// one of them.
+pub fn rank(edge_count: Size, sets: [List<Dart>]) -> Int {
+  var basis = Map<Int, List<Bool>>()
+  for set in sets {
+    var row = List.filled(edge_count, false)
+    for dart in set { row[dart.edge] = not row[dart.edge] }
+    while row.find(true) is some(first) and basis.get(first) is some(other) {
+      row = List.filled_by(edge_count, edge => row[edge] != other[edge])
+    }
+
+    if row.find(true) is some(first) { basis[first] = row }
+  }
+
+  basis.size
+}
+
+pub fn boundaries(surface: Surface) -> List<List<Dart>> {
+  List.filled_by(surface.face_count(), face => copy surface.boundary(face))
+}
+
+// The number of independent loops, less those that are sums of faces' boundaries. There are two for
+// each handle.
+pub fn free_loop_count(surface: Surface) -> Int {
+  stars = List.filled_by(surface.node_count(), node => copy surface.darts_at(node))
+  edges = surface.edge_count()
+  edges - rank(edges, stars) - rank(edges, boundaries(surface))
+}
