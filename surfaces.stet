@@ -10,7 +10,7 @@ import ./src/darts
 import ./src/forest { Forest }
 import ./src/rings { Rings }
 
-part src/building
+part src/building, src/loops
 
 pub type Dart = darts.Dart
 pub type OrderError = rings.OrderError
