@@ -10,7 +10,7 @@ import ./src/darts
 import ./src/forest { Forest }
 import ./src/rings { Rings }
 
-part src/building, src/loops
+part src/building, src/loops, src/separating, src/proofs/separating
 
 pub type Dart = darts.Dart
 pub type OrderError = rings.OrderError

@@ -49,3 +49,14 @@ pub fn free_loop_count(surface: Surface) -> Int {
   edges = surface.edge_count()
   edges - rank(edges, stars) - rank(edges, boundaries(surface))
 }
+
+// Labels the faces, so that two are alike if they can be joined without crossing the wall.
+pub fn regions(surface: Surface, wall: [Dart]) -> List<Int> {
+  var links = List<(Size, Size)>()
+  for edge in 0..surface.edge_count() {
+    if wall.any(dart => dart.edge == edge) { continue }
+    links.push((surface.left_face(Dart.forward(edge)), surface.right_face(Dart.forward(edge))))
+  }
+
+  groups(surface.face_count(), links)
+}

@@ -53,3 +53,24 @@ pub fn pretzel(handles: Size) -> Surface {
 
   Surface.from_edges([order])
 }
+
+// Every simple loop of at most five nodes, from its lowest node, in both directions.
+pub fn simple_loops(surface: Surface) -> List<List<Dart>> {
+  var loops = List<List<Dart>>()
+  var paths: List<List<Dart>> = all_darts(surface).map(dart => [dart])
+  while paths.pop() is some(path) {
+    (start, end) = (surface.tail(path[0]), surface.head(path[path.size - 1]))
+    if end == start {
+      loops.push(path)
+    } else if path.size < 5 and end > start and not path.any(dart => surface.tail(dart) == end) {
+      for next in surface.darts_at(end) {
+        if not path.has(next.reversed()) { paths.push(path + [next]) }
+      }
+    }
+  }
+
+  loops
+}
+
+// The loops of a larger graph are too many to try them all.
+pub type FewEdges = List<NewEdge> where it.size <= 12
