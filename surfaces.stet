@@ -10,7 +10,8 @@ import ./src/darts
 import ./src/forest { Forest }
 import ./src/rings { Rings }
 
-part src/building, src/loops, src/separating, src/proofs/separating
+part src/building, src/loops, src/separating, src/trees
+part src/proofs/separating, src/proofs/trees
 
 pub type Dart = darts.Dart
 pub type OrderError = rings.OrderError

@@ -40,7 +40,13 @@ spec fn steps_between(
   from: Size,
   to: Size,
 ) -> [Dart] {
-  require surface.marks_edges(marks, wall), regions.spans(surface.faces, marks)
+  require regions.spans(surface.faces, marks)
+  require every visit in regions.visits {
+    if visit.up is some(up) {
+      every dart in wall { dart.edge != up.edge }
+    }
+  }
+
   require from < surface.face_count(), to < surface.face_count()
   require regions.visits[from].tree == regions.visits[to].tree
   claim surface.joins(result, from, to, wall)

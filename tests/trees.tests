@@ -1,0 +1,56 @@
+import surfaces { Dart, Surface }
+import ./model
+import ./samples { NewEdge, drawn, pretzel, torus }
+
+// How far a loop on a board goes east and north in all.
+fn travel(darts: [Dart]) -> [Int; 2] {
+  var total = [0, 0]
+  for dart in darts {
+    total[dart.edge % 2] += if dart.is_backward { -1 } else { 1 }
+  }
+
+  total
+}
+
+test "any way around a board can be made from its two handle loops" {
+  (width, height) = (each(1..=5), each(1..=5))
+  [a, b] = torus(width, height).handle_loops().map(travel) else panic("a torus has two")
+  expect (a[0] * b[1] - a[1] * b[0]).abs() == width * height
+}
+
+expect Surface.from_edges([[0, 0], []]).handle_loops().is_empty()
+
+expect pretzel(2).handle_loops()
+  == [[Dart.forward(0)], [Dart.forward(1)], [Dart.forward(2)], [Dart.forward(3)]]
+
+fn is_spanned(surface: Surface, edges: [Int]) -> Bool {
+  links = edges.map(edge => (surface.tail(Dart.forward(edge)), surface.head(Dart.forward(edge))))
+  edges.size == surface.node_count() - surface.component_count()
+    and model.groups(surface.node_count(), links) == model.node_groups(surface)
+}
+
+test "the trees span the graph and its dual, and leave two edges for each handle" (
+  edges: List<NewEdge>,
+) {
+  surface = if each(true, false) { drawn(edges) } else { drawn(edges).dual() }
+  pair = surface.tree_pair()
+  expect is_spanned(surface, pair.edges(:tree))
+  expect is_spanned(surface.dual(), pair.edges(:dual_tree))
+  expect pair.edges(:leftover).size == 2 * surface.handle_count()
+  for edge in pair.edges(:dual_tree) {
+    expect pair.role(edge) == :dual_tree and pair.loop_of(edge).has(Dart.forward(edge))
+    surface.check_loop(pair.loop_of(edge))
+  }
+}
+
+test "the handle loops are independent, and together they separate nothing" (edges: List<NewEdge>) {
+  surface = if each(true, false) { drawn(edges) } else { drawn(edges).dual() }
+  loops = surface.handle_loops()
+  expect loops.size == 2 * surface.handle_count()
+  for darts in loops { expect not surface.is_separating(darts) }
+
+  boundaries = model.boundaries(surface)
+  expect model.rank(edges.size, boundaries + loops)
+    == model.rank(edges.size, boundaries) + loops.size
+  expect model.regions(surface, loops.flat_map(darts => darts)) == model.regions(surface, [])
+}
