@@ -10,7 +10,7 @@ import ./src/darts
 import ./src/forest { Forest }
 import ./src/rings { Rings }
 
-part src/building, src/loops, src/separating, src/trees
+part src/building, src/loops, src/separating, src/trees, src/cutting
 part src/proofs/separating, src/proofs/trees
 
 pub type Dart = darts.Dart

@@ -1,0 +1,124 @@
+part of surfaces
+
+// A cut leaves a rim on each side of the loop, and a new face closes each rim.
+pub type FaceSource = original(Size) | left_cap | right_cap
+
+// A connected surface, with what each of its nodes, edges and faces was before. Edges keep their
+// directions. A node or an edge of the loop is listed once for each rim that the piece has.
+pub data Piece { surface: Surface, nodes: List<Int>, edges: List<Int>, faces: List<FaceSource> }
+
+// Returns a piece for each component, in order of their lowest nodes.
+pub fn Surface.split(self) -> List<Piece> { @pieces(@nodes, []) }
+
+// Cuts along a simple loop. If it separates, the piece on its left is first, and the one on its
+// right is second. Otherwise the first piece has both caps, and one handle fewer. Any other
+// components follow unchanged. This takes linear time.
+pub fn Surface.cut(self, darts: [Dart]) -> List<Piece> fails LoopError {
+  claim succeeds == @is_simple_loop(darts)
+
+  @check_loop(darts)
+  var pieces = @pieces(@opened_along(darts), darts)
+  pieces.sort_by_int(piece => {
+    if piece.faces.has(:left_cap) { 0 } else if piece.faces.has(:right_cap) { 1 } else { 2 }
+  })
+
+  pieces
+}
+
+// Doubles a loop. Its own nodes and edges become the right rim. Those of the left rim are new, and
+// are numbered after all the others, in the loop's order.
+fn Surface.opened_along(self, darts: [Dart]) -> Rings {
+  var orders = copy @nodes.lists
+  for at, onward in darts {
+    before = (at - 1).floor_mod(darts.size)
+    back = darts[before].reversed()
+    orders[@tail(onward)] = [back] + @darts_between(back, onward) + [onward]
+    orders.push(
+      [@left_copy(darts, at)]
+        + @darts_between(onward, back)
+        + [@left_copy(darts, before).reversed()]
+    )
+  }
+
+  Rings.of(orders) catch _ { panic("each dart went to one side of the loop") }
+}
+
+fn Surface.left_copy(self, darts: [Dart], at: Size) -> Dart {
+  Dart { ..darts[at], edge: @edge_count() + at }
+}
+
+// The darts that are counterclockwise from one and before another, at the same node.
+fn Surface.darts_between(self, first: Dart, last: Dart) -> List<Dart> {
+  order = @darts_at(@tail(first))
+  (from, to) = (@nodes.position_of(first), @nodes.position_of(last))
+  if from < to { copy order[from + 1..to] } else { order[from + 1..] + order[..to] }
+}
+
+// Takes apart the nodes of this surface, which have been opened along a seam unless that's empty.
+fn Surface.pieces(self, opened: Rings, seam: [Dart]) -> List<Piece> {
+  // The nodes that have no edges are paired in order with the faces that have none.
+  var bare_faces = Deque<Size>()
+  for face, boundary in @faces.lists {
+    if boundary.is_empty() { bare_faces.push_back(face) }
+  }
+
+  right_cap = Set.of(seam.map(dart => dart.reversed()))
+  var pieces = List<Piece>()
+  for component in take components_of(opened) {
+    Component { orders, nodes, edges } = take component
+    surface = Surface.from_darts(orders) catch _ { panic("a component has both ends of its edges") }
+    var faces = List<FaceSource>()
+    for boundary in surface.faces.lists {
+      faces.push(match boundary.first() {
+        some(dart) => @face_source(Dart { ..dart, edge: edges[dart.edge] }, seam, right_cap)
+        none => :original(bare_faces.pop_front() else panic("each bare node has a face"))
+      })
+    }
+
+    pieces.push(Piece {
+      surface,
+      nodes: nodes.map(node => if node < @node_count() {
+        node
+      } else {
+        @tail(seam[node - @node_count()])
+      }),
+      edges: edges.map(edge => if edge < @edge_count() {
+        edge
+      } else {
+        seam[edge - @edge_count()].edge
+      }),
+      faces,
+    })
+  }
+
+  pieces
+}
+
+// What's on the right of a dart, once the surface has been opened along a seam.
+fn Surface.face_source(self, dart: Dart, seam: [Dart], right_cap: Set<Dart>) -> FaceSource {
+  if right_cap.has(dart) { return :right_cap }
+  if @has(dart) { return :original(@right_face(dart)) }
+  along = seam[dart.edge - @edge_count()]
+  if dart.is_backward == along.is_backward { :left_cap } else { :original(@left_face(along)) }
+}
+
+// A component's orders with its edges numbered afresh, and the numbers that it had before.
+data Component { orders: List<List<Dart>> = [], nodes: List<Int> = [], edges: List<Int> = [] }
+
+fn components_of(nodes: Rings) -> List<Component> {
+  forest = Forest.of(nodes)
+  var components = List.filled(forest.roots.size, Component {}), new_edges = List<Size>()
+  for edge in 0..nodes.edge_count {
+    edit component = components[forest.visits[nodes.ring_of(Dart.forward(edge))].tree]
+    new_edges.push(component.edges.size)
+    component.edges.push(edge)
+  }
+
+  for node, order in nodes.lists {
+    edit component = components[forest.visits[node].tree]
+    component.nodes.push(node)
+    component.orders.push(order.map(dart => Dart { ..dart, edge: new_edges[dart.edge] }))
+  }
+
+  components
+}

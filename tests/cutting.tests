@@ -1,0 +1,105 @@
+import surfaces { Dart, FaceSource, Piece, Surface }
+import ./model
+import ./samples { FewEdges, NewEdge, all_darts, drawn, simple_loops, torus }
+
+fn handles(pieces: [Piece]) -> List<Int> { pieces.map(piece => Int(piece.surface.handle_count())) }
+
+test "cutting around a square takes it out of the board" {
+  board = torus(4, 4)
+  darts = board.loop_through([5, 6, 10, 9])
+  pieces = board.cut(darts)
+  expect handles(pieces) == [0, 1]
+  expect pieces[0].nodes == [5, 6, 10, 9] and pieces[1].nodes.size == 16
+  expect pieces[0].faces == [:left_cap, :original(board.left_face(darts[0]))]
+}
+
+test "cutting around the world makes a tube" {
+  board = torus(4, 3)
+  [tube] = board.cut(board.loop_through([0, 1, 2, 3])) else panic("it stays in one piece")
+  expect tube.surface.handle_count() == 0 and tube.faces.size == 14
+  expect tube.nodes == [0, 1, 2, 3, 4, 5, 6, 7, 8, 9, 10, 11, 0, 1, 2, 3]
+}
+
+test "cutting a waist leaves a handle on each side, and other components come last" {
+  surface = Surface.from_edges([[], [4, 0, 1, 0, 1, 4, 2, 3, 2, 3]])
+  pieces = surface.cut([Dart.forward(4)])
+  expect handles(pieces) == [1, 1, 0]
+  expect pieces.map(piece => piece.edges) == [[0, 1, 4], [2, 3, 4], []]
+}
+
+expect torus(3, 3).cut([Dart.forward(0)]) fails :gap_after(0)
+expect Surface.from_edges([]).split().is_empty()
+
+// The same circular list, starting at its lowest dart.
+fn from_lowest(darts: [Dart]) -> List<Dart> {
+  at = darts.find_min_by(dart => dart.index()) else return []
+  darts[at..] + darts[..at]
+}
+
+fn was(piece: Piece, dart: Dart) -> Dart { Dart { ..dart, edge: piece.edges[dart.edge] } }
+
+// Between them, the pieces have each face once and unchanged, and a second copy of just the loop.
+fn expect_nothing_lost(surface: Surface, darts: [Dart], pieces: [Piece]) {
+  var faces = List<Int>()
+  for piece in pieces {
+    expect piece.surface.component_count() == 1 and piece.faces.size == piece.surface.face_count()
+    expect piece.nodes.size == piece.surface.node_count()
+    expect piece.edges.size == piece.surface.edge_count()
+    for dart in all_darts(piece.surface) {
+      expect piece.nodes[piece.surface.tail(dart)] == surface.tail(was(piece, dart))
+    }
+
+    for face, source in piece.faces {
+      expected = match source {
+        :original(number) => copy surface.boundary(number)
+        :left_cap => copy darts
+        :right_cap => darts.reversed().map(dart => dart.reversed())
+      }
+
+      expect from_lowest(piece.surface.boundary(face).map(dart => was(piece, dart)))
+        == from_lowest(expected)
+      if source is :original(number) { faces.push(number) }
+    }
+  }
+
+  expect faces.sorted() == numbers_below(surface.face_count())
+  expect pieces.flat_map(piece => piece.nodes).sorted()
+    == (numbers_below(surface.node_count()) + darts.map(dart => Int(surface.tail(dart)))).sorted()
+  expect pieces.flat_map(piece => piece.edges).sorted()
+    == (numbers_below(surface.edge_count()) + darts.map(dart => Int(dart.edge))).sorted()
+}
+
+fn numbers_below(count: Size) -> List<Int> { List.filled_by(count, number => Int(number)) }
+
+test "splitting gives each component, and loses nothing" (edges: List<NewEdge>) {
+  surface = if each(true, false) { drawn(edges) } else { drawn(edges).dual() }
+  pieces = surface.split()
+  expect_nothing_lost(surface, [], pieces)
+  expect pieces.map(piece => piece.nodes[0]) == Set.of(model.node_groups(surface)).keys()
+}
+
+test "a cut loses nothing, and either adds a piece or takes away a handle" (edges: FewEdges) {
+  surface = if each(true, false) { drawn(edges) } else { drawn(edges).dual() }
+  for darts in simple_loops(surface) {
+    pieces = surface.cut(darts)
+    expect_nothing_lost(surface, darts, pieces)
+    added = Int(surface.is_separating(darts))
+    expect pieces.size == surface.component_count() + added
+    expect handles(pieces).sum() == surface.handle_count() - 1 + added
+    expect pieces[0].faces.has(:left_cap) and pieces[added].faces.has(:right_cap)
+    expect pieces[0].faces.has(:original(surface.left_face(darts[0])))
+    expect pieces.sum(piece => piece.faces.size) == surface.face_count() + 2
+  }
+}
+
+test "cutting one handle loop after another ends with spheres" (edges: List<NewEdge>) {
+  for piece in drawn(edges).split() {
+    var surface = piece.surface
+    for _ in 0..piece.surface.handle_count() {
+      [opened] = surface.cut(surface.handle_loops()[0]) else panic("it stays in one piece")
+      surface = opened.surface
+    }
+
+    expect model.free_loop_count(surface) == 0
+  }
+}
