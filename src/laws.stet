@@ -46,3 +46,20 @@ pub proof fn the_dual_trades_nodes_and_faces(surface: Surface) {
 pub proof fn the_dual_twice_is_the_original(surface: Surface) {
   claim surface.dual().dual() == surface
 }
+
+// These two check the rule for separating against what a loop is known to do.
+
+pub proof fn a_loop_around_one_face_encloses_it(surface: Surface, face: Size) {
+  require face < surface.face_count(), surface.is_simple_loop(surface.boundary(face))
+  claim if surface.is_separating(surface.boundary(face)) returns answer { answer }
+
+  darts = surface.boundary(face)
+  prove surface.right_face(darts[0]) == face and not darts.has(darts[0].reversed())
+  prove not surface.can_join(face, surface.left_face(darts[0]), darts)
+}
+
+pub proof fn a_handle_loop_encloses_nothing(surface: Surface) {
+  claim every darts in surface.handle_loops() {
+    if surface.is_separating(darts) returns answer { not answer }
+  }
+}
