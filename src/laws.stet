@@ -59,7 +59,9 @@ pub proof fn a_loop_around_one_face_encloses_it(surface: Surface, face: Size) {
 }
 
 pub proof fn a_handle_loop_encloses_nothing(surface: Surface) {
-  claim every darts in surface.handle_loops() {
-    if surface.is_separating(darts) returns answer { not answer }
+  claim if surface.handle_loops() returns loops {
+    every darts in loops {
+      if surface.is_separating(darts) returns answer { not answer }
+    }
   }
 }
