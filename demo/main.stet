@@ -1,0 +1,46 @@
+// A game board that wraps both ways. A player builds walls on it, and wants to know which of them
+// fence anything in.
+import surfaces { Surface }
+
+// The nodes are numbered row by row from the bottom left, and each lists its neighbors
+// counterclockwise: east, north, west and south. Both sizes have to be at least 3, or two edges
+// would join the same nodes.
+fn wraparound_board(width: Int, height: Int) -> Surface {
+  var neighbors = List<List<Int>>()
+  for y in 0..height {
+    for x in 0..width {
+      around = [(x + 1, y), (x, y + 1), (x - 1, y), (x, y - 1)]
+      neighbors.push(around.map(((i, j)) => j.floor_mod(height) * width + i.floor_mod(width)))
+    }
+  }
+
+  Surface.from_neighbors(neighbors)
+}
+
+fn describe_wall(board: Surface, nodes: [Int]) {
+  wall = board.loop_through(nodes)
+  verdict = if board.is_separating(wall) { "encloses something" } else { "encloses nothing" }
+  Console.print("A wall through {nodes} {verdict}. Cutting there leaves:")
+  for piece in board.cut(wall) {
+    squares = piece.faces.count(face => face is :original(_))
+    handles = piece.surface.handle_count()
+    Console.print(
+      "  {squares.with_noun("square", "squares")} with {handles.with_noun("handle", "handles")}"
+    )
+  }
+}
+
+fn main() {
+  board = wraparound_board(4, 4)
+  Console.print("The board has {board.face_count()} squares and {board.handle_count()} handle.")
+
+  dual = board.dual()
+  Console.print("Square 0 touches squares {dual.darts_at(0).map(dart => dual.head(dart))}.")
+
+  for darts in board.handle_loops() {
+    Console.print("One way around the handle is {darts.map(dart => board.tail(dart))}.")
+  }
+
+  describe_wall(board, [0, 1, 2, 6, 5, 4])
+  describe_wall(board, [0, 1, 2, 3])
+}

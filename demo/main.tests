@@ -1,0 +1,18 @@
+import system { FakeLog, FakeStdout }
+
+test "one wall fences in two squares, and a lap of the board fences in none" {
+  var stdout = FakeStdout.new()
+  code = with Console = edit stdout, Log = FakeLog.new() { main() }
+  expect code == 0
+  expect stdout.out.utf8_lossy().lines() == [
+    "The board has 16 squares and 1 handle.",
+    "Square 0 touches squares [1, 4, 12, 3].",
+    "One way around the handle is [0, 1, 2, 3].",
+    "One way around the handle is [2, 6, 10, 14].",
+    "A wall through [0, 1, 2, 6, 5, 4] encloses something. Cutting there leaves:",
+    "  2 squares with 0 handles",
+    "  14 squares with 1 handle",
+    "A wall through [0, 1, 2, 3] encloses nothing. Cutting there leaves:",
+    "  16 squares with 0 handles",
+  ]
+}
