@@ -48,7 +48,6 @@ pub fn Forest.avoiding(rings: Rings, is_blocked: [Bool]) -> Forest {
 
   var is_seen = List.filled(count, false)
   for root in 0..count {
-    invariant is_growing(forest, rings, is_blocked, is_seen, [])
     invariant every earlier in 0..root { is_seen[earlier] }
 
     if not is_seen[root] { forest.grow_tree(rings, is_blocked, edit is_seen, root) }
@@ -75,12 +74,6 @@ fn Forest.grow_tree(edit self, rings: Rings, is_blocked: [Bool], edit is_seen: [
   is_seen[root] = true
   var queue: List<Size> = [root], next = 0
   while next < queue.size {
-    invariant 0 <= next <= queue.size and @roots.size == tree + 1
-    invariant is_growing(self, rings, is_blocked, is_seen, queue[next..])
-    invariant is_seen[root] and every ring, was_seen in old is_seen {
-      if was_seen { is_seen[ring] }
-    }
-
     decreases queue.size - next + is_seen.count(seen => not seen)
 
     @add_children(rings, is_blocked, edit is_seen, edit queue, next)
@@ -115,13 +108,6 @@ fn Forest.add_children(
     invariant every i in 0..at {
       is_followed(self, rings, is_blocked, is_seen, rings.lists[parent][i])
     }
-
-    invariant every ring, was_seen in old is_seen {
-      if was_seen { is_seen[ring] }
-    }
-
-    invariant queue.size + is_seen.count(seen => not seen)
-      == old queue.size + (old is_seen).count(seen => not seen)
 
     child = rings.ring_of(dart.reversed())
     if is_blocked[dart.edge] or is_seen[child] { continue }

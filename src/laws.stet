@@ -54,7 +54,6 @@ pub proof fn a_loop_around_one_face_encloses_it(surface: Surface, face: Size) {
   claim if surface.is_separating(surface.boundary(face)) returns answer { answer }
 
   darts = surface.boundary(face)
-  prove surface.right_face(darts[0]) == face and not darts.has(darts[0].reversed())
   prove not surface.can_join(face, surface.left_face(darts[0]), darts)
 }
 

@@ -49,8 +49,6 @@ pub fn Rings.of(take lists: List<List<Dart>>) -> Rings fails OrderError {
   var places = List.filled(2 * edge_count, Place { ring: 0, at: 0 })
   var is_placed = List.filled(2 * edge_count, false)
   for ring, list in lists {
-    invariant are_placed_before(lists, places, is_placed, ring, 0)
-
     for at, dart in list {
       invariant are_placed_before(lists, places, is_placed, ring, at)
 

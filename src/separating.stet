@@ -27,11 +27,7 @@ fn Surface.edge_marks(self, darts: [Dart]) -> List<Bool> {
   claim @marks_edges(result, darts)
 
   var marks = List.filled(@edge_count(), false)
-  for at, dart in darts {
-    invariant @marks_edges(marks, darts[..at])
-
-    marks[dart.edge] = true
-  }
+  for dart in darts { marks[dart.edge] = true }
 
   marks
 }

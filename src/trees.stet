@@ -18,10 +18,8 @@ pub fn Surface.tree_pair(self) -> TreePair {
   var roles = List.filled(@edge_count(), EdgeRole.leftover)
   tree = Forest.of(@nodes)
   give_role(tree, edit roles, :tree)
-  spec is_in_tree = roles.map(role => role == :tree)
   dual_tree = Forest.avoiding(@faces, roles.map(role => role == :tree))
   give_role(dual_tree, edit roles, :dual_tree)
-  prove roles.map(role => role == :tree) == is_in_tree
   TreePair { surface: self, tree, dual_tree, roles }
 }
 

@@ -60,13 +60,5 @@ proof fn none_is_placed(
 
   if from < face.size {
     none_is_placed(rings, faces, places, is_placed, face, from + 1)
-    if is_placed[face[from].index()] {
-      place = places[face[from].index()]
-      traced = faces[place.ring]
-      prove traced[place.at] == face[from] and rings.is_closed_walk(traced)
-      prove rings.turn(face[from])
-        == traced[if place.at + 1 < traced.size { place.at + 1 } else { 0 }]
-      prove rings.turn(face[from]) == face[if from + 1 < face.size { from + 1 } else { 0 }]
-    }
   }
 }

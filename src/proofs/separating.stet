@@ -113,15 +113,11 @@ proof fn each_side_is_one_region(
     back = darts[last - 1].reversed()
     onward = darts[last]
     prove surface.tail(back) == surface.tail(onward) and back != onward
+
+    // This is why the loop has to be simple: it has no other dart at this node.
     prove every dart: Dart {
       if surface.has(dart) and surface.tail(dart) == surface.tail(onward) and marks[dart.edge] {
         dart == back or dart == onward
-      }
-    } by {
-      if darts.find_where(each => each.edge == dart.edge) is some(at) {
-        prove darts[at] == dart or darts[at] == dart.reversed()
-        prove surface.head(darts[at])
-          == surface.tail(darts[if at + 1 < darts.size { at + 1 } else { 0 }])
       }
     }
 
@@ -155,8 +151,6 @@ proof fn wedge_is_one_region(
 
   next = surface.next_at_node(dart)
   prove next == surface.next_in_face(dart.reversed())
-  prove surface.right_face(next) == surface.left_face(dart)
-  prove turns_between(surface, next, last) == turns_between(surface, dart, last) - 1
   if next != last {
     wedge_is_one_region(surface, regions, marks, first, last, next)
   }
