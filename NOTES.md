@@ -13,3 +13,14 @@
 4. The count of handles is right, and I get two independent loops for each handle, none of which separates.
 5. A cut loses nothing: every face is in exactly one piece, and only the loop's nodes and edges are doubled.
 6. An order or a loop that makes no sense is refused with the reason, and one that makes sense never is.
+
+## Other rules that a user would notice
+- Faces are numbered in order of their lowest darts, with forward before backward, and a boundary starts at that dart. A dual keeps the original's lists instead.
+- A node with no edges is a sphere with one face, whose boundary is empty. Those faces come last, except in a dual. A graph with no nodes has no faces and no components.
+- Edge numbers can't have gaps. `from_edges` and `from_neighbors` run each edge forward from where it's first listed, and `from_neighbors` numbers the edges in that order.
+- In `from_neighbors`, a node with one self-loop lists itself twice.
+- Two surfaces are equal only if their lists and numbers are the same, and not if they merely have the same shape.
+- A self-loop is a simple loop, and so are two parallel edges. Going along one edge and back isn't.
+- `loop_through` doesn't take the first node again at the end, and refuses a step that parallel edges make ambiguous.
+- A cut also returns the components that the loop doesn't touch, after the others.
+- A piece numbers its nodes and edges in their original order, with those of the left rim last.
