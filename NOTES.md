@@ -21,6 +21,6 @@
 - In `from_neighbors`, a node with one self-loop lists itself twice.
 - Two surfaces are equal only if their lists and numbers are the same, and not if they merely have the same shape.
 - A self-loop is a simple loop, and so are two parallel edges. Going along one edge and back isn't.
-- `loop_through` doesn't take the first node again at the end, and refuses a step that parallel edges make ambiguous.
+- `loop_through` doesn't take the first node again at the end, and refuses a step that parallel edges make ambiguous. Of several faults, it names a node that doesn't exist, or else the first fault along the route.
 - A cut also returns the components that the loop doesn't touch, after the others.
 - A piece numbers its nodes and edges in their original order, with those of the left rim last.

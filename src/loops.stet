@@ -87,11 +87,13 @@ pub fn Surface.loop_through(self, nodes: [Int]) -> List<Dart> fails RouteError |
     fail RouteError.unknown_node(node)
   }
 
-  var darts = List<Dart>()
+  var darts = List<Dart>(), visited = Set<Int>()
   for at, node in nodes {
     invariant darts.size == at
       and every i in 0..at { @has(darts[i]) and @tail(darts[i]) == nodes[i] }
 
+    // This can't be left to check_loop, since each visit reads all of the node's darts.
+    if not visited.add(node) { fail LoopError.repeated_node(node) }
     darts.push(@only_dart(node, nodes[(at + 1) % nodes.size]))
   }
 

@@ -1,5 +1,5 @@
-// Runs each call on large graphs of awkward shapes, where deep recursion or a quadratic step would
-// show. An argument sets the number of nodes.
+// Runs each call on large graphs of awkward shapes, and fails if one is too slow to be linear. Deep
+// recursion would show here too. An argument sets the number of nodes.
 import random
 import surfaces { Dart, Surface }
 
@@ -28,25 +28,103 @@ fn islands(size: Size) -> Surface {
   Surface.from_edges(List.filled_by(size, node => if node == 0 { [0, 0] } else { [] }))
 }
 
-fn exercise<E>(name: Str, build: fn() -> Surface fails E) {
+// A self-loop, then a component with many faces, and then many nodes that have no edges.
+fn mainland(size: Size) -> Surface {
+  Surface.from_edges(List.filled_by(size, node => match node {
+    0 => [0, 0]
+    1 => List.filled_by(2 * size, end => 1 + end / 2)
+    else => []
+  }))
+}
+
+// Node 0 is joined to each of the others.
+fn star_neighbors(size: Size) -> List<List<Int>> {
+  List.filled_by(size, node => if node == 0 { List.filled_by(size - 1, i => i + 1) } else { [0] })
+}
+
+// The limit is a multiple of the time that some plain linear work takes, so it suits any machine.
+// At the usual size, the slowest call takes a tenth of it, and a quadratic one several times it.
+fn time_limit(size: Size) -> Duration {
   started = Clock.monotonic()
-  surface = build()
-  built = Clock.monotonic()
-  loops = surface.handle_loops()
-  found = Clock.monotonic()
+  var lists = Map<Int, List<Int>>()
+  for number in 0..size { lists[number] = [number] }
+  if lists.size != size { panic("the numbers are all different") }
+  (Clock.monotonic() - started) * 250
+}
+
+// A busy machine can hold up any one run, so a call has three tries.
+fn in_linear_time<T: Owned, E>(name: Str, size: Size, call: fn() -> T fails E) -> T fails E {
+  for _ in 0..3 {
+    limit = time_limit(size)
+    started = Clock.monotonic()
+    answer = call()
+    taken = Clock.monotonic() - started
+    Console.print("{name}: {taken}, of at most {limit}")
+    if taken <= limit { return answer }
+  }
+
+  panic("a call is too slow to be linear")
+}
+
+// Makes each of the calls that take constant time, once for every dart.
+fn answers_each_lookup(surface: Surface) -> Bool {
+  List.filled_by(2 * surface.edge_count(), index => Dart.at_index(index)).all(dart => {
+    dual = surface.dual()
+    dual.handle_count() == surface.handle_count()
+      and dual.component_count() == surface.component_count()
+      and dual.head(dart) == surface.left_face(dart)
+      and dual.next_at_node(dart) == surface.next_in_face(dart)
+      and dual.darts_at(dual.tail(dart)).size == surface.boundary(surface.right_face(dart)).size
+  })
+}
+
+fn exercise<E>(name: Str, size: Size, build: fn() -> Surface fails E) {
+  surface = in_linear_time("{name}, build", size, build)
+  if not in_linear_time("{name}, lookups", size, () => answers_each_lookup(surface)) {
+    panic("the dual disagrees with the original")
+  }
+
+  loops = in_linear_time("{name}, handle_loops", size, () => surface.handle_loops())
   darts = if loops.is_empty() { copy surface.boundary(0) } else { loops[0] }
-  is_separating = surface.is_separating(darts)
-  classified = Clock.monotonic()
-  pieces = surface.cut(darts)
-  Console.print(
-    "{name}: build {built - started}, handle loops {found - built}, "
-      + "classify {classified - found}, cut {Clock.monotonic() - classified}"
-  )
+  is_separating = in_linear_time("{name}, is_separating", size, () => surface.is_separating(darts))
+  pieces = in_linear_time("{name}, cut", size, () => surface.cut(darts))
+  parts = in_linear_time("{name}, split of the dual", size, () => surface.dual().split())
 
   if loops.size != 2 * surface.handle_count() { panic("the wrong number of handle loops") }
   if is_separating != loops.is_empty() { panic("a loop was classified wrongly") }
   if pieces.size != surface.component_count() + Int(is_separating) { panic("the wrong pieces") }
+  if parts.size != surface.component_count() { panic("the wrong parts") }
   if surface.dual().dual() != surface { panic("the dual twice isn't the original") }
+}
+
+fn follow_long_route(size: Size) {
+  (surface, route) = (necklace(size), List.filled_by(size, node => Int(node)))
+  darts = in_linear_time("necklace, loop_through", size, () => surface.loop_through(route))
+  if darts.size != size { panic("the loop has the wrong length") }
+}
+
+fn expect_refusal<T: Owned, E>(name: Str, size: Size, call: fn() -> T fails E) {
+  is_refused = in_linear_time(name, size, () => {
+    _ = call() catch _ { return true }
+    false
+  })
+
+  if not is_refused { panic("bad input was accepted") }
+}
+
+// In all but the first, the fault is at the end of the input.
+fn refuse_large_inputs(size: Size) {
+  neighbors = star_neighbors(size)
+  star = Surface.from_neighbors(neighbors)
+  to_each_leaf = List.filled_by(2 * (size - 1), at => if at % 2 == 0 { 0 } else { at / 2 + 1 })
+  expect_refusal("a route that keeps coming back", size, () => star.loop_through(to_each_leaf))
+  expect_refusal("a one-sided neighbor", size, () => Surface.from_neighbors(neighbors + [[0]]))
+
+  edges = List.filled_by(2 * size, end => end / 2)
+  expect_refusal("a gap in the edges", size, () => Surface.from_edges([edges, [size + 1]]))
+
+  ring = necklace(size)
+  expect_refusal("an open path", size, () => ring.cut(ring.boundary(0)[1..]))
 }
 
 fn main() {
@@ -56,8 +134,11 @@ fn main() {
     else => panic("give one size at most")
   }
 
-  exercise("board", () => board(size.isqrt()))
-  exercise("necklace", () => necklace(size))
-  exercise("tangle", () => tangle(size))
-  exercise("islands", () => islands(size))
+  exercise("board", size, () => board(size.isqrt()))
+  exercise("necklace", size, () => necklace(size))
+  exercise("tangle", size, () => tangle(size))
+  exercise("islands", size, () => islands(size))
+  exercise("mainland", size, () => mainland(size))
+  follow_long_route(size)
+  refuse_large_inputs(size)
 }

@@ -22,6 +22,8 @@ expect torus(2, 3).loop_through([0, 1]) fails RouteError.several_edges(Link {
 
 expect pretzel(1).loop_through([0]) fails RouteError.several_edges(Link { node: 0, neighbor: 0 })
 expect board().loop_through([0, 1, 2, 0, 3, 6]) fails LoopError.repeated_node(0)
+expect board().loop_through([0, 1, 2, 0]) fails LoopError.repeated_node(0)
+expect board().loop_through([0, 1, 0, 3]) fails LoopError.repeated_node(0)
 
 expect board().check_loop([Dart.forward(18)]) fails :unknown_edge(18)
 expect board().check_loop([east(0), east(1)]) fails :gap_after(1)
