@@ -15,6 +15,7 @@ pub fn Surface.split(self) -> List<Piece> { @pieces(@nodes, []) }
 // components follow unchanged. This takes linear time.
 pub fn Surface.cut(self, darts: [Dart]) -> List<Piece> fails LoopError {
   claim succeeds == @is_simple_loop(darts)
+  claim if fails LoopError(reason) { @is_fault_of_loop(reason, darts) }
 
   @check_loop(darts)
   var pieces = @pieces(@opened_along(darts), darts)

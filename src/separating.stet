@@ -4,6 +4,7 @@ part of surfaces
 // without crossing it. One that doesn't goes around a handle. This takes linear time.
 pub fn Surface.is_separating(self, darts: [Dart]) -> Bool fails LoopError {
   claim succeeds == @is_simple_loop(darts)
+  claim if fails LoopError(reason) { @is_fault_of_loop(reason, darts) }
 
   // It makes no difference where along the loop the two faces are.
   claim if succeeds {
