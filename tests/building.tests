@@ -1,5 +1,5 @@
 import surfaces { Dart, Link, Surface }
-import ./samples { NewEdge, drawn }
+import ./samples { NewEdge, drawn, lists_of }
 
 fn edge_orders(surface: Surface) -> List<List<Int>> {
   List.filled_by(surface.node_count(), node => surface.darts_at(node).map(dart => Int(dart.edge)))
@@ -44,6 +44,7 @@ expect Surface.from_neighbors([[], [0]]) fails :one_sided(Link { node: 1, neighb
 expect Surface.from_neighbors([[0]]) fails :one_sided(Link { node: 0, neighbor: 0 })
 expect Surface.from_neighbors([[0, 0, 0]]) fails :repeated(Link { node: 0, neighbor: 0 })
 expect Surface.from_neighbors([[1], [0, 0]]) fails :repeated(Link { node: 1, neighbor: 0 })
+expect Surface.from_neighbors([[1, 1], [0]]) fails :repeated(Link { node: 0, neighbor: 1 })
 
 test "any surface with no parallel edges can be given by its neighbors" (edges: List<NewEdge>) {
   surface = drawn(edges)
@@ -54,5 +55,73 @@ test "any surface with no parallel edges can be given by its neighbors" (edges: 
   } else {
     rebuilt = Surface.from_neighbors(neighbors)
     expect neighbor_orders(rebuilt) == neighbors and rebuilt.face_count() == surface.face_count()
+  }
+}
+
+// Every way to deal a short list of these numbers out to three nodes.
+fn small_orders(numbers: [Int], max_size: Size) -> List<List<List<Int>>> {
+  var orders = List<List<List<Int>>>()
+  for list in lists_of(numbers, max_size) {
+    for second in 0..=list.size {
+      for third in second..=list.size {
+        orders.push([copy list[..second], copy list[second..third], copy list[third..]])
+      }
+    }
+  }
+
+  orders
+}
+
+fn times(list: [Int], number: Int) -> Int { list.count(each => each == number) }
+
+// The darts are forward where an edge is first listed, and backward after that.
+fn runs_forward_first(surface: Surface) -> Bool {
+  darts = List
+    .filled_by(surface.node_count(), node => copy surface.darts_at(node))
+    .flat_map(order => order)
+  every at, dart in darts { dart.is_backward == darts[..at].has(dart.reversed()) }
+}
+
+test "small lists of edges are refused for a true reason, or else kept" {
+  for orders in small_orders([-1, 0, 1, 2], 5) {
+    listed = orders.flat_map(order => order)
+    surface = Surface.from_edges(orders) catch e {
+      expect match e {
+        :negative_edge(number) => number < 0 and listed.has(number)
+        :repeated(dart) => dart.is_backward and times(listed, dart.edge) > 2
+        :missing(dart) => times(listed, dart.edge) == Int(dart.is_backward)
+          and listed.any(number => number >= dart.edge)
+      }
+
+      continue
+    }
+
+    expect listed.all(number => 0 <= number < listed.size / 2 and times(listed, number) == 2)
+    expect edge_orders(surface) == orders and runs_forward_first(surface)
+  }
+}
+
+test "small lists of neighbors are refused for a true reason, or else kept" {
+  for neighbors in small_orders([-1, 0, 1, 2, 3], 4) + small_orders([0, 1, 2], 6) {
+    surface = Surface.from_neighbors(neighbors) catch e {
+      expect match e {
+        :unknown_node(Link { node, neighbor }) =>
+          neighbors[node].has(neighbor) and neighbor is not 0..=2
+        :repeated(Link { node, neighbor }) =>
+          times(neighbors[node], neighbor) > 1 + Int(node == neighbor)
+        :one_sided(Link { node, neighbor }) => times(neighbors[node], neighbor) == 1
+          and (node == neighbor or not neighbors[neighbor].has(node))
+      }
+
+      continue
+    }
+
+    expect every node, around in neighbors {
+      around.all(neighbor => times(around, neighbor) == 1 + Int(node == neighbor))
+    }
+
+    expect neighbor_orders(surface) == neighbors and runs_forward_first(surface)
+    first_listed = Set.of(edge_orders(surface).flat_map(order => order)).keys()
+    expect first_listed.is_sorted()
   }
 }

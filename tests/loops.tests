@@ -1,5 +1,5 @@
 import surfaces { Dart, Link, LoopError, RouteError, Surface }
-import ./samples { FewEdges, all_darts, drawn, east, north, pretzel, torus }
+import ./samples { FewEdges, all_darts, drawn, east, lists_of, north, pretzel, torus }
 
 fn board() -> Surface { torus(3, 3) }
 
@@ -50,16 +50,6 @@ test "a step is refused however many parallel edges make it ambiguous" {
 test "the edge that's named as repeated is the one that was used twice" {
   dart = Dart.at_index(each(0..36))
   expect board().check_loop([dart, dart.reversed()]) fails :repeated_edge(dart.edge)
-}
-
-// Every list of these items, up to some size.
-fn lists_of<T: Plain>(items: [T], max_size: Size) -> List<List<T>> {
-  var lists: List<List<T>> = [[]]
-  for _ in 0..max_size {
-    lists = [List<T>()] + lists.flat_map(list => items.map(item => list + [item]))
-  }
-
-  lists
 }
 
 // The first fault along a route, or else its darts, as text.

@@ -74,3 +74,13 @@ pub fn simple_loops(surface: Surface) -> List<List<Dart>> {
 
 // The loops of a larger graph are too many to try them all.
 pub type FewEdges = List<NewEdge> where it.size <= 12
+
+// Every list of these items, up to some size.
+pub fn lists_of<T: Plain>(items: [T], max_size: Size) -> List<List<T>> {
+  var lists: List<List<T>> = [[]]
+  for _ in 0..max_size {
+    lists = [List<T>()] + lists.flat_map(list => items.map(item => list + [item]))
+  }
+
+  lists
+}
