@@ -35,6 +35,9 @@ pub fn Surface.from_darts(take orders: List<List<Dart>>) -> Surface fails OrderE
       and every node, order in old orders { result.darts_at(node) == order }
   }
 
+  claim fails == any reason: OrderError { reason.is_true_of(old orders) }
+  claim if fails OrderError(reason) { reason.is_true_of(old orders) }
+
   nodes = Rings.of(orders)
   faces = nodes.trace_faces()
   components = Forest.of(nodes).roots.size

@@ -16,6 +16,22 @@ OrderError is Shown {
   }
 }
 
+// Whether what a refusal says about these lists is true.
+pub spec fn OrderError.is_true_of(self, lists: [List<Dart>]) -> Bool {
+  match self {
+    :missing(dart) => not is_listed(lists, dart)
+      and any other: Dart { is_listed(lists, other) and other.edge >= dart.edge }
+    :repeated(dart) => any a: Place {
+      is_at(lists, a, dart) and any b: Place { is_at(lists, b, dart) and a != b }
+    }
+    :negative_edge(_) => false
+  }
+}
+
+spec fn is_listed(lists: [List<Dart>], dart: Dart) -> Bool {
+  any list in lists { list.has(dart) }
+}
+
 data Place { ring: Size, at: Size }
 
 pub type Rings {
@@ -44,13 +60,21 @@ spec fn is_at(lists: [List<Dart>], place: Place, dart: Dart) -> Bool {
 // The edges have to be numbered from 0 with no gaps, and each of their darts listed once.
 pub fn Rings.of(take lists: List<List<Dart>>) -> Rings fails OrderError {
   claim if succeeds { result.lists == old lists }
+  claim if succeeds {
+    every reason: OrderError { not reason.is_true_of(old lists) }
+  }
+
+  claim if fails OrderError(reason) { reason.is_true_of(old lists) }
 
   edge_count = lists.sum(list => list.size).ceil_div(2)
   var places = List.filled(2 * edge_count, Place { ring: 0, at: 0 })
   var is_placed = List.filled(2 * edge_count, false)
   for ring, list in lists {
+    invariant is_placed.count(placed => placed) == lists[..ring].sum(each => each.size)
+
     for at, dart in list {
       invariant are_placed_before(lists, places, is_placed, ring, at)
+      invariant is_placed.count(placed => placed) == lists[..ring].sum(each => each.size) + at
 
       // There are too few darts in the lists for all the edges up to this one.
       if dart.edge >= edge_count { fail :missing(first_missing(lists)) }
@@ -60,17 +84,31 @@ pub fn Rings.of(take lists: List<List<Dart>>) -> Rings fails OrderError {
     }
   }
 
-  if is_placed.find(false) is some(index) { fail :missing(Dart.at_index(index)) }
+  if is_placed.find(false) is some(index) {
+    proof only_one_is_false(is_placed, index, Dart.at_index(index).reversed().index())
+    prove is_listed(lists, Dart.at_index(index).reversed())
+    fail :missing(Dart.at_index(index))
+  }
+
   Rings { lists, edge_count, places }
 }
 
 fn first_missing(lists: [List<Dart>]) -> Dart {
+  claim not is_listed(lists, result) and result.index() <= lists.sum(list => list.size)
+
   var listed = Set<Dart>()
-  for list in lists { listed.extend(list) }
+  for ring, list in lists {
+    invariant listed.size <= lists[..ring].sum(each => each.size)
+    invariant every dart: Dart { listed.has(dart) == is_listed(lists[..ring], dart) }
+
+    listed.extend(list)
+  }
+
   for index in 0..listed.size {
     if not listed.has(Dart.at_index(index)) { return Dart.at_index(index) }
   }
 
+  proof one_is_left_out(listed)
   Dart.at_index(listed.size)
 }
 
