@@ -18,11 +18,7 @@ pub type OrderError = rings.OrderError
 
 // A graph, with the closed surface that it's drawn on. It never changes, and is cheap to copy.
 pub type Surface { nodes: Frozen<Rings>, faces: Frozen<Rings>, components: Size }
-  claim @faces.edge_count == @nodes.edge_count
-  // The faces follow from the order at the nodes.
-  claim every dart: Dart {
-    if dart.edge < @nodes.edge_count { @faces.after(dart) == @nodes.turn(dart) }
-  }
+  claim @nodes.has_faces(@faces)
 
 // Two surfaces are equal if they have the same lists under the same numbers.
 Surface is Equal

@@ -23,6 +23,11 @@ pub proof fn faces_follow_the_order(surface: Surface, face: Size, at: Size) {
   claim next == surface.next_at_node(boundary[at].reversed())
 }
 
+pub proof fn each_bare_node_has_one_empty_face(surface: Surface) {
+  claim range_list(0, surface.face_count()).count(face => surface.boundary(face).size == 0)
+    == range_list(0, surface.node_count()).count(node => surface.darts_at(node).size == 0)
+}
+
 pub proof fn darts_follow_the_order(surface: Surface, node: Size, at: Size) {
   require node < surface.node_count(), at < surface.darts_at(node).size
 

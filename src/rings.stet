@@ -119,6 +119,9 @@ pub fn Rings.ring_of(self, dart: Dart) -> Size {
   @places[dart.index()].ring
 }
 
+// How many of the rings have no darts.
+pub spec fn Rings.bare_count(self) -> Int { @lists.count(list => list.size == 0) }
+
 // Where the dart is in its ring's list.
 pub fn Rings.position_of(self, dart: Dart) -> Size {
   require dart.edge < @edge_count
@@ -145,13 +148,17 @@ pub fn Rings.turn(self, dart: Dart) -> Dart {
   @after(dart.reversed())
 }
 
+// Whether the faces follow from the order at these nodes, with an empty one for each bare node.
+pub spec fn Rings.has_faces(self, faces: Rings) -> Bool {
+  faces.edge_count == @edge_count and faces.bare_count() == @bare_count() and every dart: Dart {
+    if dart.edge < @edge_count { faces.after(dart) == @turn(dart) }
+  }
+}
+
 // Returns the faces of these nodes, in order of their lowest darts. After those come the faces of
 // the nodes that have no edges, which have no darts either.
 pub fn Rings.trace_faces(self) -> Rings {
-  claim result.edge_count == @edge_count
-  claim every dart: Dart {
-    if dart.edge < @edge_count { result.after(dart) == @turn(dart) }
-  }
+  claim @has_faces(result)
 
   var faces = List<List<Dart>>()
   var places = List.filled(2 * @edge_count, Place { ring: 0, at: 0 })
