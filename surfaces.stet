@@ -8,6 +8,7 @@ pub module
 
 import ./src/darts
 import ./src/forest { Forest }
+import ./src/proofs/components { trees_are_as_many }
 import ./src/rings { Rings }
 
 part src/building, src/loops, src/separating, src/trees, src/cutting
@@ -19,6 +20,7 @@ pub type OrderError = rings.OrderError
 // A graph, with the closed surface that it's drawn on. It never changes, and is cheap to copy.
 pub type Surface { nodes: Frozen<Rings>, faces: Frozen<Rings>, components: Size }
   claim @nodes.has_faces(@faces)
+  claim @components == Forest.of(@nodes).roots.size and @components == Forest.of(@faces).roots.size
 
 // Two surfaces are equal if they have the same lists under the same numbers.
 Surface is Equal
@@ -37,6 +39,13 @@ pub fn Surface.from_darts(take orders: List<List<Dart>>) -> Surface fails OrderE
   nodes = Rings.of(orders)
   faces = nodes.trace_faces()
   components = Forest.of(nodes).roots.size
+  proof trees_are_as_many(
+    nodes,
+    faces,
+    Forest.of(nodes),
+    Forest.of(faces),
+    List.filled(nodes.edge_count, false),
+  )
   Surface { nodes: Frozen.of(nodes), faces: Frozen.of(faces), components }
 }
 
@@ -48,7 +57,29 @@ pub fn Surface.face_count(self) -> Size { @faces.lists.size }
 
 // How many connected parts the graph has. The orders can't say which face one part is in, so each
 // is on a surface of its own.
-pub fn Surface.component_count(self) -> Size { @components }
+pub fn Surface.component_count(self) -> Size {
+  claim any choice: Choice {
+    choice.nodes.size == result and @has_one_in_each_part(choice.nodes)
+  }
+
+  proof roots_are_one_in_each_part(self)
+  @components
+}
+
+pub spec data Choice { nodes: List<Size> }
+
+// Whether each node can be reached from exactly one of these.
+pub spec fn Surface.has_one_in_each_part(self, chosen: [Size]) -> Bool {
+  (every j, node in chosen {
+    node < @node_count() and every i in 0..j { not @can_reach(chosen[i], node) }
+  })
+    and every node in 0..@node_count() {
+      any start in chosen { @can_reach(start, node) }
+    }
+}
+
+// Whether a path of edges joins two nodes, which is a journey between two faces of the dual.
+pub spec fn Surface.can_reach(self, from: Int, to: Int) -> Bool { @dual().can_join(from, to, []) }
 
 // Nodes minus edges plus faces, which is 2 for a sphere and falls by 2 with each handle.
 pub fn Surface.euler_characteristic(self) -> Int { @node_count() - @edge_count() + @face_count() }

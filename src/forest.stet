@@ -15,12 +15,17 @@ pub data Forest { visits: List<Visit>, roots: List<Size> }
 pub spec fn Forest.spans(self, rings: Rings, is_blocked: [Bool]) -> Bool {
   @visits.size == rings.lists.size
     and is_blocked.size == rings.edge_count
+    and (every tree, root in @roots { @is_root(tree, root) })
     and (every ring in 0..@visits.size { @leads_to_root(rings, is_blocked, ring) })
     and every dart: Dart {
       if dart.edge < rings.edge_count and not is_blocked[dart.edge] {
         @visits[rings.ring_of(dart)].tree == @visits[rings.ring_of(dart.reversed())].tree
       }
     }
+}
+
+pub spec fn Forest.is_root(self, tree: Int, ring: Size) -> Bool {
+  ring < @visits.size and @visits[ring].tree == tree and @visits[ring].up is none
 }
 
 pub spec fn Forest.leads_to_root(self, rings: Rings, is_blocked: [Bool], ring: Int) -> Bool {
@@ -57,6 +62,10 @@ pub fn Forest.avoiding(rings: Rings, is_blocked: [Bool]) -> Forest {
 }
 
 pub fn Forest.of(rings: Rings) -> Forest {
+  claim result.spans(rings, List.filled(rings.edge_count, false))
+  claim never panics
+  claim terminates
+
   Forest.avoiding(rings, List.filled(rings.edge_count, false))
 }
 
@@ -74,6 +83,7 @@ fn Forest.grow_tree(edit self, rings: Rings, is_blocked: [Bool], edit is_seen: [
   is_seen[root] = true
   var queue: List<Size> = [root], next = 0
   while next < queue.size {
+    invariant queue.size + is_seen.count(seen => not seen) <= is_seen.size
     decreases queue.size - next + is_seen.count(seen => not seen)
 
     @add_children(rings, is_blocked, edit is_seen, edit queue, next)
@@ -90,6 +100,7 @@ fn Forest.add_children(
   next: Size,
 ) {
   proved require next < queue.size and is_growing(self, rings, is_blocked, is_seen, queue[next..])
+  proved require queue.size + is_seen.count(seen => not seen) <= is_seen.size
   claim next < queue.size and is_growing(self, rings, is_blocked, is_seen, queue[next + 1..])
   claim every ring, was_seen in old is_seen {
     if was_seen { is_seen[ring] }
@@ -104,6 +115,7 @@ fn Forest.add_children(
     invariant next < queue.size
       and queue[next] == parent
       and is_growing(self, rings, is_blocked, is_seen, queue[next..])
+    invariant queue.size + is_seen.count(seen => not seen) <= is_seen.size
     invariant @visits[parent].tree == tree and @visits[parent].depth == depth
     invariant every i in 0..at {
       is_followed(self, rings, is_blocked, is_seen, rings.lists[parent][i])

@@ -11,12 +11,15 @@ spec fn is_growing(
   forest.visits.size == rings.lists.size
     and is_seen.size == rings.lists.size
     and is_blocked.size == rings.edge_count
+    and forest.roots.size <= is_seen.count(seen => seen)
+    and (every tree, root in forest.roots { forest.is_root(tree, root) and is_seen[root] })
     and (every ring in waiting {
       ring < is_seen.size and is_seen[ring] and forest.visits[ring].tree == forest.roots.size - 1
     })
     and (every ring in 0..is_seen.size {
       if is_seen[ring] {
         forest.leads_to_root(rings, is_blocked, ring)
+          and forest.visits[ring].depth < is_seen.count(seen => seen)
           and if forest.visits[ring].up is some(up) { is_seen[rings.ring_of(up.reversed())] }
       }
     })

@@ -31,6 +31,23 @@ proof fn regions_are_what_can_be_joined(
   }
 }
 
+proof fn roots_are_one_in_each_part(surface: Surface) {
+  claim any choice: Choice {
+    choice.nodes.size == surface.components and surface.has_one_in_each_part(choice.nodes)
+  }
+
+  forest = Forest.of(surface.nodes)
+  regions_are_what_can_be_joined(
+    surface.dual(),
+    [],
+    forest,
+    List.filled(surface.edge_count(), false),
+  )
+  choice = Choice { nodes: forest.roots }
+  prove every node, visit in forest.visits { surface.can_reach(choice.nodes[visit.tree], node) }
+  prove surface.has_one_in_each_part(choice.nodes)
+}
+
 // The journey along a tree, which climbs from whichever end is deeper.
 spec fn steps_between(
   surface: Surface,
