@@ -9,6 +9,7 @@ pub module
 import ./src/darts
 import ./src/forest { Forest }
 import ./src/proofs/components { trees_are_as_many }
+import ./src/proofs/parity { euler_characteristic_is_even }
 import ./src/rings { Rings }
 
 part src/building, src/loops, src/separating, src/trees, src/cutting
@@ -86,7 +87,13 @@ pub fn Surface.euler_characteristic(self) -> Int { @node_count() - @edge_count()
 
 // The genus, which is 0 for a sphere or a flat map and 1 for a torus. It's the total of all the
 // components.
-pub fn Surface.handle_count(self) -> Size { @components - @euler_characteristic() / 2 }
+pub fn Surface.handle_count(self) -> Size {
+  // This is Euler's formula, and nothing is lost to rounding.
+  claim @node_count() - @edge_count() + @face_count() == 2 * @component_count() - 2 * result
+
+  proof euler_characteristic_is_even(@nodes, @faces)
+  @components - @euler_characteristic() / 2
+}
 
 pub fn Surface.has(self, dart: Dart) -> Bool { dart.edge < @edge_count() }
 

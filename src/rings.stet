@@ -115,6 +115,7 @@ fn first_missing(lists: [List<Dart>]) -> Dart {
 pub fn Rings.ring_of(self, dart: Dart) -> Size {
   require dart.edge < @edge_count
   claim result < @lists.size and @lists[result].has(dart)
+  claim never panics
 
   @places[dart.index()].ring
 }
@@ -125,6 +126,7 @@ pub spec fn Rings.bare_count(self) -> Int { @lists.count(list => list.size == 0)
 // Where the dart is in its ring's list.
 pub fn Rings.position_of(self, dart: Dart) -> Size {
   require dart.edge < @edge_count
+  claim never panics
 
   @places[dart.index()].at
 }
@@ -133,6 +135,7 @@ pub fn Rings.position_of(self, dart: Dart) -> Size {
 pub fn Rings.after(self, dart: Dart) -> Dart {
   require dart.edge < @edge_count
   claim result.edge < @edge_count and @ring_of(result) == @ring_of(dart)
+  claim never panics
 
   place = @places[dart.index()]
   list = @lists[place.ring]
