@@ -8,7 +8,8 @@ pub module
 
 import ./src/darts
 import ./src/forest { Forest }
-import ./src/proofs/components { trees_are_as_many }
+import ./src/proofs/components { is_whole, roots_are_counted, trees_are_as_many }
+import ./src/proofs/counting { a_circle_cannot_change_once }
 import ./src/proofs/parity { euler_characteristic_is_even }
 import ./src/rings { Rings }
 
@@ -90,8 +91,10 @@ pub fn Surface.euler_characteristic(self) -> Int { @node_count() - @edge_count()
 pub fn Surface.handle_count(self) -> Size {
   // This is Euler's formula, and nothing is lost to rounding.
   claim @node_count() - @edge_count() + @face_count() == 2 * @component_count() - 2 * result
+  claim never panics
 
   proof euler_characteristic_is_even(@nodes, @faces)
+  prove @tree_pair().count(:leftover) >= 0  // This is why the count can't be negative.
   @components - @euler_characteristic() / 2
 }
 

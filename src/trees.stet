@@ -10,28 +10,59 @@ pub type TreePair { surface: Surface, tree: Forest, dual_tree: Forest, roles: Li
   claim @tree.spans(@surface.nodes, List.filled(@roles.size, false))
   claim @dual_tree.spans(@surface.faces, @roles.map(role => role == :tree))
   claim has_role(@tree, @roles, :tree) and has_role(@dual_tree, @roles, :dual_tree)
+  claim is_whole(@dual_tree, @surface.faces)
 
 // Both trees are breadth first, from each component's lowest node and face. This takes linear time.
 pub fn Surface.tree_pair(self) -> TreePair {
   claim identical(result.surface, self)
+  claim result.count(:tree) == @node_count() - @component_count()
+  claim result.count(:dual_tree) == @face_count() - @component_count()
+  claim result.count(:leftover) == 2 * @component_count() - @euler_characteristic()
+  claim never panics
+  claim terminates
 
   var roles = List.filled(@edge_count(), EdgeRole.leftover)
   tree = Forest.of(@nodes)
+  proof has_an_edge_for_each_child(tree, @nodes, List.filled(@edge_count(), false))
   give_role(tree, edit roles, :tree)
   dual_tree = Forest.avoiding(@faces, roles.map(role => role == :tree))
+  proof {
+    is_in_tree = roles.map(role => role == :tree)
+    a_tree_separates_nothing(self, tree, dual_tree, is_in_tree)
+    trees_are_as_many(@nodes, @faces, tree, dual_tree, is_in_tree)
+    has_an_edge_for_each_child(dual_tree, @faces, is_in_tree)
+  }
+
   give_role(dual_tree, edit roles, :dual_tree)
   TreePair { surface: self, tree, dual_tree, roles }
 }
 
 fn give_role(forest: Forest, edit roles: [EdgeRole], role: EdgeRole) {
+  proved require role != :leftover
+    and has_role(forest, roles, :leftover)
+    and uses_edges_once(forest)
   claim has_role(forest, roles, role)
+  claim every counted: EdgeRole {
+    roles.count(each => each == counted) - (old roles).count(each => each == counted)
+      == change_in_count(counted, role, forest.visits.count(visit => visit.up is not none))
+  }
+
   claim every edge in 0..roles.size {
     roles[edge] == (old roles)[edge]
       or (roles[edge] == role
         and any visit in forest.visits { visit.up is some(up) and up.edge == edge })
   }
 
-  for visit in forest.visits {
+  for at, visit in forest.visits {
+    invariant every later in at..forest.visits.size {
+      if forest.visits[later].up is some(up) { roles[up.edge] == :leftover }
+    }
+
+    invariant every counted: EdgeRole {
+      roles.count(each => each == counted) - (old roles).count(each => each == counted)
+        == change_in_count(counted, role, forest.visits[..at].count(each => each.up is not none))
+    }
+
     if visit.up is some(up) { roles[up.edge] = role }
   }
 }
@@ -42,12 +73,21 @@ pub fn TreePair.role(self, edge: Size) -> EdgeRole {
   @roles[edge]
 }
 
+// How many edges have a role.
+pub spec fn TreePair.count(self, role: EdgeRole) -> Int { @roles.count(each => each == role) }
+
 // The edges that have a role, lowest first.
 pub fn TreePair.edges(self, role: EdgeRole) -> List<Int> {
   claim every edge in result { 0 <= edge < @roles.size and @roles[edge] == role }
+  claim result.size == @count(role) and every j in 0..result.size {
+    every i in 0..j { result[i] < result[j] }
+  }
 
   var edges = List<Int>()
   for edge, each in @roles {
+    invariant edges.size == @roles[..edge].count(earlier => earlier == role)
+    invariant every earlier in edges { earlier < edge }
+
     if each == role { edges.push(edge) }
   }
 
@@ -92,18 +132,42 @@ fn TreePair.up(self, node: Size) -> Dart {
 // Returns two simple loops for each handle, one through each leftover edge of the tree pair. None
 // separates, and nor do they all together. They may share edges, and needn't be the shortest.
 pub fn Surface.handle_loops(self) -> List<List<Dart>> {
+  claim result.size == 2 * @handle_count()
   claim every darts in result {
     @is_simple_loop(darts)
       and any dart in darts { @can_join(@right_face(dart), @left_face(dart), darts) }
   }
 
+  // These two make them independent, so that no sum of them is the boundary of some faces.
+  claim every at in 0..result.size { has_its_own_edge(result, at) }
+  claim every dart: Dart {
+    if @has(dart) {
+      @can_join(@right_face(dart), @left_face(dart), result.flat_map(darts => darts))
+    }
+  }
+
   pair = @tree_pair()
+  leftover = pair.edges(:leftover)
   var loops = List<List<Dart>>()
-  for edge in pair.edges(:leftover) {
+  for at, edge in leftover {
+    invariant loops.size == at and every i, darts in loops { pair.is_loop_of(darts, leftover[i]) }
+
     darts = pair.loop_of(edge)
     proof dual_tree_goes_around(pair, Dart.forward(edge), darts)
     loops.push(darts)
   }
 
+  proof loops_are_independent(pair, loops, leftover)
   loops
+}
+
+// Whether one of the loops has an edge that none of the others does.
+pub spec fn has_its_own_edge(loops: [List<Dart>], at: Int) -> Bool {
+  require 0 <= at < loops.size
+
+  any own in loops[at] {
+    every other, darts in loops {
+      other == at or every dart in darts { dart.edge != own.edge }
+    }
+  }
 }

@@ -23,3 +23,24 @@ pub proof fn pairing_bounds_count(from: [Bool], to: [Bool], partner: [Int]) {
     pairing_bounds_count(from[..last], rest, partner[..last])
   }
 }
+
+// If each label but one is the same as the next around a circle, so is that one.
+pub proof fn a_circle_cannot_change_once(labels: [Int], at: Int) {
+  require 0 <= at < labels.size
+  require every i, label in labels {
+    i == at or label == labels[if i + 1 < labels.size { i + 1 } else { 0 }]
+  }
+
+  claim labels[at] == labels[if at + 1 < labels.size { at + 1 } else { 0 }]
+
+  a_run_has_one_label(labels, 0, at)
+  if at + 1 < labels.size { a_run_has_one_label(labels, at + 1, labels.size - 1) }
+}
+
+proof fn a_run_has_one_label(labels: [Int], first: Int, last: Int) {
+  require 0 <= first <= last < labels.size, every i in first..last { labels[i] == labels[i + 1] }
+  claim labels[first] == labels[last]
+  decreases last - first
+
+  if first < last { a_run_has_one_label(labels, first, last - 1) }
+}

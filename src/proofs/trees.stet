@@ -6,6 +6,91 @@ spec fn has_role(forest: Forest, roles: [EdgeRole], role: EdgeRole) -> Bool {
   }
 }
 
+// What happens to one role's count when some leftover edges are given a role.
+spec fn change_in_count(counted: EdgeRole, given: EdgeRole, edges: Int) -> Int {
+  if counted == given { edges } else if counted == :leftover { -edges } else { 0 }
+}
+
+spec fn uses_edges_once(forest: Forest) -> Bool {
+  every j in 0..forest.visits.size {
+    every i in 0..j {
+      if forest.visits[i].up is some(a) and forest.visits[j].up is some(b) { a.edge != b.edge }
+    }
+  }
+}
+
+proof fn has_an_edge_for_each_child(forest: Forest, rings: Rings, is_blocked: [Bool]) {
+  require forest.spans(rings, is_blocked)
+  claim uses_edges_once(forest)
+  claim forest.visits.count(visit => visit.up is not none) == rings.lists.size - forest.roots.size
+
+  roots_are_counted(forest, rings, is_blocked)
+}
+
+// Whether the faces on a dart's two sides are in one region.
+spec fn is_inland(surface: Surface, regions: Forest, dart: Dart) -> Bool {
+  require surface.has(dart), regions.visits.size == surface.face_count()
+
+  regions.visits[surface.right_face(dart)].tree == regions.visits[surface.left_face(dart)].tree
+}
+
+// Whether each edge that's marked is in the tree.
+spec fn is_tree_only(marks: [Bool], tree: Forest) -> Bool {
+  every edge, is_marked in marks {
+    if is_marked {
+      any visit in tree.visits { visit.up is some(up) and up.edge == edge }
+    }
+  }
+}
+
+proof fn a_tree_separates_nothing(surface: Surface, tree: Forest, regions: Forest, marks: [Bool]) {
+  require tree.spans(surface.nodes, List.filled(surface.edge_count(), false))
+  require regions.spans(surface.faces, marks), is_tree_only(marks, tree)
+  claim is_whole(regions, surface.faces)
+
+  prove every visit in tree.visits {
+    if visit.up is some(up) { is_inland(surface, regions, up) }
+  } by {
+    if visit.up is some(up) {
+      a_branch_separates_nothing(surface, tree, regions, marks, up)
+    }
+  }
+}
+
+// The way from one side of a tree's edge to the other is around the branches that are below it.
+proof fn a_branch_separates_nothing(
+  surface: Surface,
+  tree: Forest,
+  regions: Forest,
+  marks: [Bool],
+  up: Dart,
+) {
+  require tree.spans(surface.nodes, List.filled(surface.edge_count(), false))
+  require regions.spans(surface.faces, marks), is_tree_only(marks, tree)
+  require surface.has(up), tree.visits[surface.tail(up)].up == up
+  claim is_inland(surface, regions, up)
+  decreases (1 << 56) - tree.visits[surface.tail(up)].depth
+
+  order = surface.darts_at(surface.tail(up))
+  prove every dart in order { dart == up or is_inland(surface, regions, dart) } by {
+    if dart != up and marks[dart.edge] {
+      prove tree.visits[surface.head(dart)].up == dart.reversed()
+      a_branch_separates_nothing(surface, tree, regions, marks, dart.reversed())
+    }
+  }
+
+  around = order.map(dart => Int(regions.visits[surface.right_face(dart)].tree))
+  prove every at, dart in order {
+    around[if at + 1 < order.size { at + 1 } else { 0 }]
+      == regions.visits[surface.left_face(dart)].tree
+  } by {
+    prove surface.next_in_face(dart.reversed())
+      == order[if at + 1 < order.size { at + 1 } else { 0 }]
+  }
+
+  a_circle_cannot_change_once(around, surface.nodes.position_of(up))
+}
+
 // The path is an edge with tree edges on either side, and its two ends haven't passed each other.
 spec fn TreePair.is_climbing(self, path: [Dart], edge: Size, start: Size, end: Size) -> Bool {
   path.has(Dart.forward(edge))
@@ -59,9 +144,9 @@ proof fn start_climbs(
   prove every dart in path { pair.surface.tail(dart) != pair.surface.tail(step) }
 }
 
-// The dual tree joins the two sides of a leftover edge, and crosses neither that nor the tree.
+// The dual tree joins the two sides of any edge, and crosses no wall that keeps off its own edges.
 proof fn dual_tree_goes_around(pair: TreePair, dart: Dart, wall: [Dart]) {
-  require pair.surface.has(dart), pair.roles[dart.edge] == :leftover
+  require pair.surface.has(dart)
   require every each in wall {
     pair.surface.has(each) and pair.roles[each.edge] != :dual_tree
   }
@@ -82,4 +167,30 @@ proof fn dual_tree_goes_around(pair: TreePair, dart: Dart, wall: [Dart]) {
   }
 
   prove surface.joins(journey.steps, surface.right_face(dart), surface.left_face(dart), wall)
+}
+
+spec fn TreePair.is_loop_of(self, darts: [Dart], edge: Int) -> Bool {
+  (any dart in darts { dart.edge == edge }) and every dart in darts {
+    @surface.has(dart) and (dart.edge == edge or @roles[dart.edge] == :tree)
+  }
+}
+
+proof fn loops_are_independent(pair: TreePair, loops: [List<Dart>], edges: [Int]) {
+  require edges.size == loops.size, edges.all_distinct(edge => edge)
+  require every edge in edges {
+    0 <= edge < pair.roles.size and pair.roles[edge] == :leftover
+  }
+
+  require every i, darts in loops { pair.is_loop_of(darts, edges[i]) }
+
+  spec surface = pair.surface
+  spec wall = loops.flat_map(darts => darts)
+  claim every at in 0..loops.size { has_its_own_edge(loops, at) }
+  claim every dart: Dart {
+    if surface.has(dart) {
+      surface.can_join(surface.right_face(dart), surface.left_face(dart), wall)
+    }
+  } by {
+    dual_tree_goes_around(pair, dart, wall)
+  }
 }
