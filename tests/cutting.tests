@@ -1,6 +1,8 @@
 import surfaces { Dart, FaceSource, Piece, Surface }
 import ./model
-import ./samples { FewEdges, NewEdge, all_darts, drawn, simple_loops, torus }
+import ./samples {
+  FewEdges, NewEdge, all_darts, drawn, grown, simple_loops, torus, wandering_loops,
+}
 
 fn handles(pieces: [Piece]) -> List<Int> { pieces.map(piece => Int(piece.surface.handle_count())) }
 
@@ -71,25 +73,62 @@ fn expect_nothing_lost(surface: Surface, darts: [Dart], pieces: [Piece]) {
 
 fn numbers_below(count: Size) -> List<Int> { List.filled_by(count, number => Int(number)) }
 
-test "splitting gives each component, and loses nothing" (edges: List<NewEdge>) {
-  surface = if each(true, false) { drawn(edges) } else { drawn(edges).dual() }
+// Nodes and edges keep their order, with the left rim last. A node off the loop keeps its darts.
+fn expect_order_kept(surface: Surface, darts: [Dart], piece: Piece) {
+  rim: List<Dart> = if piece.faces.has(:left_cap) { copy darts } else { [] }
+  expect piece.nodes.last_items(rim.size) == rim.map(dart => Int(surface.tail(dart)))
+  expect piece.edges.last_items(rim.size) == rim.map(dart => Int(dart.edge))
+  expect piece.nodes[..piece.nodes.size - rim.size].is_sorted()
+  expect piece.edges[..piece.edges.size - rim.size].is_sorted()
+  for node, source in piece.nodes {
+    if darts.any(dart => surface.tail(dart) == source) { continue }
+    expect piece.surface.darts_at(node).map(dart => was(piece, dart)) == surface.darts_at(source)
+  }
+}
+
+fn expect_right_split(surface: Surface) {
   pieces = surface.split()
   expect_nothing_lost(surface, [], pieces)
   expect pieces.map(piece => piece.nodes[0]) == Set.of(model.node_groups(surface)).keys()
+  for piece in pieces { expect_order_kept(surface, [], piece) }
+}
+
+fn expect_right_cut(surface: Surface, darts: [Dart]) {
+  pieces = surface.cut(darts)
+  expect_nothing_lost(surface, darts, pieces)
+  added = Int(surface.is_separating(darts))
+  expect pieces.size == surface.component_count() + added
+  expect handles(pieces).sum() == surface.handle_count() - 1 + added
+  expect pieces[0].faces.has(:left_cap) and pieces[added].faces.has(:right_cap)
+  expect pieces[0].faces.has(:original(surface.left_face(darts[0])))
+  expect pieces.sum(piece => piece.faces.size) == surface.face_count() + 2
+  expect pieces[added + 1..]
+    == surface.split().filter(part => not part.nodes.has(surface.tail(darts[0])))
+  for piece in pieces { expect_order_kept(surface, darts, piece) }
+}
+
+test "splitting gives each component, and loses nothing" (edges: List<NewEdge>) {
+  expect_right_split(if each(true, false) { drawn(edges) } else { drawn(edges).dual() })
 }
 
 test "a cut loses nothing, and either adds a piece or takes away a handle" (edges: FewEdges) {
   surface = if each(true, false) { drawn(edges) } else { drawn(edges).dual() }
-  for darts in simple_loops(surface) {
-    pieces = surface.cut(darts)
-    expect_nothing_lost(surface, darts, pieces)
-    added = Int(surface.is_separating(darts))
-    expect pieces.size == surface.component_count() + added
-    expect handles(pieces).sum() == surface.handle_count() - 1 + added
-    expect pieces[0].faces.has(:left_cap) and pieces[added].faces.has(:right_cap)
-    expect pieces[0].faces.has(:original(surface.left_face(darts[0])))
-    expect pieces.sum(piece => piece.faces.size) == surface.face_count() + 2
-  }
+  for darts in simple_loops(surface) { expect_right_cut(surface, darts) }
+}
+
+test "a larger graph is split and cut by the same rules" (seed: u32) {
+  surface = if each(true, false) { grown(seed) } else { grown(seed).dual() }
+  expect_right_split(surface)
+  for darts in wandering_loops(surface, seed) { expect_right_cut(surface, darts) }
+}
+
+// A long list is sorted by another method than a short one.
+test "the components that a loop doesn't touch stay in order, however many there are" {
+  count = each(3, 30, 3000)
+  middle = count / 2
+  surface = Surface.from_edges(List.filled_by(count, node => [node, node]))
+  expect surface.cut([Dart.forward(middle)]).map(piece => piece.nodes[0])
+    == [middle, middle] + numbers_below(count).filter(node => node != middle)
 }
 
 test "cutting one handle loop after another ends with spheres" (edges: List<NewEdge>) {

@@ -1,5 +1,5 @@
 import surfaces { Dart, Surface }
-import ./samples { NewEdge, all_darts, drawn, east, north, orders_of, torus }
+import ./samples { NewEdge, all_darts, drawn, east, grown, north, orders_of, torus }
 
 fn corners(surface: Surface, face: Size) -> List<Size> {
   surface.boundary(face).map(dart => surface.tail(dart))
@@ -43,4 +43,16 @@ test "the faces are closed walks that use each dart once" (edges: List<NewEdge>)
   }
 
   expect used.sorted_by(dart => dart.index()) == all_darts(surface)
+}
+
+test "faces are in order of their lowest darts, and start at them" (seed: u32) {
+  surface = grown(seed)
+  var lowest = List<Int>()
+  for face in 0..surface.face_count() {
+    indexes = surface.boundary(face).map(dart => dart.index())
+    expect indexes.first() == indexes.min()
+    lowest.push(indexes.min() else Int.max_value())
+  }
+
+  expect lowest.is_sorted()
 }

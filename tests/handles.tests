@@ -1,6 +1,6 @@
 import surfaces { Surface }
 import ./model
-import ./samples { NewEdge, drawn, pretzel, torus }
+import ./samples { NewEdge, Sample, pretzel, sample, torus }
 
 expect Surface.from_edges([]).handle_count() == 0
 expect Surface.from_edges([[]]).euler_characteristic() == 2
@@ -24,8 +24,11 @@ test "the handles of separate parts add up" {
   expect surface.component_count() == 3 and surface.handle_count() == 2
 }
 
-test "components and handles agree with the model, in the dual too" (edges: List<NewEdge>) {
-  surface = if each(true, false) { drawn(edges) } else { drawn(edges).dual() }
+test "components and handles agree with the model, in the dual too" (
+  edges: List<NewEdge>,
+  seed: u32,
+) {
+  surface = sample(each(Sample.all), edges, seed)
   expect surface.component_count() == Set.of(model.node_groups(surface)).size
   expect 2 * surface.handle_count() == model.free_loop_count(surface)
 }

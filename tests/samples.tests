@@ -1,4 +1,5 @@
 // Surfaces for the tests to use.
+import random
 import surfaces { Dart, Surface }
 
 pub type Node = Int where 0 <= it < 5
@@ -24,6 +25,76 @@ fn insert_anywhere(edit order: List<Dart>, pick: Size, dart: Dart) {
 }
 
 pub fn drawn(edges: [NewEdge]) -> Surface { Surface.from_darts(orders_of(edges)) }
+
+// A graph of up to 40 nodes, in several parts whose numbers are interleaved. A random order would
+// leave few faces and no long loop that separates, so most edges are drawn within one face.
+pub fn grown(seed: u32) -> Surface {
+  var rng = random.new(seed)
+  var orders = List.filled(10 + rng.below(31), List<Dart>()), active = List<Int>()
+  for edge in 0..orders.size + rng.below(2 * orders.size) {
+    surface = Surface.from_darts(orders)
+    anywhere = rng.below(orders.size)
+    from = if active.is_empty() or rng.below(10) == 0 {
+      anywhere
+    } else {
+      active[rng.below(active.size)]
+    }
+
+    from_at = rng.below(max(orders[from].size, 1))
+    var to = rng.below(orders.size), to_at = 0
+    if not orders[to].is_empty() and rng.below(8) > 0 {
+      to = from
+      if orders[from].get(from_at) is some(dart) {
+        boundary = surface.boundary(surface.right_face(dart))
+        across = boundary[rng.below(boundary.size)]
+        to = surface.tail(across)
+        to_at = orders[to].find(across) else panic("a dart is listed at its tail")
+      }
+    }
+
+    dart = Dart { edge, is_backward: rng.below(2) == 0 }
+    orders[from].insert(from_at, dart)
+    orders[to].insert(to_at + Int(to == from and to_at > from_at), dart.reversed())
+    active.extend([from, to])
+  }
+
+  Surface.from_darts(orders)
+}
+
+pub type Sample = drawn | dual_of_drawn | grown | dual_of_grown
+
+pub fn sample(kind: Sample, edges: [NewEdge], seed: u32) -> Surface {
+  match kind {
+    :drawn => drawn(edges)
+    :dual_of_drawn => drawn(edges).dual()
+    :grown => grown(seed)
+    :dual_of_grown => grown(seed).dual()
+  }
+}
+
+// Simple loops of any length, found by wandering to new nodes and looking for ways back.
+pub fn wandering_loops(surface: Surface, seed: u32) -> List<List<Dart>> {
+  var rng = random.new(seed), loops = List<List<Dart>>()
+  for start in 0..surface.node_count() {
+    var path = List<Dart>(), nodes: List<Size> = [start]
+    loop {
+      var onward = List<Dart>()
+      for dart in surface.darts_at(nodes[path.size]) {
+        match nodes.find(surface.head(dart)) {
+          none => onward.push(dart)
+          some(at) => if not path.has(dart.reversed()) { loops.push(path[at..] + [dart]) }
+        }
+      }
+
+      step = rng.choice(onward) else break
+      path.push(step)
+      nodes.push(surface.head(step))
+    }
+  }
+
+  // The longest are the ones that a small graph can't give.
+  copy Set.of(loops).keys().sorted_by(darts => -darts.size).first_items(10)
+}
 
 // A board that wraps both ways. Node n is at (n % width, n / width), and its edges 2n and 2n + 1
 // lead east and north.

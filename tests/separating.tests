@@ -1,6 +1,6 @@
 import surfaces { Dart, Surface }
 import ./model
-import ./samples { FewEdges, drawn, simple_loops, torus }
+import ./samples { FewEdges, drawn, grown, simple_loops, torus, wandering_loops }
 
 test "on a board, a ring of squares encloses something and a lap of the world doesn't" {
   board = torus(4, 4)
@@ -23,18 +23,39 @@ test "another component doesn't make a loop separating" {
 expect torus(3, 3).is_separating([]) fails :empty
 expect torus(3, 3).is_separating([Dart.forward(0)]) fails :gap_after(0)
 
-test "a loop separates when its sides can't be joined, and when it's a sum of faces" (
-  edges: FewEdges,
-) {
-  surface = drawn(edges)
+fn expect_model_answers(surface: Surface, loops: [List<Dart>]) {
   boundaries = model.boundaries(surface)
-  rank = model.rank(edges.size, boundaries)
-  for darts in simple_loops(surface) {
+  rank = model.rank(surface.edge_count(), boundaries)
+  for darts in loops {
     is_separating = surface.is_separating(darts)
     regions = model.regions(surface, darts)
     expect is_separating
       == darts.all(dart => regions[surface.left_face(dart)] != regions[surface.right_face(dart)])
-    expect is_separating == (model.rank(edges.size, boundaries + [darts]) == rank)
+    expect is_separating == (model.rank(surface.edge_count(), boundaries + [darts]) == rank)
     expect is_separating or surface.handle_count() > 0
   }
+}
+
+test "a loop separates when its sides can't be joined, and when it's a sum of faces" (
+  edges: FewEdges,
+) {
+  expect_model_answers(drawn(edges), simple_loops(drawn(edges)))
+}
+
+test "a larger graph's loops separate by the same rule" (seed: u32) {
+  expect_model_answers(grown(seed), wandering_loops(grown(seed), seed))
+}
+
+// Without this, a change to the samples could leave the tests with only easy cases.
+test "the larger graphs have long loops of both kinds, and several parts with edges" {
+  var kinds = Set<Bool>(), most_parts = 0
+  for seed in 0..30 {
+    surface = grown(u32(seed))
+    most_parts = max(most_parts, surface.split().count(part => part.edges.size > 0))
+    for darts in wandering_loops(surface, u32(seed)) {
+      if darts.size > 6 { kinds.add(surface.is_separating(darts)) }
+    }
+  }
+
+  expect kinds.size == 2 and most_parts >= 3
 }

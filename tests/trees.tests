@@ -1,6 +1,6 @@
 import surfaces { Dart, Surface }
 import ./model
-import ./samples { NewEdge, drawn, pretzel, torus }
+import ./samples { NewEdge, Sample, grown, pretzel, sample, torus }
 
 // How far a loop on a board goes east and north in all.
 fn travel(darts: [Dart]) -> [Int; 2] {
@@ -31,8 +31,9 @@ fn is_spanned(surface: Surface, edges: [Int]) -> Bool {
 
 test "the trees span the graph and its dual, and leave two edges for each handle" (
   edges: List<NewEdge>,
+  seed: u32,
 ) {
-  surface = if each(true, false) { drawn(edges) } else { drawn(edges).dual() }
+  surface = sample(each(Sample.all), edges, seed)
   pair = surface.tree_pair()
   expect is_spanned(surface, pair.edges(:tree))
   expect is_spanned(surface.dual(), pair.edges(:dual_tree))
@@ -43,14 +44,42 @@ test "the trees span the graph and its dual, and leave two edges for each handle
   }
 }
 
-test "the handle loops are independent, and together they separate nothing" (edges: List<NewEdge>) {
-  surface = if each(true, false) { drawn(edges) } else { drawn(edges).dual() }
+test "the handle loops are independent, and together they separate nothing" (
+  edges: List<NewEdge>,
+  seed: u32,
+) {
+  surface = sample(each(Sample.all), edges, seed)
   loops = surface.handle_loops()
   expect loops.size == 2 * surface.handle_count()
   for darts in loops { expect not surface.is_separating(darts) }
 
   boundaries = model.boundaries(surface)
-  expect model.rank(edges.size, boundaries + loops)
-    == model.rank(edges.size, boundaries) + loops.size
+  expect model.rank(surface.edge_count(), boundaries + loops)
+    == model.rank(surface.edge_count(), boundaries) + loops.size
   expect model.regions(surface, loops.flat_map(darts => darts)) == model.regions(surface, [])
+}
+
+// How many edges each node is from the lowest node of its component.
+fn distances(surface: Surface, edges: [Int]) -> List<Int> {
+  groups = model.node_groups(surface)
+  var steps =
+    List.filled_by(groups.size, node => if groups[node] == node { 0 } else { groups.size })
+  for _ in 0..groups.size {
+    for edge in edges {
+      (a, b) = (surface.tail(Dart.forward(edge)), surface.head(Dart.forward(edge)))
+      steps[a] = min(steps[a], steps[b] + 1)
+      steps[b] = min(steps[b], steps[a] + 1)
+    }
+  }
+
+  steps
+}
+
+test "both trees are breadth first, from each component's lowest node and face" (seed: u32) {
+  (surface, dual) = (grown(seed), grown(seed).dual())
+  pair = surface.tree_pair()
+  outside_tree = pair.edges(:dual_tree) + pair.edges(:leftover)
+  expect distances(surface, pair.edges(:tree))
+    == distances(surface, pair.edges(:tree) + outside_tree)
+  expect distances(dual, pair.edges(:dual_tree)) == distances(dual, outside_tree)
 }
