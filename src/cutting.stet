@@ -7,8 +7,36 @@ pub type FaceSource = original(Size) | left_cap | right_cap
 // directions. A node or an edge of the loop is listed once for each rim that the piece has.
 pub data Piece { surface: Surface, nodes: List<Int>, edges: List<Int>, faces: List<FaceSource> }
 
+// Whether the pieces have each node and edge once, or twice if it's on the loop.
+pub spec fn Surface.is_shared_among(self, pieces: [Piece], darts: [Dart]) -> Bool {
+  (every node in 0..@node_count() { node_copies(pieces, node) == 1 + Int(@passes(darts, node)) })
+    and every edge in 0..@edge_count() {
+      edge_copies(pieces, edge) == 1 + Int(uses_edge(darts, edge))
+    }
+}
+
+spec fn Surface.passes(self, darts: [Dart], node: Int) -> Bool {
+  any dart in darts { @has(dart) and @tail(dart) == node }
+}
+
+spec fn uses_edge(darts: [Dart], edge: Int) -> Bool {
+  any dart in darts { dart.edge == edge }
+}
+
+spec fn node_copies(pieces: [Piece], node: Int) -> Int {
+  pieces.sum(piece => piece.nodes.count_of(node))
+}
+
+spec fn edge_copies(pieces: [Piece], edge: Int) -> Int {
+  pieces.sum(piece => piece.edges.count_of(edge))
+}
+
 // Returns a piece for each component, in order of their lowest nodes.
-pub fn Surface.split(self) -> List<Piece> { @pieces(@nodes, []) }
+pub fn Surface.split(self) -> List<Piece> {
+  claim @is_shared_among(result, [])
+
+  @pieces(@nodes, [])
+}
 
 // Cuts along a simple loop. If it separates, the piece on its left is first, and the one on its
 // right is second. Otherwise the first piece has both caps, and one handle fewer. Any other
@@ -16,6 +44,7 @@ pub fn Surface.split(self) -> List<Piece> { @pieces(@nodes, []) }
 pub fn Surface.cut(self, darts: [Dart]) -> List<Piece> fails LoopError {
   claim succeeds == @is_simple_loop(darts)
   claim if fails LoopError(reason) { @is_fault_of_loop(reason, darts) }
+  claim if succeeds { @is_shared_among(result, darts) }
 
   @check_loop(darts)
   var pieces = @pieces(@opened_along(darts), darts)
@@ -29,8 +58,18 @@ pub fn Surface.cut(self, darts: [Dart]) -> List<Piece> fails LoopError {
 // Doubles a loop. Its own nodes and edges become the right rim. Those of the left rim are new, and
 // are numbered after all the others, in the loop's order.
 fn Surface.opened_along(self, darts: [Dart]) -> Rings {
+  proved require @is_simple_loop(darts)
+  claim @opens_into(darts, result)
+
   var orders = copy @nodes.lists
   for at, onward in darts {
+    invariant orders.size == @node_count() + at
+    invariant every node, order in orders {
+      @is_opened_order(darts, order, @closed_node(darts, node))
+    }
+
+    invariant at == 0 or orders[orders.size - 1].has(@left_copy(darts, at - 1))
+
     before = (at - 1).floor_mod(darts.size)
     back = darts[before].reversed()
     orders[@tail(onward)] = [back] + @darts_between(back, onward) + [onward]
@@ -50,6 +89,9 @@ fn Surface.left_copy(self, darts: [Dart], at: Size) -> Dart {
 
 // The darts that are counterclockwise from one and before another, at the same node.
 fn Surface.darts_between(self, first: Dart, last: Dart) -> List<Dart> {
+  proved require @has(first) and @has(last) and @tail(first) == @tail(last) and first != last
+  claim every dart in result { @has(dart) and @tail(dart) == @tail(first) }
+
   order = @darts_at(@tail(first))
   (from, to) = (@nodes.position_of(first), @nodes.position_of(last))
   if from < to { copy order[from + 1..to] } else { order[from + 1..] + order[..to] }
@@ -57,6 +99,9 @@ fn Surface.darts_between(self, first: Dart, last: Dart) -> List<Dart> {
 
 // Takes apart the nodes of this surface, which have been opened along a seam unless that's empty.
 fn Surface.pieces(self, opened: Rings, seam: [Dart]) -> List<Piece> {
+  proved require @opens_into(seam, opened)
+  claim @is_shared_among(result, seam)
+
   // The nodes that have no edges are paired in order with the faces that have none.
   var bare_faces = Deque<Size>()
   for face, boundary in @faces.lists {
@@ -64,35 +109,55 @@ fn Surface.pieces(self, opened: Rings, seam: [Dart]) -> List<Piece> {
   }
 
   right_cap = Set.of(seam.map(dart => dart.reversed()))
+  components = components_of(opened)
+  spec all = components
   var pieces = List<Piece>()
-  for component in take components_of(opened) {
-    Component { orders, nodes, edges } = take component
-    surface = Surface.from_darts(orders) catch _ { panic("a component has both ends of its edges") }
-    var faces = List<FaceSource>()
-    for boundary in surface.faces.lists {
-      faces.push(match boundary.first() {
-        some(dart) => @face_source(Dart { ..dart, edge: edges[dart.edge] }, seam, right_cap)
-        none => :original(bare_faces.pop_front() else panic("each bare node has a face"))
-      })
-    }
+  for at, component in take components {
+    invariant @makes_pieces(seam, all[..at], pieces)
 
-    pieces.push(Piece {
-      surface,
-      nodes: nodes.map(node => if node < @node_count() {
-        node
-      } else {
-        @tail(seam[node - @node_count()])
-      }),
-      edges: edges.map(edge => if edge < @edge_count() {
-        edge
-      } else {
-        seam[edge - @edge_count()].edge
-      }),
-      faces,
+    pieces.push(@piece(component, seam, right_cap, edit bare_faces))
+  }
+
+  proof pieces_share_the_surface(self, seam, opened, all, pieces)
+  pieces
+}
+
+fn Surface.piece(
+  self,
+  take component: Component,
+  seam: [Dart],
+  right_cap: Set<Dart>,
+  edit bare_faces: Deque<Size>,
+) -> Piece {
+  proved require @is_seam(seam)
+  proved require is_rising_below(component.nodes, @node_count() + seam.size)
+  proved require is_rising_below(component.edges, @edge_count() + seam.size)
+  claim @makes_piece(seam, old component, result)
+
+  Component { orders, nodes, edges } = take component
+  surface = Surface.from_darts(orders) catch _ { panic("a component has both ends of its edges") }
+  var faces = List<FaceSource>()
+  for boundary in surface.faces.lists {
+    faces.push(match boundary.first() {
+      some(dart) => @face_source(Dart { ..dart, edge: edges[dart.edge] }, seam, right_cap)
+      none => :original(bare_faces.pop_front() else panic("each bare node has a face"))
     })
   }
 
-  pieces
+  Piece {
+    surface,
+    nodes: nodes.map(node => if node < @node_count() {
+      node
+    } else {
+      @tail(seam[node - @node_count()])
+    }),
+    edges: edges.map(edge => if edge < @edge_count() {
+      edge
+    } else {
+      seam[edge - @edge_count()].edge
+    }),
+    faces,
+  }
 }
 
 // What's on the right of a dart, once the surface has been opened along a seam.
@@ -107,15 +172,41 @@ fn Surface.face_source(self, dart: Dart, seam: [Dart], right_cap: Set<Dart>) -> 
 data Component { orders: List<List<Dart>> = [], nodes: List<Int> = [], edges: List<Int> = [] }
 
 fn components_of(nodes: Rings) -> List<Component> {
+  claim are_components_of(result, nodes)
+
   forest = Forest.of(nodes)
   var components = List.filled(forest.roots.size, Component {}), new_edges = List<Size>()
   for edge in 0..nodes.edge_count {
+    invariant new_edges.size == edge and are_edges_dealt(components, nodes, forest, new_edges)
+    invariant every each in components { each.nodes.size == 0 and each.orders.size == 0 }
+    invariant every number: Int {
+      components.sum(each => each.edges.count_of(number)) == Int(0 <= number < edge)
+    }
+
     edit component = components[forest.visits[nodes.ring_of(Dart.forward(edge))].tree]
     new_edges.push(component.edges.size)
     component.edges.push(edge)
   }
 
   for node, order in nodes.lists {
+    invariant new_edges.size == nodes.edge_count
+      and are_edges_dealt(components, nodes, forest, new_edges)
+    invariant every each in components {
+      each.copies_orders(nodes) and is_rising_below(each.nodes, node)
+    }
+
+    invariant every earlier in 0..node {
+      components[forest.visits[earlier].tree].nodes.has(earlier)
+    }
+
+    invariant every number: Int {
+      components.sum(each => each.edges.count_of(number)) == Int(0 <= number < nodes.edge_count)
+    }
+
+    invariant every number: Int {
+      components.sum(each => each.nodes.count_of(number)) == Int(0 <= number < node)
+    }
+
     edit component = components[forest.visits[node].tree]
     component.nodes.push(node)
     component.orders.push(order.map(dart => Dart { ..dart, edge: new_edges[dart.edge] }))

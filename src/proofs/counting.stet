@@ -44,3 +44,44 @@ proof fn a_run_has_one_label(labels: [Int], first: Int, last: Int) {
 
   if first < last { a_run_has_one_label(labels, first, last - 1) }
 }
+
+// If a number takes the place of its twin too, it's then listed as often as both were.
+pub proof fn merged_lists_add_counts<A: Exact, B: Exact>(
+  before: [A],
+  list_before: fn(A) -> [Int],
+  after: [B],
+  list_after: fn(B) -> [Int],
+  number: Int,
+  twin: Int,
+) {
+  require before.size == after.size, number != twin
+  require every at, item in before {
+    are_merged(list_before(item), list_after(after[at]), number, twin)
+  }
+
+  claim after.sum(item => list_after(item).count_of(number))
+    == before.sum(item => list_before(item).count_of(number))
+      + before.sum(item => list_before(item).count_of(twin))
+  decreases before.size
+
+  if before.size > 0 {
+    last = before.size - 1
+    merged_lists_add_counts(before[..last], list_before, after[..last], list_after, number, twin)
+    merging_adds_counts(list_before(before[last]), list_after(after[last]), number, twin)
+  }
+}
+
+pub spec fn are_merged(before: [Int], after: [Int], number: Int, twin: Int) -> Bool {
+  before.size == after.size
+    and every at, was in before { (after[at] == number) == (was == number or was == twin) }
+}
+
+proof fn merging_adds_counts(before: [Int], after: [Int], number: Int, twin: Int) {
+  require are_merged(before, after, number, twin), number != twin
+  claim after.count_of(number) == before.count_of(number) + before.count_of(twin)
+  decreases before.size
+
+  if before.size > 0 {
+    merging_adds_counts(before[..before.size - 1], after[..before.size - 1], number, twin)
+  }
+}
