@@ -9,12 +9,14 @@ pub module
 import ./src/darts
 import ./src/forest { Forest }
 import ./src/proofs/components { is_whole, roots_are_counted, trees_are_as_many }
-import ./src/proofs/counting { a_circle_cannot_change_once, merged_lists_add_counts }
+import ./src/proofs/counting {
+  a_circle_cannot_change_once, is_listed_once, merged_lists_add_counts,
+}
 import ./src/proofs/parity { euler_characteristic_is_even }
 import ./src/rings { Rings }
 
 part src/building, src/loops, src/separating, src/trees, src/cutting
-part src/proofs/separating, src/proofs/trees, src/proofs/cutting
+part src/proofs/separating, src/proofs/trees, src/proofs/cutting, src/proofs/cut_faces
 
 pub type Dart = darts.Dart
 pub type OrderError = rings.OrderError

@@ -7,9 +7,14 @@ pub type FaceSource = original(Size) | left_cap | right_cap
 // directions. A node or an edge of the loop is listed once for each rim that the piece has.
 pub data Piece { surface: Surface, nodes: List<Int>, edges: List<Int>, faces: List<FaceSource> }
 
-// Whether the pieces have each node and edge once, or twice if it's on the loop.
+// Whether the pieces have each face once, and each node and edge once, or twice if it's on the
+// loop.
 pub spec fn Surface.is_shared_among(self, pieces: [Piece], darts: [Dart]) -> Bool {
-  (every node in 0..@node_count() { node_copies(pieces, node) == 1 + Int(@passes(darts, node)) })
+  (every piece in pieces { piece.is_true_to(self) })
+    and (every face in 0..@face_count() { face_copies(pieces, face) == 1 })
+    and (every node in 0..@node_count() {
+      node_copies(pieces, node) == 1 + Int(@passes(darts, node))
+    })
     and every edge in 0..@edge_count() {
       edge_copies(pieces, edge) == 1 + Int(uses_edge(darts, edge))
     }
@@ -23,6 +28,10 @@ spec fn uses_edge(darts: [Dart], edge: Int) -> Bool {
   any dart in darts { dart.edge == edge }
 }
 
+spec fn face_copies(pieces: [Piece], face: Size) -> Int {
+  pieces.sum(piece => piece.faces.count_of(:original(face)))
+}
+
 spec fn node_copies(pieces: [Piece], node: Int) -> Int {
   pieces.sum(piece => piece.nodes.count_of(node))
 }
@@ -31,10 +40,45 @@ spec fn edge_copies(pieces: [Piece], edge: Int) -> Int {
   pieces.sum(piece => piece.edges.count_of(edge))
 }
 
+// Whether a piece's lists say truly what each of its nodes, edges and faces was.
+pub spec fn Piece.is_true_to(self, whole: Surface) -> Bool {
+  @nodes.size == @surface.node_count()
+    and @edges.size == @surface.edge_count()
+    and @faces.size == @surface.face_count()
+    and (every node in @nodes { 0 <= node < whole.node_count() })
+    and (every edge in @edges { 0 <= edge < whole.edge_count() })
+    and (every face, source in @faces {
+      if @surface.boundary(face).size == 0 { source is :original(was) and whole.is_bare_face(was) }
+    })
+    and every dart: Dart {
+      if @surface.has(dart) { @keeps_dart(whole, dart) }
+    }
+}
+
+// A dart leaves the node that it did. Unless it's on a cap, it has the same face and next dart.
+spec fn Piece.keeps_dart(self, whole: Surface, dart: Dart) -> Bool {
+  require @surface.has(dart), @edges.size == @surface.edge_count()
+  require @nodes.size == @surface.node_count(), @faces.size == @surface.face_count()
+  require every edge in @edges { 0 <= edge < whole.edge_count() }
+
+  @nodes[@surface.tail(dart)] == whole.tail(@was(dart))
+    and if @faces[@surface.right_face(dart)] is :original(face) {
+      face == whole.right_face(@was(dart))
+        and @was(@surface.next_in_face(dart)) == whole.next_in_face(@was(dart))
+    }
+}
+
+spec fn Piece.was(self, dart: Dart) -> Dart {
+  require dart.edge < @edges.size, 0 <= @edges[dart.edge] <= 1 << 56
+
+  Dart { ..dart, edge: @edges[dart.edge] }
+}
+
 // Returns a piece for each component, in order of their lowest nodes.
 pub fn Surface.split(self) -> List<Piece> {
   claim @is_shared_among(result, [])
 
+  proof other_nodes_are_in_order(self, [])
   @pieces(@nodes, [])
 }
 
@@ -63,23 +107,19 @@ fn Surface.opened_along(self, darts: [Dart]) -> Rings {
 
   var orders = copy @nodes.lists
   for at, onward in darts {
-    invariant orders.size == @node_count() + at
-    invariant every node, order in orders {
-      @is_opened_order(darts, order, @closed_node(darts, node))
-    }
-
+    invariant @is_opened_before(darts, orders, at) and empty_count(orders) == @nodes.bare_count()
     invariant at == 0 or orders[orders.size - 1].has(@left_copy(darts, at - 1))
 
     before = (at - 1).floor_mod(darts.size)
     back = darts[before].reversed()
-    orders[@tail(onward)] = [back] + @darts_between(back, onward) + [onward]
-    orders.push(
-      [@left_copy(darts, at)]
-        + @darts_between(onward, back)
-        + [@left_copy(darts, before).reversed()]
-    )
+    on_right = @darts_between(back, onward)
+    on_left = @darts_between(onward, back)
+    proof both_rims_are_in_order(self, darts, at, before, on_right, on_left)
+    orders[@tail(onward)] = [back] + on_right + [onward]
+    orders.push([@left_copy(darts, at)] + on_left + [@left_copy(darts, before).reversed()])
   }
 
+  proof other_nodes_are_in_order(self, darts)
   Rings.of(orders) catch _ { panic("each dart went to one side of the loop") }
 }
 
@@ -90,7 +130,7 @@ fn Surface.left_copy(self, darts: [Dart], at: Size) -> Dart {
 // The darts that are counterclockwise from one and before another, at the same node.
 fn Surface.darts_between(self, first: Dart, last: Dart) -> List<Dart> {
   proved require @has(first) and @has(last) and @tail(first) == @tail(last) and first != last
-  claim every dart in result { @has(dart) and @tail(dart) == @tail(first) }
+  claim @are_between(result, first, last)
 
   order = @darts_at(@tail(first))
   (from, to) = (@nodes.position_of(first), @nodes.position_of(last))
@@ -105,6 +145,8 @@ fn Surface.pieces(self, opened: Rings, seam: [Dart]) -> List<Piece> {
   // The nodes that have no edges are paired in order with the faces that have none.
   var bare_faces = Deque<Size>()
   for face, boundary in @faces.lists {
+    invariant @are_bare_faces_below(bare_faces.items(), face)
+
     if boundary.is_empty() { bare_faces.push_back(face) }
   }
 
@@ -114,6 +156,9 @@ fn Surface.pieces(self, opened: Rings, seam: [Dart]) -> List<Piece> {
   var pieces = List<Piece>()
   for at, component in take components {
     invariant @makes_pieces(seam, all[..at], pieces)
+    invariant @leaves_bare_faces(pieces, bare_faces.items())
+    invariant bare_faces.size
+      == @nodes.bare_count() - all[..at].sum(each => empty_count(each.orders))
 
     pieces.push(@piece(component, seam, right_cap, edit bare_faces))
   }
@@ -130,14 +175,23 @@ fn Surface.piece(
   edit bare_faces: Deque<Size>,
 ) -> Piece {
   proved require @is_seam(seam)
+    and every dart: Dart { right_cap.has(dart) == seam.has(dart.reversed()) }
+  proved require every face in bare_faces.items() { @is_bare_face(face) }
   proved require is_rising_below(component.nodes, @node_count() + seam.size)
   proved require is_rising_below(component.edges, @edge_count() + seam.size)
   claim @makes_piece(seam, old component, result)
+  claim @takes_bare_faces(result.faces, (old bare_faces).items(), bare_faces.items())
+  claim bare_faces.size == old bare_faces.size - empty_count(old component.orders)
 
   Component { orders, nodes, edges } = take component
   surface = Surface.from_darts(orders) catch _ { panic("a component has both ends of its edges") }
   var faces = List<FaceSource>()
-  for boundary in surface.faces.lists {
+  for at, boundary in surface.faces.lists {
+    invariant faces.size == at
+      and every face, source in faces { @labels_face(seam, edges, surface.boundary(face), source) }
+    invariant @takes_bare_faces(faces, (old bare_faces).items(), bare_faces.items())
+    invariant bare_faces.size == old bare_faces.size - empty_count(surface.faces.lists[..at])
+
     faces.push(match boundary.first() {
       some(dart) => @face_source(Dart { ..dart, edge: edges[dart.edge] }, seam, right_cap)
       none => :original(bare_faces.pop_front() else panic("each bare node has a face"))
@@ -162,6 +216,10 @@ fn Surface.piece(
 
 // What's on the right of a dart, once the surface has been opened along a seam.
 fn Surface.face_source(self, dart: Dart, seam: [Dart], right_cap: Set<Dart>) -> FaceSource {
+  proved require @is_seam(seam) and @has_opened(seam, dart)
+  proved require right_cap.has(dart) == seam.has(dart.reversed())
+  claim @is_on_right(seam, result, dart)
+
   if right_cap.has(dart) { return :right_cap }
   if @has(dart) { return :original(@right_face(dart)) }
   along = seam[dart.edge - @edge_count()]
@@ -195,6 +253,7 @@ fn components_of(nodes: Rings) -> List<Component> {
       each.copies_orders(nodes) and is_rising_below(each.nodes, node)
     }
 
+    invariant components.sum(each => empty_count(each.orders)) == empty_count(nodes.lists[..node])
     invariant every earlier in 0..node {
       components[forest.visits[earlier].tree].nodes.has(earlier)
     }

@@ -85,3 +85,8 @@ proof fn merging_adds_counts(before: [Int], after: [Int], number: Int, twin: Int
     merging_adds_counts(before[..before.size - 1], after[..before.size - 1], number, twin)
   }
 }
+
+pub proof fn is_listed_once<T: Exact>(items: [T], at: Int, item: T) {
+  require 0 <= at < items.size, every i, each in items { identical(each, item) == (i == at) }
+  claim items.count_of(item) == 1
+}
