@@ -16,7 +16,11 @@ import ./src/proofs/parity { euler_characteristic_is_even }
 import ./src/rings { Rings }
 
 part src/building, src/loops, src/separating, src/trees, src/cutting
-part src/proofs/separating, src/proofs/trees, src/proofs/cutting, src/proofs/cut_faces
+part src/proofs/building
+part src/proofs/separating
+part src/proofs/trees
+part src/proofs/cutting
+part src/proofs/cut_faces
 
 pub type Dart = darts.Dart
 pub type OrderError = rings.OrderError

@@ -5,13 +5,24 @@ part of surfaces
 // numbered from 0 with no gaps, and each listed twice. An edge runs forward from where it's first
 // listed.
 pub fn Surface.from_edges(orders: [List<Int>]) -> Surface fails OrderError {
+  claim if succeeds {
+    result.node_count() == orders.size
+      and every node, order in orders { result.darts_at(node).map(dart => Int(dart.edge)) == order }
+  }
+
   var seen = Set<Size>()
-  Surface.from_darts(orders.map(order => order.map(number => {
+  Surface.from_darts(orders.map(order => darts_for(order, edit seen)))
+}
+
+fn darts_for(numbers: [Int], edit seen: Set<Size>) -> List<Dart> fails OrderError {
+  claim if succeeds { result.map(dart => Int(dart.edge)) == numbers }
+
+  numbers.map(number => {
     edge = Size.of(number) else fail OrderError.negative_edge(number)
     is_backward = seen.has(edge)
     seen.add(edge)
     Dart { edge, is_backward }
-  })))
+  })
 }
 
 pub data Link { node: Int, neighbor: Int }
@@ -29,16 +40,59 @@ NeighborError is Shown {
   }
 }
 
+// Whether what a refusal says about these lists is true.
+pub spec fn NeighborError.is_true_of(self, neighbors: [List<Int>]) -> Bool {
+  match self {
+    :unknown_node(link) =>
+      times_listed(neighbors, link) > 0 and not 0 <= link.neighbor < neighbors.size
+    :one_sided(link) => times_listed(neighbors, link) == 1
+      and (link.node == link.neighbor or times_listed(neighbors, link.reversed()) == 0)
+    :repeated(link) => times_listed(neighbors, link) > 1 + Int(link.node == link.neighbor)
+  }
+}
+
+spec fn times_listed(neighbors: [List<Int>], link: Link) -> Int {
+  if 0 <= link.node < neighbors.size { neighbors[link.node].count_of(link.neighbor) } else { 0 }
+}
+
+spec fn Link.reversed(self) -> Link { Link { node: @neighbor, neighbor: @node } }
+
+// Whether each node's darts lead to these neighbors, in this order.
+pub spec fn Surface.has_neighbors(self, neighbors: [List<Int>]) -> Bool {
+  @node_count() == neighbors.size and every node, around in neighbors {
+    @darts_at(node).size == around.size
+      and every at, dart in @darts_at(node) { @head(dart) == around[at] }
+  }
+}
+
 // Takes, for each node, its neighbors in counterclockwise order. A node with a self-loop lists
 // itself twice. The edges are numbered as they're first listed, and run forward from there.
 //
 // Parallel edges are refused, since these lists can't say which of their ends belong together, and
 // a wrong guess would give another surface.
 pub fn Surface.from_neighbors(neighbors: [List<Int>]) -> Surface fails NeighborError {
+  claim if succeeds { result.has_neighbors(neighbors) }
+  claim if succeeds {
+    every reason: NeighborError { not reason.is_true_of(neighbors) }
+  }
+
+  claim if fails NeighborError(reason) { reason.is_true_of(neighbors) }
+
+  spec var links = List<Link>()
   var edges = Map<Link, Size>(), has_both_ends = List<Bool>(), orders = List<List<Dart>>()
   for node, around in neighbors {
+    invariant are_numbered(links, edges, neighbors.size) and has_both_ends.size == links.size
+    invariant are_links_counted(neighbors, edges, has_both_ends, node, 0)
+    invariant orders.size == node
+      and every i, each in orders { follows_links(each, links, i, neighbors[i]) }
+
     var order = List<Dart>()
-    for neighbor in around {
+    for at, neighbor in around {
+      invariant are_numbered(links, edges, neighbors.size) and has_both_ends.size == links.size
+      invariant are_links_counted(neighbors, edges, has_both_ends, node, at)
+      invariant every i, each in orders { follows_links(each, links, i, neighbors[i]) }
+      invariant follows_links(order, links, node, around[..at])
+
       link = Link { node, neighbor }
       if not 0 <= neighbor < neighbors.size { fail :unknown_node(link) }
       if edges.get(Link { node: neighbor, neighbor: node }) is some(edge) {
@@ -50,6 +104,7 @@ pub fn Surface.from_neighbors(neighbors: [List<Int>]) -> Surface fails NeighborE
         order.push(Dart.forward(edges.size))
         edges[link] = edges.size
         has_both_ends.push(false)
+        spec links = links + [link]
       }
     }
 
@@ -60,5 +115,7 @@ pub fn Surface.from_neighbors(neighbors: [List<Int>]) -> Surface fails NeighborE
     if not has_both_ends[edge] { fail :one_sided(link) }
   }
 
-  Surface.from_darts(orders) catch _ { panic("each edge was given both of its darts") }
+  surface = Surface.from_darts(orders) catch _ { panic("each edge was given both of its darts") }
+  proof darts_lead_to_neighbors(surface, links, neighbors)
+  surface
 }
