@@ -10,6 +10,8 @@ pub fn Surface.from_edges(orders: [List<Int>]) -> Surface fails OrderError {
       and every node, order in orders { result.darts_at(node).map(dart => Int(dart.edge)) == order }
   }
 
+  claim terminates
+
   var seen = Set<Size>()
   Surface.from_darts(orders.map(order => darts_for(order, edit seen)))
 }
@@ -77,6 +79,7 @@ pub fn Surface.from_neighbors(neighbors: [List<Int>]) -> Surface fails NeighborE
   }
 
   claim if fails NeighborError(reason) { reason.is_true_of(neighbors) }
+  claim terminates
 
   spec var links = List<Link>()
   var edges = Map<Link, Size>(), has_both_ends = List<Bool>(), orders = List<List<Dart>>()

@@ -77,6 +77,7 @@ spec fn Piece.was(self, dart: Dart) -> Dart {
 // Returns a piece for each component, in order of their lowest nodes.
 pub fn Surface.split(self) -> List<Piece> {
   claim @is_shared_among(result, [])
+  claim terminates
 
   proof other_nodes_are_in_order(self, [])
   @pieces(@nodes, [])
@@ -89,6 +90,7 @@ pub fn Surface.cut(self, darts: [Dart]) -> List<Piece> fails LoopError {
   claim succeeds == @is_simple_loop(darts)
   claim if fails LoopError(reason) { @is_fault_of_loop(reason, darts) }
   claim if succeeds { @is_shared_among(result, darts) }
+  claim terminates
 
   @check_loop(darts)
   var pieces = @pieces(@opened_along(darts), darts)

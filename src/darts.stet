@@ -12,7 +12,11 @@ pub fn Dart.forward(edge: Size) -> Dart { Dart { edge, is_backward: false } }
 
 pub fn Dart.backward(edge: Size) -> Dart { Dart { edge, is_backward: true } }
 
-pub fn Dart.reversed(self) -> Dart { Dart { edge: @edge, is_backward: not @is_backward } }
+pub fn Dart.reversed(self) -> Dart {
+  claim result.edge == @edge and result != self
+
+  Dart { edge: @edge, is_backward: not @is_backward }
+}
 
 // Numbers the darts from 0 with no gaps, for a list that has an item for each.
 pub fn Dart.index(self) -> Int { 2 * @edge + Int(@is_backward) }

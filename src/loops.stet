@@ -53,6 +53,8 @@ pub spec fn Surface.is_fault_of_loop(self, reason: LoopError, darts: [Dart]) -> 
 pub fn Surface.check_loop(self, darts: [Dart]) fails LoopError {
   claim succeeds == @is_simple_loop(darts)
   claim if fails LoopError(reason) { @is_fault_of_loop(reason, darts) }
+  claim never panics
+  claim terminates
 
   if darts.is_empty() { fail :empty }
   if darts.first_where(dart => not @has(dart)) is some(dart) { fail :unknown_edge(dart.edge) }
@@ -144,6 +146,8 @@ pub fn Surface.loop_through(self, nodes: [Int]) -> List<Dart> fails RouteError |
   }
 
   claim if fails RouteError(reason) { @is_fault_of_route(reason, nodes) }
+  claim never panics
+  claim terminates
   claim if fails LoopError(reason) {
     match reason {
       :empty => nodes.size == 0

@@ -201,12 +201,14 @@ fn Rings.trace_face(self, start: Dart) -> List<Dart> {
     invariant face.size > 0 and face[0] == start and @is_walk(face)
     invariant next == @turn(face[face.size - 1])
     invariant face.all_distinct(dart => dart)
+    decreases 2 * @edge_count - face.size
 
     // No two darts lead to the same one, so the first to come up again is the start.
     prove every i in 1..face.size { face[i] != next } by {
       turn_is_one_to_one(self, face[i - 1], face[face.size - 1])
     }
 
+    proof pigeonhole_in_range(face + [next], dart => dart.index(), 0, 2 * @edge_count)
     face.push(next)
     next = @turn(next)
   }

@@ -5,6 +5,8 @@ part of surfaces
 pub fn Surface.is_separating(self, darts: [Dart]) -> Bool fails LoopError {
   claim succeeds == @is_simple_loop(darts)
   claim if fails LoopError(reason) { @is_fault_of_loop(reason, darts) }
+  claim never panics
+  claim terminates
 
   // It makes no difference where along the loop the two faces are.
   claim if succeeds {

@@ -133,6 +133,8 @@ fn TreePair.up(self, node: Size) -> Dart {
 // separates, and nor do they all together. They may share edges, and needn't be the shortest.
 pub fn Surface.handle_loops(self) -> List<List<Dart>> {
   claim result.size == 2 * @handle_count()
+  claim never panics
+  claim terminates
   claim every darts in result {
     @is_simple_loop(darts)
       and any dart in darts { @can_join(@right_face(dart), @left_face(dart), darts) }
