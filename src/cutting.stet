@@ -55,6 +55,10 @@ pub spec fn Piece.is_true_to(self, whole: Surface) -> Bool {
     }
 }
 
+spec fn Surface.is_bare_face(self, face: Size) -> Bool {
+  face < @face_count() and @boundary(face).size == 0
+}
+
 // A dart leaves the node that it did. Unless it's on a cap, it has the same face and next dart.
 spec fn Piece.keeps_dart(self, whole: Surface, dart: Dart) -> Bool {
   require @surface.has(dart), @edges.size == @surface.edge_count()
@@ -79,7 +83,6 @@ pub fn Surface.split(self) -> List<Piece> {
   claim @is_shared_among(result, [])
   claim terminates
 
-  proof other_nodes_are_in_order(self, [])
   @pieces(@nodes, [])
 }
 

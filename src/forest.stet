@@ -83,7 +83,6 @@ fn Forest.grow_tree(edit self, rings: Rings, is_blocked: [Bool], edit is_seen: [
   is_seen[root] = true
   var queue: List<Size> = [root], next = 0
   while next < queue.size {
-    invariant queue.size + is_seen.count(seen => not seen) <= is_seen.size
     decreases queue.size - next + is_seen.count(seen => not seen)
 
     @add_children(rings, is_blocked, edit is_seen, edit queue, next)

@@ -86,6 +86,8 @@ pub fn Rings.of(take lists: List<List<Dart>>) -> Rings fails OrderError {
 
   if is_placed.find(false) is some(index) {
     proof only_one_is_false(is_placed, index, Dart.at_index(index).reversed().index())
+
+    // At most one dart is left over, so this edge's other dart was listed.
     prove is_listed(lists, Dart.at_index(index).reversed())
     fail :missing(Dart.at_index(index))
   }
@@ -174,13 +176,9 @@ pub fn Rings.trace_faces(self) -> Rings {
     if is_placed[index] { continue }
     face = @trace_face(Dart.at_index(index))
     proof none_is_placed(self, faces, places, is_placed, face, 0)
-    spec placed_earlier = is_placed
     faces.push(face)
     for at, dart in faces[faces.size - 1] {
       invariant are_placed_before(faces, places, is_placed, faces.size - 1, at)
-      invariant every i in 0..is_placed.size {
-        if placed_earlier[i] { is_placed[i] }
-      }
 
       is_placed[dart.index()] = true
       places[dart.index()] = Place { ring: faces.size - 1, at }

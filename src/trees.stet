@@ -58,11 +58,6 @@ fn give_role(forest: Forest, edit roles: [EdgeRole], role: EdgeRole) {
       if forest.visits[later].up is some(up) { roles[up.edge] == :leftover }
     }
 
-    invariant every counted: EdgeRole {
-      roles.count(each => each == counted) - (old roles).count(each => each == counted)
-        == change_in_count(counted, role, forest.visits[..at].count(each => each.up is not none))
-    }
-
     if visit.up is some(up) { roles[up.edge] = role }
   }
 }
@@ -85,7 +80,6 @@ pub fn TreePair.edges(self, role: EdgeRole) -> List<Int> {
 
   var edges = List<Int>()
   for edge, each in @roles {
-    invariant edges.size == @roles[..edge].count(earlier => earlier == role)
     invariant every earlier in edges { earlier < edge }
 
     if each == role { edges.push(edge) }
@@ -151,9 +145,7 @@ pub fn Surface.handle_loops(self) -> List<List<Dart>> {
   pair = @tree_pair()
   leftover = pair.edges(:leftover)
   var loops = List<List<Dart>>()
-  for at, edge in leftover {
-    invariant loops.size == at and every i, darts in loops { pair.is_loop_of(darts, leftover[i]) }
-
+  for edge in leftover {
     darts = pair.loop_of(edge)
     proof dual_tree_goes_around(pair, Dart.forward(edge), darts)
     loops.push(darts)

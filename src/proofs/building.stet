@@ -57,12 +57,4 @@ proof fn darts_lead_to_neighbors(surface: Surface, links: [Link], neighbors: [Li
   }
 
   claim surface.has_neighbors(neighbors)
-
-  prove every dart: Dart {
-    if surface.has(dart) {
-      dart.edge < links.size
-        and surface.tail(dart)
-          == if dart.is_backward { links[dart.edge].neighbor } else { links[dart.edge].node }
-    }
-  }
 }

@@ -121,8 +121,5 @@ proof fn face_is_in_one_tree(nodes: Rings, faces: Rings, forest: Forest, face: S
     == forest.visits[nodes.ring_of(faces.lists[face][0])].tree
   decreases at
 
-  if at > 0 {
-    face_is_in_one_tree(nodes, faces, forest, face, at - 1)
-    prove faces.lists[face][at] == faces.after(faces.lists[face][at - 1])
-  }
+  if at > 0 { face_is_in_one_tree(nodes, faces, forest, face, at - 1) }
 }

@@ -33,6 +33,7 @@ pub proof fn a_circle_cannot_change_once(labels: [Int], at: Int) {
 
   claim labels[at] == labels[if at + 1 < labels.size { at + 1 } else { 0 }]
 
+  // The other way around the circle is a run up to this label, and a run after it.
   a_run_has_one_label(labels, 0, at)
   if at + 1 < labels.size { a_run_has_one_label(labels, at + 1, labels.size - 1) }
 }

@@ -31,10 +31,6 @@ spec fn Surface.is_on_right(self, seam: [Dart], source: FaceSource, dart: Dart) 
   }
 }
 
-spec fn Surface.is_bare_face(self, face: Size) -> Bool {
-  face < @face_count() and @boundary(face).size == 0
-}
-
 // Whether these are the faces with no darts that are below some number, once each.
 spec fn Surface.are_bare_faces_below(self, faces: [Size], limit: Int) -> Bool {
   require 0 <= limit <= @face_count()
@@ -165,8 +161,6 @@ proof fn opened_dart_is_followed(whole: Surface, seam: [Dart], opened: Rings, da
   require whole.opens_into(seam, opened), dart.edge < opened.edge_count
   claim whole.may_follow(seam, dart, opened.after(dart))
   claim whole.closed_node(seam, opened.ring_of(dart)) == whole.tail(whole.closed(seam, dart))
-
-  prove opened.lists[opened.ring_of(dart)][opened.position_of(dart)] == dart
 }
 
 // A step around a face of a piece stays on a cap, or is a step around a face of the original.
@@ -198,7 +192,6 @@ proof fn source_is_on_right(
 
   if piece.faces.position_of(dart) > 0 {
     previous = piece.boundary(piece.right_face(dart))[piece.faces.position_of(dart) - 1]
-    prove piece.next_in_face(previous) == dart
     source_is_on_right(whole, seam, edges, piece, source, previous)
     step_is_kept(whole, seam, edges, piece, previous)
   }
@@ -271,7 +264,6 @@ proof fn face_goes_with_anchor(
     home = piece.surface.right_face(dart)
     source_is_on_right(whole, seam, edges, piece.surface, piece.faces[home], dart)
     is_listed_once(piece.faces, home, :original(face))
-    is_listed_once(edges, edge, anchor.edge)
   }
 }
 
@@ -296,9 +288,6 @@ proof fn piece_is_true(
 
   edges = component.edges
   piece_is_laid_over(whole, seam, opened, component, piece.surface)
-  prove every dart: Dart {
-    if piece.surface.has(dart) { piece.was(dart) == whole.closed(seam, lifted(edges, dart)) }
-  }
 
   prove every dart: Dart {
     if piece.surface.has(dart) { piece.keeps_dart(whole, dart) }
@@ -336,7 +325,5 @@ proof fn face_is_in_one_piece(
     face_goes_with_anchor(whole, seam, components[at].edges, piece, face)
   }
 
-  prove pieces.map(piece => piece.faces.count_of(:original(face)))
-    == components.map(each => each.edges.count_of(edge))
   prove components.sum(each => each.edges.count_of(edge)) == 1
 }

@@ -122,8 +122,6 @@ proof fn other_nodes_are_in_order(surface: Surface, seam: [Dart]) {
     if not surface.passes(seam, node) {
       surface.is_opened_order(seam, surface.darts_at(node), node)
     }
-  } by {
-    prove every dart in surface.darts_at(node) { not uses_edge(seam, dart.edge) }
   }
 }
 
@@ -255,9 +253,6 @@ proof fn pieces_share_the_surface(
     merged_lists_add_counts(components, each => each.nodes, pieces, each => each.nodes, node, twin)
     prove components.sum(each => each.nodes.count_of(node)) == 1
     prove components.sum(each => each.nodes.count_of(twin)) == Int(twin < opened.lists.size)
-    prove node_copies(pieces, node)
-      == components.sum(each => each.nodes.count_of(node))
-        + components.sum(each => each.nodes.count_of(twin))
   }
 
   prove every edge in 0..surface.edge_count() {
@@ -266,10 +261,6 @@ proof fn pieces_share_the_surface(
     twin = surface.edge_count() + (seam.find_where(dart => dart.edge == edge) else seam.size)
     prove uses_edge(seam, edge) == (twin < opened.edge_count)
     merged_lists_add_counts(components, each => each.edges, pieces, each => each.edges, edge, twin)
-    prove components.sum(each => each.edges.count_of(edge)) == 1
     prove components.sum(each => each.edges.count_of(twin)) == Int(twin < opened.edge_count)
-    prove edge_copies(pieces, edge)
-      == components.sum(each => each.edges.count_of(edge))
-        + components.sum(each => each.edges.count_of(twin))
   }
 }

@@ -37,11 +37,8 @@ proof fn swapping_neighbors_flips_parity(numbers: [Int], at: Int) {
   swapped = numbers.swapped(at - 1, at)
   if at < last {
     swapping_neighbors_flips_parity(numbers[..last], at)
-    prove swapped[..last] == numbers[..last].swapped(at - 1, at)
   } else {
     prove swapped[..last][..last - 1] == numbers[..last][..last - 1]
-    unfold inversions(numbers) 2
-    unfold inversions(swapped) 2
   }
 }
 
@@ -55,6 +52,8 @@ proof fn swapping_flips_parity(numbers: [Int], i: Int, j: Int) {
     nearer = numbers.swapped(j - 1, j)
     swapping_flips_parity(nearer, i, j - 1)
     swapping_neighbors_flips_parity(nearer.swapped(i, j - 1), j)
+
+    // The swap is three shorter ones, and each of those flips the parity.
     prove nearer.swapped(i, j - 1).swapped(j - 1, j) == numbers.swapped(i, j)
   }
 }

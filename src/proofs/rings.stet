@@ -67,9 +67,6 @@ proof fn only_one_is_false(flags: [Bool], a: Int, b: Int) {
   require 0 <= a < flags.size, 0 <= b < flags.size, a != b
   require flags.count(flag => flag) >= flags.size - 1
   claim flags[a] or flags[b]
-
-  count_with(flags, a, true, flag => flag)
-  count_range(flags.with_item_at(a, true), flag => not flag)
 }
 
 proof fn one_is_left_out(listed: Set<Dart>) {
@@ -78,9 +75,6 @@ proof fn one_is_left_out(listed: Set<Dart>) {
 
   if listed.has(Dart.at_index(listed.size)) {
     indexes = listed.keys().map(dart => dart.index())
-    prove every index in 0..=listed.size { indexes.has(index) } by {
-      prove listed.keys().has(Dart.at_index(index))
-    }
 
     pigeonhole(range_list(0, listed.size + 1), index => index, indexes)
   }

@@ -45,7 +45,6 @@ proof fn roots_are_one_in_each_part(surface: Surface) {
   )
   choice = Choice { nodes: forest.roots }
   prove every node, visit in forest.visits { surface.can_reach(choice.nodes[visit.tree], node) }
-  prove surface.has_one_in_each_part(choice.nodes)
 }
 
 // The journey along a tree, which climbs from whichever end is deeper.
