@@ -13,6 +13,7 @@
 4. The count of handles is right, and I get two independent loops for each handle, none of which separates.
 5. A cut loses nothing: every face is in exactly one piece, and only the loop's nodes and edges are doubled.
 6. An order or a loop that makes no sense is refused with the reason, and one that makes sense never is.
+7. A call takes time in proportion to the graph, its arguments and its result, at most, even when it refuses.
 
 ## Other rules that a user would notice
 - Faces are numbered in order of their lowest darts, with forward before backward, and a boundary starts at that dart. A dual keeps the original's lists instead.

@@ -56,20 +56,39 @@ A piece has a `surface`, and lists of what its `nodes`, `edges` and `faces` were
 
 A bad order or loop is a failure that says what's wrong. Asking about a node, face or dart that doesn't exist is a panic, as a bad index is, and `has(dart)` tests for that.
 
-The counts, lookups and `dual()` take constant time. The other calls take time in proportion to the graph and their results, at most. On a board of a million nodes, building and cutting each took under a second.
+The counts, lookups and `dual()` take constant time. The other calls take time in proportion to the graph, their arguments and their results, at most, even when they refuse. On a board of a million nodes, building and cutting each took under a second.
 
 ## What's proved
-These hold for every call that returns. They're stated in src/laws.stet, and on the calls themselves.
-- Each side of every edge is in exactly one face, once, and the faces follow the order at the nodes. That goes for duals and pieces too. `from_darts` keeps the order that it's given.
+These hold for every call that returns. They're stated in src/laws.stet and on the calls themselves, and src/proofs/ has the reasons.
+
+**Faces and the dual**
+- Each side of every edge is in exactly one face, once, and the faces follow the order at the nodes. There are as many faces with no boundary as nodes with no edges. That goes for duals and pieces too.
 - The dual has a node for each face, and each of its edges joins the faces on the original edge's two sides. Taking the dual twice gives back the original, with the same numbers.
+
+**Counts and handles**
+- `component_count()` is the number of parts that no path of edges joins. `handle_count()` meets Euler's formula exactly: nodes − edges + faces = 2 × components − 2 × handles.
+- There are two handle loops for each handle, and each is simple. They're independent: each has an edge that the others don't, and even all of them together separate no two faces.
+- A tree pair's trees have an edge for each node and each face, less one for each component, and two edges are left over for each handle.
+
+**Loops and cuts**
 - A simple loop is called separating exactly when the faces on its two sides can't be joined without crossing it, wherever along the loop those faces are. A simple loop around one face is always called separating.
-- Each handle loop is simple, and doesn't separate.
-- `check_loop`, `is_separating` and `cut` refuse a list of darts exactly when it isn't a simple loop.
+- After a cut or a split, each face is in exactly one piece, once, with its darts in the same circular order. Each node and edge is there once, or twice if it's on the loop, and each edge has the ends that it had. The proof doesn't say how many pieces or caps there are, or what order they're in.
+
+**Building and refusing**
+- The three builders keep the order that they're given.
+- `from_darts` and `from_neighbors` refuse exactly the lists that have a fault. `check_loop`, `is_separating` and `cut` refuse exactly the darts that aren't a simple loop. The reason is always true, down to the node, edge or position that it names.
+- `loop_through` returns a simple loop through your nodes, and never chooses among parallel edges. If it refuses, its reason is true.
+
+It's also proved that the builders, `cut` and `split` can't run forever. Nor can `tree_pair`, `handle_loops`, `check_loop`, `loop_through` or `is_separating`. Those five and `handle_count` can't panic either, unless memory runs out.
+
+## What's checked on every call
+`from_neighbors`, `cut` and `split` rearrange darts, and then check that none was lost or repeated. They'd panic if one was. The proofs above rely on that check, and it's only tested that it never fails.
 
 ## What's only tested
-Most of these are tested on generated graphs, against a slow model that uses linear algebra.
-- The counts of components and handles are right, and a node with no edges has one face.
-- The two trees span the graph and its dual. There are two handle loops for each handle, and they're independent.
-- A cut keeps every face, doubles only the loop, and either adds a piece or takes away a handle.
-- `from_neighbors` and `from_edges` keep your order. The three builders and `loop_through` refuse only what they should.
-- No call panics or runs forever on good input. Where a builder or a cut rearranges darts, it's checked on every call that none was lost or repeated.
+Most of these are tested on generated graphs of up to 40 nodes, against slow models, and the refusals on every small input.
+- Each piece is connected, a cap closes each rim, and a cut either adds a piece or takes away a handle.
+- The order of the pieces, and how faces, edges and a piece's parts are numbered and directed.
+- The edges that `tree_pair()` reports span the graph and its dual, breadth first.
+- `from_edges` refuses only what it should, for a true reason. The wording of each refusal.
+- The other calls don't panic on good input.
+- The times. test/large.stet runs the calls on awkward graphs of 100,000 nodes, with long bad inputs too, and fails if one takes 250 times as long as filling a map of that size. That catches a quadratic step on those shapes, but not a small slowdown.
