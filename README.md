@@ -85,7 +85,7 @@ It's also proved that the builders, `cut` and `split` can't run forever. Nor can
 `from_neighbors`, `cut` and `split` rearrange darts, and then check that none was lost or repeated. They'd panic if one was. The proofs above rely on that check, and it's only tested that it never fails.
 
 ## What's only tested
-Most of these are tested on generated graphs of up to 40 nodes, against slow models, and the refusals on every small input.
+Most of these are tested on generated graphs of up to 40 nodes, against slow models, and the builders on every small input.
 - Each piece is connected, a cap closes each rim, and a cut either adds a piece or takes away a handle.
 - The order of the pieces, and how faces, edges and a piece's parts are numbered and directed.
 - The edges that `tree_pair()` reports span the graph and its dual, breadth first.
