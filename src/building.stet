@@ -1,6 +1,22 @@
 // Ways to give the order at each node without naming darts.
 part of surfaces
 
+// Whether what a refusal says about these lists of edge numbers is true. An edge's first listing is
+// its forward dart, and any later one is its backward dart.
+pub spec fn is_fault_of_edges(reason: OrderError, orders: [List<Int>]) -> Bool {
+  match reason {
+    :negative_edge(number) => number < 0 and listings(orders, number) > 0
+    :repeated(dart) => dart.is_backward and listings(orders, dart.edge) > 2
+    :missing(dart) => listings(orders, dart.edge) <= Int(dart.is_backward) and any order in orders {
+      any number in order { number >= dart.edge }
+    }
+  }
+}
+
+spec fn listings(orders: [List<Int>], number: Int) -> Int {
+  orders.sum(order => order.count_of(number))
+}
+
 // Takes, for each node, the numbers of its edges in counterclockwise order. The edges have to be
 // numbered from 0 with no gaps, and each listed twice. An edge runs forward from where it's first
 // listed.
@@ -10,6 +26,7 @@ pub fn Surface.from_edges(orders: [List<Int>]) -> Surface fails OrderError {
       and every node, order in orders { result.darts_at(node).map(dart => Int(dart.edge)) == order }
   }
 
+  claim if fails OrderError(reason) { is_fault_of_edges(reason, orders) }
   claim terminates
 
   var seen = Set<Size>()
