@@ -43,6 +43,7 @@ pub fn Surface.from_darts(take orders: List<List<Dart>>) -> Surface fails OrderE
 
   claim fails == any reason: OrderError { reason.is_true_of(old orders) }
   claim if fails OrderError(reason) { reason.is_true_of(old orders) }
+  claim if fails OrderError(reason) { reason.is_below_largest_edge() }
   claim terminates
 
   nodes = Rings.of(orders)

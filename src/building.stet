@@ -29,19 +29,37 @@ pub fn Surface.from_edges(orders: [List<Int>]) -> Surface fails OrderError {
   claim if fails OrderError(reason) { is_fault_of_edges(reason, orders) }
   claim terminates
 
-  var seen = Set<Size>()
-  Surface.from_darts(orders.map(order => darts_for(order, edit seen)))
+  var seen = Set<Size>(), darts = List<List<Dart>>()
+  for node, order in orders {
+    invariant are_darts_for(darts, orders[..node]) and are_edges_seen(seen, orders[..node])
+
+    darts.push(darts_for(order, edit seen))
+  }
+
+  proof faults_of_darts_are_of_edges(darts, orders)
+  Surface.from_darts(darts)
 }
 
 fn darts_for(numbers: [Int], edit seen: Set<Size>) -> List<Dart> fails OrderError {
-  claim if succeeds { result.map(dart => Int(dart.edge)) == numbers }
+  claim if succeeds { are_next_darts(result, numbers, old seen, seen) }
+  claim if fails OrderError(reason) {
+    reason is :negative_edge(number) and number < 0 and numbers.has(number)
+  }
 
-  numbers.map(number => {
-    edge = Size.of(number) else fail OrderError.negative_edge(number)
-    is_backward = seen.has(edge)
+  var darts = List<Dart>()
+  for at, number in numbers {
+    invariant are_next_darts(darts, numbers[..at], old seen, seen)
+
+    if number < 0 { fail OrderError.negative_edge(number) }
+
+    // A number that's too large for a dart leaves a gap, and so does the largest one that fits.
+    // from_darts names a dart in that gap, so the caller never sees the stand-in.
+    edge = min(number, Size.largest())
+    darts.push(Dart { edge, is_backward: seen.has(edge) })
     seen.add(edge)
-    Dart { edge, is_backward }
-  })
+  }
+
+  darts
 }
 
 pub data Link { node: Int, neighbor: Int }

@@ -28,6 +28,14 @@ pub spec fn OrderError.is_true_of(self, lists: [List<Dart>]) -> Bool {
   }
 }
 
+// from_edges gives the largest edge to any number that's larger, so a refusal mustn't name it.
+pub spec fn OrderError.is_below_largest_edge(self) -> Bool {
+  match self {
+    :missing(dart) | :repeated(dart) => dart.edge < Size.largest()
+    :negative_edge(_) => true
+  }
+}
+
 spec fn is_listed(lists: [List<Dart>], dart: Dart) -> Bool {
   any list in lists { list.has(dart) }
 }
@@ -65,6 +73,7 @@ pub fn Rings.of(take lists: List<List<Dart>>) -> Rings fails OrderError {
   }
 
   claim if fails OrderError(reason) { reason.is_true_of(old lists) }
+  claim if fails OrderError(reason) { reason.is_below_largest_edge() }
 
   edge_count = lists.sum(list => list.size).ceil_div(2)
   var places = List.filled(2 * edge_count, Place { ring: 0, at: 0 })

@@ -1,5 +1,53 @@
 part of surfaces
 
+// Whether each dart has its number as its edge, or else the largest edge if that's too large.
+spec fn has_edges(darts: [Dart], numbers: [Int]) -> Bool {
+  darts.size == numbers.size
+    and every at, dart in darts { dart.edge == min(numbers[at], Size.largest()) }
+}
+
+// How many of an edge's listings are this dart, if only the first is forward.
+spec fn share_of(dart: Dart, times: Int) -> Int {
+  if dart.is_backward { max(times - 1, 0) } else { min(times, 1) }
+}
+
+// Whether these are one node's darts, given the edges that were seen before it and after it.
+spec fn are_next_darts(darts: [Dart], numbers: [Int], before: Set<Size>, after: Set<Size>) -> Bool {
+  has_edges(darts, numbers)
+    and (every edge in 0..Size.largest() {
+      after.has(edge) == (before.has(edge) or numbers.count_of(edge) > 0)
+    })
+    and every dart: Dart {
+      if dart.edge < Size.largest() {
+        darts.count_of(dart) + share_of(dart, Int(before.has(dart.edge)))
+          == share_of(dart, Int(before.has(dart.edge)) + numbers.count_of(dart.edge))
+      }
+    }
+}
+
+spec fn are_edges_seen(seen: Set<Size>, orders: [List<Int>]) -> Bool {
+  every edge in 0..Size.largest() { seen.has(edge) == (listings(orders, edge) > 0) }
+}
+
+spec fn are_darts_for(darts: [List<Dart>], orders: [List<Int>]) -> Bool {
+  darts.size == orders.size
+    and (every node, order in darts { has_edges(order, orders[node]) })
+    and every dart: Dart {
+      if dart.edge < Size.largest() {
+        darts.sum(order => order.count_of(dart)) == share_of(dart, listings(orders, dart.edge))
+      }
+    }
+}
+
+proof fn faults_of_darts_are_of_edges(darts: [List<Dart>], orders: [List<Int>]) {
+  require are_darts_for(darts, orders)
+  claim every reason: OrderError {
+    if reason.is_true_of(darts) and reason.is_below_largest_edge() {
+      is_fault_of_edges(reason, orders)
+    }
+  }
+}
+
 // How often a link is listed before `neighbors[node][at]`.
 spec fn times_before(neighbors: [List<Int>], link: Link, node: Int, at: Int) -> Int {
   require at == 0 or (0 <= node < neighbors.size and 0 <= at <= neighbors[node].size)
