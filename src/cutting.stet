@@ -8,9 +8,9 @@ pub type FaceSource = original(Size) | left_cap | right_cap
 pub data Piece { surface: Surface, nodes: List<Int>, edges: List<Int>, faces: List<FaceSource> }
 
 // Whether the pieces have each face once, and each node and edge once, or twice if it's on the
-// loop.
+// loop, and have come apart along the loop and nowhere else.
 pub spec fn Surface.is_shared_among(self, pieces: [Piece], darts: [Dart]) -> Bool {
-  (every piece in pieces { piece.is_true_to(self) })
+  (every piece in pieces { piece.is_true_to(self) and piece.is_capped_along(darts) })
     and (every face in 0..@face_count() { face_copies(pieces, face) == 1 })
     and (every node in 0..@node_count() {
       node_copies(pieces, node) == 1 + Int(@passes(darts, node))
@@ -53,6 +53,25 @@ pub spec fn Piece.is_true_to(self, whole: Surface) -> Bool {
     and every dart: Dart {
       if @surface.has(dart) { @keeps_dart(whole, dart) }
     }
+}
+
+// Whether each copy of a loop's edge has a cap on just one side, and no other edge has any. So no
+// two faces still meet across the loop.
+pub spec fn Piece.is_capped_along(self, darts: [Dart]) -> Bool {
+  require @edges.size == @surface.edge_count(), @faces.size == @surface.face_count()
+
+  every dart: Dart {
+    if @surface.has(dart) {
+      Int(@is_cap(@surface.left_face(dart))) + Int(@is_cap(@surface.right_face(dart)))
+        == Int(uses_edge(darts, @edges[dart.edge]))
+    }
+  }
+}
+
+spec fn Piece.is_cap(self, face: Size) -> Bool {
+  require face < @faces.size
+
+  @faces[face] is :left_cap | :right_cap
 }
 
 spec fn Surface.is_bare_face(self, face: Size) -> Bool {

@@ -304,6 +304,30 @@ proof fn piece_is_true(
   }
 }
 
+proof fn piece_is_capped(
+  whole: Surface,
+  seam: [Dart],
+  opened: Rings,
+  component: Component,
+  piece: Piece,
+) {
+  require whole.opens_into(seam, opened), component.is_taken_from(opened)
+  require whole.makes_piece(seam, component, piece)
+  claim piece.is_capped_along(seam)
+
+  edges = component.edges
+  piece_is_laid_over(whole, seam, opened, component, piece.surface)
+
+  prove every dart: Dart {
+    if piece.surface.has(dart) {
+      piece.is_cap(piece.surface.right_face(dart)) == whole.is_on_cap(seam, lifted(edges, dart))
+    }
+  } by {
+    source = piece.faces[piece.surface.right_face(dart)]
+    source_is_on_right(whole, seam, edges, piece.surface, source, dart)
+  }
+}
+
 proof fn face_is_in_one_piece(
   whole: Surface,
   seam: [Dart],

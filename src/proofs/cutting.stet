@@ -238,6 +238,10 @@ proof fn pieces_share_the_surface(
     piece_is_true(surface, seam, opened, components[at], piece)
   }
 
+  prove every at, piece in pieces { piece.is_capped_along(seam) } by {
+    piece_is_capped(surface, seam, opened, components[at], piece)
+  }
+
   prove every face in 0..surface.face_count() { face_copies(pieces, face) == 1 } by {
     if not surface.is_bare_face(face) {
       face_is_in_one_piece(surface, seam, opened, components, pieces, face)
