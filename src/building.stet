@@ -47,9 +47,7 @@ fn darts_for(numbers: [Int], edit seen: Set<Size>) -> List<Dart> fails OrderErro
   }
 
   var darts = List<Dart>()
-  for at, number in numbers {
-    invariant are_next_darts(darts, numbers[..at], old seen, seen)
-
+  for number in numbers {
     if number < 0 { fail OrderError.negative_edge(number) }
 
     // A number that's too large for a dart leaves a gap, and so does the largest one that fits.

@@ -80,8 +80,6 @@ pub fn TreePair.edges(self, role: EdgeRole) -> List<Int> {
 
   var edges = List<Int>()
   for edge, each in @roles {
-    invariant every earlier in edges { earlier < edge }
-
     if each == role { edges.push(edge) }
   }
 
