@@ -47,8 +47,8 @@ Self-loops, parallel edges, nodes with no edges and graphs in several parts all 
 | `loop_through(nodes)` | Turns a list of nodes into a simple loop. |
 | `check_loop(darts)` | Fails with the reason, unless the darts are a simple loop. |
 | `is_separating(darts)` | Says whether a simple loop encloses something. |
-| `handle_loops()` | Returns two simple loops for each handle. They needn't be the shortest. |
-| `tree_pair()` | Returns the spanning trees behind those loops, with `role(edge)`, `edges(role)` and `loop_of(edge)`. A role is `:tree`, `:dual_tree` or `:leftover`. |
+| `handle_loops()` | Returns two simple loops for each handle. They needn't be the shortest, and can be very long. |
+| `tree_pair()` | Returns the spanning trees behind those loops, with `role(edge)`, `edges(role)` and `loop_of(edge)`. A role is `:tree`, `:dual_tree` or `:leftover`. `loop_of` returns the loop that an edge makes with the tree, and panics if the edge's role is `:tree`. |
 | `cut(darts)` | Cuts along a simple loop, and returns the pieces, with the one on its left first. |
 | `split()` | Returns a piece for each connected part, with no cut. |
 
@@ -57,6 +57,8 @@ A piece has a `surface`, and lists of what its `nodes`, `edges` and `faces` were
 A bad order or loop is a failure that says what's wrong. Asking about a node, face or dart that doesn't exist is a panic, as a bad index is, and `has(dart)` tests for that.
 
 The counts, lookups and `dual()` take constant time. The other calls take time in proportion to the graph, their arguments and their results, at most, even when they refuse. On a board of a million nodes, building and cutting each took under a second.
+
+With many handles, the result of `handle_loops()` can grow as the square of the graph. On a twisted ladder of 20,000 nodes, it had 100 million darts and took 0.9 GB. To get those loops one at a time, keep a `tree_pair()`, and call `loop_of` on each of its `edges(:leftover)`.
 
 ## What's proved
 These hold for every call that returns. They're stated in src/laws.stet and on the calls themselves, and src/proofs/ has the reasons.
@@ -68,15 +70,16 @@ These hold for every call that returns. They're stated in src/laws.stet and on t
 **Counts and handles**
 - `component_count()` is the number of parts that no path of edges joins. `handle_count()` meets Euler's formula exactly: nodes − edges + faces = 2 × components − 2 × handles.
 - There are two handle loops for each handle, and each is simple. They're independent: each has an edge that the others don't, and even all of them together separate no two faces.
-- A tree pair's trees have an edge for each node and each face, less one for each component, and two edges are left over for each handle.
+- A tree pair has nodes − components edges in its tree, and faces − components in its dual tree. Two edges are left over for each handle.
 
 **Loops and cuts**
 - A simple loop is called separating exactly when the faces on its two sides can't be joined without crossing it, wherever along the loop those faces are. A simple loop around one face is always called separating.
-- After a cut or a split, each face is in exactly one piece, once, with its darts in the same circular order. Each node and edge is there once, or twice if it's on the loop, and each edge has the ends that it had. The proof doesn't say how many pieces or caps there are, or what order they're in.
+- After a cut or a split, each face is in exactly one piece, once, with its darts in the same circular order. Each node and edge is there once, or twice if it's on the loop, and each edge has the ends that it had.
+- A cut comes apart along the loop and nowhere else: each copy of the loop's edges has a cap on just one side, and no other edge has one. The proofs don't say how many pieces or caps there are, what order they're in, or which cap is the left one.
 
 **Building and refusing**
 - The three builders keep the order that they're given.
-- `from_darts` and `from_neighbors` refuse exactly the lists that have a fault. `check_loop`, `is_separating` and `cut` refuse exactly the darts that aren't a simple loop. The reason is always true, down to the node, edge or position that it names.
+- They refuse exactly the lists that have a fault. `check_loop`, `is_separating` and `cut` refuse exactly the darts that aren't a simple loop. The reason is always true, down to the node, edge or position that it names.
 - `loop_through` returns a simple loop through your nodes, and never chooses among parallel edges. If it refuses, its reason is true.
 
 It's also proved that the builders, `cut` and `split` can't run forever. Nor can `tree_pair`, `handle_loops`, `check_loop`, `loop_through` or `is_separating`. Those five and `handle_count` can't panic either, unless memory runs out.
@@ -86,9 +89,9 @@ It's also proved that the builders, `cut` and `split` can't run forever. Nor can
 
 ## What's only tested
 Most of these are tested on generated graphs of up to 40 nodes, against slow models, and the builders on every small input.
-- Each piece is connected, a cap closes each rim, and a cut either adds a piece or takes away a handle.
+- Each piece is connected, each rim has one cap with the right name, and a cut either adds a piece or takes away a handle.
 - The order of the pieces, and how faces, edges and a piece's parts are numbered and directed.
 - The edges that `tree_pair()` reports span the graph and its dual, breadth first.
-- `from_edges` refuses only what it should, for a true reason. The wording of each refusal.
+- The wording of each refusal.
 - The other calls don't panic on good input.
 - The times. test/large.stet runs the calls on awkward graphs of 100,000 nodes, with long bad inputs too, and fails if one takes 250 times as long as filling a map of that size. That catches a quadratic step on those shapes, but not a small slowdown.

@@ -122,7 +122,8 @@ fn TreePair.up(self, node: Size) -> Dart {
 }
 
 // Returns two simple loops for each handle, one through each leftover edge of the tree pair. None
-// separates, and nor do they all together. They may share edges, and needn't be the shortest.
+// separates, and nor do they all together. They may share edges, and needn't be the shortest, so
+// their total length can grow as the square of the graph.
 pub fn Surface.handle_loops(self) -> List<List<Dart>> {
   claim result.size == 2 * @handle_count()
   claim never panics
