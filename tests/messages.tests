@@ -1,4 +1,4 @@
-import surfaces { Dart, Link, LoopError, NeighborError, OrderError, RouteError }
+import surfaces { Dart, Link, LoopError, NeighborError, OrderError, RouteError, WallError }
 
 const link = Link { node: 1, neighbor: 2 }
 
@@ -22,4 +22,8 @@ test "a refusal of a loop says what's wrong, and where" {
   expect "{LoopError.gap_after(4)}" == "dart 4 of the loop doesn't arrive where the next one leaves"
   expect "{LoopError.repeated_node(4)}" == "the loop passes node 4 more than once"
   expect "{LoopError.repeated_edge(4)}" == "the loop uses edge 4 more than once"
+}
+
+test "a refusal of walls names the number" {
+  expect "{WallError.unknown_edge(-4)}" == "there's no edge -4"
 }

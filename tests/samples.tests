@@ -107,6 +107,32 @@ pub fn torus(width: Size, height: Size) -> Surface {
   }))
 }
 
+// The demo's board, whose edges are numbered as they're first listed.
+pub fn board(side: Size) -> Surface {
+  Surface.from_neighbors(List.filled_by(side * side, node => {
+    [(1, 0), (0, 1), (-1, 0), (0, -1)].map(((dx, dy)) => {
+      (node / side + dy).floor_mod(side) * side + (node + dx).floor_mod(side)
+    })
+  }))
+}
+
+// The edges of the loops through these lists of nodes.
+pub fn walls_through(surface: Surface, routes: [List<Int>]) -> List<Int> {
+  routes.flat_map(nodes => surface.loop_through(nodes).map(dart => Int(dart.edge)))
+}
+
+// Anything from no edges to all of them, in any order, and some of them twice.
+pub fn random_walls(surface: Surface, seed: u32) -> List<Int> {
+  var rng = random.new(seed), walls = List<Int>()
+  fifths = rng.below(6)
+  for edge in 0..surface.edge_count() {
+    if rng.below(5) < fifths { walls.grow_by(1 + rng.below(2), edge) }
+  }
+
+  rng.shuffle(edit walls)
+  walls
+}
+
 pub fn east(node: Size) -> Dart { Dart.forward(2 * node) }
 
 pub fn north(node: Size) -> Dart { Dart.forward(2 * node + 1) }
