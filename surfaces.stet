@@ -163,6 +163,25 @@ pub fn Surface.next_in_face(self, dart: Dart) -> Dart {
   @faces.after(dart)
 }
 
+// A face that touches each node. The nodes that have no edges are paired in order with the faces
+// that have none.
+fn Surface.faces_at_nodes(self) -> List<Size> {
+  var bare_faces = Deque<Size>()
+  for face, boundary in @faces.lists {
+    if boundary.is_empty() { bare_faces.push_back(face) }
+  }
+
+  var faces = List<Size>()
+  for order in @nodes.lists {
+    faces.push(match order.first() {
+      some(dart) => @right_face(dart)
+      none => bare_faces.pop_front() else panic("each bare node has a face")
+    })
+  }
+
+  faces
+}
+
 // Returns the graph that has a node for each face and a face for each node, with the same numbers.
 // Each dart crosses the original dart of that name, from its right to its left. This takes constant
 // time.

@@ -11,8 +11,10 @@ WallError is Shown {
   }
 }
 
-// Faces that can be joined without crossing a wall, lowest first.
-pub data Region { faces: List<Int> }
+// Faces that can be joined without crossing a wall, lowest first. A rim is a closed walk along the
+// walls, with the region on its right. It starts at its lowest dart, and the rims are in the order
+// of those darts. The handles are those that the region has once its rims are capped.
+pub data Region { faces: List<Int>, rims: List<List<Dart>>, handle_count: Size }
 
 // The regions that some walls make, in order of their lowest faces.
 pub type Regions { pub readonly list: List<Region>, forest: Forest }
@@ -26,12 +28,7 @@ pub fn Regions.region_of(self, face: Size) -> Size {
 
 // Takes edge numbers in any order, and counts one that's listed twice once. This takes linear time.
 pub fn Surface.regions(self, walls: [Int]) -> Regions fails WallError {
-  is_wall = @wall_marks(walls)
-  forest = Forest.avoiding(@faces, is_wall)
-  var list = List.filled(forest.roots.size, Region { faces: [] })
-  for face, visit in forest.visits { list[visit.tree].faces.push(face) }
-
-  Regions { list, forest }
+  @regions_within(@wall_marks(walls))
 }
 
 // Says of each edge whether it's a wall.
@@ -44,4 +41,67 @@ fn Surface.wall_marks(self, walls: [Int]) -> List<Bool> fails WallError {
   for edge in walls { is_wall[edge] = true }
 
   is_wall
+}
+
+fn Surface.regions_within(self, is_wall: [Bool]) -> Regions {
+  forest = Forest.avoiding(@faces, is_wall)
+  var list = List.filled(forest.roots.size, Region { faces: [], rims: [], handle_count: 0 })
+  for face, visit in forest.visits { list[visit.tree].faces.push(face) }
+
+  for rim in take @rims(is_wall) { list[forest.visits[@right_face(rim[0])].tree].rims.push(rim) }
+
+  // This is Euler's formula. A rim has as many nodes as edges, so it only counts for its cap.
+  for tree, surplus in @inland_surpluses(is_wall, forest) {
+    edit region = list[tree]
+    region.handle_count = 1 - (surplus + region.faces.size + region.rims.size) / 2
+  }
+
+  Regions { list, forest }
+}
+
+// For each region, the nodes that no wall touches, less the edges that aren't walls.
+fn Surface.inland_surpluses(self, is_wall: [Bool], regions: Forest) -> List<Int> {
+  var surpluses = List.filled(regions.roots.size, 0)
+  for node, face in @faces_at_nodes() {
+    if not @touches_wall(node, is_wall) { surpluses[regions.visits[face].tree] += 1 }
+  }
+
+  for edge in 0..@edge_count() {
+    if not is_wall[edge] {
+      surpluses[regions.visits[@right_face(Dart.forward(edge))].tree] -= 1
+    }
+  }
+
+  surpluses
+}
+
+fn Surface.touches_wall(self, node: Size, is_wall: [Bool]) -> Bool {
+  @darts_at(node).any(dart => is_wall[dart.edge])
+}
+
+// The rims of all the regions, in order of their lowest darts.
+fn Surface.rims(self, is_wall: [Bool]) -> List<List<Dart>> {
+  var rims = List<List<Dart>>(), is_traced = List.filled(2 * @edge_count(), false)
+  for index in 0..is_traced.size {
+    var dart = Dart.at_index(index), rim = List<Dart>()
+    if is_traced[index] or not is_wall[dart.edge] { continue }
+    while not is_traced[dart.index()] {
+      is_traced[dart.index()] = true
+      rim.push(dart)
+      dart = @next_wall(dart.reversed(), is_wall)
+    }
+
+    rims.push(rim)
+  }
+
+  rims
+}
+
+// The next wall counterclockwise from a wall's dart, which is itself at a loose end. Asking this
+// once of each wall's darts passes each other dart once at most.
+fn Surface.next_wall(self, dart: Dart, is_wall: [Bool]) -> Dart {
+  var next = @next_at_node(dart)
+  while not is_wall[next.edge] { next = @next_at_node(next) }
+
+  next
 }

@@ -60,3 +60,46 @@ pub fn regions(surface: Surface, wall: [Dart]) -> List<Int> {
 
   groups(surface.face_count(), links)
 }
+
+// The faces that the walls would have if there were no other edges, from their lowest darts.
+pub fn rims(surface: Surface, walls: [Int]) -> List<List<Dart>> {
+  edges = Set.of(walls).keys().sorted()
+  skeleton = Surface.from_darts(List.filled_by(surface.node_count(), node => {
+    surface.darts_at(node)
+      .filter_map(dart => edges.find(dart.edge).map(edge => Dart { ..dart, edge }))
+  }))
+
+  boundaries(skeleton)
+    .filter(darts => not darts.is_empty())
+    .map(darts => darts.map(dart => Dart { ..dart, edge: edges[dart.edge] }))
+}
+
+// Twice a region's handles. That's how many independent loops cross its edges from face to face,
+// less those that are sums of loops around its nodes and along its rims.
+pub fn free_loop_count_within(surface: Surface, walls: [Int], faces: [Int]) -> Int {
+  inland = List
+    .filled_by(surface.edge_count(), edge => Dart.forward(edge))
+    .filter(dart => not walls.has(dart.edge) and faces.has(surface.right_face(dart)))
+
+  // A loop that hugs a rim crosses each edge that leaves the rim's corners.
+  var trivial = List<List<Dart>>()
+  for rim in rims(surface, walls) {
+    var crossed = List<Dart>()
+    for dart in rim {
+      var next = surface.next_in_face(dart)
+      while not walls.has(next.edge) {
+        crossed.push(next)
+        next = surface.next_at_node(next)
+      }
+    }
+
+    if faces.has(surface.right_face(rim[0])) { trivial.push(crossed) }
+  }
+
+  for node in 0..surface.node_count() {
+    order = surface.darts_at(node)
+    if order.all(dart => inland.has(Dart.forward(dart.edge))) { trivial.push(copy order) }
+  }
+
+  inland.size - (faces.size - 1) - rank(surface.edge_count(), trivial)
+}
