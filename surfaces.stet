@@ -10,15 +10,16 @@ import ./src/darts
 import ./src/forest { Forest }
 import ./src/proofs/components { is_whole, roots_are_counted, trees_are_as_many }
 import ./src/proofs/counting {
-  a_circle_cannot_change_once, is_listed_once, merged_lists_add_counts,
+  a_circle_cannot_change_once, is_listed_once, is_renamed, renamed_lists_keep_counts,
 }
 import ./src/proofs/parity { euler_characteristic_is_even }
 import ./src/rings { Rings }
 
-part src/building, src/loops, src/separating, src/trees, src/cutting, src/regions
+part src/building, src/loops, src/separating, src/trees, src/opening, src/cutting, src/regions
 part src/proofs/building
 part src/proofs/separating
 part src/proofs/trees
+part src/proofs/opening
 part src/proofs/cutting
 part src/proofs/cut_faces
 
@@ -166,13 +167,26 @@ pub fn Surface.next_in_face(self, dart: Dart) -> Dart {
 // A face that touches each node. The nodes that have no edges are paired in order with the faces
 // that have none.
 fn Surface.faces_at_nodes(self) -> List<Size> {
+  claim @are_at_nodes(result, @node_count())
+  claim every face: Size {
+    if @is_bare_face(face) { result.count_of(face) == 1 }
+  }
+
+  claim never panics
+  claim terminates
+
   var bare_faces = Deque<Size>()
   for face, boundary in @faces.lists {
+    invariant @are_bare_faces_below(bare_faces.items(), face)
+
     if boundary.is_empty() { bare_faces.push_back(face) }
   }
 
   var faces = List<Size>()
-  for order in @nodes.lists {
+  for node, order in @nodes.lists {
+    invariant @are_at_nodes(faces, node) and @leaves_bare_faces(faces, bare_faces.items())
+    invariant bare_faces.size == @nodes.bare_count() - empty_count(@nodes.lists[..node])
+
     faces.push(match order.first() {
       some(dart) => @right_face(dart)
       none => bare_faces.pop_front() else panic("each bare node has a face")

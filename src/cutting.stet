@@ -102,7 +102,7 @@ pub fn Surface.split(self) -> List<Piece> {
   claim @is_shared_among(result, [])
   claim terminates
 
-  @pieces(@nodes, [])
+  @pieces_along([], @nodes)
 }
 
 // Cuts along a simple loop. If it separates, the piece on its left is first, and the one on its
@@ -115,7 +115,7 @@ pub fn Surface.cut(self, darts: [Dart]) -> List<Piece> fails LoopError {
   claim terminates
 
   @check_loop(darts)
-  var pieces = @pieces(@opened_along(darts), darts)
+  var pieces = @pieces_along(darts, Frozen.of(@opened_along(darts)))
   pieces.sort_by_int(piece => {
     if piece.faces.has(:left_cap) { 0 } else if piece.faces.has(:right_cap) { 1 } else { 2 }
   })
@@ -161,139 +161,24 @@ fn Surface.darts_between(self, first: Dart, last: Dart) -> List<Dart> {
   if from < to { copy order[from + 1..to] } else { order[from + 1..] + order[..to] }
 }
 
-// Takes apart the nodes of this surface, which have been opened along a seam unless that's empty.
-fn Surface.pieces(self, opened: Rings, seam: [Dart]) -> List<Piece> {
-  proved require @opens_into(seam, opened)
-  claim @is_shared_among(result, seam)
+// Takes apart the nodes of this surface, which have been opened along a loop unless that's empty.
+fn Surface.pieces_along(self, darts: [Dart], take rings: Frozen<Rings>) -> List<Piece> {
+  proved require @opens_into(darts, rings)
+  claim @is_shared_among(result, darts)
 
-  // The nodes that have no edges are paired in order with the faces that have none.
-  var bare_faces = Deque<Size>()
-  for face, boundary in @faces.lists {
-    invariant @are_bare_faces_below(bare_faces.items(), face)
-
-    if boundary.is_empty() { bare_faces.push_back(face) }
+  var caps = Map<Dart, FaceSource>()
+  for at, dart in darts {
+    caps[@left_copy(darts, at)] = :left_cap
+    caps[dart.reversed()] = :right_cap
   }
 
-  right_cap = Set.of(seam.map(dart => dart.reversed()))
-  components = components_of(opened)
-  spec all = components
-  var pieces = List<Piece>()
-  for at, component in take components {
-    invariant @makes_pieces(seam, all[..at], pieces)
-    invariant @leaves_bare_faces(pieces, bare_faces.items())
-    invariant bare_faces.size
-      == @nodes.bare_count() - all[..at].sum(each => empty_count(each.orders))
-
-    pieces.push(@piece(component, seam, right_cap, edit bare_faces))
-  }
-
-  proof pieces_share_the_surface(self, seam, opened, all, pieces)
-  pieces
-}
-
-fn Surface.piece(
-  self,
-  take component: Component,
-  seam: [Dart],
-  right_cap: Set<Dart>,
-  edit bare_faces: Deque<Size>,
-) -> Piece {
-  proved require @is_seam(seam)
-    and every dart: Dart { right_cap.has(dart) == seam.has(dart.reversed()) }
-  proved require every face in bare_faces.items() { @is_bare_face(face) }
-  proved require is_rising_below(component.nodes, @node_count() + seam.size)
-  proved require is_rising_below(component.edges, @edge_count() + seam.size)
-  claim @makes_piece(seam, old component, result)
-  claim @takes_bare_faces(result.faces, (old bare_faces).items(), bare_faces.items())
-  claim bare_faces.size == old bare_faces.size - empty_count(old component.orders)
-
-  Component { orders, nodes, edges } = take component
-  surface = Surface.from_darts(orders) catch _ { panic("a component has both ends of its edges") }
-  var faces = List<FaceSource>()
-  for at, boundary in surface.faces.lists {
-    invariant faces.size == at
-      and every face, source in faces { @labels_face(seam, edges, surface.boundary(face), source) }
-    invariant @takes_bare_faces(faces, (old bare_faces).items(), bare_faces.items())
-    invariant bare_faces.size == old bare_faces.size - empty_count(surface.faces.lists[..at])
-
-    faces.push(match boundary.first() {
-      some(dart) => @face_source(Dart { ..dart, edge: edges[dart.edge] }, seam, right_cap)
-      none => :original(bare_faces.pop_front() else panic("each bare node has a face"))
-    })
-  }
-
-  Piece {
-    surface,
-    nodes: nodes.map(node => if node < @node_count() {
-      node
-    } else {
-      @tail(seam[node - @node_count()])
-    }),
-    edges: edges.map(edge => if edge < @edge_count() {
-      edge
-    } else {
-      seam[edge - @edge_count()].edge
-    }),
-    faces,
-  }
-}
-
-// What's on the right of a dart, once the surface has been opened along a seam.
-fn Surface.face_source(self, dart: Dart, seam: [Dart], right_cap: Set<Dart>) -> FaceSource {
-  proved require @is_seam(seam) and @has_opened(seam, dart)
-  proved require right_cap.has(dart) == seam.has(dart.reversed())
-  claim @is_on_right(seam, result, dart)
-
-  if right_cap.has(dart) { return :right_cap }
-  if @has(dart) { return :original(@right_face(dart)) }
-  along = seam[dart.edge - @edge_count()]
-  if dart.is_backward == along.is_backward { :left_cap } else { :original(@left_face(along)) }
-}
-
-// A component's orders with its edges numbered afresh, and the numbers that it had before.
-data Component { orders: List<List<Dart>> = [], nodes: List<Int> = [], edges: List<Int> = [] }
-
-fn components_of(nodes: Rings) -> List<Component> {
-  claim are_components_of(result, nodes)
-
-  forest = Forest.of(nodes)
-  var components = List.filled(forest.roots.size, Component {}), new_edges = List<Size>()
-  for edge in 0..nodes.edge_count {
-    invariant new_edges.size == edge and are_edges_dealt(components, nodes, forest, new_edges)
-    invariant every each in components { each.nodes.size == 0 and each.orders.size == 0 }
-    invariant every number: Int {
-      components.sum(each => each.edges.count_of(number)) == Int(0 <= number < edge)
-    }
-
-    edit component = components[forest.visits[nodes.ring_of(Dart.forward(edge))].tree]
-    new_edges.push(component.edges.size)
-    component.edges.push(edge)
-  }
-
-  for node, order in nodes.lists {
-    invariant new_edges.size == nodes.edge_count
-      and are_edges_dealt(components, nodes, forest, new_edges)
-    invariant every each in components {
-      each.copies_orders(nodes) and is_rising_below(each.nodes, node)
-    }
-
-    invariant components.sum(each => empty_count(each.orders)) == empty_count(nodes.lists[..node])
-    invariant every earlier in 0..node {
-      components[forest.visits[earlier].tree].nodes.has(earlier)
-    }
-
-    invariant every number: Int {
-      components.sum(each => each.edges.count_of(number)) == Int(0 <= number < nodes.edge_count)
-    }
-
-    invariant every number: Int {
-      components.sum(each => each.nodes.count_of(number)) == Int(0 <= number < node)
-    }
-
-    edit component = components[forest.visits[node].tree]
-    component.nodes.push(node)
-    component.orders.push(order.map(dart => Dart { ..dart, edge: new_edges[dart.edge] }))
-  }
-
-  components
+  forest = Forest.of(rings)
+  @pieces(Opening {
+    rings,
+    nodes: List.filled_by(@node_count(), node => Int(node)) + darts.map(dart => Int(@tail(dart))),
+    edges: List.filled_by(@edge_count(), edge => Int(edge)) + darts.map(dart => Int(dart.edge)),
+    caps,
+    homes: forest.visits.map(visit => visit.tree),
+    piece_count: forest.roots.size,
+  })
 }

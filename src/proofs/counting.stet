@@ -46,45 +46,29 @@ proof fn a_run_has_one_label(labels: [Int], first: Int, last: Int) {
   if first < last { a_run_has_one_label(labels, first, last - 1) }
 }
 
-// If a number takes the place of its twin too, it's then listed as often as both were.
-pub proof fn merged_lists_add_counts<A: Exact, B: Exact>(
+// Whether each number in one list is replaced by its name in another.
+pub spec fn is_renamed(before: [Int], names: [Int], after: [Int]) -> Bool {
+  before.size == after.size
+    and every at, number in before { 0 <= number < names.size and after[at] == names[number] }
+}
+
+// If some lists have each number once between them, then after renaming they have each name as
+// often as it was given.
+pub proof fn renamed_lists_keep_counts<A: Exact, B: Exact>(
   before: [A],
   list_before: fn(A) -> [Int],
+  names: [Int],
   after: [B],
   list_after: fn(B) -> [Int],
-  number: Int,
-  twin: Int,
+  name: Int,
 ) {
-  require before.size == after.size, number != twin
-  require every at, item in before {
-    are_merged(list_before(item), list_after(after[at]), number, twin)
+  require before.size == after.size
+  require every at, item in before { is_renamed(list_before(item), names, list_after(after[at])) }
+  require every number in 0..names.size {
+    before.sum(item => list_before(item).count_of(number)) == 1
   }
 
-  claim after.sum(item => list_after(item).count_of(number))
-    == before.sum(item => list_before(item).count_of(number))
-      + before.sum(item => list_before(item).count_of(twin))
-  decreases before.size
-
-  if before.size > 0 {
-    last = before.size - 1
-    merged_lists_add_counts(before[..last], list_before, after[..last], list_after, number, twin)
-    merging_adds_counts(list_before(before[last]), list_after(after[last]), number, twin)
-  }
-}
-
-pub spec fn are_merged(before: [Int], after: [Int], number: Int, twin: Int) -> Bool {
-  before.size == after.size
-    and every at, was in before { (after[at] == number) == (was == number or was == twin) }
-}
-
-proof fn merging_adds_counts(before: [Int], after: [Int], number: Int, twin: Int) {
-  require are_merged(before, after, number, twin), number != twin
-  claim after.count_of(number) == before.count_of(number) + before.count_of(twin)
-  decreases before.size
-
-  if before.size > 0 {
-    merging_adds_counts(before[..before.size - 1], after[..before.size - 1], number, twin)
-  }
+  claim after.sum(item => list_after(item).count_of(name)) == names.count_of(name)
 }
 
 pub proof fn is_listed_once<T: Exact>(items: [T], at: Int, item: T) {

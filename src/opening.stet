@@ -1,0 +1,120 @@
+// Every cut first opens the surface, by doubling some edges and sharing out the darts at their
+// nodes. Then it takes the result apart in the same way.
+part of surfaces
+
+data Opening {
+  rings: Frozen<Rings>,         // The darts at each node.
+  nodes: List<Int>,             // What each node was.
+  edges: List<Int>,             // What each edge was.
+  caps: Map<Dart, FaceSource>,  // The cap on the right of each dart that has one.
+  homes: List<Size>,            // The piece that each node goes to.
+  piece_count: Size,
+}
+
+fn Surface.pieces(self, opening: Opening) -> List<Piece> {
+  proved require @is_opened_as(opening)
+  claim @is_divided_among(result, opening)
+
+  faces_at_nodes = @faces_at_nodes()
+  components = components_of(opening.rings, opening.homes, opening.piece_count)
+  spec all = components
+  var pieces = List<Piece>()
+  for at, component in take components {
+    invariant @makes_pieces(opening, all[..at], pieces)
+
+    pieces.push(@piece(component, opening, faces_at_nodes))
+  }
+
+  proof pieces_divide_the_surface(self, opening, all, pieces)
+  pieces
+}
+
+fn Surface.piece(
+  self,
+  take component: Component,
+  opening: Opening,
+  faces_at_nodes: [Size],
+) -> Piece {
+  proved require opening.is_within(self) and faces_at_nodes == @faces_at_nodes()
+  proved require is_rising_below(component.nodes, opening.nodes.size)
+  proved require is_rising_below(component.edges, opening.edges.size)
+  claim @makes_piece(opening, old component, result)
+
+  Component { orders, nodes, edges } = take component
+  surface = Surface.from_darts(orders) catch _ { panic("a component has both ends of its edges") }
+  var faces = List<FaceSource>()
+  for at, boundary in surface.faces.lists {
+    invariant faces.size == at and every face, source in faces {
+      @labels_face(opening, old component, surface.boundary(face), source)
+    }
+
+    // A piece is connected, so if a face has no darts then there's just one node.
+    faces.push(match boundary.first() {
+      some(dart) => @face_source(Dart { ..dart, edge: edges[dart.edge] }, opening)
+      none => :original(faces_at_nodes[opening.nodes[nodes[0]]])
+    })
+  }
+
+  Piece {
+    surface,
+    nodes: nodes.map(node => opening.nodes[node]),
+    edges: edges.map(edge => opening.edges[edge]),
+    faces,
+  }
+}
+
+// What's on the right of an opened dart.
+fn Surface.face_source(self, dart: Dart, opening: Opening) -> FaceSource {
+  proved require opening.is_within(self) and opening.has(dart)
+  claim @is_on_right(opening, result, dart)
+
+  opening.caps.get(dart)
+    else :original(@right_face(Dart { ..dart, edge: opening.edges[dart.edge] }))
+}
+
+// A component's orders with its edges numbered afresh, and the numbers that it had before.
+data Component { orders: List<List<Dart>> = [], nodes: List<Int> = [], edges: List<Int> = [] }
+
+fn components_of(nodes: Rings, homes: [Size], count: Size) -> List<Component> {
+  proved require are_homes(homes, count, nodes)
+  claim result.size == count and are_components_of(result, nodes, homes)
+
+  var components = List.filled(count, Component {}), new_edges = List<Size>()
+  for edge in 0..nodes.edge_count {
+    invariant components.size == count and new_edges.size == edge
+    invariant are_edges_dealt(components, nodes, homes, new_edges)
+    invariant every each in components { each.nodes.size == 0 and each.orders.size == 0 }
+    invariant every number: Int {
+      components.sum(each => each.edges.count_of(number)) == Int(0 <= number < edge)
+    }
+
+    edit component = components[homes[nodes.ring_of(Dart.forward(edge))]]
+    new_edges.push(component.edges.size)
+    component.edges.push(edge)
+  }
+
+  for node, order in nodes.lists {
+    invariant components.size == count and new_edges.size == nodes.edge_count
+    invariant are_edges_dealt(components, nodes, homes, new_edges)
+    invariant every home, each in components {
+      each.copies_orders(nodes)
+        and is_rising_below(each.nodes, node)
+        and every member in each.nodes { homes[member] == home }
+    }
+
+    invariant every earlier in 0..node { components[homes[earlier]].nodes.has(earlier) }
+    invariant every number: Int {
+      components.sum(each => each.edges.count_of(number)) == Int(0 <= number < nodes.edge_count)
+    }
+
+    invariant every number: Int {
+      components.sum(each => each.nodes.count_of(number)) == Int(0 <= number < node)
+    }
+
+    edit component = components[homes[node]]
+    component.nodes.push(node)
+    component.orders.push(order.map(dart => Dart { ..dart, edge: new_edges[dart.edge] }))
+  }
+
+  components
+}
