@@ -15,7 +15,8 @@ import ./src/proofs/counting {
 import ./src/proofs/parity { euler_characteristic_is_even }
 import ./src/rings { Rings }
 
-part src/building, src/loops, src/separating, src/trees, src/opening, src/cutting, src/regions
+part src/building, src/loops, src/separating, src/trees, src/opening, src/cutting
+part src/regions, src/wall_cutting
 part src/proofs/building
 part src/proofs/separating
 part src/proofs/trees

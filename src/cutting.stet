@@ -1,10 +1,12 @@
 part of surfaces
 
-// A cut leaves a rim on each side of the loop, and a new face closes each rim.
-pub type FaceSource = original(Size) | left_cap | right_cap
+// A new face closes each rim of a cut. A loop leaves a rim on each of its sides. After a cut along
+// walls, a cap has the position of its rim among those of its region.
+pub type FaceSource = original(Size) | left_cap | right_cap | rim_cap(Size)
 
 // A connected surface, with what each of its nodes, edges and faces was before. Edges keep their
-// directions. A node or an edge of the loop is listed once for each rim that the piece has.
+// directions. A node or an edge is listed once for each time that the piece's rims pass it, if any
+// do.
 pub data Piece { surface: Surface, nodes: List<Int>, edges: List<Int>, faces: List<FaceSource> }
 
 // Whether the pieces have each face once, and each node and edge once, or twice if it's on the
@@ -71,7 +73,7 @@ pub spec fn Piece.is_capped_along(self, darts: [Dart]) -> Bool {
 spec fn Piece.is_cap(self, face: Size) -> Bool {
   require face < @faces.size
 
-  @faces[face] is :left_cap | :right_cap
+  @faces[face] is not :original(_)
 }
 
 spec fn Surface.is_bare_face(self, face: Size) -> Bool {

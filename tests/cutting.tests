@@ -1,5 +1,5 @@
 import surfaces { Dart, FaceSource, Piece, Surface }
-import ./model
+import ./model { from_lowest, numbers_below, was }
 import ./samples {
   FewEdges, NewEdge, all_darts, drawn, grown, simple_loops, torus, wandering_loops,
 }
@@ -32,14 +32,6 @@ test "cutting a waist leaves a handle on each side, and other components come la
 expect torus(3, 3).cut([Dart.forward(0)]) fails :gap_after(0)
 expect Surface.from_edges([]).split().is_empty()
 
-// The same circular list, starting at its lowest dart.
-fn from_lowest(darts: [Dart]) -> List<Dart> {
-  at = darts.find_min_by(dart => dart.index()) else return []
-  darts[at..] + darts[..at]
-}
-
-fn was(piece: Piece, dart: Dart) -> Dart { Dart { ..dart, edge: piece.edges[dart.edge] } }
-
 // Between them, the pieces have each face once and unchanged, and a second copy of just the loop.
 fn expect_nothing_lost(surface: Surface, darts: [Dart], pieces: [Piece]) {
   var faces = List<Int>()
@@ -56,6 +48,7 @@ fn expect_nothing_lost(surface: Surface, darts: [Dart], pieces: [Piece]) {
         :original(number) => copy surface.boundary(number)
         :left_cap => copy darts
         :right_cap => darts.reversed().map(dart => dart.reversed())
+        :rim_cap(_) => panic("a loop's caps are its left and right ones")
       }
 
       expect from_lowest(piece.surface.boundary(face).map(dart => was(piece, dart)))
@@ -70,8 +63,6 @@ fn expect_nothing_lost(surface: Surface, darts: [Dart], pieces: [Piece]) {
   expect pieces.flat_map(piece => piece.edges).sorted()
     == (numbers_below(surface.edge_count()) + darts.map(dart => Int(dart.edge))).sorted()
 }
-
-fn numbers_below(count: Size) -> List<Int> { List.filled_by(count, number => Int(number)) }
 
 // Nodes and edges keep their order, with the left rim last. A node off the loop keeps its darts.
 fn expect_order_kept(surface: Surface, darts: [Dart], piece: Piece) {

@@ -1,5 +1,5 @@
 // Slow, plain answers, which use only a surface's nodes and faces.
-import surfaces { Dart, Surface }
+import surfaces { Dart, Piece, Surface }
 
 // Gives each item the lowest number that it's linked to, directly or not.
 pub fn groups(count: Size, links: [(Size, Size)]) -> List<Int> {
@@ -103,3 +103,13 @@ pub fn free_loop_count_within(surface: Surface, walls: [Int], faces: [Int]) -> I
 
   inland.size - (faces.size - 1) - rank(surface.edge_count(), trivial)
 }
+
+// The same circular list, starting at its lowest dart.
+pub fn from_lowest(darts: [Dart]) -> List<Dart> {
+  at = darts.find_min_by(dart => dart.index()) else return []
+  darts[at..] + darts[..at]
+}
+
+pub fn was(piece: Piece, dart: Dart) -> Dart { Dart { ..dart, edge: piece.edges[dart.edge] } }
+
+pub fn numbers_below(count: Size) -> List<Int> { List.filled_by(count, number => Int(number)) }
