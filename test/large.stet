@@ -37,13 +37,29 @@ fn mainland(size: Size) -> Surface {
   }))
 }
 
+// A long path with a handle in its middle, so that both its ends are loose.
+fn kite(size: Size) -> Surface {
+  Surface.from_edges(List.filled_by(size, node => {
+    path: List<Int> = [node - 1, node].filter(edge => 0 <= edge < size - 1)
+    if node == size / 2 { path + [size - 1, size, size - 1, size] } else { path }
+  }))
+}
+
+// A necklace with a chord from each node to the opposite one. It has a handle for every four nodes.
+fn twisted_ladder(size: Size) -> Surface {
+  count = size.round_up(2)
+  Surface.from_neighbors(List.filled_by(count, node => {
+    [1, count / 2, count - 1].map(step => (node + step) % count)
+  }))
+}
+
 // Node 0 is joined to each of the others.
 fn star_neighbors(size: Size) -> List<List<Int>> {
   List.filled_by(size, node => if node == 0 { List.filled_by(size - 1, i => i + 1) } else { [0] })
 }
 
 // The limit is a multiple of the time that some plain linear work takes, so it suits any machine.
-// At the usual size, the slowest call takes a tenth of it, and a quadratic one several times it.
+// At the usual size, the slowest call takes a fifth of it, and a quadratic one several times it.
 fn time_limit(size: Size) -> Duration {
   started = Clock.monotonic()
   var lists = Map<Int, List<Int>>()
@@ -95,6 +111,53 @@ fn exercise<E>(name: Str, size: Size, build: fn() -> Surface fails E) {
   if pieces.size != surface.component_count() + Int(is_separating) { panic("the wrong pieces") }
   if parts.size != surface.component_count() { panic("the wrong parts") }
   if surface.dual().dual() != surface { panic("the dual twice isn't the original") }
+  exercise_walls(name, size, surface)
+  exercise_walls("dual of {name}", size, surface.dual())
+}
+
+// A cut along walls doubles them, so they count toward its size.
+fn exercise_walls(name: Str, size: Size, surface: Surface) {
+  seam = in_linear_time("{name}, seam", size, () => surface.seam())
+  flat =
+    in_linear_time("{name}, cut_along the seam", size + seam.size, () => surface.cut_along(seam))
+  if flat.size != surface.component_count() { panic("the seam separated something") }
+  if flat.any(piece => piece.surface.handle_count() > 0) { panic("the seam left a handle") }
+
+  for step in [1, 3, 1000] {
+    walls = List.filled_by(surface.edge_count() / step, at => at * step)
+    label = "{name}, 1 edge in {step}"
+    regions = in_linear_time("{label}, regions", size, () => surface.regions(walls))
+    pieces = in_linear_time("{label}, cut_along", size + walls.size, () => surface.cut_along(walls))
+    are_found = in_linear_time("{label}, region_of", size, () => {
+      regions.list.all(region => {
+        region.faces.all(face => regions.list[regions.region_of(face)].faces[0] == region.faces[0])
+      })
+    })
+
+    if not are_found { panic("a face is in the wrong region") }
+    if pieces.map(piece => piece.surface.handle_count())
+        != regions.list.map(region => region.handle_count) {
+      panic("the pieces disagree with the regions")
+    }
+  }
+}
+
+// With a wall on every edge of a board, each square is a disc.
+fn wall_in_every_square(side: Size) {
+  surface = board(side)
+  walls = List.filled_by(surface.edge_count(), edge => Int(edge))
+  (regions, pieces) = (surface.regions(walls), surface.cut_along(walls))
+  if regions.list.size != side * side or pieces.size != side * side { panic("a square is lost") }
+  for number, region in regions.list {
+    if region.faces != [number] or region.rims.size != 1 or region.handle_count != 0 {
+      panic("a region isn't its square")
+    }
+
+    square = pieces[number].surface
+    if square.node_count() != 4 or square.edge_count() != 4 or square.face_count() != 2 {
+      panic("a piece isn't a square with a cap")
+    }
+  }
 }
 
 fn follow_long_route(size: Size) {
@@ -125,6 +188,7 @@ fn refuse_large_inputs(size: Size) {
 
   ring = necklace(size)
   expect_refusal("an open path", size, () => ring.cut(ring.boundary(0)[1..]))
+  expect_refusal("a wall that's no edge", size, () => ring.cut_along(edges + [size]))
 }
 
 fn main() {
@@ -139,6 +203,10 @@ fn main() {
   exercise("tangle", size, () => tangle(size))
   exercise("islands", size, () => islands(size))
   exercise("mainland", size, () => mainland(size))
+  exercise_walls("kite", size, kite(size))
+  exercise_walls("twisted ladder", size, twisted_ladder(size))
+  exercise_walls("star", size, Surface.from_neighbors(star_neighbors(size)))
+  wall_in_every_square(300)
   follow_long_route(size)
   refuse_large_inputs(size)
 }

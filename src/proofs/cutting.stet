@@ -27,12 +27,6 @@ spec fn Surface.closed_node(self, doubled: [Dart], node: Int) -> Int {
   if node < @node_count() { node } else { @tail(doubled[node - @node_count()]) }
 }
 
-spec fn Surface.closed_edge(self, doubled: [Dart], edge: Int) -> Int {
-  require 0 <= edge < @edge_count() + doubled.size
-
-  if edge < @edge_count() { edge } else { doubled[edge - @edge_count()].edge }
-}
-
 // Whether an opened dart has a cap on its right.
 spec fn Surface.is_on_cap(self, doubled: [Dart], dart: Dart) -> Bool {
   require @has_opened(doubled, dart)
