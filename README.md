@@ -1,5 +1,5 @@
 # surfaces
-A Stet package for graphs drawn on surfaces, such as maps, wraparound game boards and woven patterns. Give it the circular order of the edges at each node. From that alone it traces the faces, builds the dual, counts the surface's handles and finds loops around them, says whether a loop encloses anything, and cuts along it.
+A Stet package for graphs drawn on surfaces, such as maps, wraparound game boards and woven patterns. Give it the circular order of the edges at each node. From that alone it traces the faces, builds the dual, counts the surface's handles and finds loops around them, says whether a loop encloses anything, and cuts along it. It also takes walls that branch, cross and end loose, finds their regions and cuts along them all, and finds a seam that opens the surface flat.
 
 Add it with `stet add PATH/TO/surfaces local/surfaces`, and then:
 
@@ -20,6 +20,15 @@ fn main() {
   lap = map.handle_loops()[0]
   Console.print("{map.is_separating(lap)}")  // false
   Console.print("{map.cut(lap).map(piece => piece.surface.handle_count())}")  // [0]
+
+  // Walls are any edges. These are a triangle, and one more that ends loose.
+  walls = triangle.map(dart => Int(dart.edge)) + [2]
+  regions = map.regions(walls)
+  Console.print("{regions.list.map(region => region.faces.size)}")  // [13, 1]
+  Console.print("{regions.region_of(map.left_face(triangle[0]))}")  // 1
+  Console.print("{regions.list[0].rims.map(rim => rim.size)}")  // [5]
+  Console.print("{map.cut_along(walls).map(piece => piece.surface.handle_count())}")  // [1, 0]
+  Console.print("{map.cut_along(map.seam()).map(piece => piece.surface.handle_count())}")  // [0]
 }
 ```
 demo/main.stet is a longer program, which builds walls on a wraparound board.
@@ -28,6 +37,9 @@ demo/main.stet is a longer program, which builds walls on a wraparound board.
 - Nodes, edges and faces are each numbered from 0.
 - A **dart** is an edge taken in one direction, `Dart.forward(edge)` or `Dart.backward(edge)`. It also stands for the side of the edge that's on its right.
 - A **loop** is a list of darts that ends where it began. It's **simple** if it has no node or edge twice.
+- **Walls** are any list of edge numbers. Their order doesn't matter, and an edge that's listed twice counts once.
+- A **region** is a group of faces that can be joined without crossing a wall. Touching at a node doesn't join them.
+- A **rim** is a closed walk along the walls, with its region on its right. It leaves each node by the next wall counterclockwise from the one that it came by, so it turns back at a loose end.
 - **Left** and **right** suppose that your orders are counterclockwise. If they're clockwise, the two words trade places.
 
 Self-loops, parallel edges, nodes with no edges and graphs in several parts all work. Each part lies on a surface of its own. An order at each node can only describe a surface that has two sides, so a board that wraps with a flip, as a Möbius strip does, can't be given.
@@ -51,12 +63,23 @@ Self-loops, parallel edges, nodes with no edges and graphs in several parts all 
 | `tree_pair()` | Returns the spanning trees behind those loops, with `role(edge)`, `edges(role)` and `loop_of(edge)`. A role is `:tree`, `:dual_tree` or `:leftover`. `loop_of` returns the loop that an edge makes with the tree, and panics if the edge's role is `:tree`. |
 | `cut(darts)` | Cuts along a simple loop, and returns the pieces, with the one on its left first. |
 | `split()` | Returns a piece for each connected part, with no cut. |
+| `regions(walls)` | Returns the regions as a `list`, in order of their lowest faces, with `region_of(face)` to look one up. |
+| `cut_along(walls)` | Cuts along all the walls, and returns a piece for each region, in the same order. |
+| `seam()` | Returns walls that open the surface flat, lowest edge first. They needn't be the shortest. |
 
-A piece has a `surface`, and lists of what its `nodes`, `edges` and `faces` were before. A new face, `:left_cap` or `:right_cap`, closes each rim of the cut. So a loop bounds a disc exactly when it separates and one of the first two pieces has no handles.
+A piece has a `surface`, and lists of what its `nodes`, `edges` and `faces` were before. A new face, `:left_cap` or `:right_cap`, closes each rim of a cut along a loop. So a loop bounds a disc exactly when it separates and one of the first two pieces has no handles.
 
-A bad order or loop is a failure that says what's wrong. Asking about a node, face or dart that doesn't exist is a panic, as a bad index is, and `has(dart)` tests for that.
+A region has its `faces`, lowest first, its `rims`, and the `handle_count` that it has once those are capped. So a disc has one rim and no handles, and a band has two rims and none. A rim starts at its lowest dart, forward before backward, and the rims are in the order of those darts. A node with no edges has a region of its own.
 
-The counts, lookups and `dual()` take constant time. The other calls take time in proportion to the graph, their arguments and their results, at most, even when they refuse. On a board of a million nodes, building and cutting each took under a second.
+After `cut_along`, the face `:rim_cap(n)` closes the region's `rims[n]`. Each wall is doubled, and both copies keep its direction. A node is there once for each wall dart that leaves it, or once if none does. A piece numbers its nodes and edges in their original order, and copies of the same one like this:
+- A wall's copy for its right side, which has the face on the right of its forward dart, comes before the one for its left.
+- A node's copies follow its wall darts in `darts_at(node)`. Each has the corners from that dart counterclockwise to the next wall.
+
+Cutting along the seam leaves one piece for each connected part, with no handles. A part that had handles gets exactly one rim, and one that had none gets no walls. No wall of the seam ends loose.
+
+A bad order or loop is a failure that says what's wrong, and so is a wall that's no edge, where the first one is named. Asking about a node, face or dart that doesn't exist is a panic, as a bad index is, and `has(dart)` tests for that.
+
+The counts, lookups, `region_of` and `dual()` take constant time. The other calls take time in proportion to the graph, their arguments and their results, at most, even when they refuse. On a board of a million nodes, building, cutting along a loop and cutting along the seam each took about a second, and cutting along every edge took four.
 
 With many handles, the result of `handle_loops()` can grow as the square of the graph. On a twisted ladder of 20,000 nodes, it had 100 million darts and took 0.9 GB. To get those loops one at a time, keep a `tree_pair()`, and call `loop_of` on each of its `edges(:leftover)`.
 

@@ -1,5 +1,5 @@
 // A game board that wraps both ways. A player builds walls on it, and wants to know which of them
-// fence anything in.
+// fence anything in, alone or together.
 import surfaces { Surface }
 
 // The nodes are numbered row by row from the bottom left, and each lists its neighbors
@@ -30,6 +30,29 @@ fn describe_wall(board: Surface, nodes: [Int]) {
   }
 }
 
+fn edges_through(board: Surface, nodes: [Int]) -> List<Int> {
+  board.loop_through(nodes).map(dart => Int(dart.edge))
+}
+
+fn describe_regions(board: Surface, name: Str, walls: [Int]) {
+  regions = board.regions(walls).list
+  Console.print("With {name}, there's:")
+  for region in regions {
+    rims = region.rims.size.with_noun("rim", "rims")
+    handles = region.handle_count.with_noun("handle", "handles")
+    Console.print("  a region of squares {region.faces}, with {rims} and {handles}")
+  }
+}
+
+fn open_flat(board: Surface) {
+  seam = board.seam()
+  Console.print("Cutting along the seam, which is edges {seam}, leaves:")
+  for piece in board.cut_along(seam) {
+    flat = piece.surface
+    Console.print("  a sheet of {flat.node_count()} nodes, with {flat.handle_count()} handles")
+  }
+}
+
 fn main() {
   board = wraparound_board(4, 4)
   Console.print("The board has {board.face_count()} squares and {board.handle_count()} handle.")
@@ -43,4 +66,8 @@ fn main() {
 
   describe_wall(board, [0, 1, 2, 6, 5, 4])
   describe_wall(board, [0, 1, 2, 3])
+
+  row = edges_through(board, [0, 1, 2, 3])
+  describe_regions(board, "walls along two rows", row + edges_through(board, [8, 9, 10, 11]))
+  open_flat(board)
 }

@@ -1,6 +1,6 @@
 import system { FakeLog, FakeStdout }
 
-test "one wall fences in two squares, and a lap of the board fences in none" {
+test "one wall fences in two squares, a lap of the board fences in none, and two laps part it" {
   var stdout = FakeStdout.new()
   code = with Console = edit stdout, Log = FakeLog.new() { main() }
   expect code == 0
@@ -14,5 +14,10 @@ test "one wall fences in two squares, and a lap of the board fences in none" {
     "  14 squares with 1 handle",
     "A wall through [0, 1, 2, 3] encloses nothing. Cutting there leaves:",
     "  16 squares with 0 handles",
+    "With walls along two rows, there's:",
+    "  a region of squares [0, 3, 4, 6, 12, 13, 14, 15], with 2 rims and 0 handles",
+    "  a region of squares [1, 2, 5, 7, 8, 9, 10, 11], with 2 rims and 0 handles",
+    "Cutting along the seam, which is edges [7, 8, 11, 18, 20, 22, 23, 25, 27], leaves:",
+    "  a sheet of 26 nodes, with 0 handles",
   ]
 }
