@@ -8,9 +8,12 @@ pub module
 
 import ./src/darts
 import ./src/forest { Forest }
-import ./src/proofs/components { is_whole, roots_are_counted, trees_are_as_many }
+import ./src/proofs/components {
+  bare_rings_are_alone, is_whole, roots_are_counted, trees_are_as_many,
+}
 import ./src/proofs/counting {
-  a_circle_cannot_change_once, is_listed_once, is_renamed, renamed_lists_keep_counts,
+  a_circle_cannot_change_once, has_one_place, is_listed_once, is_listed_twice, is_renamed,
+  renamed_lists_keep_counts,
 }
 import ./src/proofs/parity { euler_characteristic_is_even }
 import ./src/rings { Rings }
@@ -168,13 +171,7 @@ pub fn Surface.next_in_face(self, dart: Dart) -> Dart {
 // A face that touches each node. The nodes that have no edges are paired in order with the faces
 // that have none.
 fn Surface.faces_at_nodes(self) -> List<Size> {
-  claim @are_at_nodes(result, @node_count())
-  claim every face: Size {
-    if @is_bare_face(face) { result.count_of(face) == 1 }
-  }
-
-  claim never panics
-  claim terminates
+  claim @are_faces_at_nodes(result)
 
   var bare_faces = Deque<Size>()
   for face, boundary in @faces.lists {

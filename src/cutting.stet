@@ -133,7 +133,7 @@ fn Surface.opened_along(self, darts: [Dart]) -> Rings {
 
   var orders = copy @nodes.lists
   for at, onward in darts {
-    invariant @is_opened_before(darts, orders, at) and empty_count(orders) == @nodes.bare_count()
+    invariant @is_opened_before(darts, orders, at)
     invariant at == 0 or orders[orders.size - 1].has(@left_copy(darts, at - 1))
 
     before = (at - 1).floor_mod(darts.size)
@@ -153,9 +153,10 @@ fn Surface.left_copy(self, darts: [Dart], at: Size) -> Dart {
   Dart { ..darts[at], edge: @edge_count() + at }
 }
 
-// The darts that are counterclockwise from one and before another, at the same node.
+// The darts that are counterclockwise from one and before another, at the same node. From a dart to
+// itself, that's all the others.
 fn Surface.darts_between(self, first: Dart, last: Dart) -> List<Dart> {
-  proved require @has(first) and @has(last) and @tail(first) == @tail(last) and first != last
+  proved require @has(first) and @has(last) and @tail(first) == @tail(last)
   claim @are_between(result, first, last)
 
   order = @darts_at(@tail(first))
@@ -170,17 +171,25 @@ fn Surface.pieces_along(self, darts: [Dart], take rings: Frozen<Rings>) -> List<
 
   var caps = Map<Dart, FaceSource>()
   for at, dart in darts {
+    invariant @caps_loop_before(darts, caps, at)
+
     caps[@left_copy(darts, at)] = :left_cap
     caps[dart.reversed()] = :right_cap
   }
 
   forest = Forest.of(rings)
-  @pieces(Opening {
+  proof bare_rings_are_alone(forest, rings, List.filled(rings.edge_count, false))
+  opening = Opening {
     rings,
     nodes: List.filled_by(@node_count(), node => Int(node)) + darts.map(dart => Int(@tail(dart))),
     edges: List.filled_by(@edge_count(), edge => Int(edge)) + darts.map(dart => Int(dart.edge)),
     caps,
     homes: forest.visits.map(visit => visit.tree),
     piece_count: forest.roots.size,
-  })
+    faces_at_nodes: @faces_at_nodes(),
+  }
+
+  prove are_homes(opening.homes, opening.piece_count, opening.rings)
+  proof a_doubled_loop_is_an_opening(self, darts, opening)
+  @pieces(opening)
 }

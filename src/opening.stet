@@ -9,33 +9,29 @@ data Opening {
   caps: Map<Dart, FaceSource>,  // The cap on the right of each dart that has one.
   homes: List<Size>,            // The piece that each node goes to.
   piece_count: Size,
+  // A face at each original node, for one that has no darts to show it.
+  faces_at_nodes: List<Size>,
 }
 
 fn Surface.pieces(self, opening: Opening) -> List<Piece> {
   proved require @is_opened_as(opening)
   claim @is_divided_among(result, opening)
 
-  faces_at_nodes = @faces_at_nodes()
   components = components_of(opening.rings, opening.homes, opening.piece_count)
   spec all = components
   var pieces = List<Piece>()
   for at, component in take components {
     invariant @makes_pieces(opening, all[..at], pieces)
 
-    pieces.push(@piece(component, opening, faces_at_nodes))
+    pieces.push(@piece(component, opening))
   }
 
   proof pieces_divide_the_surface(self, opening, all, pieces)
   pieces
 }
 
-fn Surface.piece(
-  self,
-  take component: Component,
-  opening: Opening,
-  faces_at_nodes: [Size],
-) -> Piece {
-  proved require opening.is_within(self) and faces_at_nodes == @faces_at_nodes()
+fn Surface.piece(self, take component: Component, opening: Opening) -> Piece {
+  proved require opening.is_within(self)
   proved require is_rising_below(component.nodes, opening.nodes.size)
   proved require is_rising_below(component.edges, opening.edges.size)
   claim @makes_piece(opening, old component, result)
@@ -51,7 +47,7 @@ fn Surface.piece(
     // A piece is connected, so if a face has no darts then there's just one node.
     faces.push(match boundary.first() {
       some(dart) => @face_source(Dart { ..dart, edge: edges[dart.edge] }, opening)
-      none => :original(faces_at_nodes[opening.nodes[nodes[0]]])
+      none => :original(opening.faces_at_nodes[opening.nodes[nodes[0]]])
     })
   }
 

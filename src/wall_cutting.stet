@@ -14,7 +14,8 @@ pub fn Surface.cut_along(self, walls: [Int]) -> List<Piece> fails WallError {
 fn Surface.opened_at(self, is_wall: [Bool], regions: Regions) -> Opening {
   (edges, copies) = doubled_edges(is_wall)
   var orders = List<List<Dart>>(), nodes = List<Int>(), homes = List<Size>()
-  for node, face in @faces_at_nodes() {
+  faces_at_nodes = @faces_at_nodes()
+  for node, face in faces_at_nodes {
     if not @touches_wall(node, is_wall) {
       orders.push(@darts_at(node).map(dart => copy_of(dart, copies)))
       nodes.push(node)
@@ -37,6 +38,7 @@ fn Surface.opened_at(self, is_wall: [Bool], regions: Regions) -> Opening {
     caps: rim_caps(regions, copies),
     homes,
     piece_count: regions.list.size,
+    faces_at_nodes,
   }
 }
 

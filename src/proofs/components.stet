@@ -123,3 +123,33 @@ proof fn face_is_in_one_tree(nodes: Rings, faces: Rings, forest: Forest, face: S
 
   if at > 0 { face_is_in_one_tree(nodes, faces, forest, face, at - 1) }
 }
+
+pub proof fn bare_rings_are_alone(forest: Forest, rings: Rings, is_blocked: [Bool]) {
+  require forest.spans(rings, is_blocked)
+  claim every bare in 0..rings.lists.size {
+    every ring in 0..rings.lists.size {
+      if rings.lists[bare].size == 0 and forest.visits[ring].tree == forest.visits[bare].tree {
+        ring == bare
+      }
+    }
+  } by {
+    no_ring_climbs_to_a_bare_one(forest, rings, is_blocked, bare, ring)
+  }
+}
+
+proof fn no_ring_climbs_to_a_bare_one(
+  forest: Forest,
+  rings: Rings,
+  is_blocked: [Bool],
+  bare: Size,
+  ring: Size,
+) {
+  require forest.spans(rings, is_blocked), bare < rings.lists.size, ring < rings.lists.size
+  require rings.lists[bare].size == 0, forest.visits[ring].tree == forest.visits[bare].tree
+  claim ring == bare
+  decreases forest.visits[ring].depth
+
+  if forest.visits[ring].up is some(up) {
+    no_ring_climbs_to_a_bare_one(forest, rings, is_blocked, bare, rings.ring_of(up.reversed()))
+  }
+}

@@ -69,9 +69,78 @@ pub proof fn renamed_lists_keep_counts<A: Exact, B: Exact>(
   }
 
   claim after.sum(item => list_after(item).count_of(name)) == names.count_of(name)
+
+  low_numbers_keep_counts(before, list_before, names, name, names.size)
+  prove every at, item in before {
+    list_after(after[at]).count_of(name) == named_below(list_before(item), names, name, names.size)
+  }
+}
+
+// How many of the numbers are below a limit, and have a name.
+spec fn named_below(numbers: [Int], names: [Int], name: Int, limit: Int) -> Int {
+  numbers.count(number => 0 <= number < limit and names.get(number) == name)
+}
+
+proof fn low_numbers_keep_counts<A: Exact>(
+  items: [A],
+  list: fn(A) -> [Int],
+  names: [Int],
+  name: Int,
+  limit: Int,
+) {
+  require 0 <= limit <= names.size
+  require every number in 0..names.size { items.sum(item => list(item).count_of(number)) == 1 }
+  claim items.sum(item => named_below(list(item), names, name, limit))
+    == names[..limit].count_of(name)
+  decreases limit
+
+  if limit > 0 {
+    last = limit - 1
+    low_numbers_keep_counts(items, list, names, name, last)
+    one_more_number_is_counted(items, list, names, name, last)
+    prove items.sum(item => list(item).count_of(last)) == 1
+  }
+}
+
+proof fn one_more_number_is_counted<A: Exact>(
+  items: [A],
+  list: fn(A) -> [Int],
+  names: [Int],
+  name: Int,
+  number: Int,
+) {
+  require 0 <= number < names.size
+  claim items.sum(item => named_below(list(item), names, name, number + 1))
+    == items.sum(item => named_below(list(item), names, name, number))
+      + if names[number] == name { items.sum(item => list(item).count_of(number)) } else { 0 }
+  decreases items.size
+
+  if items.size > 0 {
+    last = items.size - 1
+    one_more_number_is_counted(items[..last], list, names, name, number)
+    prove named_below(list(items[last]), names, name, number + 1)
+      == named_below(list(items[last]), names, name, number)
+        + if names[number] == name { list(items[last]).count_of(number) } else { 0 }
+  }
 }
 
 pub proof fn is_listed_once<T: Exact>(items: [T], at: Int, item: T) {
   require 0 <= at < items.size, every i, each in items { identical(each, item) == (i == at) }
   claim items.count_of(item) == 1
+}
+
+pub proof fn is_listed_twice(numbers: [Int], first: Int, second: Int, number: Int) {
+  require 0 <= first < second < numbers.size
+  require every i, each in numbers { (each == number) == (i == first or i == second) }
+  claim numbers.count_of(number) == 2
+
+  is_listed_once(numbers[..second], first, number)
+  is_listed_once(numbers[second..], 0, number)
+  count_of_concat(numbers[..second], numbers[second..], number)
+}
+
+pub proof fn has_one_place<T: Exact>(items: [T], a: Int, b: Int) {
+  require 0 <= a < items.size, 0 <= b < items.size, identical(items[a], items[b])
+  require items.count_of(items[a]) == 1
+  claim a == b
 }

@@ -35,6 +35,13 @@ spec fn Surface.are_at_nodes(self, faces: [Size], count: Int) -> Bool {
   }
 }
 
+// Whether each node has a face that touches it, and each face with no darts has just one node.
+spec fn Surface.are_faces_at_nodes(self, faces: [Size]) -> Bool {
+  @are_at_nodes(faces, @node_count()) and every face: Size {
+    if @is_bare_face(face) { faces.count_of(face) == 1 }
+  }
+}
+
 // Whether each face with no darts has been taken or is still waiting, and not both.
 spec fn Surface.leaves_bare_faces(self, taken: [Size], waiting: [Size]) -> Bool {
   (every face in waiting { @is_bare_face(face) }) and every face: Size {
@@ -62,7 +69,7 @@ spec fn Surface.labels_face(
   match boundary.first() {
     none => component.nodes.first() is some(node)
       and 0 <= node < opening.nodes.size
-      and source == :original(@faces_at_nodes()[opening.nodes[node]])
+      and source == :original(opening.faces_at_nodes[opening.nodes[node]])
     some(dart) => dart.edge < component.edges.size
       and 0 <= component.edges[dart.edge] < opening.edges.size
       and @is_on_right(opening, source, lifted(component.edges, dart))
@@ -244,10 +251,25 @@ spec fn Surface.labels_faces(self, opening: Opening, component: Component, piece
 proof fn piece_is_true(whole: Surface, opening: Opening, component: Component, piece: Piece) {
   require whole.is_opened_as(opening), component.is_taken_from(opening.rings)
   require whole.makes_piece(opening, component, piece)
+  require every node in component.nodes { opening.homes[node] == opening.homes[component.nodes[0]] }
   claim piece.is_true_to(whole)
 
   edges = component.edges
   piece_is_laid_over(whole, opening, component, piece.surface)
+
+  prove every face, source in piece.faces {
+    if piece.surface.boundary(face).size == 0 {
+      source is :original(was) and whole.is_bare_face(was)
+    }
+  } by {
+    if piece.surface.boundary(face).size == 0 {
+      prove piece.surface.nodes.bare_count() > 0
+      if component.orders.find_where(order => order.size == 0) is some(bare) {
+        prove opening.rings.lists[component.nodes[bare]].size == 0
+        prove component.nodes[0] == component.nodes[bare]
+      }
+    }
+  }
 
   prove every dart: Dart {
     if piece.surface.has(dart) { piece.keeps_dart(whole, dart) }
@@ -308,5 +330,76 @@ proof fn face_is_in_one_piece(
     }
 
     prove components.sum(each => each.edges.count_of(edge)) == 1
+  }
+}
+
+// A piece has a face with no darts just when it's a bare node, and then it's that node's face.
+proof fn bare_face_goes_with_its_node(
+  whole: Surface,
+  opening: Opening,
+  component: Component,
+  piece: Piece,
+  home: Int,
+  node: Size,
+) {
+  require whole.is_opened_as(opening), component.is_taken_from(opening.rings)
+  require every member in component.nodes { opening.homes[member] == home }
+  require whole.makes_piece(opening, component, piece), piece.is_true_to(whole)
+  require node < opening.nodes.size, opening.rings.lists[node].size == 0
+
+  spec face = opening.faces_at_nodes[opening.nodes[node]]
+  claim piece.faces.count_of(:original(face)) == component.nodes.count_of(node)
+
+  prove whole.is_bare_face(face)
+  prove every at, source in piece.faces {
+    if source == :original(face) { piece.surface.boundary(at).size == 0 }
+  } by {
+    if piece.surface.boundary(at).first() is some(dart) { prove piece.keeps_dart(whole, dart) }
+  }
+
+  if component.nodes.find(node) is some(at) {
+    prove component.nodes.size == 1 and component.nodes[0] == node
+    prove component.orders.size == 1 and component.orders[0].size == 0
+    prove every boundary in piece.surface.faces.lists { boundary.size == 0 }
+    prove piece.surface.nodes.bare_count() == 1
+    prove piece.faces.size == 1
+    prove piece.faces[0] == :original(face)
+  } else if piece.faces.find(:original(face)) is some(at) {
+    first = component.nodes[0]
+    prove opening.faces_at_nodes[opening.nodes[first]] == face
+    has_one_place(opening.faces_at_nodes, opening.nodes[first], opening.nodes[node])
+    has_one_place(opening.nodes, first, node)
+  }
+}
+
+proof fn bare_face_is_in_one_piece(
+  whole: Surface,
+  opening: Opening,
+  components: [Component],
+  pieces: [Piece],
+  face: Size,
+) {
+  require whole.is_opened_as(opening), components.size == opening.piece_count
+  require are_components_of(components, opening.rings, opening.homes)
+  require whole.makes_pieces(opening, components, pieces)
+  require every piece in pieces { piece.is_true_to(whole) }
+  require whole.is_bare_face(face)
+  claim face_copies(pieces, face) == 1
+
+  prove opening.faces_at_nodes.has(face)
+
+  if opening.faces_at_nodes.find(face) is some(was) {
+    prove whole.darts_at(was).size == 0
+    prove opening.nodes.has(was)
+    if opening.nodes.find(was) is some(node) {
+      prove opening.rings.lists[node].size == 0
+      prove every at, piece in pieces {
+        piece.faces.count_of(:original(face)) == components[at].nodes.count_of(node)
+      } by {
+        bare_face_goes_with_its_node(whole, opening, components[at], piece, at, node)
+      }
+
+      prove components.sum(each => each.nodes.count_of(node)) == 1
+    }
   }
 }

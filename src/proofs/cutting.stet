@@ -57,6 +57,7 @@ spec fn Surface.is_opened_order(self, doubled: [Dart], order: [Dart], node: Int)
   })
     and every at, dart in order {
       @may_follow(doubled, dart, order[if at + 1 < order.size { at + 1 } else { 0 }])
+        and (at == 0 or not @is_on_cap(doubled, dart))
     }
 }
 
@@ -156,8 +157,103 @@ spec fn Surface.opens_into(self, doubled: [Dart], opened: Rings) -> Bool {
   @is_loop_or_empty(doubled)
     and opened.lists.size == @node_count() + doubled.size
     and opened.edge_count == @edge_count() + doubled.size
-    and opened.bare_count() == @nodes.bare_count()
     and every node, order in opened.lists {
       @is_opened_order(doubled, order, @closed_node(doubled, node))
+        and (order.size > 0 or @darts_at(@closed_node(doubled, node)).size == 0)
     }
+}
+
+// Whether the caps are those of a loop's darts up to some position.
+spec fn Surface.caps_loop_before(
+  self,
+  darts: [Dart],
+  caps: Map<Dart, FaceSource>,
+  at: Int,
+) -> Bool {
+  require 0 <= at <= darts.size
+
+  (every _, cap in caps { cap is not :original(_) }) and every dart: Dart {
+    caps.has(dart)
+      == if @has(dart) {
+        darts[..at].has(dart.reversed())
+      } else {
+        dart.edge < @edge_count() + at and @is_on_cap(darts, dart)
+      }
+  }
+}
+
+// Whether an opening's lists say what the nodes and edges of a doubled loop were.
+spec fn Surface.lists_loop(self, darts: [Dart], opening: Opening) -> Bool {
+  require @is_loop_or_empty(darts)
+
+  opening.nodes.size == @node_count() + darts.size
+    and opening.edges.size == @edge_count() + darts.size
+    and (every node, was in opening.nodes { was == @closed_node(darts, node) })
+    and every edge, was in opening.edges {
+      was == if edge < @edge_count() { edge } else { darts[edge - @edge_count()].edge }
+    }
+}
+
+proof fn a_doubled_loop_is_an_opening(surface: Surface, darts: [Dart], opening: Opening) {
+  require surface.opens_into(darts, opening.rings), surface.lists_loop(darts, opening)
+  require surface.caps_loop_before(darts, opening.caps, darts.size)
+  require are_homes(opening.homes, opening.piece_count, opening.rings)
+  require surface.are_faces_at_nodes(opening.faces_at_nodes)
+  claim surface.is_opened_as(opening)
+  claim every node in 0..surface.node_count() {
+    opening.nodes.count_of(node) == 1 + Int(surface.passes(darts, node))
+  }
+
+  claim every edge in 0..surface.edge_count() {
+    opening.edges.count_of(edge) == 1 + Int(uses_edge(darts, edge))
+  }
+
+  the_loop_is_listed_twice(surface, darts, opening)
+  prove opening.is_within(surface)
+  prove every dart: Dart {
+    if opening.has(dart) {
+      opening.was(dart) == surface.closed(darts, dart)
+        and opening.caps.has(dart) == surface.is_on_cap(darts, dart)
+    }
+  }
+
+  prove opening.is_in_order(surface)
+  prove every dart: Dart {
+    if surface.has(dart) {
+      any opened: Dart { opening.keeps_side(opened, dart) }
+    }
+  } by {
+    if darts.find(dart.reversed()) is some(at) {
+      prove opening.keeps_side(Dart { ..dart, edge: surface.edge_count() + at }, dart)
+    } else {
+      prove opening.keeps_side(dart, dart)
+    }
+  }
+
+  prove opening.has_each_side_once(surface)
+  prove opening.caps_each_copy()
+  prove opening.keeps_bare_nodes(surface)
+}
+
+proof fn the_loop_is_listed_twice(surface: Surface, darts: [Dart], opening: Opening) {
+  require surface.is_loop_or_empty(darts), surface.lists_loop(darts, opening)
+  claim every node in 0..surface.node_count() {
+    opening.nodes.count_of(node) == 1 + Int(surface.passes(darts, node))
+  } by {
+    if darts.find_where(dart => surface.has(dart) and surface.tail(dart) == node) is some(at) {
+      is_listed_twice(opening.nodes, node, surface.node_count() + at, node)
+    } else {
+      is_listed_once(opening.nodes, node, node)
+    }
+  }
+
+  claim every edge in 0..surface.edge_count() {
+    opening.edges.count_of(edge) == 1 + Int(uses_edge(darts, edge))
+  } by {
+    if darts.find_where(dart => dart.edge == edge) is some(at) {
+      is_listed_twice(opening.edges, edge, surface.edge_count() + at, edge)
+    } else {
+      is_listed_once(opening.edges, edge, edge)
+    }
+  }
 }

@@ -14,6 +14,7 @@ spec fn Opening.was(self, dart: Dart) -> Dart {
 spec fn Opening.is_within(self, whole: Surface) -> Bool {
   @nodes.size == @rings.lists.size
     and @edges.size == @rings.edge_count
+    and @faces_at_nodes.size == whole.node_count()
     and (every node in @nodes { 0 <= node < whole.node_count() })
     and (every edge in @edges { 0 <= edge < whole.edge_count() })
     and every _, cap in @caps { cap is not :original(_) }
@@ -51,6 +52,7 @@ spec fn Opening.is_in_order(self, whole: Surface) -> Bool {
     if @has(dart) {
       @nodes[@rings.ring_of(dart)] == whole.tail(@was(dart))
         and @may_follow(whole, dart, @rings.after(dart))
+        and (@rings.position_of(dart) == 0 or not @caps.has(dart))
     }
   }
 }
@@ -106,6 +108,7 @@ spec fn Surface.is_opened_as(self, opening: Opening) -> Bool {
     and opening.has_each_side_once(self)
     and opening.caps_each_copy()
     and opening.keeps_bare_nodes(self)
+    and @are_faces_at_nodes(opening.faces_at_nodes)
 }
 
 // Whether the pieces have each face once, and the nodes, edges and caps that an opening has.
@@ -240,6 +243,8 @@ proof fn pieces_divide_the_surface(
   prove every face in 0..surface.face_count() { face_copies(pieces, face) == 1 } by {
     if not surface.is_bare_face(face) {
       face_is_in_one_piece(surface, opening, components, pieces, face)
+    } else {
+      bare_face_is_in_one_piece(surface, opening, components, pieces, face)
     }
   }
 
