@@ -26,6 +26,7 @@ part src/proofs/trees
 part src/proofs/opening
 part src/proofs/cutting
 part src/proofs/cut_faces
+part src/proofs/regions
 
 pub type Dart = darts.Dart
 pub type OrderError = rings.OrderError

@@ -11,6 +11,26 @@ WallError is Shown {
   }
 }
 
+pub spec fn Surface.are_edges(self, walls: [Int]) -> Bool {
+  every edge in walls { 0 <= edge < @edge_count() }
+}
+
+// Whether a refusal names the first number that's no edge.
+pub spec fn Surface.is_fault_of_walls(self, reason: WallError, walls: [Int]) -> Bool {
+  match reason {
+    :unknown_edge(edge) => not 0 <= edge < @edge_count()
+      and any at, each in walls { each == edge and @are_edges(walls[..at]) }
+  }
+}
+
+// The walls as darts, which is how the claims about loops take them.
+pub spec fn Surface.darts_along(self, walls: [Int]) -> [Dart] {
+  require @are_edges(walls)
+  claim every edge: Int { uses_edge(result, edge) == walls.has(edge) }
+
+  walls.map(edge => Dart.forward(edge))
+}
+
 // Faces that can be joined without crossing a wall, lowest first. A rim is a closed walk along the
 // walls, with the region on its right. It starts at its lowest dart, and the rims are in the order
 // of those darts. The handles are those that the region has once its rims are capped.
@@ -26,13 +46,44 @@ pub fn Regions.region_of(self, face: Size) -> Size {
   @forest.visits[face].tree
 }
 
+// Whether each face is listed once, by the region that it's said to be in, and no region is empty.
+pub spec fn Regions.lists_faces_of(self, surface: Surface) -> Bool {
+  @forest.visits.size == surface.face_count()
+    and (every number, region in @list {
+      region.faces.size > 0
+        and is_rising_below(region.faces, surface.face_count())
+        and every face in region.faces { @region_of(face) == number }
+    })
+    and every face in 0..surface.face_count() {
+      @region_of(face) < @list.size and @list[@region_of(face)].faces.has(face)
+    }
+}
+
 // Takes edge numbers in any order, and counts one that's listed twice once. This takes linear time.
 pub fn Surface.regions(self, walls: [Int]) -> Regions fails WallError {
-  @regions_within(@wall_marks(walls))
+  claim succeeds == @are_edges(walls)
+  claim if fails WallError(reason) { @is_fault_of_walls(reason, walls) }
+  claim if succeeds { result.lists_faces_of(self) }
+  claim if succeeds {
+    every a in 0..@face_count() {
+      every b in 0..@face_count() {
+        (result.region_of(a) == result.region_of(b)) == @can_join(a, b, @darts_along(walls))
+      }
+    }
+  }
+
+  is_wall = @wall_marks(walls)
+  regions = @regions_within(is_wall)
+  proof regions_are_what_can_be_joined(self, @darts_along(walls), regions.forest, is_wall)
+  regions
 }
 
 // Says of each edge whether it's a wall.
 fn Surface.wall_marks(self, walls: [Int]) -> List<Bool> fails WallError {
+  claim succeeds == @are_edges(walls)
+  claim if fails WallError(reason) { @is_fault_of_walls(reason, walls) }
+  claim if succeeds { result == @marks_of(walls) }
+
   if walls.first_where(edge => not 0 <= edge < @edge_count()) is some(edge) {
     fail :unknown_edge(edge)
   }
@@ -44,14 +95,28 @@ fn Surface.wall_marks(self, walls: [Int]) -> List<Bool> fails WallError {
 }
 
 fn Surface.regions_within(self, is_wall: [Bool]) -> Regions {
+  proved require is_wall.size == @edge_count()
+  claim result.forest.spans(@faces, is_wall) and result.list.size == result.forest.roots.size
+  claim result.lists_faces_of(self)
+
   forest = Forest.avoiding(@faces, is_wall)
   var list = List.filled(forest.roots.size, Region { faces: [], rims: [], handle_count: 0 })
-  for face, visit in forest.visits { list[visit.tree].faces.push(face) }
+  for face, visit in forest.visits {
+    invariant are_faces_dealt(list, forest, face)
 
-  for rim in take @rims(is_wall) { list[forest.visits[@right_face(rim[0])].tree].rims.push(rim) }
+    list[visit.tree].faces.push(face)
+  }
+
+  for rim in take @rims(is_wall) {
+    invariant are_faces_dealt(list, forest, @face_count())
+
+    list[forest.visits[@right_face(rim[0])].tree].rims.push(rim)
+  }
 
   // This is Euler's formula. A rim has as many nodes as edges, so it only counts for its cap.
   for tree, surplus in @inland_surpluses(is_wall, forest) {
+    invariant are_faces_dealt(list, forest, @face_count())
+
     edit region = list[tree]
     region.handle_count = 1 - (surplus + region.faces.size + region.rims.size) / 2
   }
