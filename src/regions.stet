@@ -59,11 +59,63 @@ pub spec fn Regions.lists_faces_of(self, surface: Surface) -> Bool {
     }
 }
 
+// Whether each dart of a wall is in one rim, once, and that's a rim of the region on its right.
+pub spec fn Regions.lists_rims_of(self, surface: Surface, is_wall: [Bool]) -> Bool {
+  require is_wall.size == surface.edge_count(), @forest.visits.size == surface.face_count()
+
+  (every number, region in @list {
+    every rim in region.rims {
+      surface.is_rim(rim, is_wall)
+        and every dart in rim { @region_of(surface.right_face(dart)) == number }
+    }
+  })
+    and every dart: Dart {
+      @list.sum(region => listings_of(dart, region.rims))
+        == Int(surface.is_wall_dart(dart, is_wall))
+    }
+}
+
+spec fn listings_of(dart: Dart, rims: [List<Dart>]) -> Int { rims.sum(rim => rim.count_of(dart)) }
+
+spec fn Surface.is_wall_dart(self, dart: Dart, is_wall: [Bool]) -> Bool {
+  @has(dart) and is_wall.get(dart.edge) == true
+}
+
+// Whether these darts are a closed walk that leaves each node by the next wall.
+spec fn Surface.is_rim(self, darts: [Dart], is_wall: [Bool]) -> Bool {
+  darts.size > 0 and every at, dart in darts {
+    @is_next_wall(dart.reversed(), darts[if at + 1 < darts.size { at + 1 } else { 0 }], is_wall)
+  }
+}
+
+// Whether no wall at a node comes sooner after one wall's dart than another does.
+spec fn Surface.is_next_wall(self, first: Dart, next: Dart, is_wall: [Bool]) -> Bool {
+  @is_wall_dart(first, is_wall)
+    and @is_wall_dart(next, is_wall)
+    and @tail(next) == @tail(first)
+    and every other: Dart {
+      if @is_wall_dart(other, is_wall) and @tail(other) == @tail(first) {
+        @turns_after(first, next) <= @turns_after(first, other)
+      }
+    }
+}
+
+// How many steps counterclockwise lead from one dart to another, which is a whole turn to itself.
+spec fn Surface.turns_after(self, from: Dart, to: Dart) -> Int {
+  require @has(from), @has(to)
+
+  turns = @nodes.position_of(to) - @nodes.position_of(from)
+  if turns <= 0 { turns + @darts_at(@tail(from)).size } else { turns }
+}
+
 // Takes edge numbers in any order, and counts one that's listed twice once. This takes linear time.
 pub fn Surface.regions(self, walls: [Int]) -> Regions fails WallError {
   claim succeeds == @are_edges(walls)
   claim if fails WallError(reason) { @is_fault_of_walls(reason, walls) }
-  claim if succeeds { result.lists_faces_of(self) }
+  claim if succeeds {
+    result.lists_faces_of(self) and result.lists_rims_of(self, @marks_of(walls))
+  }
+
   claim if succeeds {
     every a in 0..@face_count() {
       every b in 0..@face_count() {
@@ -97,25 +149,36 @@ fn Surface.wall_marks(self, walls: [Int]) -> List<Bool> fails WallError {
 fn Surface.regions_within(self, is_wall: [Bool]) -> Regions {
   proved require is_wall.size == @edge_count()
   claim result.forest.spans(@faces, is_wall) and result.list.size == result.forest.roots.size
-  claim result.lists_faces_of(self)
+  claim result.lists_faces_of(self) and result.lists_rims_of(self, is_wall)
 
   forest = Forest.avoiding(@faces, is_wall)
   var list = List.filled(forest.roots.size, Region { faces: [], rims: [], handle_count: 0 })
   for face, visit in forest.visits {
-    invariant are_faces_dealt(list, forest, face)
+    invariant are_faces_dealt(list, forest, face) and every region in list { region.rims.size == 0 }
 
     list[visit.tree].faces.push(face)
   }
 
-  for rim in take @rims(is_wall) {
+  rims = @rims(is_wall)
+  spec all = rims
+  for at, rim in take rims {
     invariant are_faces_dealt(list, forest, @face_count())
+    invariant @are_rims_placed(list, forest, is_wall)
+    invariant every dart: Dart {
+      list.sum(region => listings_of(dart, region.rims)) == listings_of(dart, all[..at])
+    }
 
+    proof a_rim_stays_in_one_region(self, forest, is_wall, rim, rim.size - 1)
     list[forest.visits[@right_face(rim[0])].tree].rims.push(rim)
   }
 
   // This is Euler's formula. A rim has as many nodes as edges, so it only counts for its cap.
   for tree, surplus in @inland_surpluses(is_wall, forest) {
     invariant are_faces_dealt(list, forest, @face_count())
+    invariant @are_rims_placed(list, forest, is_wall)
+    invariant every dart: Dart {
+      list.sum(region => listings_of(dart, region.rims)) == listings_of(dart, all)
+    }
 
     edit region = list[tree]
     region.handle_count = 1 - (surplus + region.faces.size + region.rims.size) / 2
@@ -146,27 +209,75 @@ fn Surface.touches_wall(self, node: Size, is_wall: [Bool]) -> Bool {
 
 // The rims of all the regions, in order of their lowest darts.
 fn Surface.rims(self, is_wall: [Bool]) -> List<List<Dart>> {
+  proved require is_wall.size == @edge_count()
+  claim every rim in result { @is_rim(rim, is_wall) }
+  claim every dart: Dart {
+    listings_of(dart, result) == Int(@is_wall_dart(dart, is_wall))
+  }
+
   var rims = List<List<Dart>>(), is_traced = List.filled(2 * @edge_count(), false)
   for index in 0..is_traced.size {
-    var dart = Dart.at_index(index), rim = List<Dart>()
-    if is_traced[index] or not is_wall[dart.edge] { continue }
-    while not is_traced[dart.index()] {
-      is_traced[dart.index()] = true
-      rim.push(dart)
-      dart = @next_wall(dart.reversed(), is_wall)
+    invariant @are_whole_rims(is_traced, is_wall) and every rim in rims { @is_rim(rim, is_wall) }
+    invariant every dart: Dart { listings_of(dart, rims) == Int(is_set(is_traced, dart)) }
+    invariant every dart: Dart {
+      if dart.index() < index and @is_wall_dart(dart, is_wall) { is_set(is_traced, dart) }
     }
 
-    rims.push(rim)
+    start = Dart.at_index(index)
+    if is_wall[start.edge] and not is_traced[index] {
+      rims.push(@trace_rim(start, is_wall, edit is_traced))
+    }
   }
 
   rims
 }
 
+fn Surface.trace_rim(self, start: Dart, is_wall: [Bool], edit is_traced: [Bool]) -> List<Dart> {
+  proved require is_wall.size == @edge_count() and @are_whole_rims(is_traced, is_wall)
+  proved require @is_wall_dart(start, is_wall) and not is_set(is_traced, start)
+  claim @is_rim(result, is_wall)
+    and @are_whole_rims(is_traced, is_wall)
+    and is_set(is_traced, start)
+  claim every dart: Dart {
+    result.count_of(dart) == Int(is_set(is_traced, dart)) - Int(is_set(old is_traced, dart))
+  }
+
+  var rim = List<Dart>(), next = start
+  while not is_traced[next.index()] {
+    invariant @is_tracing(rim, start, next, is_traced, is_wall)
+    invariant every dart: Dart {
+      rim.count_of(dart) == Int(is_set(is_traced, dart)) - Int(is_set(old is_traced, dart))
+    }
+
+    decreases is_traced.count(traced => not traced)
+
+    is_traced[next.index()] = true
+    rim.push(next)
+    next = @next_wall(next.reversed(), is_wall)
+  }
+
+  rim
+}
+
 // The next wall counterclockwise from a wall's dart, which is itself at a loose end. Asking this
 // once of each wall's darts passes each other dart once at most.
 fn Surface.next_wall(self, dart: Dart, is_wall: [Bool]) -> Dart {
+  proved require is_wall.size == @edge_count() and @is_wall_dart(dart, is_wall)
+  claim @is_next_wall(dart, result, is_wall)
+
   var next = @next_at_node(dart)
-  while not is_wall[next.edge] { next = @next_at_node(next) }
+  while not is_wall[next.edge] {
+    invariant @has(next) and @tail(next) == @tail(dart)
+    invariant every other: Dart {
+      if @is_wall_dart(other, is_wall) and @tail(other) == @tail(dart) {
+        @turns_after(dart, next) <= @turns_after(dart, other)
+      }
+    }
+
+    decreases @darts_at(@tail(dart)).size - @turns_after(dart, next)
+
+    next = @next_at_node(next)
+  }
 
   next
 }

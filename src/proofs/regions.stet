@@ -20,3 +20,124 @@ spec fn are_faces_dealt(list: [Region], forest: Forest, limit: Int) -> Bool {
     })
     and every face in 0..limit { list[forest.visits[face].tree].faces.has(face) }
 }
+
+spec fn Surface.are_rims_placed(self, list: [Region], forest: Forest, is_wall: [Bool]) -> Bool {
+  require forest.visits.size == @face_count()
+
+  every tree, region in list {
+    every rim in region.rims {
+      @is_rim(rim, is_wall) and every dart in rim { forest.visits[@right_face(dart)].tree == tree }
+    }
+  }
+}
+
+spec fn is_set(flags: [Bool], dart: Dart) -> Bool {
+  dart.index() < flags.size and flags[dart.index()]
+}
+
+// Whether only darts of walls are traced, and so is the dart that leads to each.
+spec fn Surface.are_whole_rims(self, is_traced: [Bool], is_wall: [Bool]) -> Bool {
+  is_traced.size == 2 * @edge_count()
+    and (every dart: Dart {
+      if is_set(is_traced, dart) { @is_wall_dart(dart, is_wall) }
+    })
+    and every dart: Dart {
+      every next: Dart {
+        if is_set(is_traced, next) and @is_next_wall(dart.reversed(), next, is_wall) {
+          is_set(is_traced, dart)
+        }
+      }
+    }
+}
+
+// No two darts lead to the same one, so the first that's already traced is the start.
+spec fn Surface.is_tracing(
+  self,
+  rim: [Dart],
+  start: Dart,
+  next: Dart,
+  is_traced: [Bool],
+  is_wall: [Bool],
+) -> Bool {
+  is_traced.size == 2 * @edge_count()
+    and @is_wall_dart(next, is_wall)
+    and (rim.first() else next) == start
+    and is_set(is_traced, start) == (rim.size > 0)
+    and (every at, dart in rim {
+      @is_next_wall(dart.reversed(), rim.get(at + 1) else next, is_wall)
+    })
+    and (every dart: Dart {
+      if is_set(is_traced, dart) { @is_wall_dart(dart, is_wall) }
+    })
+    and (rim.size == 0 or is_set(is_traced, rim[rim.size - 1]))
+    and every dart: Dart {
+      every later: Dart {
+        if is_set(is_traced, later)
+            and later != start
+            and @is_next_wall(dart.reversed(), later, is_wall) {
+          is_set(is_traced, dart) and rim.last() != dart
+        }
+      }
+    }
+}
+
+proof fn next_wall_is_one_to_one(surface: Surface, a: Dart, b: Dart, next: Dart, is_wall: [Bool]) {
+  about surface.is_next_wall(a, next, is_wall), surface.is_next_wall(b, next, is_wall)
+
+  require surface.is_next_wall(a, next, is_wall), surface.is_next_wall(b, next, is_wall)
+
+  claim a == b
+}
+
+// The corners from one wall to the next are all in one region.
+proof fn a_wedge_is_in_one_region(
+  surface: Surface,
+  regions: Forest,
+  is_wall: [Bool],
+  first: Dart,
+  last: Dart,
+  dart: Dart,
+) {
+  require regions.spans(surface.faces, is_wall), surface.is_next_wall(first, last, is_wall)
+  require surface.has(dart), surface.tail(dart) == surface.tail(first)
+  require surface.turns_after(first, dart) <= surface.turns_after(first, last)
+  claim regions.visits[surface.right_face(dart)].tree
+    == regions.visits[surface.left_face(first)].tree
+  decreases surface.turns_after(first, dart)
+
+  order = surface.darts_at(surface.tail(dart))
+  at = surface.nodes.position_of(dart)
+  previous = order[if at > 0 { at - 1 } else { order.size - 1 }]
+  prove dart == surface.next_in_face(previous.reversed())
+  if previous != first {
+    a_wedge_is_in_one_region(surface, regions, is_wall, first, last, previous)
+  }
+}
+
+proof fn a_rim_stays_in_one_region(
+  surface: Surface,
+  regions: Forest,
+  is_wall: [Bool],
+  rim: [Dart],
+  last: Int,
+) {
+  require regions.spans(surface.faces, is_wall), surface.is_rim(rim, is_wall), 0 <= last < rim.size
+  claim every i in 0..=last {
+    regions.visits[surface.right_face(rim[i])].tree
+      == regions.visits[surface.right_face(rim[0])].tree
+  }
+
+  decreases last
+
+  if last > 0 {
+    a_rim_stays_in_one_region(surface, regions, is_wall, rim, last - 1)
+    a_wedge_is_in_one_region(
+      surface,
+      regions,
+      is_wall,
+      rim[last - 1].reversed(),
+      rim[last],
+      rim[last],
+    )
+  }
+}
