@@ -27,6 +27,7 @@ part src/proofs/opening
 part src/proofs/cutting
 part src/proofs/cut_faces
 part src/proofs/regions
+part src/proofs/wall_cutting
 
 pub type Dart = darts.Dart
 pub type OrderError = rings.OrderError

@@ -1,5 +1,32 @@
 part of surfaces
 
+// Whether the pieces have each face once, each wall twice and each other edge once, and each node
+// once for each wall dart that leaves it, and have come apart at the walls and nowhere else.
+pub spec fn Surface.is_cut_into(self, pieces: [Piece], walls: [Int]) -> Bool {
+  @are_edges(walls)
+    and (every piece in pieces {
+      piece.is_true_to(self)
+        and piece.is_capped_along(@darts_along(walls))
+        and piece.has_caps_first()
+    })
+    and (every face in 0..@face_count() { face_copies(pieces, face) == 1 })
+    and (every node in 0..@node_count() {
+      node_copies(pieces, node) == max(1, @darts_at(node).count(dart => walls.has(dart.edge)))
+    })
+    and every edge in 0..@edge_count() { edge_copies(pieces, edge) == 1 + Int(walls.has(edge)) }
+}
+
+// Whether only a node's first dart can have a cap on its right, so that caps pass it once at most.
+pub spec fn Piece.has_caps_first(self) -> Bool {
+  require @faces.size == @surface.face_count()
+
+  every dart: Dart {
+    if @surface.has(dart) and @is_cap(@surface.right_face(dart)) {
+      @surface.darts_at(@surface.tail(dart))[0] == dart
+    }
+  }
+}
+
 // Cuts along all the walls at once, and returns a piece for each region, in the regions' order.
 // This takes linear time.
 //
@@ -7,72 +34,134 @@ part of surfaces
 // one for its left. A node's copies are in the order of the wall darts that leave it, and each has
 // the corners from its dart counterclockwise to the next wall.
 pub fn Surface.cut_along(self, walls: [Int]) -> List<Piece> fails WallError {
+  claim succeeds == @are_edges(walls)
+  claim if fails WallError(reason) { @is_fault_of_walls(reason, walls) }
+  claim if succeeds { @is_cut_into(result, walls) }
+  claim terminates
+
   is_wall = @wall_marks(walls)
-  @pieces(@opened_at(is_wall, @regions_within(is_wall)))
+  regions = @regions_within(is_wall)
+  opening = @opened_at(is_wall, regions)
+  pieces = @pieces(opening)
+  proof walls_are_cut(self, walls, regions.forest, opening, pieces)
+  pieces
 }
 
 fn Surface.opened_at(self, is_wall: [Bool], regions: Regions) -> Opening {
-  (edges, copies) = doubled_edges(is_wall)
-  var orders = List<List<Dart>>(), nodes = List<Int>(), homes = List<Size>()
+  proved require regions.forest.spans(@faces, is_wall) and regions.lists_rims_of(self, is_wall)
+  proved require regions.list.size == regions.forest.roots.size
+  claim @is_opened_as(result) and @opens_walls(result, is_wall, regions.forest)
+
+  doubling = Doubling.of(is_wall)
   faces_at_nodes = @faces_at_nodes()
+  spec forest = regions.forest
+  var orders = List<List<Dart>>(), nodes = List<Int>(), homes = List<Size>()
   for node, face in faces_at_nodes {
-    if not @touches_wall(node, is_wall) {
-      orders.push(@darts_at(node).map(dart => copy_of(dart, copies)))
-      nodes.push(node)
-      homes.push(regions.region_of(face))
+    invariant @are_node_copies(orders, nodes, homes, doubling, forest, faces_at_nodes)
+    invariant every each: Int {
+      nodes.count_of(each) == if 0 <= each < node { @copy_count(each, is_wall) } else { 0 }
     }
 
-    for dart in @darts_at(node) {
+    spec earlier = nodes
+    if not @touches_wall(node, is_wall) {
+      order = @darts_at(node).map(dart => doubling.copy_of(dart))
+      proof an_inland_node_is_in_order(self, is_wall, doubling, forest, node, face, order)
+      orders.push(order)
+      nodes.push(node)
+      homes.push(regions.region_of(face))
+      continue
+    }
+
+    for at, dart in @darts_at(node) {
+      invariant @are_node_copies(orders, nodes, homes, doubling, forest, faces_at_nodes)
+      invariant every each: Int {
+        nodes.count_of(each)
+          == earlier.count_of(each)
+            + if each == node {
+              @darts_at(node)[..at].count(passed => is_wall[passed.edge])
+            } else {
+              0
+            }
+      }
+
       if not is_wall[dart.edge] { continue }
-      orders.push(@wedge(dart, is_wall, copies))
+      order = @wedge(dart, is_wall, doubling)
+      proof a_wedge_is_in_order(self, is_wall, doubling, forest, dart, order)
+      orders.push(order)
       nodes.push(node)
       homes.push(regions.region_of(@left_face(dart)))
     }
   }
 
-  rings = Rings.of(orders) catch _ { panic("each dart went to one wedge of its node") }
-  Opening {
+  rings = Rings.of(orders) catch _ { panic("each dart went to one copy of its node") }
+  if rings.edge_count != doubling.edges.size { panic("no edge was left out") }
+  proof rims_have_the_caps(self, is_wall, regions, doubling)
+  caps = rim_caps(regions, doubling)
+  spec doubled = doubling
+  opening = Opening {
     rings: Frozen.of(rings),
     nodes,
-    edges,
-    caps: rim_caps(regions, copies),
+    edges: doubling.edges,
+    caps,
     homes,
     piece_count: regions.list.size,
     faces_at_nodes,
   }
+
+  proof doubled_walls_are_an_opening(self, is_wall, doubled, forest, opening)
+  opening
 }
 
-// Lists the edges with each wall twice. Also gives, by each dart's index, the position of the copy
-// that keeps the face on the dart's right.
-fn doubled_edges(is_wall: [Bool]) -> (List<Int>, List<Size>) {
-  var edges = List<Int>(), copies = List<Size>()
+// The edges with each wall twice. By each dart's index, `copies` has the position of the one that
+// keeps the face on the dart's right.
+data Doubling { edges: List<Int>, copies: List<Size> }
+
+fn Doubling.of(is_wall: [Bool]) -> Doubling {
+  claim result.doubles(is_wall)
+
+  var doubling = Doubling { edges: [], copies: [] }
   for edge, is_doubled in is_wall {
-    copies.push(edges.size)
-    if is_doubled { edges.push(edge) }
-    copies.push(edges.size)
-    edges.push(edge)
+    invariant doubling.doubles(is_wall[..edge])
+
+    doubling.copies.push(doubling.edges.size)
+    if is_doubled { doubling.edges.push(edge) }
+    doubling.copies.push(doubling.edges.size)
+    doubling.edges.push(edge)
   }
 
-  (edges, copies)
+  doubling
 }
 
 // The copy of a dart that keeps the face on its right.
-fn copy_of(dart: Dart, copies: [Size]) -> Dart { Dart { ..dart, edge: copies[dart.index()] } }
+fn Doubling.copy_of(self, dart: Dart) -> Dart { Dart { ..dart, edge: @copies[dart.index()] } }
 
 // The order at the copy of a node that goes from one wall counterclockwise to the next.
-fn Surface.wedge(self, first: Dart, is_wall: [Bool], copies: [Size]) -> List<Dart> {
+fn Surface.wedge(self, first: Dart, is_wall: [Bool], doubling: Doubling) -> List<Dart> {
+  proved require is_wall.size == @edge_count() and @is_wall_dart(first, is_wall)
+  proved require doubling.doubles(is_wall)
+  claim @is_wedge(result, first, is_wall, doubling)
+
   last = @next_wall(first, is_wall)
-  [copy_of(first.reversed(), copies).reversed()]
-    + @darts_between(first, last).map(dart => copy_of(dart, copies))
-    + [copy_of(last, copies)]
+  between = @darts_between(first, last)
+  proof darts_between_are_in_turn(self, between, first, last, between.size)
+  [doubling.copy_of(first.reversed()).reversed()]
+    + between.map(dart => doubling.copy_of(dart))
+    + [doubling.copy_of(last)]
 }
 
 // A rim has its region on its right, so its cap is on the right of the darts that go the other way.
-fn rim_caps(regions: Regions, copies: [Size]) -> Map<Dart, FaceSource> {
+fn rim_caps(regions: Regions, doubling: Doubling) -> Map<Dart, FaceSource> {
+  claim every _, cap in result { cap is :rim_cap(_) }
+  claim every dart: Dart {
+    result.has(dart) == any region in regions.list {
+      any rim in region.rims { doubling.runs_back_along(dart, rim) }
+    }
+  }
+
   var caps = Map<Dart, FaceSource>()
   for region in regions.list {
     for number, rim in region.rims {
-      for dart in rim { caps[copy_of(dart, copies).reversed()] = :rim_cap(number) }
+      for dart in rim { caps[doubling.copy_of(dart).reversed()] = :rim_cap(number) }
     }
   }
 

@@ -134,6 +134,7 @@ proof fn dart_is_lifted(opened: Rings, component: Component, piece: Surface, dar
   require component.is_taken_from(opened), piece.nodes.lists == component.orders, piece.has(dart)
   claim dart.edge < component.edges.size and piece.next_at_node(dart).edge < component.edges.size
   claim opened.ring_of(lifted(component.edges, dart)) == component.nodes[piece.tail(dart)]
+  claim opened.position_of(lifted(component.edges, dart)) == piece.nodes.position_of(dart)
   claim opened.after(lifted(component.edges, dart))
     == lifted(component.edges, piece.next_at_node(dart))
 
@@ -289,7 +290,7 @@ proof fn piece_is_true(whole: Surface, opening: Opening, component: Component, p
 proof fn piece_is_capped(whole: Surface, opening: Opening, component: Component, piece: Piece) {
   require whole.is_opened_as(opening), component.is_taken_from(opening.rings)
   require whole.makes_piece(opening, component, piece)
-  claim piece.is_capped_as(opening)
+  claim piece.is_capped_as(opening) and piece.has_caps_first()
 
   edges = component.edges
   piece_is_laid_over(whole, opening, component, piece.surface)
@@ -301,6 +302,14 @@ proof fn piece_is_capped(whole: Surface, opening: Opening, component: Component,
   } by {
     source = piece.faces[piece.surface.right_face(dart)]
     source_is_on_right(whole, opening, component, piece.surface, source, dart)
+  }
+
+  prove every dart: Dart {
+    if piece.surface.has(dart) {
+      piece.surface.nodes.position_of(dart) == opening.rings.position_of(lifted(edges, dart))
+    }
+  } by {
+    dart_is_lifted(opening.rings, component, piece.surface, dart)
   }
 }
 
@@ -401,5 +410,33 @@ proof fn bare_face_is_in_one_piece(
 
       prove components.sum(each => each.nodes.count_of(node)) == 1
     }
+  }
+}
+
+proof fn face_goes_with_node(
+  whole: Surface,
+  opening: Opening,
+  component: Component,
+  piece: Piece,
+  node: Size,
+  face: Size,
+) {
+  require whole.is_opened_as(opening), component.is_taken_from(opening.rings)
+  require component.nodes.has(node),
+    every member in component.nodes { opening.homes[member] == opening.homes[node] }
+  require whole.makes_piece(opening, component, piece), piece.is_true_to(whole)
+  require whole.has_face_at(opening, node, face)
+  claim piece.faces.has(:original(face))
+
+  order = opening.rings.lists[node]
+  if order.size == 0 {
+    bare_face_goes_with_its_node(whole, opening, component, piece, opening.homes[node], node)
+  } else if order.find_where(dart => whole.is_on_right(opening, :original(face), dart)) is some(at)
+      and component.nodes.find(node) is some(renumbered) {
+    dart = piece.surface.darts_at(renumbered)[at]
+    source = piece.faces[piece.surface.right_face(dart)]
+    piece_is_laid_over(whole, opening, component, piece.surface)
+    source_is_on_right(whole, opening, component, piece.surface, source, dart)
+    prove source == :original(face)
   }
 }

@@ -111,11 +111,56 @@ spec fn Surface.is_opened_as(self, opening: Opening) -> Bool {
     and @are_faces_at_nodes(opening.faces_at_nodes)
 }
 
+// Whether an original face touches an opened node.
+spec fn Surface.has_face_at(self, opening: Opening, node: Int, face: Size) -> Bool {
+  require opening.is_within(self), 0 <= node < opening.nodes.size
+
+  order = opening.rings.lists[node]
+  face < @face_count()
+    and if order.size == 0 {
+      face == opening.faces_at_nodes[opening.nodes[node]]
+    } else {
+      any dart in order { @is_on_right(opening, :original(face), dart) }
+    }
+}
+
+proof fn each_face_is_at_a_node(surface: Surface, opening: Opening, face: Size) {
+  require surface.is_opened_as(opening), face < surface.face_count()
+  claim any node in 0..opening.nodes.size { surface.has_face_at(opening, node, face) }
+
+  if surface.boundary(face).first() is some(first) {
+    prove every dart: Dart {
+      if opening.keeps_side(dart, first) {
+        surface.has_face_at(opening, opening.rings.ring_of(dart), face)
+      }
+    }
+  } else {
+    prove opening.faces_at_nodes.has(face)
+    if opening.faces_at_nodes.find(face) is some(was) {
+      prove surface.darts_at(was).size == 0
+      prove opening.nodes.has(was)
+      if opening.nodes.find(was) is some(node) {
+        prove opening.rings.lists[node].size == 0
+        prove surface.has_face_at(opening, node, face)
+      }
+    }
+  }
+}
+
 // Whether the pieces have each face once, and the nodes, edges and caps that an opening has.
 spec fn Surface.is_divided_among(self, pieces: [Piece], opening: Opening) -> Bool {
+  require @is_opened_as(opening)
+
   pieces.size == opening.piece_count
-    and (every piece in pieces { piece.is_true_to(self) and piece.is_capped_as(opening) })
+    and (every piece in pieces {
+      piece.is_true_to(self) and piece.is_capped_as(opening) and piece.has_caps_first()
+    })
     and (every face in 0..@face_count() { face_copies(pieces, face) == 1 })
+    and (every node, home in opening.homes {
+      every face: Size {
+        if @has_face_at(opening, node, face) { pieces[home].faces.has(:original(face)) }
+      }
+    })
     and (every node in 0..@node_count() {
       node_copies(pieces, node) == opening.nodes.count_of(node)
     })
@@ -236,7 +281,7 @@ proof fn pieces_divide_the_surface(
     piece_is_true(surface, opening, components[at], piece)
   }
 
-  prove every at, piece in pieces { piece.is_capped_as(opening) } by {
+  prove every at, piece in pieces { piece.is_capped_as(opening) and piece.has_caps_first() } by {
     piece_is_capped(surface, opening, components[at], piece)
   }
 
@@ -245,6 +290,16 @@ proof fn pieces_divide_the_surface(
       face_is_in_one_piece(surface, opening, components, pieces, face)
     } else {
       bare_face_is_in_one_piece(surface, opening, components, pieces, face)
+    }
+  }
+
+  prove every node, home in opening.homes {
+    every face: Size {
+      if surface.has_face_at(opening, node, face) { pieces[home].faces.has(:original(face)) }
+    }
+  } by {
+    if surface.has_face_at(opening, node, face) {
+      face_goes_with_node(surface, opening, components[home], pieces[home], node, face)
     }
   }
 
