@@ -16,6 +16,8 @@ pub spec fn Surface.is_cut_into(self, pieces: [Piece], walls: [Int]) -> Bool {
     and every edge in 0..@edge_count() { edge_copies(pieces, edge) == 1 + Int(walls.has(edge)) }
 }
 
+pub spec fn Piece.has_face(self, face: Size) -> Bool { @faces.has(:original(face)) }
+
 // Whether only a node's first dart can have a cap on its right, so that caps pass it once at most.
 pub spec fn Piece.has_caps_first(self) -> Bool {
   require @faces.size == @surface.face_count()
@@ -37,6 +39,24 @@ pub fn Surface.cut_along(self, walls: [Int]) -> List<Piece> fails WallError {
   claim succeeds == @are_edges(walls)
   claim if fails WallError(reason) { @is_fault_of_walls(reason, walls) }
   claim if succeeds { @is_cut_into(result, walls) }
+  claim if succeeds {
+    every piece in result { piece.surface.component_count() == 1 }
+  }
+
+  claim if succeeds {
+    every a in 0..@face_count() {
+      every b in 0..@face_count() {
+        (any piece in result { piece.has_face(a) and piece.has_face(b) })
+          == @can_join(a, b, @darts_along(walls))
+      }
+    }
+  }
+
+  claim if succeeds and @regions(walls) returns regions {
+    result.size == regions.list.size
+      and every face in 0..@face_count() { result[regions.region_of(face)].has_face(face) }
+  }
+
   claim terminates
 
   is_wall = @wall_marks(walls)
@@ -44,6 +64,12 @@ pub fn Surface.cut_along(self, walls: [Int]) -> List<Piece> fails WallError {
   opening = @opened_at(is_wall, regions)
   pieces = @pieces(opening)
   proof walls_are_cut(self, walls, regions.forest, opening, pieces)
+  proof pieces_are_the_regions(self, walls, pieces, regions.forest)
+  proof regions_are_what_can_be_joined(self, @darts_along(walls), regions.forest, is_wall)
+  prove every at, piece in pieces { piece.surface.component_count() == 1 } by {
+    a_piece_is_connected(self, walls, pieces, regions.forest, at)
+  }
+
   pieces
 }
 

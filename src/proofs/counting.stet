@@ -144,3 +144,10 @@ pub proof fn has_one_place<T: Exact>(items: [T], a: Int, b: Int) {
   require items.count_of(items[a]) == 1
   claim a == b
 }
+
+pub proof fn only_one_term_counts<T: Exact>(items: [T], term: fn(T) -> Int, a: Int, b: Int) {
+  require every item in items { term(item) >= 0 }
+  require 0 <= a < items.size, 0 <= b < items.size, term(items[a]) > 0, term(items[b]) > 0
+  require items.sum(term) == 1
+  claim a == b
+}

@@ -383,10 +383,3 @@ proof fn walls_are_cut(
     each_face_is_at_a_node(surface, opening, face)
   }
 }
-
-// Whether each face is in the piece that has its region's number.
-spec fn has_regions_in(pieces: [Piece], regions: Forest) -> Bool {
-  pieces.size == regions.roots.size and every face, visit in regions.visits {
-    visit.tree < pieces.size and pieces[visit.tree].faces.has(:original(face))
-  }
-}
