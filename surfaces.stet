@@ -13,7 +13,7 @@ import ./src/proofs/components {
 }
 import ./src/proofs/counting {
   a_circle_cannot_change_once, has_one_place, is_listed_once, is_listed_twice, is_renamed,
-  only_one_term_counts, renamed_lists_keep_counts,
+  only_one_term_counts, pairing_bounds_count, renamed_lists_keep_counts,
 }
 import ./src/proofs/parity { euler_characteristic_is_even }
 import ./src/rings { Rings }
@@ -29,6 +29,7 @@ part src/proofs/cut_faces
 part src/proofs/regions
 part src/proofs/wall_cutting
 part src/proofs/pieces
+part src/proofs/seam
 
 pub type Dart = darts.Dart
 pub type OrderError = rings.OrderError

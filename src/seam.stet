@@ -4,35 +4,83 @@ part of surfaces
 // for each component, with no handles. A component that has handles gets one rim, and any other
 // gets no walls. No wall ends loose, but they needn't be the shortest. This takes linear time.
 pub fn Surface.seam(self) -> List<Int> {
+  claim is_rising_below(result, @edge_count()) and @separates_nothing(result)
+  claim every node in 0..@node_count() { @darts_at(node).count(dart => result.has(dart.edge)) != 1 }
+  claim if @cut_along(result) returns pieces {
+    pieces.size == @component_count()
+      and every piece in pieces { piece.surface.handle_count() == 0 and piece.cap_count() <= 1 }
+  }
+
+  claim never panics
+  claim terminates
+
   // Faces that are joined only along a tree make a disc, so all the other edges are a seam already.
+  dual_tree = Forest.of(@faces)
   var is_wall = List.filled(@edge_count(), true)
-  for visit in Forest.of(@faces).visits {
+  for at, visit in dual_tree.visits {
+    invariant is_wall.size == @edge_count() and every edge, is_left in is_wall {
+      is_left == not any face in 0..at { dual_tree.visits[face].up is some(up) and up.edge == edge }
+    }
+
     if visit.up is some(up) { is_wall[up.edge] = false }
   }
 
+  spec untrimmed = is_wall
   @trim_loose_ends(edit is_wall)
   var seam = List<Int>()
   for edge, is_in_seam in is_wall {
+    invariant is_rising_below(seam, edge)
+    invariant every earlier in 0..edge { seam.has(earlier) == is_wall[earlier] }
+
     if is_in_seam { seam.push(edge) }
   }
 
+  prove every trimming: Trimming {
+    if @is_trimmed_to(untrimmed, is_wall, trimming.darts) {
+      @is_seam_of(seam, dual_tree, trimming.darts)
+    }
+  }
+
+  proof a_seam_opens_flat(self, seam, dual_tree)
   seam
 }
 
+pub spec fn Piece.cap_count(self) -> Int { @faces.count(source => source is not :original(_)) }
+
 // Takes away walls that end loose until none does. Closing up such a slit can't make a handle.
 fn Surface.trim_loose_ends(self, edit is_wall: [Bool]) {
+  proved require is_wall.size == @edge_count()
+  claim any trimming: Trimming { @is_trimmed_to(old is_wall, is_wall, trimming.darts) }
+  claim every node in 0..@node_count() { @wall_count(node, is_wall) != 1 }
+
+  spec var trimmed: [Dart?] = @nodes.lists.map(_ => none)
   var wall_counts = @nodes.lists.map(order => Int(order.count(dart => is_wall[dart.edge])))
   for start in 0..@node_count() {
+    invariant @is_trimmed_to(old is_wall, is_wall, trimmed) and wall_counts.size == @node_count()
+    invariant every each, count in wall_counts { count == @wall_count(each, is_wall) }
+    invariant every earlier in 0..start { wall_counts[earlier] != 1 }
+
     var node = start
 
     // This leaves a node with no walls, so each node's darts are searched once at most.
     while wall_counts[node] == 1 {
+      invariant @is_trimmed_to(old is_wall, is_wall, trimmed) and wall_counts.size == @node_count()
+      invariant every each, count in wall_counts { count == @wall_count(each, is_wall) }
+      invariant 0 <= node < @node_count()
+      invariant every earlier in 0..=start { earlier == node or wall_counts[earlier] != 1 }
+      decreases is_wall.count(is_left => is_left)
+
       loose =
         @darts_at(node).first_where(dart => is_wall[dart.edge]) else panic("the node has a wall")
+      proof a_wall_counts_at_its_ends(self, is_wall, loose)
+      spec trimmed = trimmed.with_item_at(node, loose)
       is_wall[loose.edge] = false
       wall_counts[node] -= 1
+      prove @wall_count(node, is_wall) == 0
       node = @head(loose)
       wall_counts[node] -= 1
     }
   }
+
+  prove @is_trimmed_to(old is_wall, is_wall, Trimming { darts: trimmed }.darts)
 }

@@ -29,6 +29,15 @@ pub spec fn Piece.has_caps_first(self) -> Bool {
   }
 }
 
+// Whether the faces on the two sides of every edge can still be joined.
+pub spec fn Surface.separates_nothing(self, walls: [Int]) -> Bool {
+  @are_edges(walls) and every dart: Dart {
+    if @has(dart) {
+      @can_join(@right_face(dart), @left_face(dart), @darts_along(walls))
+    }
+  }
+}
+
 // Cuts along all the walls at once, and returns a piece for each region, in the regions' order.
 // This takes linear time.
 //
@@ -57,6 +66,7 @@ pub fn Surface.cut_along(self, walls: [Int]) -> List<Piece> fails WallError {
       and every face in 0..@face_count() { result[regions.region_of(face)].has_face(face) }
   }
 
+  claim if succeeds and @separates_nothing(walls) { result.size == @component_count() }
   claim terminates
 
   is_wall = @wall_marks(walls)
@@ -66,6 +76,10 @@ pub fn Surface.cut_along(self, walls: [Int]) -> List<Piece> fails WallError {
   proof walls_are_cut(self, walls, regions.forest, opening, pieces)
   proof pieces_are_the_regions(self, walls, pieces, regions.forest)
   proof regions_are_what_can_be_joined(self, @darts_along(walls), regions.forest, is_wall)
+  prove if @separates_nothing(walls) { pieces.size == @component_count() } by {
+    trees_are_as_many(@nodes, @faces, Forest.of(@nodes), regions.forest, is_wall)
+  }
+
   prove every at, piece in pieces { piece.surface.component_count() == 1 } by {
     a_piece_is_connected(self, walls, pieces, regions.forest, at)
   }
