@@ -31,6 +31,20 @@ pub spec fn Surface.darts_along(self, walls: [Int]) -> [Dart] {
   walls.map(edge => Dart.forward(edge))
 }
 
+// Says of each edge whether it's a wall.
+pub spec fn Surface.marks_of(self, walls: [Int]) -> [Bool] {
+  claim result.size == @edge_count()
+    and every edge, is_marked in result { is_marked == walls.has(edge) }
+
+  range_list(0, @edge_count()).map(edge => walls.has(edge))
+}
+
+pub spec fn is_rising_below(numbers: [Int], limit: Int) -> Bool {
+  every j, number in numbers {
+    0 <= number < limit and every i in 0..j { numbers[i] < number }
+  }
+}
+
 // Faces that can be joined without crossing a wall, lowest first. A rim is a closed walk along the
 // walls, with the region on its right. It starts at its lowest dart, and the rims are in the order
 // of those darts. The handles are those that the region has once its rims are capped.
@@ -123,6 +137,8 @@ pub fn Surface.regions(self, walls: [Int]) -> Regions fails WallError {
       }
     }
   }
+
+  claim terminates
 
   is_wall = @wall_marks(walls)
   regions = @regions_within(is_wall)

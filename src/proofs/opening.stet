@@ -178,12 +178,6 @@ spec fn Piece.is_capped_as(self, opening: Opening) -> Bool {
   }
 }
 
-spec fn is_rising_below(numbers: [Int], limit: Int) -> Bool {
-  every j, number in numbers {
-    0 <= number < limit and every i in 0..j { numbers[i] < number }
-  }
-}
-
 // The dart that one of a component's was, before its edges were numbered afresh.
 spec fn Component.is_renumbering(self, dart: Dart, earlier: Dart) -> Bool {
   dart.edge < @edges.size

@@ -1,12 +1,5 @@
+// Why each face and each rim is listed by its own region.
 part of surfaces
-
-// Says of each edge whether it's a wall.
-spec fn Surface.marks_of(self, walls: [Int]) -> [Bool] {
-  claim result.size == @edge_count()
-    and every edge, is_marked in result { is_marked == walls.has(edge) }
-
-  range_list(0, @edge_count()).map(edge => walls.has(edge))
-}
 
 // Whether the faces below some number are in their trees' regions, lowest first, and in no others.
 spec fn are_faces_dealt(list: [Region], forest: Forest, limit: Int) -> Bool {
