@@ -20,11 +20,7 @@ fn Surface.pieces(self, opening: Opening) -> List<Piece> {
   components = components_of(opening.rings, opening.homes, opening.piece_count)
   spec all = components
   var pieces = List<Piece>()
-  for at, component in take components {
-    invariant @makes_pieces(opening, all[..at], pieces)
-
-    pieces.push(@piece(component, opening))
-  }
+  for component in take components { pieces.push(@piece(component, opening)) }
 
   proof pieces_divide_the_surface(self, opening, all, pieces)
   pieces

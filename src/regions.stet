@@ -233,7 +233,6 @@ fn Surface.rims(self, is_wall: [Bool]) -> List<List<Dart>> {
 
   var rims = List<List<Dart>>(), is_traced = List.filled(2 * @edge_count(), false)
   for index in 0..is_traced.size {
-    invariant @are_whole_rims(is_traced, is_wall) and every rim in rims { @is_rim(rim, is_wall) }
     invariant every dart: Dart { listings_of(dart, rims) == Int(is_set(is_traced, dart)) }
     invariant every dart: Dart {
       if dart.index() < index and @is_wall_dart(dart, is_wall) { is_set(is_traced, dart) }
@@ -261,9 +260,6 @@ fn Surface.trace_rim(self, start: Dart, is_wall: [Bool], edit is_traced: [Bool])
   var rim = List<Dart>(), next = start
   while not is_traced[next.index()] {
     invariant @is_tracing(rim, start, next, is_traced, is_wall)
-    invariant every dart: Dart {
-      rim.count_of(dart) == Int(is_set(is_traced, dart)) - Int(is_set(old is_traced, dart))
-    }
 
     decreases is_traced.count(traced => not traced)
 

@@ -161,8 +161,6 @@ fn Doubling.of(is_wall: [Bool]) -> Doubling {
 
   var doubling = Doubling { edges: [], copies: [] }
   for edge, is_doubled in is_wall {
-    invariant doubling.doubles(is_wall[..edge])
-
     doubling.copies.push(doubling.edges.size)
     if is_doubled { doubling.edges.push(edge) }
     doubling.copies.push(doubling.edges.size)

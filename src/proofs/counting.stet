@@ -98,7 +98,6 @@ proof fn low_numbers_keep_counts<A: Exact>(
     last = limit - 1
     low_numbers_keep_counts(items, list, names, name, last)
     one_more_number_is_counted(items, list, names, name, last)
-    prove items.sum(item => list(item).count_of(last)) == 1
   }
 }
 
@@ -118,9 +117,6 @@ proof fn one_more_number_is_counted<A: Exact>(
   if items.size > 0 {
     last = items.size - 1
     one_more_number_is_counted(items[..last], list, names, name, number)
-    prove named_below(list(items[last]), names, name, number + 1)
-      == named_below(list(items[last]), names, name, number)
-        + if names[number] == name { list(items[last]).count_of(number) } else { 0 }
   }
 }
 
@@ -133,10 +129,6 @@ pub proof fn is_listed_twice(numbers: [Int], first: Int, second: Int, number: In
   require 0 <= first < second < numbers.size
   require every i, each in numbers { (each == number) == (i == first or i == second) }
   claim numbers.count_of(number) == 2
-
-  is_listed_once(numbers[..second], first, number)
-  is_listed_once(numbers[second..], 0, number)
-  count_of_concat(numbers[..second], numbers[second..], number)
 }
 
 pub proof fn has_one_place<T: Exact>(items: [T], a: Int, b: Int) {

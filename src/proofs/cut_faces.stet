@@ -140,7 +140,6 @@ proof fn dart_is_lifted(opened: Rings, component: Component, piece: Surface, dar
 
   (node, at) = (piece.tail(dart), piece.nodes.position_of(dart))
   prove component.orders[node][at] == dart
-  prove opened.lists[component.nodes[node]][at] == lifted(component.edges, dart)
 }
 
 // A step around a face of a piece stays on a cap, or is a step around a face of the original.
@@ -195,8 +194,6 @@ proof fn face_reaches_anchor(
   if whole.faces.position_of(opening.was(lifted(edges, dart))) > 0 {
     step_is_kept(whole, opening, edges, piece, dart)
     face_reaches_anchor(whole, opening, edges, piece, face, piece.next_in_face(dart))
-  } else {
-    prove opening.keeps_side(lifted(edges, dart), whole.boundary(face)[0])
   }
 }
 
@@ -261,14 +258,6 @@ proof fn piece_is_true(whole: Surface, opening: Opening, component: Component, p
   prove every face, source in piece.faces {
     if piece.surface.boundary(face).size == 0 {
       source is :original(was) and whole.is_bare_face(was)
-    }
-  } by {
-    if piece.surface.boundary(face).size == 0 {
-      prove piece.surface.nodes.bare_count() > 0
-      if component.orders.find_where(order => order.size == 0) is some(bare) {
-        prove opening.rings.lists[component.nodes[bare]].size == 0
-        prove component.nodes[0] == component.nodes[bare]
-      }
     }
   }
 
@@ -362,17 +351,11 @@ proof fn bare_face_goes_with_its_node(
   prove whole.is_bare_face(face)
   prove every at, source in piece.faces {
     if source == :original(face) { piece.surface.boundary(at).size == 0 }
-  } by {
-    if piece.surface.boundary(at).first() is some(dart) { prove piece.keeps_dart(whole, dart) }
   }
 
   if component.nodes.find(node) is some(at) {
     prove component.nodes.size == 1 and component.nodes[0] == node
-    prove component.orders.size == 1 and component.orders[0].size == 0
     prove every boundary in piece.surface.faces.lists { boundary.size == 0 }
-    prove piece.surface.nodes.bare_count() == 1
-    prove piece.faces.size == 1
-    prove piece.faces[0] == :original(face)
   } else if piece.faces.find(:original(face)) is some(at) {
     first = component.nodes[0]
     prove opening.faces_at_nodes[opening.nodes[first]] == face

@@ -242,18 +242,10 @@ proof fn the_loop_is_listed_twice(surface: Surface, darts: [Dart], opening: Open
   } by {
     if darts.find_where(dart => surface.has(dart) and surface.tail(dart) == node) is some(at) {
       is_listed_twice(opening.nodes, node, surface.node_count() + at, node)
-    } else {
-      is_listed_once(opening.nodes, node, node)
     }
   }
 
   claim every edge in 0..surface.edge_count() {
     opening.edges.count_of(edge) == 1 + Int(uses_edge(darts, edge))
-  } by {
-    if darts.find_where(dart => dart.edge == edge) is some(at) {
-      is_listed_twice(opening.edges, edge, surface.edge_count() + at, edge)
-    } else {
-      is_listed_once(opening.edges, edge, edge)
-    }
   }
 }

@@ -29,7 +29,6 @@ proof fn a_face_has_one_place(surface: Surface, walls: [Int], pieces: [Piece], f
   } by {
     if a == :original(face) and b == a {
       prove piece.faces.count_of(:original(face)) <= face_copies(pieces, face)
-      has_one_place(piece.faces, i, j)
     }
   }
 }
@@ -58,14 +57,12 @@ proof fn a_piece_is_connected(
   piece = pieces[at]
   inner = Forest.of(piece.surface.faces)
   prove piece.is_true_to(surface) and piece.is_capped_along(surface.darts_along(walls))
-  prove piece.has_face(regions.roots[at])
   if piece.faces.find(:original(regions.roots[at])) is some(root) {
     prove every face, visit in inner.visits { visit.tree == inner.visits[root].tree } by {
       if not piece.is_cap(face) {
         a_face_reaches_its_root(surface, walls, pieces, regions, at, inner, root, face)
       } else if piece.surface.boundary(face).first() is some(dart) {
         beside = piece.surface.left_face(dart)
-        prove not piece.is_cap(beside)
         a_face_reaches_its_root(surface, walls, pieces, regions, at, inner, root, beside)
       }
     }
@@ -114,13 +111,11 @@ proof fn a_face_reaches_its_root(
 
   was = surface.source_of(piece, face)
   a_face_has_one_place(surface, walls, pieces, was)
-  prove piece.has_face(was) and regions.visits[was].tree == at
   if regions.visits[was].up is some(up) {
     a_face_keeps_its_edge(surface, walls, pieces, at, face, up)
     if piece.surface.boundary(face).first_where(dart => piece.was(dart) == up) is some(dart) {
       parent = piece.surface.left_face(dart)
       prove piece.keeps_dart(surface, dart.reversed()) and not piece.is_cap(parent)
-      prove surface.source_of(piece, parent) == surface.left_face(up)
       a_face_reaches_its_root(surface, walls, pieces, regions, at, inner, root, parent)
     }
   }
@@ -140,8 +135,6 @@ proof fn a_face_keeps_its_edge(
   claim any kept in pieces[at].surface.boundary(face) { pieces[at].was(kept) == dart }
 
   a_face_has_one_place(surface, walls, pieces, surface.right_face(dart))
-  prove edge_copies(pieces, dart.edge) == 1
-  prove any piece in pieces { piece.edges.count_of(dart.edge) > 0 }
   if pieces.find_where(piece => piece.edges.count_of(dart.edge) > 0) is some(holder)
       and pieces[holder].edges.find(dart.edge) is some(edge) {
     piece = pieces[holder]
@@ -149,7 +142,5 @@ proof fn a_face_keeps_its_edge(
     prove piece.is_true_to(surface) and piece.is_capped_along(surface.darts_along(walls))
     prove piece.keeps_dart(surface, kept) and not piece.is_cap(piece.surface.right_face(kept))
     prove piece.faces[piece.surface.right_face(kept)] == :original(surface.right_face(dart))
-    prove piece.has_face(surface.right_face(dart)) and pieces[at].has_face(surface.right_face(dart))
-    prove holder == at and piece.surface.right_face(kept) == face
   }
 }

@@ -56,8 +56,6 @@ proof fn a_wall_counts_at_its_ends(surface: Surface, before: [Bool], loose: Dart
         dart => before[dart.edge],
         dart => before[dart.edge] and dart != loose,
       )
-    } else {
-      count_same(order, dart => before[dart.edge], dart => before[dart.edge] and dart != loose)
     }
 
     if node == surface.head(loose) {
@@ -67,8 +65,6 @@ proof fn a_wall_counts_at_its_ends(surface: Surface, before: [Bool], loose: Dart
         dart => before[dart.edge] and dart != loose,
         dart => after[dart.edge],
       )
-    } else {
-      count_same(order, dart => before[dart.edge] and dart != loose, dart => after[dart.edge])
     }
   }
 }
@@ -145,10 +141,8 @@ proof fn no_two_darts_share_a_charge(
 
   claim a == b
 
-  prove piece.keeps_dart(surface, a) and piece.keeps_dart(surface, b)
   if not piece.is_cap(piece.surface.right_face(a))
       and not piece.is_cap(piece.surface.right_face(b)) {
-    prove piece.was(a) == piece.was(b) and not walls.has(piece.was(a).edge)
     has_one_place(piece.edges, a.edge, b.edge)
   }
 }
@@ -227,15 +221,8 @@ proof fn charges_are_counted(
 
   is_original = piece.faces.map(source => source is :original(_))
   can_be_charged = piece.nodes.map(_ => true) + is_original.with_item_at(root, false)
-  prove every charge in charges { 0 <= charge < can_be_charged.size and can_be_charged[charge] }
   pairing_bounds_count(darts.map(_ => true), can_be_charged, charges)
-  prove is_original.count(is_set => is_set) == piece.faces.size - piece.cap_count()
   prove darts.map(_ => true).count(is_set => is_set) == piece.edges.size
-  prove piece.nodes.map(_ => true).count(is_set => is_set) == piece.nodes.size
-  count_with(is_original, root, false, is_set => is_set)
-  count_join(piece.nodes.map(_ => true), is_original.with_item_at(root, false), is_set => is_set)
-  prove can_be_charged.count(is_set => is_set)
-    == piece.nodes.size + piece.faces.size - piece.cap_count() - 1
 }
 
 proof fn a_seam_leaves_no_handles(
@@ -250,11 +237,6 @@ proof fn a_seam_leaves_no_handles(
   require any each in pieces { identical(each, piece) }, piece.surface.component_count() == 1
   claim piece.surface.handle_count() == 0 and piece.cap_count() <= 1
 
-  prove every edge in piece.edges { walls.has(edge) or piece.edges.count_of(edge) == 1 } by {
-    prove 0 < piece.edges.count_of(edge) <= edge_copies(pieces, edge)
-  }
-
-  prove surface.has_piece(piece, walls)
   prove Forest.of(piece.surface.faces).roots[0] < piece.faces.size
 
   if not piece.is_cap(0) {

@@ -125,13 +125,6 @@ proof fn an_inland_node_is_in_order(
   } by {
     an_inland_node_is_in_one_region(surface, regions, is_wall, node, at)
   }
-
-  prove every at, dart in order {
-    doubling.has(dart)
-      and doubling.was(dart) == darts[at]
-      and not doubling.is_on_cap(dart)
-      and not doubling.is_on_cap(dart.reversed())
-  }
 }
 
 proof fn an_inland_node_is_in_one_region(
@@ -221,9 +214,6 @@ proof fn a_wedge_is_in_order(
   }
 
   prove every at in 1..order.size - 1 { not is_wall[doubling.was(order[at]).edge] }
-  prove every at, dart in order {
-    doubling.is_on_cap(dart.reversed()) == (at == order.size - 1)
-  }
 
   prove every at in 1..order.size {
     doubling.was(order[at]) == surface.next_at_node(doubling.was(order[at - 1]))
@@ -248,20 +238,7 @@ spec fn Surface.opens_walls(self, opening: Opening, is_wall: [Bool], regions: Fo
 
 proof fn walls_are_listed_twice(doubling: Doubling, is_wall: [Bool]) {
   require doubling.doubles(is_wall)
-  claim every edge, is_doubled in is_wall {
-    doubling.edges.count_of(edge) == 1 + Int(is_doubled)
-  } by {
-    if is_doubled {
-      is_listed_twice(
-        doubling.edges,
-        doubling.copies[2 * edge],
-        doubling.copies[2 * edge + 1],
-        edge,
-      )
-    } else {
-      is_listed_once(doubling.edges, doubling.copies[2 * edge], edge)
-    }
-  }
+  claim every edge, is_doubled in is_wall { doubling.edges.count_of(edge) == 1 + Int(is_doubled) }
 }
 
 proof fn doubled_walls_are_an_opening(
@@ -373,11 +350,6 @@ proof fn walls_are_cut(
 
   claim surface.is_cut_into(pieces, walls)
   claim has_regions_in(pieces, regions)
-
-  prove every node in 0..surface.node_count() {
-    surface.darts_at(node).count(dart => walls.has(dart.edge))
-      == surface.darts_at(node).count(dart => is_wall[dart.edge])
-  }
 
   prove every face, visit in regions.visits { pieces[visit.tree].faces.has(:original(face)) } by {
     each_face_is_at_a_node(surface, opening, face)
