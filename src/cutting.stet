@@ -104,7 +104,7 @@ pub fn Surface.split(self) -> List<Piece> {
   claim @is_shared_among(result, [])
   claim terminates
 
-  @pieces_along([], @nodes)
+  @pieces(@loop_opening([], @nodes))
 }
 
 // Cuts along a simple loop. If it separates, the piece on its left is first, and the one on its
@@ -117,7 +117,7 @@ pub fn Surface.cut(self, darts: [Dart]) -> List<Piece> fails LoopError {
   claim terminates
 
   @check_loop(darts)
-  var pieces = @pieces_along(darts, Frozen.of(@opened_along(darts)))
+  var pieces = @pieces(@loop_opening(darts, Frozen.of(@opened_along(darts))))
   pieces.sort_by_int(piece => {
     if piece.faces.has(:left_cap) { 0 } else if piece.faces.has(:right_cap) { 1 } else { 2 }
   })
@@ -164,12 +164,13 @@ fn Surface.darts_between(self, first: Dart, last: Dart) -> List<Dart> {
   if from < to { copy order[from + 1..to] } else { order[from + 1..] + order[..to] }
 }
 
-// Takes apart the nodes of this surface, which have been opened along a loop unless that's empty.
-fn Surface.pieces_along(self, darts: [Dart], take rings: Frozen<Rings>) -> List<Piece> {
+// Takes the nodes of this surface, which have been opened along a loop unless that's empty.
+fn Surface.loop_opening(self, darts: [Dart], take rings: Frozen<Rings>) -> Opening {
   proved require @opens_into(darts, rings)
-  claim @is_shared_among(result, darts)
+  claim @is_opened_as(result) and @opens_loop(result, darts)
 
   var caps = Map<Dart, FaceSource>()
+  caps.reserve(2 * darts.size)
   for at, dart in darts {
     invariant @caps_loop_before(darts, caps, at)
 
@@ -180,9 +181,17 @@ fn Surface.pieces_along(self, darts: [Dart], take rings: Frozen<Rings>) -> List<
   forest = Forest.of(rings)
   proof bare_rings_are_alone(forest, rings, List.filled(rings.edge_count, false))
   opening = Opening {
+    nodes: List.filled_by(rings.lists.size, node => if node < @node_count() {
+      Int(node)
+    } else {
+      @tail(darts[node - @node_count()])
+    }),
+    edges: List.filled_by(rings.edge_count, edge => if edge < @edge_count() {
+      Int(edge)
+    } else {
+      darts[edge - @edge_count()].edge
+    }),
     rings,
-    nodes: List.filled_by(@node_count(), node => Int(node)) + darts.map(dart => Int(@tail(dart))),
-    edges: List.filled_by(@edge_count(), edge => Int(edge)) + darts.map(dart => Int(dart.edge)),
     caps,
     homes: forest.visits.map(visit => visit.tree),
     piece_count: forest.roots.size,
@@ -191,5 +200,5 @@ fn Surface.pieces_along(self, darts: [Dart], take rings: Frozen<Rings>) -> List<
 
   prove are_homes(opening.homes, opening.piece_count, opening.rings)
   proof a_doubled_loop_is_an_opening(self, darts, opening)
-  @pieces(opening)
+  opening
 }

@@ -49,10 +49,19 @@ fn Surface.piece(self, take component: Component, opening: Opening) -> Piece {
 
   Piece {
     surface,
-    nodes: nodes.map(node => opening.nodes[node]),
-    edges: edges.map(edge => opening.edges[edge]),
+    nodes: renamed(nodes, opening.nodes),
+    edges: renamed(edges, opening.edges),
     faces,
   }
+}
+
+// This reuses the list, where `map` would make another.
+fn renamed(take numbers: List<Int>, names: [Int]) -> List<Int> {
+  claim is_renamed(old numbers, names, result)
+
+  for edit number in numbers { number = names[number] }
+
+  numbers
 }
 
 // What's on the right of an opened dart.

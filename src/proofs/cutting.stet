@@ -194,19 +194,22 @@ spec fn Surface.lists_loop(self, darts: [Dart], opening: Opening) -> Bool {
     }
 }
 
+// Whether an opening doubles just the nodes and edges of a loop.
+spec fn Surface.opens_loop(self, opening: Opening, darts: [Dart]) -> Bool {
+  (every node in 0..@node_count() {
+    opening.nodes.count_of(node) == 1 + Int(@passes(darts, node))
+  })
+    and every edge in 0..@edge_count() {
+      opening.edges.count_of(edge) == 1 + Int(uses_edge(darts, edge))
+    }
+}
+
 proof fn a_doubled_loop_is_an_opening(surface: Surface, darts: [Dart], opening: Opening) {
   require surface.opens_into(darts, opening.rings), surface.lists_loop(darts, opening)
   require surface.caps_loop_before(darts, opening.caps, darts.size)
   require are_homes(opening.homes, opening.piece_count, opening.rings)
   require surface.are_faces_at_nodes(opening.faces_at_nodes)
-  claim surface.is_opened_as(opening)
-  claim every node in 0..surface.node_count() {
-    opening.nodes.count_of(node) == 1 + Int(surface.passes(darts, node))
-  }
-
-  claim every edge in 0..surface.edge_count() {
-    opening.edges.count_of(edge) == 1 + Int(uses_edge(darts, edge))
-  }
+  claim surface.is_opened_as(opening) and surface.opens_loop(opening, darts)
 
   the_loop_is_listed_twice(surface, darts, opening)
   prove opening.is_within(surface)
