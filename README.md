@@ -97,24 +97,35 @@ These hold for every call that returns. They're stated in src/laws.stet and on t
 
 **Loops and cuts**
 - A simple loop is called separating exactly when the faces on its two sides can't be joined without crossing it, wherever along the loop those faces are. A simple loop around one face is always called separating.
-- After a cut or a split, each face is in exactly one piece, once, with its darts in the same circular order. Each node and edge is there once, or twice if it's on the loop, and each edge has the ends that it had.
-- A cut comes apart along the loop and nowhere else: each copy of the loop's edges has a cap on just one side, and no other edge has one. The proofs don't say how many pieces or caps there are, what order they're in, or which cap is the left one.
+- After a cut along a loop, or a split, each face is in exactly one piece, once, with its darts in the same circular order. Each node and edge is there once, or twice if it's on the loop, and each edge has the ends that it had.
+- Such a cut comes apart along the loop and nowhere else: each copy of the loop's edges has a cap on just one side, and no other edge has one. The proofs don't say how many pieces or caps there are, what order they're in, or which cap is the left one.
+
+**Walls**
+- Two faces are in the same region, and the same piece, exactly when they can be joined without crossing a wall. Each region lists just its own faces, lowest first, and none is empty.
+- Each dart of a wall is in exactly one rim, once, and no other dart is in any. A rim is closed, leaves each node by the next wall counterclockwise, and has its region on its right.
+- `cut_along` gives one connected piece for each region, under the region's number. Each face is in exactly one piece, once, with its darts in the same circular order. Each wall is there twice and each other edge once, with the ends that it had. Each node is there once for each wall dart that leaves it, or once if none does.
+- That cut comes apart at the walls and nowhere else: each copy of a wall has a cap on just one side, and no other edge has one. The proofs don't say which rim a cap names.
+- The seam separates no two faces. Cutting along it leaves one piece for each connected part, with no handles and at most one cap. Its edges are listed lowest first, and none ends loose.
 
 **Building and refusing**
 - The three builders keep the order that they're given.
 - They refuse exactly the lists that have a fault. `check_loop`, `is_separating` and `cut` refuse exactly the darts that aren't a simple loop. The reason is always true, down to the node, edge or position that it names.
+- `regions` and `cut_along` refuse exactly the walls that have a number that's no edge, and name the first one.
 - `loop_through` returns a simple loop through your nodes, and never chooses among parallel edges. If it refuses, its reason is true.
 
-It's also proved that the builders, `cut` and `split` can't run forever. Nor can `tree_pair`, `handle_loops`, `check_loop`, `loop_through` or `is_separating`. Those five and `handle_count` can't panic either, unless memory runs out.
+It's also proved that the builders, `cut`, `split`, `regions` and `cut_along` can't run forever. Nor can `tree_pair`, `handle_loops`, `check_loop`, `loop_through`, `is_separating` or `seam`. Those six and `handle_count` can't panic either, unless memory runs out.
 
 ## What's checked on every call
-`from_neighbors`, `cut` and `split` rearrange darts, and then check that none was lost or repeated. They'd panic if one was. The proofs above rely on that check, and it's only tested that it never fails.
+`from_neighbors`, `cut`, `cut_along` and `split` rearrange darts, and then check that none was lost or repeated. They'd panic if one was. The proofs above rely on that check, and it's only tested that it never fails.
 
 ## What's only tested
 Most of these are tested on generated graphs of up to 40 nodes, against slow models, and the builders on every small input.
-- Each piece is connected, each rim has one cap with the right name, and a cut either adds a piece or takes away a handle.
-- The order of the pieces, and how faces, edges and a piece's parts are numbered and directed.
+- Each piece of `cut` or `split` is connected, and `cut` either adds a piece or takes away a handle.
+- Each rim has one cap, with the right name or number.
+- A region's `handle_count` is right, and is that of its piece.
+- The seam has walls in just the parts that have handles.
+- The order of the regions, of their rims and of the pieces of `cut` and `split`, where a rim starts, and how faces, edges and a piece's parts are numbered and directed.
 - The edges that `tree_pair()` reports span the graph and its dual, breadth first.
 - The wording of each refusal.
 - The other calls don't panic on good input.
-- The times. test/large.stet runs the calls on awkward graphs of 100,000 nodes, with long bad inputs too, and fails if one takes 250 times as long as filling a map of that size. That catches a quadratic step on those shapes, but not a small slowdown.
+- The times. test/large.stet runs the calls on awkward graphs of 100,000 nodes, with long bad inputs too, and fails if one takes 250 times as long as filling a map of that size, to which `cut_along` adds its walls. That catches a quadratic step on those shapes, but not a small slowdown.
