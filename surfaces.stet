@@ -12,8 +12,8 @@ import ./src/proofs/components {
   bare_rings_are_alone, is_whole, roots_are_counted, trees_are_as_many,
 }
 import ./src/proofs/counting {
-  a_circle_cannot_change_once, has_one_place, is_listed_once, is_listed_twice, is_renamed,
-  only_one_term_counts, pairing_bounds_count, renamed_lists_keep_counts,
+  a_circle_cannot_change_once, has_one_place, is_listed_once, is_renamed, only_one_term_counts,
+  pairing_bounds_count, renamed_lists_keep_counts,
 }
 import ./src/proofs/parity { euler_characteristic_is_even }
 import ./src/rings { Rings }

@@ -125,12 +125,6 @@ pub proof fn is_listed_once<T: Exact>(items: [T], at: Int, item: T) {
   claim items.count_of(item) == 1
 }
 
-pub proof fn is_listed_twice(numbers: [Int], first: Int, second: Int, number: Int) {
-  require 0 <= first < second < numbers.size
-  require every i, each in numbers { (each == number) == (i == first or i == second) }
-  claim numbers.count_of(number) == 2
-}
-
 pub proof fn has_one_place<T: Exact>(items: [T], a: Int, b: Int) {
   require 0 <= a < items.size, 0 <= b < items.size, identical(items[a], items[b])
   require items.count_of(items[a]) == 1

@@ -358,7 +358,6 @@ proof fn bare_face_goes_with_its_node(
     prove every boundary in piece.surface.faces.lists { boundary.size == 0 }
   } else if piece.faces.find(:original(face)) is some(at) {
     first = component.nodes[0]
-    prove opening.faces_at_nodes[opening.nodes[first]] == face
     has_one_place(opening.faces_at_nodes, opening.nodes[first], opening.nodes[node])
     has_one_place(opening.nodes, first, node)
   }

@@ -242,10 +242,6 @@ proof fn the_loop_is_listed_twice(surface: Surface, darts: [Dart], opening: Open
   require surface.is_loop_or_empty(darts), surface.lists_loop(darts, opening)
   claim every node in 0..surface.node_count() {
     opening.nodes.count_of(node) == 1 + Int(surface.passes(darts, node))
-  } by {
-    if darts.find_where(dart => surface.has(dart) and surface.tail(dart) == node) is some(at) {
-      is_listed_twice(opening.nodes, node, surface.node_count() + at, node)
-    }
   }
 
   claim every edge in 0..surface.edge_count() {

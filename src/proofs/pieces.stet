@@ -141,6 +141,5 @@ proof fn a_face_keeps_its_edge(
     kept = Dart { ..dart, edge }
     prove piece.is_true_to(surface) and piece.is_capped_along(surface.darts_along(walls))
     prove piece.keeps_dart(surface, kept) and not piece.is_cap(piece.surface.right_face(kept))
-    prove piece.faces[piece.surface.right_face(kept)] == :original(surface.right_face(dart))
   }
 }

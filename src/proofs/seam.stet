@@ -252,6 +252,7 @@ proof fn a_seam_leaves_no_handles(
     )
   }
 
+  // This is what the charges show, and only a sphere's characteristic is positive.
   prove piece.surface.euler_characteristic() > piece.cap_count() >= 0
   is_a_sphere(piece.surface)
 }
