@@ -98,7 +98,7 @@ These hold for every call that returns. They're stated in src/laws.stet and on t
 **Loops and cuts**
 - A simple loop is called separating exactly when the faces on its two sides can't be joined without crossing it, wherever along the loop those faces are. A simple loop around one face is always called separating.
 - After a cut along a loop, or a split, each face is in exactly one piece, once, with its darts in the same circular order. Each node and edge is there once, or twice if it's on the loop, and each edge has the ends that it had.
-- Such a cut comes apart along the loop and nowhere else: each copy of the loop's edges has a cap on just one side, and no other edge has one. The proofs don't say how many pieces or caps there are, what order they're in, or which cap is the left one.
+- Such a cut comes apart along the loop and nowhere else: each copy of the loop's edges has a cap on just one side, and no other edge has one. Each cap is a left or a right one. The proofs don't say how many pieces or caps there are, what order they're in, or which cap is the left one.
 
 **Walls**
 - Two faces are in the same region, and the same piece, exactly when they can be joined without crossing a wall. Each region lists just its own faces, lowest first, and none is empty.

@@ -13,6 +13,9 @@ pub data Piece { surface: Surface, nodes: List<Int>, edges: List<Int>, faces: Li
 // loop, and have come apart along the loop and nowhere else.
 pub spec fn Surface.is_shared_among(self, pieces: [Piece], darts: [Dart]) -> Bool {
   (every piece in pieces { piece.is_true_to(self) and piece.is_capped_along(darts) })
+    and (every piece in pieces {
+      every source in piece.faces { source is not :rim_cap(_) }
+    })
     and (every face in 0..@face_count() { face_copies(pieces, face) == 1 })
     and (every node in 0..@node_count() {
       node_copies(pieces, node) == 1 + Int(@passes(darts, node))

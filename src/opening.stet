@@ -16,6 +16,9 @@ data Opening {
 fn Surface.pieces(self, opening: Opening) -> List<Piece> {
   proved require @is_opened_as(opening)
   claim @is_divided_among(result, opening)
+  claim every piece in result {
+    every source in piece.faces { opening.has_source(source) }
+  }
 
   components = components_of(opening.rings, opening.homes, opening.piece_count)
   spec all = components
@@ -31,6 +34,7 @@ fn Surface.piece(self, take component: Component, opening: Opening) -> Piece {
   proved require is_rising_below(component.nodes, opening.nodes.size)
   proved require is_rising_below(component.edges, opening.edges.size)
   claim @makes_piece(opening, old component, result)
+  claim every source in result.faces { opening.has_source(source) }
 
   Component { orders, nodes, edges } = take component
   surface = Surface.from_darts(orders) catch _ { panic("a component has both ends of its edges") }
@@ -67,7 +71,7 @@ fn renamed(take numbers: List<Int>, names: [Int]) -> List<Int> {
 // What's on the right of an opened dart.
 fn Surface.face_source(self, dart: Dart, opening: Opening) -> FaceSource {
   proved require opening.is_within(self) and opening.has(dart)
-  claim @is_on_right(opening, result, dart)
+  claim @is_on_right(opening, result, dart) and opening.has_source(result)
 
   opening.caps.get(dart)
     else :original(@right_face(Dart { ..dart, edge: opening.edges[dart.edge] }))

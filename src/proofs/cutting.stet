@@ -172,7 +172,7 @@ spec fn Surface.caps_loop_before(
 ) -> Bool {
   require 0 <= at <= darts.size
 
-  (every _, cap in caps { cap is not :original(_) }) and every dart: Dart {
+  (every _, cap in caps { cap is :left_cap | :right_cap }) and every dart: Dart {
     caps.has(dart)
       == if @has(dart) {
         darts[..at].has(dart.reversed())
@@ -196,9 +196,10 @@ spec fn Surface.lists_loop(self, darts: [Dart], opening: Opening) -> Bool {
 
 // Whether an opening doubles just the nodes and edges of a loop.
 spec fn Surface.opens_loop(self, opening: Opening, darts: [Dart]) -> Bool {
-  (every node in 0..@node_count() {
-    opening.nodes.count_of(node) == 1 + Int(@passes(darts, node))
-  })
+  (every _, cap in opening.caps { cap is :left_cap | :right_cap })
+    and (every node in 0..@node_count() {
+      opening.nodes.count_of(node) == 1 + Int(@passes(darts, node))
+    })
     and every edge in 0..@edge_count() {
       opening.edges.count_of(edge) == 1 + Int(uses_edge(darts, edge))
     }

@@ -10,6 +10,10 @@ spec fn Opening.was(self, dart: Dart) -> Dart {
   Dart { ..dart, edge: @edges[dart.edge] }
 }
 
+spec fn Opening.has_source(self, source: FaceSource) -> Bool {
+  source is :original(_) or any _, cap in @caps { cap == source }
+}
+
 // Whether the lists have the right sizes, and name only what there is.
 spec fn Opening.is_within(self, whole: Surface) -> Bool {
   @nodes.size == @rings.lists.size
