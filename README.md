@@ -79,7 +79,7 @@ Cutting along the seam leaves one piece for each connected part, with no handles
 
 A bad order or loop is a failure that says what's wrong, and so is a wall that's no edge, where the first one is named. Asking about a node, face or dart that doesn't exist is a panic, as a bad index is, and `has(dart)` tests for that.
 
-The counts, lookups, `region_of` and `dual()` take constant time. The other calls take time in proportion to the graph, their arguments and their results, at most, even when they refuse. On a board of a million nodes, building, cutting along a loop and cutting along the seam each took about a second, and cutting along every edge took four.
+The counts, lookups, `region_of` and `dual()` take constant time. The other calls take time in proportion to the graph, their arguments and their results, at most, even when they refuse. On a board of a million nodes, building, cutting along a loop and cutting along the seam each took about a second, and cutting along every edge took three or four.
 
 With many handles, the result of `handle_loops()` can grow as the square of the graph. On a twisted ladder of 20,000 nodes, it had 100 million darts and took 0.9 GB. To get those loops one at a time, keep a `tree_pair()`, and call `loop_of` on each of its `edges(:leftover)`.
 
