@@ -1,7 +1,10 @@
 # Notes
 
 ## Open questions about the spec
-There are none.
+1. **What should `erase` do when the merged faces can't be one face?** A face has exactly one boundary (rule 1), so for two kinds of list no surface meets rule 11. For now both are refused, and the reason names an old face.
+   - The merged faces would have several rims. That happens when countries unite in a ring around another, when rooms are knocked together all the way around the board, or when the erased edge was the only link between two parts of the graph. Each rim would be a face, so an old face would be part of several. Leaving one edge between the rims gets it accepted. The alternatives are to keep such an edge unasked, or to give each old face a list of new ones.
+   - They'd have no rim, because every edge of a connected part is listed. Its nodes would all go, and its faces would be part of nothing. The alternative is to keep one of its nodes, though the ticket says that they go.
+2. **May erasing take away a handle?** For now it may, since the ticket's rules all still hold. If the merged faces have one rim and a handle within it, they become one plain face, and the handle is gone. Erasing all but one edge of the board leaves a sphere. The alternative is to refuse that too.
 
 ## Rules that must always hold
 1. Each side of every edge belongs to exactly one face, and the faces follow the order that I gave.
@@ -14,6 +17,8 @@ There are none.
 8. Two faces are in the same region, and the same piece, exactly when they can be joined without crossing a wall.
 9. A cut along walls loses nothing: each face is in exactly one piece with its boundary unchanged, and the surface comes apart at the walls and nowhere else.
 10. Cutting along the seam removes every handle, and separates nothing.
+11. After erasing, each old face is part of exactly one new face. Two are part of the same one exactly when they could be joined by crossing only erased edges.
+12. After erasing, every edge that I didn't list is still there, between the same nodes, and in the same order around them.
 
 ## Other rules that a user would notice
 - Each connected part lies on a surface of its own, and their handles are added up.
@@ -39,3 +44,6 @@ There are none.
 - A cut along walls gives one connected piece for each region, in the regions' order. Each wall is doubled, and both copies keep its direction. A node is there once for each wall dart that leaves it, or once if none does. Each rim has one cap, which says which of its region's rims it closes.
 - Such a piece numbers its nodes and edges in their original order. A wall's copy for its right side comes before the one for its left. A node's copies are in the order of the wall darts that leave it, and each has the corners from that dart counterclockwise to the next wall.
 - The seam lists its edges lowest first, has no loose end, and needn't be the shortest. It leaves exactly one rim in a part that had handles, and has no walls in a part that had none.
+- Edges to erase are listed as walls are, and a number that's no edge is refused in the same way, before any other fault. Otherwise a refusal names the lowest old face that wouldn't be part of exactly one new face.
+- Erasing takes away every listed edge, and each node that loses all its edges. A node that never had any stays, with its empty face.
+- The nodes and edges that remain keep their order, and are numbered from 0 with no gaps. Edges keep their directions, and each node lists its remaining edges as it did. Faces are numbered as in a newly built surface, even after erasing from a dual, and empty faces keep their order.
