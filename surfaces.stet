@@ -19,7 +19,7 @@ import ./src/proofs/parity { euler_characteristic_is_even }
 import ./src/rings { Rings }
 
 part src/building, src/loops, src/separating, src/trees, src/opening, src/cutting
-part src/regions, src/wall_cutting, src/seam
+part src/regions, src/wall_cutting, src/seam, src/erasing
 part src/proofs/building
 part src/proofs/separating
 part src/proofs/trees

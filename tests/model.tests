@@ -113,3 +113,24 @@ pub fn from_lowest(darts: [Dart]) -> List<Dart> {
 pub fn was(piece: Piece, dart: Dart) -> Dart { Dart { ..dart, edge: piece.edges[dart.edge] } }
 
 pub fn numbers_below(count: Size) -> List<Int> { List.filled_by(count, number => Int(number)) }
+
+// The nodes that still have an edge after erasing, or never had one.
+pub fn nodes_left(surface: Surface, erased: [Int]) -> List<Int> {
+  numbers_below(surface.node_count()).filter(node => {
+    order = surface.darts_at(node)
+    order.is_empty() or order.any(dart => not erased.has(dart.edge))
+  })
+}
+
+pub fn edges_left(surface: Surface, erased: [Int]) -> List<Int> {
+  numbers_below(surface.edge_count()).filter(edge => not erased.has(edge))
+}
+
+// What's left after erasing, numbered afresh and built again.
+pub fn rebuilt(surface: Surface, erased: [Int]) -> Surface {
+  edges = edges_left(surface, erased)
+  Surface.from_darts(nodes_left(surface, erased).map(node => {
+    surface.darts_at(node)
+      .filter_map(dart => edges.find(dart.edge).map(edge => Dart { ..dart, edge }))
+  }))
+}
