@@ -2,7 +2,7 @@
 
 ## Open questions about the spec
 1. **What should `erase` do when the merged faces can't be one face?** A face has exactly one boundary (rule 1), so for two kinds of list no surface meets rule 11. For now both are refused, and the reason names an old face.
-   - The merged faces would have several rims. That happens when countries unite in a ring around another, when rooms are knocked together all the way around the board, or when the erased edge was the only link between two parts of the graph. Each rim would be a face, so an old face would be part of several. Leaving one edge between the rims gets it accepted. The alternatives are to keep such an edge unasked, or to give each old face a list of new ones.
+   - The merged faces would have several rims. That happens when countries unite in a ring around another, when rooms are knocked together all the way around the board, or when the erased edge was the only link between two parts of the graph. Each rim would be a face, so an old face would be part of several. Leaving edges that link the rims gets it accepted. The alternatives are to keep such edges unasked, or to give each old face a list of new ones.
    - They'd have no rim, because every edge of a connected part is listed. Its nodes would all go, and its faces would be part of nothing. The alternative is to keep one of its nodes, though the ticket says that they go.
 2. **May erasing take away a handle?** For now it may, since the ticket's rules all still hold. If the merged faces have one rim and a handle within it, they become one plain face, and the handle is gone. Erasing all but one edge of the board leaves a sphere. The alternative is to refuse that too.
 

@@ -172,10 +172,9 @@ pub fn Surface.next_in_face(self, dart: Dart) -> Dart {
   @faces.after(dart)
 }
 
-// A face that touches each node. The nodes that have no edges are paired in order with the faces
-// that have none.
-fn Surface.faces_at_nodes(self) -> List<Size> {
-  claim @are_faces_at_nodes(result)
+// The faces that have no darts, lowest first.
+fn Surface.bare_faces(self) -> Deque<Size> {
+  claim @are_bare_faces_below(result.items(), @face_count())
 
   var bare_faces = Deque<Size>()
   for face, boundary in @faces.lists {
@@ -184,7 +183,15 @@ fn Surface.faces_at_nodes(self) -> List<Size> {
     if boundary.is_empty() { bare_faces.push_back(face) }
   }
 
-  var faces = List<Size>()
+  bare_faces
+}
+
+// A face that touches each node. The nodes that have no edges are paired in order with the faces
+// that have none.
+fn Surface.faces_at_nodes(self) -> List<Size> {
+  claim @are_faces_at_nodes(result)
+
+  var bare_faces = @bare_faces(), faces = List<Size>()
   for node, order in @nodes.lists {
     invariant @are_at_nodes(faces, node) and @leaves_bare_faces(faces, bare_faces.items())
     invariant bare_faces.size == @nodes.bare_count() - empty_count(@nodes.lists[..node])

@@ -1,19 +1,36 @@
 // Erasing edges, so that the faces on their two sides become one.
 part of surfaces
 
-// A surface after erasing, with what each of its nodes and edges was before.
-pub data Erasure { surface: Surface, nodes: List<Int>, edges: List<Int> }
+// A surface after erasing, with what each of its nodes and edges was before. By each old face's
+// number, `new_faces` has the face that it's now part of.
+pub data Erasure { surface: Surface, nodes: List<Int>, edges: List<Int>, new_faces: List<Int> }
 
-// Erases edges, which are listed as walls are, and the nodes that lose all their edges. The rest
-// keep their order and directions. This takes linear time.
-pub fn Surface.erase(self, erased: [Int]) -> Erasure fails WallError {
-  is_kept = @wall_marks(erased).map(is_erased => not is_erased)
-  Remains { surface, nodes, edges, .. } = @remains(is_kept)
-  Erasure { surface, nodes, edges }
+// A face has one boundary, so merged faces need exactly one rim. With several, an old face would be
+// part of several new ones, and with none it would be part of none. Each case names that old face.
+pub type MergeError = several_rims(Size) | no_rim(Size)
+
+MergeError is Shown {
+  fn text(self) -> Text {
+    match self {
+      :several_rims(face) =>
+        "face {face} would be in a region with several rims, so keep edges that link them"
+      :no_rim(face) => "face {face} would be in a part with no edges left, so keep some of them"
+    }
+  }
 }
 
-// The graph of the edges that are kept. By each such edge's old number, `new_edges` has its new
-// one.
+// Erases edges, which are listed as walls are, and the nodes that lose all their edges. The rest
+// keep their order and directions. The edges that are kept are the walls of the new faces, so
+// `regions` of those shows the rims behind a MergeError. This takes linear time.
+pub fn Surface.erase(self, erased: [Int]) -> Erasure fails WallError | MergeError {
+  is_kept = @wall_marks(erased).map(is_erased => not is_erased)
+  remains = @remains(is_kept)
+  new_faces = @new_faces(remains, @regions_within(is_kept))
+  Remains { surface, nodes, edges, .. } = take remains
+  Erasure { surface, nodes, edges, new_faces }
+}
+
+// The graph of the edges that are kept. `new_edges` has their new numbers, by their old ones.
 data Remains { surface: Surface, nodes: List<Int>, edges: List<Int>, new_edges: List<Size> }
 
 fn Surface.remains(self, is_kept: [Bool]) -> Remains {
@@ -38,3 +55,22 @@ fn Surface.remains(self, is_kept: [Bool]) -> Remains {
 }
 
 fn renumbered(dart: Dart, new_edges: [Size]) -> Dart { Dart { ..dart, edge: new_edges[dart.edge] } }
+
+// A region becomes the face that its rim goes around. Faces with no darts keep their order.
+fn Surface.new_faces(self, remains: Remains, regions: Regions) -> List<Int> fails MergeError {
+  var bare_faces = remains.surface.bare_faces(), new_faces = List<Int>()
+  for face, boundary in @faces.lists {
+    if boundary.is_empty() {
+      new_faces.push(bare_faces.pop_front() else panic("each bare node has stayed"))
+      continue
+    }
+
+    match regions.list[regions.region_of(face)].rims {
+      [rim] => new_faces.push(remains.surface.right_face(renumbered(rim[0], remains.new_edges)))
+      [] => fail :no_rim(face)
+      else => fail :several_rims(face)
+    }
+  }
+
+  new_faces
+}

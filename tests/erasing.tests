@@ -1,6 +1,6 @@
 import surfaces { Erasure, Surface }
 import ./model { numbers_below }
-import ./samples { NewEdge, Sample, board, random_walls, sample }
+import ./samples { NewEdge, Sample, board, random_walls, sample, torus, walls_through }
 
 // The nodes, edges, faces and handles.
 fn counts(surface: Surface) -> List<Int> {
@@ -17,6 +17,7 @@ test "two squares become one, and an edge that's listed twice counts once" {
   expect counts(erasure.surface) == [16, 31, 15, 1]
   expect erasure.nodes == numbers_below(16) and erasure.edges == numbers_below(32)[1..]
   expect corners(erasure, 0) == [0, 4, 5, 1, 13, 12]
+  expect erasure.new_faces == [0] + numbers_below(15)
 }
 
 test "a node that loses all its edges goes with them" {
@@ -24,11 +25,12 @@ test "a node that loses all its edges goes with them" {
   expect counts(erasure.surface) == [15, 28, 13, 1]
   expect erasure.nodes == [0, 1, 2, 3, 4, 6, 7, 8, 9, 10, 11, 12, 13, 14, 15]
   expect corners(erasure, 1) == [1, 0, 4, 8, 9, 10, 6, 2]
+  expect erasure.new_faces == [0, 1, 2, 3, 4, 1, 5, 6, 1, 7, 1, 8, 9, 10, 11, 12]
 }
 
 test "erasing nothing changes nothing" {
   erasure = board(4).erase([])
-  expect erasure.surface == board(4)
+  expect erasure.surface == board(4) and erasure.new_faces == numbers_below(16)
   expect erasure.nodes == numbers_below(16) and erasure.edges == numbers_below(32)
   expect Surface.from_edges([]).erase([]).surface == Surface.from_edges([])
 }
@@ -41,17 +43,96 @@ test "the first number that's no edge is refused" {
 test "an edge can be erased from a dual" {
   erasure = board(4).dual().erase([0])
   expect counts(erasure.surface) == [16, 31, 15, 1]
+  expect erasure.new_faces == [0, 0, 4, 2, 1, 5, 7, 9, 11, 12, 13, 14, 3, 6, 8, 10]
 }
 
 test "a node that never had an edge stays" {
   erasure = Surface.from_neighbors([[1, 2, 3], [2, 0], [3, 0, 1], [0, 2], []]).erase([1])
   expect erasure.nodes == [0, 1, 2, 3, 4] and erasure.edges == [0, 2, 3, 4]
-  expect erasure.surface.face_count() == 3
+  expect erasure.surface.face_count() == 3 and erasure.new_faces == [0, 1, 1, 2]
 }
 
 test "a self-loop can be erased" {
   erasure = Surface.from_edges([[0, 1, 2, 0, 1, 2]]).erase([1])
   expect erasure.surface == Surface.from_edges([[0, 1, 0, 1]]) and erasure.edges == [0, 2]
+  expect erasure.new_faces == [0, 0]
+}
+
+test "a dual's empty faces go last, in their order" {
+  erasure = Surface.from_edges([[], [0, 1], [], [1, 0]]).dual().erase([])
+  expect erasure.new_faces == [2, 0, 3, 1]
+}
+
+// The edges that lead away from the square with the corners 5, 6, 10 and 9.
+fn spokes() -> List<Int> {
+  (surface, square) = (board(4), [5, 6, 10, 9])
+  square
+    .flat_map(node => surface.darts_at(node).filter(dart => not square.has(surface.head(dart))))
+    .map(dart => Int(dart.edge))
+}
+
+test "a ring of faces is refused, unless an edge still links its rims" {
+  expect board(4).erase(spokes()) fails :several_rims(1)
+  expect counts(board(4).erase(spokes()[1..]).surface) == [16, 25, 9, 1]
+}
+
+test "a band around a handle is refused" {
+  rungs = [0, 1, 2, 3].map(node => Int(board(4).darts_at(node)[1].edge))
+  expect board(4).erase(rungs) fails :several_rims(1)
+  expect Surface.from_edges([[0, 1, 0, 1]]).erase([0]) fails :several_rims(0)
+}
+
+test "the only link between two parts is refused, but a loose end isn't" {
+  path = Surface.from_edges([[0], [0, 1], [1, 2], [2]])
+  expect path.erase([1]) fails :several_rims(0)
+  expect path.erase([0, 1]).nodes == [2, 3]
+}
+
+test "all the edges of a part are refused" {
+  expect board(4).erase(numbers_below(32)) fails :no_rim(0)
+  expect Surface.from_edges([[0, 0], [1], [1], []]).erase([1]) fails :no_rim(2)
+}
+
+test "a number that's no edge is refused before faces that can't merge" {
+  expect board(4).erase(spokes() + [32]) fails :unknown_edge(32)
+}
+
+test "a handle within a merged face is gone" {
+  square = walls_through(board(4), [[0, 1, 5, 4]])
+  erasure = board(4).erase(model.edges_left(board(4), square))
+  expect counts(erasure.surface) == [4, 4, 2, 0]
+  expect erasure.new_faces == [0, 1] + List.filled(14, 0)
+}
+
+fn expect_as_modeled(surface: Surface, erased: [Int]) {
+  new_faces = model.new_faces(surface, erased)
+  if new_faces.find_where(faces => faces.size != 1) is some(face) {
+    if new_faces[face].is_empty() {
+      expect surface.erase(erased) fails :no_rim(face)
+    } else {
+      expect surface.erase(erased) fails :several_rims(face)
+    }
+
+    return
+  }
+
+  erasure = surface.erase(erased)
+  expect erasure.surface == model.rebuilt(surface, erased)
+  expect erasure.nodes == model.nodes_left(surface, erased)
+  expect erasure.edges == model.edges_left(surface, erased)
+  expect erasure.new_faces == new_faces.map(faces => faces[0])
+  expect Set.of(erasure.new_faces).size == erasure.surface.face_count()
+}
+
+// A long random list is usually refused, so this skips each edge that would make it so.
+fn accepted_among(surface: Surface, edges: [Int]) -> List<Int> {
+  var erased = List<Int>()
+  for edge in edges {
+    _ = surface.erase(erased + [edge]) catch _ { continue }
+    erased.push(edge)
+  }
+
+  erased
 }
 
 test "erasing agrees with the model, in the dual too" (
@@ -61,8 +142,26 @@ test "erasing agrees with the model, in the dual too" (
 ) {
   surface = sample(each(Sample.all), edges, seed)
   erased = random_walls(surface, wall_seed)
-  erasure = surface.erase(erased)
-  expect erasure.surface == model.rebuilt(surface, erased)
-  expect erasure.nodes == model.nodes_left(surface, erased)
-  expect erasure.edges == model.edges_left(surface, erased)
+  expect_as_modeled(surface, erased)
+  expect_as_modeled(surface, accepted_among(surface, erased))
+}
+
+test "every set of a small board's edges agrees with the model" {
+  for set in 0..1 << 12 {
+    expect_as_modeled(torus(3, 2), numbers_below(12).filter(edge => ((set >> edge) & 1) == 1))
+  }
+}
+
+test "a piece can be erased from, and so can the result" (
+  edges: List<NewEdge>,
+  seed: u32,
+  wall_seed: u32,
+) {
+  surface = sample(each(Sample.all), edges, seed)
+  for piece in surface.cut_along(random_walls(surface, wall_seed)).first_items(2) {
+    erased = accepted_among(piece.surface, random_walls(piece.surface, seed))
+    expect_as_modeled(piece.surface, erased)
+    rest = piece.surface.erase(erased).surface
+    expect_as_modeled(rest, random_walls(rest, wall_seed))
+  }
 }

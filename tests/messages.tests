@@ -1,4 +1,6 @@
-import surfaces { Dart, Link, LoopError, NeighborError, OrderError, RouteError, WallError }
+import surfaces {
+  Dart, Link, LoopError, MergeError, NeighborError, OrderError, RouteError, WallError,
+}
 
 const link = Link { node: 1, neighbor: 2 }
 
@@ -26,4 +28,11 @@ test "a refusal of a loop says what's wrong, and where" {
 
 test "a refusal of walls names the number" {
   expect "{WallError.unknown_edge(-4)}" == "there's no edge -4"
+}
+
+test "a refusal to merge faces names one, and says what to do" {
+  expect "{MergeError.several_rims(4)}"
+    == "face 4 would be in a region with several rims, so keep edges that link them"
+  expect "{MergeError.no_rim(4)}"
+    == "face 4 would be in a part with no edges left, so keep some of them"
 }

@@ -134,3 +134,22 @@ pub fn rebuilt(surface: Surface, erased: [Int]) -> Surface {
       .filter_map(dart => edges.find(dart.edge).map(edge => Dart { ..dart, edge }))
   }))
 }
+
+// For each old face, all the faces of the rebuilt surface that it would be part of. Those are the
+// ones beside a remaining edge that it can get to by crossing only erased edges.
+pub fn new_faces(surface: Surface, erased: [Int]) -> List<List<Int>> {
+  (after, edges) = (rebuilt(surface, erased), edges_left(surface, erased))
+  labels = regions(surface, edges.map(edge => Dart.forward(edge)))
+  numbers_below(surface.face_count()).map(face => {
+    if bare_faces(surface).find(face) is some(at) { return [bare_faces(after)[at]] }
+    numbers_below(after.face_count()).filter(new => {
+      after.boundary(new).any(dart => {
+        labels[surface.right_face(Dart { ..dart, edge: edges[dart.edge] })] == labels[face]
+      })
+    })
+  })
+}
+
+fn bare_faces(surface: Surface) -> List<Int> {
+  numbers_below(surface.face_count()).filter(face => surface.boundary(face).is_empty())
+}
