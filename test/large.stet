@@ -140,6 +140,45 @@ fn exercise_walls(name: Str, size: Size, surface: Surface) {
       panic("the pieces disagree with the regions")
     }
   }
+
+  exercise_erasing(name, size, surface)
+}
+
+// Each edge of a tree in the dual merges two faces. A node's first edge is spared, so that no part
+// loses them all.
+fn exercise_erasing(name: Str, size: Size, surface: Surface) {
+  borders = surface.tree_pair().edges(:dual_tree).map(edge => Int(edge)).filter(edge => {
+    ends = [Dart.forward(edge), Dart.backward(edge)]
+    ends.all(dart => surface.darts_at(surface.tail(dart))[0] != dart)
+  })
+
+  for erased in [borders[..borders.size / 2], borders[..]] {
+    erasure = in_linear_time("{name}, erase {erased.size}", size, () => surface.erase(erased))
+    if erasure.surface.face_count() != surface.face_count() - erased.size {
+      panic("an erased border didn't merge two faces")
+    }
+  }
+
+  all = List.filled_by(surface.edge_count(), edge => Int(edge))
+  expect_refusal("{name}, erase every edge", size, () => surface.erase(all))
+}
+
+// Erasing the edge that goes north from each odd node of a board pairs off its squares.
+fn pair_off_squares(side: Size) {
+  surface = board(side)
+  erased = List.filled_by(side * side / 2, at => Int(surface.darts_at(2 * at + 1)[1].edge))
+  erasure = in_linear_time("board, erase to make pairs", side * side, () => surface.erase(erased))
+  pairs = erasure.surface
+  if pairs.node_count() != side * side or pairs.edge_count() != 3 * erased.size {
+    panic("the wrong nodes or edges are left")
+  }
+
+  if pairs.face_count() != erased.size or pairs.handle_count() != 1 { panic("the wrong faces") }
+  var squares = List.filled(pairs.face_count(), 0)
+  for face in erasure.new_faces { squares[face] += 1 }
+  for face, count in squares {
+    if count != 2 or pairs.boundary(face).size != 6 { panic("a face isn't a pair of squares") }
+  }
 }
 
 // With a wall on every edge of a board, each square is a disc.
@@ -189,6 +228,7 @@ fn refuse_large_inputs(size: Size) {
   ring = necklace(size)
   expect_refusal("an open path", size, () => ring.cut(ring.boundary(0)[1..]))
   expect_refusal("a wall that's no edge", size, () => ring.cut_along(edges + [size]))
+  expect_refusal("erasing what's no edge", size, () => ring.erase(edges + [size]))
 }
 
 fn main() {
@@ -207,6 +247,7 @@ fn main() {
   exercise_walls("twisted ladder", size, twisted_ladder(size))
   exercise_walls("star", size, Surface.from_neighbors(star_neighbors(size)))
   wall_in_every_square(300)
+  pair_off_squares(300)
   follow_long_route(size)
   refuse_large_inputs(size)
 }
