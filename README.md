@@ -1,5 +1,5 @@
 # surfaces
-A Stet package for graphs drawn on surfaces, such as maps, wraparound game boards and woven patterns. Give it the circular order of the edges at each node. From that alone it traces the faces, builds the dual, counts the surface's handles and finds loops around them, says whether a loop encloses anything, and cuts along it. It also takes walls that branch, cross and end loose, finds their regions and cuts along them all, and finds a seam that opens the surface flat.
+A Stet package for graphs drawn on surfaces, such as maps, wraparound game boards and woven patterns. Give it the circular order of the edges at each node. From that alone it traces the faces, builds the dual, counts the surface's handles and finds loops around them, says whether a loop encloses anything, and cuts along it. It also takes walls that branch, cross and end loose, finds their regions and cuts along them all, and finds a seam that opens the surface flat. And it erases borders, so that neighboring faces become one.
 
 Add it with `stet add PATH/TO/surfaces local/surfaces`, and then:
 
@@ -29,9 +29,17 @@ fn main() {
   Console.print("{regions.list[0].rims.map(rim => rim.size)}")  // [5]
   Console.print("{map.cut_along(walls).map(piece => piece.surface.handle_count())}")  // [1, 0]
   Console.print("{map.cut_along(map.seam()).map(piece => piece.surface.handle_count())}")  // [0]
+
+  // Erasing two sides of that triangle unites three countries, and their people are added up.
+  union = map.erase(walls[..2])
+  Console.print("{union.surface.face_count()} faces, {union.surface.edge_count()} edges")  // 12 faces, 19 edges
+  people = List.filled(map.face_count(), 100)
+  var totals = List.filled(union.surface.face_count(), 0)
+  for face, new_face in union.new_faces { totals[new_face] += people[face] }
+  Console.print("{totals[union.new_faces[map.left_face(triangle[0])]]}")  // 300
 }
 ```
-demo/main.stet is a longer program, which builds walls on a wraparound board.
+demo/main.stet is a longer program, which builds walls on a wraparound board, and knocks its squares together.
 
 ## Words
 - Nodes, edges and faces are each numbered from 0.
@@ -66,6 +74,7 @@ Self-loops, parallel edges, nodes with no edges and graphs in several parts all 
 | `regions(walls)` | Returns the regions as a `list`, in order of their lowest faces, with `region_of(face)` to look one up. |
 | `cut_along(walls)` | Cuts along all the walls, and returns a piece for each region, in the same order. |
 | `seam()` | Returns walls that open the surface flat, lowest edge first. They needn't be the shortest. |
+| `erase(edges)` | Erases edges, which are listed as walls are, so that the faces on the two sides of each become one. |
 
 A piece has a `surface`, and lists of what its `nodes`, `edges` and `faces` were before. A new face, `:left_cap` or `:right_cap`, closes each rim of a cut along a loop. So a loop bounds a disc exactly when it separates and one of the first two pieces has no handles.
 
@@ -77,7 +86,15 @@ After `cut_along`, the face `:rim_cap(n)` closes the region's `rims[n]`. Each wa
 
 Cutting along the seam leaves one piece for each connected part, with no handles. A part that had handles gets exactly one rim, and one that had none gets no walls. No wall of the seam ends loose.
 
-A bad order or loop is a failure that says what's wrong, and so is a wall that's no edge, where the first one is named. Asking about a node, face or dart that doesn't exist is a panic, as a bad index is, and `has(dart)` tests for that.
+`erase` returns the new `surface`, lists of what its `nodes` and `edges` were before, and `new_faces`, which has for each old face the new one that it's now part of. A node that loses all its edges goes with them, and one that never had any stays. The rest keep their order and directions, and are numbered from 0 with no gaps. Faces are numbered as in a newly built surface, even if you erase from a dual.
+
+A face has one boundary, so faces can only become one if they have exactly one rim together, with the remaining edges as walls. Otherwise `erase` fails with a `MergeError`, which names the lowest such face:
+- `:several_rims(face)` is for a ring of faces around others, a band around a handle, or the only link between two parts of the graph. Keep edges that link the rims. `regions`, given the edges that would remain, shows them.
+- `:no_rim(face)` is for all the edges of a connected part.
+
+If the merged faces have one rim and a whole handle within it, the new surface doesn't have that handle.
+
+A bad order or loop is a failure that says what's wrong, and so is a number that's no edge, among walls or edges to erase, where the first one is named. Asking about a node, face or dart that doesn't exist is a panic, as a bad index is, and `has(dart)` tests for that.
 
 The counts, lookups, `region_of` and `dual()` take constant time. The other calls take time in proportion to the graph, their arguments and their results, at most, even when they refuse. On a board of a million nodes, building, cutting along a loop and cutting along the seam each took about a second, and cutting along every edge took three or four.
 

@@ -53,6 +53,12 @@ fn open_flat(board: Surface) {
   }
 }
 
+fn knock_together(board: Surface, node: Size) {
+  erasure = board.erase(board.darts_at(node).map(dart => Int(dart.edge)))
+  Console.print("Erasing the edges at node {node} leaves {erasure.surface.face_count()} rooms.")
+  Console.print("  The squares are now in rooms {erasure.new_faces}.")
+}
+
 fn main() {
   board = wraparound_board(4, 4)
   Console.print("The board has {board.face_count()} squares and {board.handle_count()} handle.")
@@ -70,4 +76,5 @@ fn main() {
   row = edges_through(board, [0, 1, 2, 3])
   describe_regions(board, "walls along two rows", row + edges_through(board, [8, 9, 10, 11]))
   open_flat(board)
+  knock_together(board, 5)
 }

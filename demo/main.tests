@@ -19,5 +19,7 @@ test "one wall fences in two squares, a lap of the board fences in none, and two
     "  a region of squares [1, 2, 5, 7, 8, 9, 10, 11], with 2 rims and 0 handles",
     "Cutting along the seam, which is edges [7, 8, 11, 18, 20, 22, 23, 25, 27], leaves:",
     "  a sheet of 26 nodes, with 0 handles",
+    "Erasing the edges at node 5 leaves 13 rooms.",
+    "  The squares are now in rooms [0, 1, 2, 3, 4, 1, 5, 6, 1, 7, 1, 8, 9, 10, 11, 12].",
   ]
 }
