@@ -30,6 +30,7 @@ part src/proofs/regions
 part src/proofs/wall_cutting
 part src/proofs/pieces
 part src/proofs/seam
+part src/proofs/erasing
 
 pub type Dart = darts.Dart
 pub type OrderError = rings.OrderError

@@ -19,15 +19,56 @@ MergeError is Shown {
   }
 }
 
+// Whether just the edges that weren't erased are there, in their order, and likewise the nodes that
+// have one of them or never had any.
+pub spec fn Erasure.lists_the_rest(self, before: Surface, erased: [Int]) -> Bool {
+  @edges.size == @surface.edge_count()
+    and @nodes.size == @surface.node_count()
+    and is_rising_below(@edges, before.edge_count())
+    and is_rising_below(@nodes, before.node_count())
+    and (every edge in 0..before.edge_count() { @edges.has(edge) == not erased.has(edge) })
+    and every node in 0..before.node_count() {
+      @nodes.has(node)
+        == (before.darts_at(node).size == 0
+          or any dart in before.darts_at(node) { not erased.has(dart.edge) })
+    }
+}
+
+// Whether each dart leaves the node that it did, and each node lists its remaining darts as it did.
+pub spec fn Erasure.keeps_the_orders(self, before: Surface, erased: [Int]) -> Bool {
+  require @lists_the_rest(before, erased)
+
+  (every dart: Dart {
+    if @surface.has(dart) {
+      @nodes[@surface.tail(dart)] == before.tail(lifted(@edges, dart))
+    }
+  })
+    and every node, was in @nodes {
+      @surface.darts_at(node).map(dart => lifted(@edges, dart))
+        == before.darts_at(was).filter(dart => not erased.has(dart.edge))
+    }
+}
+
 // Erases edges, which are listed as walls are, and the nodes that lose all their edges. The rest
 // keep their order and directions. The edges that are kept are the walls of the new faces, so
 // `regions` of those shows the rims behind a MergeError. This takes linear time.
 pub fn Surface.erase(self, erased: [Int]) -> Erasure fails WallError | MergeError {
+  claim (fails WallError) == not @are_edges(erased)
+  claim if fails WallError(reason) { @is_fault_of_walls(reason, erased) }
+  claim if succeeds {
+    result.lists_the_rest(self, erased) and result.keeps_the_orders(self, erased)
+  }
+
+  claim terminates
+
   is_kept = @wall_marks(erased).map(is_erased => not is_erased)
   remains = @remains(is_kept)
   new_faces = @new_faces(remains, @regions_within(is_kept))
+  spec kept = remains
   Remains { surface, nodes, edges, .. } = take remains
-  Erasure { surface, nodes, edges, new_faces }
+  erasure = Erasure { surface, nodes, edges, new_faces }
+  proof the_rest_is_kept(self, erased, is_kept, kept, erasure)
+  erasure
 }
 
 // The graph of the edges that are kept. `new_edges` has their new numbers, by their old ones.
@@ -35,22 +76,32 @@ data Remains { surface: Surface, nodes: List<Int>, edges: List<Int>, new_edges: 
 
 fn Surface.remains(self, is_kept: [Bool]) -> Remains {
   proved require is_kept.size == @edge_count()
+  claim result.are_left_of(self, is_kept)
 
   var edges = List<Int>(), new_edges = List<Size>()
   for edge, stays in is_kept {
+    invariant are_edges_kept(edges, new_edges, is_kept, edge)
+
     new_edges.push(edges.size)
     if stays { edges.push(edge) }
   }
 
   var nodes = List<Int>(), orders = List<List<Dart>>()
   for node, order in @nodes.lists {
+    invariant @are_nodes_kept(nodes, is_kept, node)
+    invariant @are_orders_kept(orders, nodes, edges, is_kept)
+
     kept = order.filter(dart => is_kept[dart.edge])
     if kept.is_empty() and not order.is_empty() { continue }
+    new_order = kept.map(dart => renumbered(dart, new_edges))
+    proof renumbering_can_be_undone(self, is_kept, edges, new_edges, node, new_order)
     nodes.push(node)
-    orders.push(kept.map(dart => renumbered(dart, new_edges)))
+    orders.push(new_order)
   }
 
+  spec all = orders
   surface = Surface.from_darts(orders) catch _ { panic("each edge that's kept has both its ends") }
+  proof no_edge_is_lost(self, is_kept, all, Remains { surface, nodes, edges, new_edges })
   Remains { surface, nodes, edges, new_edges }
 }
 

@@ -1,0 +1,159 @@
+// Why erasing keeps the other edges as they were.
+part of surfaces
+
+// Whether the edges that are kept, below some number, are listed in order, with their positions.
+spec fn are_edges_kept(edges: [Int], new_edges: [Size], is_kept: [Bool], limit: Int) -> Bool {
+  new_edges.size == limit
+    and limit <= is_kept.size
+    and is_rising_below(edges, limit)
+    and (every at, edge in edges { is_kept[edge] and new_edges[edge] == at })
+    and every edge, at in new_edges {
+      if is_kept[edge] { at < edges.size and edges[at] == edge }
+    }
+}
+
+spec fn Surface.kept_darts(self, node: Int, is_kept: [Bool]) -> [Dart] {
+  require 0 <= node < @node_count(), is_kept.size == @edge_count()
+
+  @darts_at(node).filter(dart => is_kept[dart.edge])
+}
+
+// Whether the nodes that stay, below some number, are listed in order.
+spec fn Surface.are_nodes_kept(self, nodes: [Int], is_kept: [Bool], limit: Int) -> Bool {
+  require limit <= @node_count(), is_kept.size == @edge_count()
+
+  is_rising_below(nodes, limit) and every node in 0..limit {
+    nodes.has(node) == (@darts_at(node).size == 0 or @kept_darts(node, is_kept).size > 0)
+  }
+}
+
+// Whether one list has the darts of another, under their new numbers.
+spec fn is_renumbering_of(order: [Dart], kept: [Dart], edges: [Int]) -> Bool {
+  order.size == kept.size and every at, dart in order {
+    dart.edge < edges.size
+      and edges[dart.edge] == kept[at].edge
+      and dart.is_backward == kept[at].is_backward
+  }
+}
+
+spec fn Surface.are_orders_kept(
+  self,
+  orders: [List<Dart>],
+  nodes: [Int],
+  edges: [Int],
+  is_kept: [Bool],
+) -> Bool {
+  require is_kept.size == @edge_count(), is_rising_below(nodes, @node_count())
+
+  orders.size == nodes.size and every node, order in orders {
+    is_renumbering_of(order, @kept_darts(nodes[node], is_kept), edges)
+  }
+}
+
+spec fn Remains.are_left_of(self, before: Surface, is_kept: [Bool]) -> Bool {
+  is_kept.size == before.edge_count()
+    and @edges.size == @surface.edge_count()
+    and are_edges_kept(@edges, @new_edges, is_kept, before.edge_count())
+    and before.are_nodes_kept(@nodes, is_kept, before.node_count())
+    and before.are_orders_kept(@surface.nodes.lists, @nodes, @edges, is_kept)
+}
+
+proof fn renumbering_can_be_undone(
+  before: Surface,
+  is_kept: [Bool],
+  edges: [Int],
+  new_edges: [Size],
+  node: Size,
+  order: [Dart],
+) {
+  require is_kept.size == before.edge_count(), node < before.node_count()
+  require are_edges_kept(edges, new_edges, is_kept, before.edge_count())
+  require order == before.kept_darts(node, is_kept).map(dart => renumbered(dart, new_edges))
+  claim is_renumbering_of(order, before.kept_darts(node, is_kept), edges)
+}
+
+// The last edge is at some node, and no later one is.
+proof fn no_edge_is_lost(before: Surface, is_kept: [Bool], orders: [List<Dart>], remains: Remains) {
+  require is_kept.size == before.edge_count()
+  require are_edges_kept(remains.edges, remains.new_edges, is_kept, before.edge_count())
+  require before.are_nodes_kept(remains.nodes, is_kept, before.node_count())
+  require before.are_orders_kept(orders, remains.nodes, remains.edges, is_kept)
+  require remains.surface.nodes.lists == orders
+  claim remains.edges.size == remains.surface.edge_count()
+
+  after = remains.surface
+  if after.edge_count() > 0 {
+    last = Dart.forward(after.edge_count() - 1)
+    prove orders[after.tail(last)][after.nodes.position_of(last)] == last
+    prove after.edge_count() <= remains.edges.size
+  }
+
+  if remains.edges.last() is some(edge) {
+    was = Dart.forward(edge)
+    kept = before.kept_darts(before.tail(was), is_kept)
+    prove kept.has(was)
+    prove remains.nodes.has(before.tail(was))
+    if remains.nodes.find(before.tail(was)) is some(node) and kept.find(was) is some(at) {
+      prove is_renumbering_of(orders[node], kept, remains.edges)
+      prove orders[node][at].edge == remains.edges.size - 1
+      prove after.has(orders[node][at])
+    }
+  }
+}
+
+proof fn a_dart_keeps_its_tail(before: Surface, is_kept: [Bool], remains: Remains, dart: Dart) {
+  require remains.are_left_of(before, is_kept), remains.surface.has(dart)
+
+  spec node = remains.nodes[remains.surface.tail(dart)]
+  spec kept = before.kept_darts(node, is_kept)
+  claim kept.size == remains.surface.darts_at(remains.surface.tail(dart)).size
+  claim kept[remains.surface.nodes.position_of(dart)] == lifted(remains.edges, dart)
+  claim before.tail(lifted(remains.edges, dart)) == node
+
+  prove is_renumbering_of(remains.surface.darts_at(remains.surface.tail(dart)), kept, remains.edges)
+}
+
+proof fn the_rest_is_kept(
+  before: Surface,
+  erased: [Int],
+  is_kept: [Bool],
+  remains: Remains,
+  erasure: Erasure,
+) {
+  require remains.are_left_of(before, is_kept)
+  require every edge, stays in is_kept { stays == not erased.has(edge) }
+  require identical(erasure.surface, remains.surface)
+  require erasure.nodes == remains.nodes, erasure.edges == remains.edges
+  claim erasure.lists_the_rest(before, erased) and erasure.keeps_the_orders(before, erased)
+
+  prove every node in 0..before.node_count() {
+    before.kept_darts(node, is_kept)
+      == before.darts_at(node).filter(dart => not erased.has(dart.edge))
+  } by {
+    filter_same(
+      before.darts_at(node),
+      dart => is_kept[dart.edge],
+      dart => not erased.has(dart.edge),
+    )
+  }
+
+  prove erasure.lists_the_rest(before, erased)
+  prove every dart: Dart {
+    if erasure.surface.has(dart) {
+      erasure.nodes[erasure.surface.tail(dart)] == before.tail(lifted(erasure.edges, dart))
+    }
+  } by {
+    a_dart_keeps_its_tail(before, is_kept, remains, dart)
+  }
+
+  prove every node, was in erasure.nodes {
+    erasure.surface.darts_at(node).map(dart => lifted(erasure.edges, dart))
+      == before.kept_darts(was, is_kept)
+  } by {
+    prove is_renumbering_of(
+      erasure.surface.darts_at(node),
+      before.kept_darts(was, is_kept),
+      erasure.edges,
+    )
+  }
+}
