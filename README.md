@@ -96,7 +96,7 @@ If the merged faces have one rim and a whole handle within it, the new surface d
 
 A bad order or loop is a failure that says what's wrong, and so is a number that's no edge, among walls or edges to erase, where the first one is named. Asking about a node, face or dart that doesn't exist is a panic, as a bad index is, and `has(dart)` tests for that.
 
-The counts, lookups, `region_of` and `dual()` take constant time. The other calls take time in proportion to the graph, their arguments and their results, at most, even when they refuse. On a board of a million nodes, building, cutting along a loop and cutting along the seam each took about a second, and cutting along every edge took three or four.
+The counts, lookups, `region_of` and `dual()` take constant time. The other calls take time in proportion to the graph, their arguments and their results, at most, even when they refuse. On a board of a million nodes, building, cutting along a loop and cutting along the seam each took about a second, and cutting along every edge took three or four. Erasing took less than half a second.
 
 With many handles, the result of `handle_loops()` can grow as the square of the graph. On a twisted ladder of 20,000 nodes, it had 100 million darts and took 0.9 GB. To get those loops one at a time, keep a `tree_pair()`, and call `loop_of` on each of its `edges(:leftover)`.
 
@@ -124,16 +124,21 @@ These hold for every call that returns. They're stated in src/laws.stet and on t
 - That cut comes apart at the walls and nowhere else: each copy of a wall has a cap on just one side, and no other edge has one. The proofs don't say which rim a cap names.
 - The seam separates no two faces. Cutting along it leaves one piece for each connected part, with no handles and at most one cap. Its edges are listed lowest first, and none ends loose.
 
+**Erasing**
+- Each old face is part of exactly one new face. Two are part of the same one exactly when they could be joined by crossing only erased edges. Each side of a remaining edge has the face that its old one is now part of, and every new face has an old one.
+- Just the edges that you didn't list are still there, in their original order, each in the same direction between the same nodes. Each node lists them as it did. Just the nodes that have one of them, or never had any, are still there, in their original order.
+
 **Building and refusing**
 - The three builders keep the order that they're given.
 - They refuse exactly the lists that have a fault. `check_loop`, `is_separating` and `cut` refuse exactly the darts that aren't a simple loop. The reason is always true, down to the node, edge or position that it names.
 - `regions` and `cut_along` refuse exactly the walls that have a number that's no edge, and name the first one.
+- `erase` refuses such a number in the same way. Otherwise it refuses exactly when, with the remaining edges as walls, `regions` puts a face that has edges in a region with several rims or none. It names the lowest such face, and says truly which it is.
 - `loop_through` returns a simple loop through your nodes, and never chooses among parallel edges. If it refuses, its reason is true.
 
-It's also proved that the builders, `cut`, `split`, `regions` and `cut_along` can't run forever. Nor can `tree_pair`, `handle_loops`, `check_loop`, `loop_through`, `is_separating` or `seam`. Those six and `handle_count` can't panic either, unless memory runs out.
+It's also proved that the builders, `cut`, `split`, `regions`, `cut_along` and `erase` can't run forever. Nor can `tree_pair`, `handle_loops`, `check_loop`, `loop_through`, `is_separating` or `seam`. Those six and `handle_count` can't panic either, unless memory runs out.
 
 ## What's checked on every call
-`from_neighbors`, `cut`, `cut_along` and `split` rearrange darts, and then check that none was lost or repeated. They'd panic if one was. The proofs above rely on that check, and it's only tested that it never fails.
+`from_neighbors`, `cut`, `cut_along`, `split` and `erase` rearrange darts, and then check that none was lost or repeated. They'd panic if one was. The proofs above rely on that check, and it's only tested that it never fails.
 
 ## What's only tested
 Most of these are tested on generated graphs of up to 40 nodes, against slow models, and the builders on every small input.
@@ -141,6 +146,7 @@ Most of these are tested on generated graphs of up to 40 nodes, against slow mod
 - Each rim has one cap, with the right name or number.
 - A region's `handle_count` is right, and is that of its piece.
 - The seam has walls in just the parts that have handles.
+- When `erase` refuses to merge faces, an old face really would be part of several new ones, or of none.
 - The order of the regions, of their rims and of the pieces of `cut` and `split`, where a rim starts, and how faces, edges and a piece's parts are numbered and directed.
 - The edges that `tree_pair()` reports span the graph and its dual, breadth first.
 - The wording of each refusal.

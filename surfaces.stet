@@ -31,6 +31,7 @@ part src/proofs/wall_cutting
 part src/proofs/pieces
 part src/proofs/seam
 part src/proofs/erasing
+part src/proofs/merging
 
 pub type Dart = darts.Dart
 pub type OrderError = rings.OrderError

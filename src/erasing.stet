@@ -49,6 +49,50 @@ pub spec fn Erasure.keeps_the_orders(self, before: Surface, erased: [Int]) -> Bo
     }
 }
 
+// Whether each old face is part of a new one, which is beside its remaining edges and is empty just
+// if it was, and each new face has an old one.
+pub spec fn Erasure.places_the_faces(self, before: Surface, erased: [Int]) -> Bool {
+  require @lists_the_rest(before, erased)
+
+  @new_faces.size == before.face_count()
+    and (every face, new in @new_faces {
+      0 <= new < @surface.face_count() and @surface.is_bare_face(new) == before.is_bare_face(face)
+    })
+    and (every new in 0..@surface.face_count() { @new_faces.has(new) })
+    and every dart: Dart {
+      if @surface.has(dart) {
+        @surface.right_face(dart) == @new_faces[before.right_face(lifted(@edges, dart))]
+      }
+    }
+}
+
+// The edges that aren't in a list.
+pub spec fn Surface.edges_besides(self, erased: [Int]) -> [Int] {
+  claim result.size <= @edge_count() and @are_edges(result)
+  claim every edge in 0..@edge_count() { result.has(edge) == not erased.has(edge) }
+
+  range_list(0, @edge_count()).filter(edge => not erased.has(edge))
+}
+
+// Whether a face's region has one rim, or is around a node that never had an edge.
+pub spec fn Surface.can_merge(self, face: Size, regions: Regions) -> Bool {
+  require regions.lists_faces_of(self), face < @face_count()
+
+  @is_bare_face(face) or regions.list[regions.region_of(face)].rims.size == 1
+}
+
+// Whether a refusal names the lowest face that can't be merged, and says truly why.
+pub spec fn Surface.is_fault_of_merge(self, reason: MergeError, regions: Regions) -> Bool {
+  require regions.lists_faces_of(self)
+
+  match reason {
+    :several_rims(face) | :no_rim(face) => face < @face_count()
+      and not @can_merge(face, regions)
+      and (every earlier in 0..face { @can_merge(earlier, regions) })
+      and (reason is :no_rim(_)) == (regions.list[regions.region_of(face)].rims.size == 0)
+  }
+}
+
 // Erases edges, which are listed as walls are, and the nodes that lose all their edges. The rest
 // keep their order and directions. The edges that are kept are the walls of the new faces, so
 // `regions` of those shows the rims behind a MergeError. This takes linear time.
@@ -59,11 +103,35 @@ pub fn Surface.erase(self, erased: [Int]) -> Erasure fails WallError | MergeErro
     result.lists_the_rest(self, erased) and result.keeps_the_orders(self, erased)
   }
 
+  claim if succeeds { result.places_the_faces(self, erased) }
+  claim if succeeds {
+    every a in 0..@face_count() {
+      every b in 0..@face_count() {
+        (result.new_faces[a] == result.new_faces[b])
+          == @can_join(a, b, @darts_along(@edges_besides(erased)))
+      }
+    }
+  }
+
+  claim if @are_edges(erased) and @regions(@edges_besides(erased)) returns regions {
+    succeeds == (every face in 0..@face_count() { @can_merge(face, regions) })
+      and if fails MergeError(reason) { @is_fault_of_merge(reason, regions) }
+  }
+
   claim terminates
 
   is_kept = @wall_marks(erased).map(is_erased => not is_erased)
   remains = @remains(is_kept)
-  new_faces = @new_faces(remains, @regions_within(is_kept))
+  prove is_kept == @marks_of(@edges_besides(erased))
+  regions = @regions_within(is_kept)
+  new_faces = @new_faces(remains, regions)
+  proof faces_are_the_regions(self, is_kept, remains, regions, new_faces)
+  proof regions_are_what_can_be_joined(
+    self,
+    @darts_along(@edges_besides(erased)),
+    regions.forest,
+    is_kept,
+  )
   spec kept = remains
   Remains { surface, nodes, edges, .. } = take remains
   erasure = Erasure { surface, nodes, edges, new_faces }
@@ -77,6 +145,7 @@ data Remains { surface: Surface, nodes: List<Int>, edges: List<Int>, new_edges: 
 fn Surface.remains(self, is_kept: [Bool]) -> Remains {
   proved require is_kept.size == @edge_count()
   claim result.are_left_of(self, is_kept)
+  claim result.surface.nodes.bare_count() == @nodes.bare_count()
 
   var edges = List<Int>(), new_edges = List<Size>()
   for edge, stays in is_kept {
@@ -90,6 +159,7 @@ fn Surface.remains(self, is_kept: [Bool]) -> Remains {
   for node, order in @nodes.lists {
     invariant @are_nodes_kept(nodes, is_kept, node)
     invariant @are_orders_kept(orders, nodes, edges, is_kept)
+    invariant empty_count(orders) == empty_count(@nodes.lists[..node])
 
     kept = order.filter(dart => is_kept[dart.edge])
     if kept.is_empty() and not order.is_empty() { continue }
@@ -109,8 +179,24 @@ fn renumbered(dart: Dart, new_edges: [Size]) -> Dart { Dart { ..dart, edge: new_
 
 // A region becomes the face that its rim goes around. Faces with no darts keep their order.
 fn Surface.new_faces(self, remains: Remains, regions: Regions) -> List<Int> fails MergeError {
+  proved require regions.lists_faces_of(self)
+  claim succeeds == every face in 0..@face_count() { @can_merge(face, regions) }
+  claim if fails MergeError(reason) { @is_fault_of_merge(reason, regions) }
+  claim if succeeds {
+    result.size == @face_count() and @follow_rims(result, remains, regions)
+  }
+
+  claim if succeeds and remains.surface.faces.bare_count() == @faces.bare_count() {
+    @pair_bare_faces(result, remains.surface, [])
+  }
+
   var bare_faces = remains.surface.bare_faces(), new_faces = List<Int>()
   for face, boundary in @faces.lists {
+    invariant new_faces.size == face and @follow_rims(new_faces, remains, regions)
+    invariant @pair_bare_faces(new_faces, remains.surface, bare_faces.items())
+    invariant bare_faces.size
+      == remains.surface.faces.bare_count() - empty_count(@faces.lists[..face])
+
     if boundary.is_empty() {
       new_faces.push(bare_faces.pop_front() else panic("each bare node has stayed"))
       continue

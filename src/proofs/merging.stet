@@ -1,0 +1,294 @@
+// Why the faces after erasing are the regions that the remaining edges wall in.
+part of surfaces
+
+// Whether each of the first faces is now on the right of its region's only rim, or else is bare.
+spec fn Surface.follow_rims(self, new_faces: [Int], remains: Remains, regions: Regions) -> Bool {
+  require regions.lists_faces_of(self), new_faces.size <= @face_count()
+
+  every face, new in new_faces {
+    rims = regions.list[regions.region_of(face)].rims
+    @is_bare_face(face)
+      or (rims.size == 1 and rims[0].size > 0 and remains.is_beside(new, rims[0][0]))
+  }
+}
+
+// Whether a new face is on the right of an old dart.
+spec fn Remains.is_beside(self, face: Int, dart: Dart) -> Bool {
+  dart.edge < @new_edges.size
+    and @surface.has(renumbered(dart, @new_edges))
+    and @surface.right_face(renumbered(dart, @new_edges)) == face
+}
+
+// Whether each bare new face has just one old face, which is bare, or else is waiting for one.
+spec fn Surface.pair_bare_faces(self, new_faces: [Int], after: Surface, waiting: [Size]) -> Bool {
+  (every face, new in new_faces {
+    0 <= new < after.face_count() and after.is_bare_face(new) == @is_bare_face(face)
+  })
+    and (every new in waiting { after.is_bare_face(new) })
+    and every new: Size {
+      if after.is_bare_face(new) { new_faces.count_of(new) + waiting.count_of(new) == 1 }
+    }
+}
+
+// The next dart at a new node was the next one there that's kept.
+proof fn the_next_dart_is_the_next_wall(
+  before: Surface,
+  is_kept: [Bool],
+  remains: Remains,
+  dart: Dart,
+) {
+  require remains.are_left_of(before, is_kept), remains.surface.has(dart)
+  claim before.is_next_wall(
+    lifted(remains.edges, dart),
+    lifted(remains.edges, remains.surface.next_at_node(dart)),
+    is_kept,
+  )
+
+  a_dart_keeps_its_tail(before, is_kept, remains, dart)
+  a_dart_keeps_its_tail(before, is_kept, remains, remains.surface.next_at_node(dart))
+  node = remains.nodes[remains.surface.tail(dart)]
+  kept_darts_are_in_turn(before, is_kept, node, remains.surface.nodes.position_of(dart))
+}
+
+// Whether each dart comes later at its node than those before it in the list.
+spec fn Surface.are_in_order(self, darts: [Dart]) -> Bool {
+  (every dart in darts { @has(dart) }) and every j in 0..darts.size {
+    every i in 0..j { @nodes.position_of(darts[i]) < @nodes.position_of(darts[j]) }
+  }
+}
+
+proof fn a_filter_keeps_the_order(surface: Surface, is_kept: [Bool], darts: [Dart]) {
+  require is_kept.size == surface.edge_count(), surface.are_in_order(darts)
+  claim surface.are_in_order(darts.filter(dart => is_kept[dart.edge]))
+  decreases darts.size
+
+  if darts.last() is some(last) {
+    a_filter_keeps_the_order(surface, is_kept, darts[..darts.size - 1])
+    earlier = darts[..darts.size - 1].filter(dart => is_kept[dart.edge])
+    prove every dart in earlier {
+      surface.nodes.position_of(dart) < surface.nodes.position_of(last)
+    }
+
+    prove darts.filter(dart => is_kept[dart.edge])
+      == if is_kept[last.edge] { earlier + [last] } else { earlier }
+  }
+}
+
+proof fn kept_darts_are_in_turn(before: Surface, is_kept: [Bool], node: Size, at: Int) {
+  require is_kept.size == before.edge_count(), node < before.node_count()
+  require 0 <= at < before.kept_darts(node, is_kept).size
+
+  spec kept = before.kept_darts(node, is_kept)
+  claim before.is_next_wall(kept[at], kept[if at + 1 < kept.size { at + 1 } else { 0 }], is_kept)
+
+  a_filter_keeps_the_order(before, is_kept, before.darts_at(node))
+  prove every dart in kept {
+    before.is_wall_dart(dart, is_kept) and before.tail(dart) == node
+  }
+
+  prove every j in 0..kept.size {
+    every i in 0..j {
+      before.nodes.position_of(kept[i]) < before.nodes.position_of(kept[j])
+    }
+  }
+
+  next = kept[if at + 1 < kept.size { at + 1 } else { 0 }]
+  prove every other in kept {
+    before.turns_after(kept[at], next) <= before.turns_after(kept[at], other)
+  }
+
+  prove every other: Dart {
+    if before.is_wall_dart(other, is_kept) and before.tail(other) == node { kept.has(other) }
+  }
+}
+
+proof fn a_new_face_is_in_one_region(
+  before: Surface,
+  is_kept: [Bool],
+  remains: Remains,
+  regions: Forest,
+  face: Size,
+  at: Int,
+) {
+  require remains.are_left_of(before, is_kept), regions.spans(before.faces, is_kept)
+  require face < remains.surface.face_count(), 0 <= at < remains.surface.boundary(face).size
+
+  spec boundary = remains.surface.boundary(face)
+  claim regions.visits[before.right_face(lifted(remains.edges, boundary[at]))].tree
+    == regions.visits[before.right_face(lifted(remains.edges, boundary[0]))].tree
+
+  decreases at
+
+  if at > 0 {
+    a_new_face_is_in_one_region(before, is_kept, remains, regions, face, at - 1)
+    back = boundary[at - 1].reversed()
+    prove boundary[at] == remains.surface.next_in_face(boundary[at - 1])
+    prove boundary[at] == remains.surface.next_at_node(back)
+    the_next_dart_is_the_next_wall(before, is_kept, remains, back)
+    next = lifted(remains.edges, boundary[at])
+    a_wedge_is_in_one_region(before, regions, is_kept, lifted(remains.edges, back), next, next)
+  }
+}
+
+proof fn a_rim_is_in_one_new_face(
+  before: Surface,
+  is_kept: [Bool],
+  remains: Remains,
+  rim: [Dart],
+  face: Int,
+  at: Int,
+) {
+  require remains.are_left_of(before, is_kept), before.is_rim(rim, is_kept)
+  require remains.is_beside(face, rim[0]), 0 <= at < rim.size
+  claim remains.is_beside(face, rim[at])
+  decreases at
+
+  if at > 0 {
+    a_rim_is_in_one_new_face(before, is_kept, remains, rim, face, at - 1)
+    prove before.is_next_wall(rim[at - 1].reversed(), rim[at], is_kept)
+    previous = renumbered(rim[at - 1], remains.new_edges)
+    next = remains.surface.next_in_face(previous)
+    the_next_dart_is_the_next_wall(before, is_kept, remains, previous.reversed())
+    prove lifted(remains.edges, previous.reversed()) == rim[at - 1].reversed()
+    prove next == remains.surface.next_at_node(previous.reversed())
+    prove lifted(remains.edges, next) == rim[at]
+    prove renumbered(rim[at], remains.new_edges) == next
+  }
+}
+
+proof fn a_wall_is_in_a_rim_of_its_region(
+  surface: Surface,
+  is_wall: [Bool],
+  regions: Regions,
+  dart: Dart,
+) {
+  require is_wall.size == surface.edge_count(), regions.lists_faces_of(surface)
+  require regions.lists_rims_of(surface, is_wall), surface.is_wall_dart(dart, is_wall)
+  claim any rim in regions.list[regions.region_of(surface.right_face(dart))].rims { rim.has(dart) }
+
+  prove regions.list.sum(region => listings_of(dart, region.rims)) == 1
+  prove any region in regions.list { listings_of(dart, region.rims) > 0 }
+
+  if regions.list.find_where(region => listings_of(dart, region.rims) > 0) is some(number) {
+    prove any rim in regions.list[number].rims { rim.has(dart) }
+    prove number == regions.region_of(surface.right_face(dart))
+  }
+}
+
+// All that's known of the new faces, once they've been found.
+spec fn Surface.is_merged_to(
+  self,
+  is_kept: [Bool],
+  remains: Remains,
+  regions: Regions,
+  new_faces: [Int],
+) -> Bool {
+  remains.are_left_of(self, is_kept)
+    and regions.forest.spans(@faces, is_kept)
+    and regions.lists_faces_of(self)
+    and regions.lists_rims_of(self, is_kept)
+    and new_faces.size == @face_count()
+    and @follow_rims(new_faces, remains, regions)
+    and @pair_bare_faces(new_faces, remains.surface, [])
+}
+
+proof fn a_dart_keeps_its_face(
+  before: Surface,
+  is_kept: [Bool],
+  remains: Remains,
+  regions: Regions,
+  new_faces: [Int],
+  dart: Dart,
+) {
+  require before.is_merged_to(is_kept, remains, regions, new_faces), remains.surface.has(dart)
+  claim remains.surface.right_face(dart)
+    == new_faces[before.right_face(lifted(remains.edges, dart))]
+
+  was = lifted(remains.edges, dart)
+  face = before.right_face(was)
+  prove not before.is_bare_face(face)
+  a_wall_is_in_a_rim_of_its_region(before, is_kept, regions, was)
+  rim = regions.list[regions.region_of(face)].rims[0]
+  prove rim.has(was)
+  if rim.find(was) is some(at) {
+    a_rim_is_in_one_new_face(before, is_kept, remains, rim, new_faces[face], at)
+    prove renumbered(was, remains.new_edges) == dart
+  }
+}
+
+// The first dart of an old face's new one has the old face's region on its right.
+proof fn a_face_keeps_its_region(
+  before: Surface,
+  is_kept: [Bool],
+  remains: Remains,
+  regions: Regions,
+  new_faces: [Int],
+  face: Size,
+) {
+  require before.is_merged_to(is_kept, remains, regions, new_faces)
+  require face < before.face_count(), not before.is_bare_face(face)
+
+  spec boundary = remains.surface.boundary(new_faces[face])
+  claim boundary.size > 0
+    and regions.region_of(before.right_face(lifted(remains.edges, boundary[0])))
+      == regions.region_of(face)
+
+  rim = regions.list[regions.region_of(face)].rims[0]
+  prove before.is_rim(rim, is_kept)
+  prove before.is_wall_dart(rim[0].reversed(), is_kept)
+  prove regions.region_of(before.right_face(rim[0])) == regions.region_of(face)
+  dart = renumbered(rim[0], remains.new_edges)
+  prove lifted(remains.edges, dart) == rim[0]
+  a_new_face_is_in_one_region(
+    before,
+    is_kept,
+    remains,
+    regions.forest,
+    new_faces[face],
+    remains.surface.faces.position_of(dart),
+  )
+}
+
+proof fn faces_are_the_regions(
+  before: Surface,
+  is_kept: [Bool],
+  remains: Remains,
+  regions: Regions,
+  new_faces: [Int],
+) {
+  require before.is_merged_to(is_kept, remains, regions, new_faces)
+
+  spec after = remains.surface
+  claim every dart: Dart {
+    if after.has(dart) {
+      after.right_face(dart) == new_faces[before.right_face(lifted(remains.edges, dart))]
+    }
+  } by {
+    a_dart_keeps_its_face(before, is_kept, remains, regions, new_faces, dart)
+  }
+
+  claim every new in 0..after.face_count() { new_faces.has(new) } by {
+    if after.boundary(new).first() is some(dart) {
+      a_dart_keeps_its_face(before, is_kept, remains, regions, new_faces, dart)
+    } else {
+      prove after.is_bare_face(new)
+    }
+  }
+
+  claim every a in 0..before.face_count() {
+    every b in 0..before.face_count() {
+      (new_faces[a] == new_faces[b]) == (regions.region_of(a) == regions.region_of(b))
+    }
+  } by {
+    if before.is_bare_face(a) or before.is_bare_face(b) {
+      bare_rings_are_alone(regions.forest, before.faces, is_kept)
+      if new_faces[a] == new_faces[b] {
+        prove after.is_bare_face(new_faces[a])
+        has_one_place(new_faces, a, b)
+      }
+    } else {
+      a_face_keeps_its_region(before, is_kept, remains, regions, new_faces, a)
+      a_face_keeps_its_region(before, is_kept, remains, regions, new_faces, b)
+    }
+  }
+}
