@@ -180,8 +180,6 @@ fn Surface.bare_faces(self) -> Deque<Size> {
 
   var bare_faces = Deque<Size>()
   for face, boundary in @faces.lists {
-    invariant @are_bare_faces_below(bare_faces.items(), face)
-
     if boundary.is_empty() { bare_faces.push_back(face) }
   }
 

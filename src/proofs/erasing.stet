@@ -109,8 +109,6 @@ proof fn a_dart_keeps_its_tail(before: Surface, is_kept: [Bool], remains: Remain
   claim kept.size == remains.surface.darts_at(remains.surface.tail(dart)).size
   claim kept[remains.surface.nodes.position_of(dart)] == lifted(remains.edges, dart)
   claim before.tail(lifted(remains.edges, dart)) == node
-
-  prove is_renumbering_of(remains.surface.darts_at(remains.surface.tail(dart)), kept, remains.edges)
 }
 
 proof fn the_rest_is_kept(
@@ -137,23 +135,11 @@ proof fn the_rest_is_kept(
     )
   }
 
-  prove erasure.lists_the_rest(before, erased)
   prove every dart: Dart {
     if erasure.surface.has(dart) {
       erasure.nodes[erasure.surface.tail(dart)] == before.tail(lifted(erasure.edges, dart))
     }
   } by {
     a_dart_keeps_its_tail(before, is_kept, remains, dart)
-  }
-
-  prove every node, was in erasure.nodes {
-    erasure.surface.darts_at(node).map(dart => lifted(erasure.edges, dart))
-      == before.kept_darts(was, is_kept)
-  } by {
-    prove is_renumbering_of(
-      erasure.surface.darts_at(node),
-      before.kept_darts(was, is_kept),
-      erasure.edges,
-    )
   }
 }

@@ -44,34 +44,8 @@ proof fn the_next_dart_is_the_next_wall(
     is_kept,
   )
 
-  a_dart_keeps_its_tail(before, is_kept, remains, dart)
-  a_dart_keeps_its_tail(before, is_kept, remains, remains.surface.next_at_node(dart))
   node = remains.nodes[remains.surface.tail(dart)]
   kept_darts_are_in_turn(before, is_kept, node, remains.surface.nodes.position_of(dart))
-}
-
-// Whether each dart comes later at its node than those before it in the list.
-spec fn Surface.are_in_order(self, darts: [Dart]) -> Bool {
-  (every dart in darts { @has(dart) }) and every j in 0..darts.size {
-    every i in 0..j { @nodes.position_of(darts[i]) < @nodes.position_of(darts[j]) }
-  }
-}
-
-proof fn a_filter_keeps_the_order(surface: Surface, is_kept: [Bool], darts: [Dart]) {
-  require is_kept.size == surface.edge_count(), surface.are_in_order(darts)
-  claim surface.are_in_order(darts.filter(dart => is_kept[dart.edge]))
-  decreases darts.size
-
-  if darts.last() is some(last) {
-    a_filter_keeps_the_order(surface, is_kept, darts[..darts.size - 1])
-    earlier = darts[..darts.size - 1].filter(dart => is_kept[dart.edge])
-    prove every dart in earlier {
-      surface.nodes.position_of(dart) < surface.nodes.position_of(last)
-    }
-
-    prove darts.filter(dart => is_kept[dart.edge])
-      == if is_kept[last.edge] { earlier + [last] } else { earlier }
-  }
 }
 
 proof fn kept_darts_are_in_turn(before: Surface, is_kept: [Bool], node: Size, at: Int) {
@@ -80,26 +54,6 @@ proof fn kept_darts_are_in_turn(before: Surface, is_kept: [Bool], node: Size, at
 
   spec kept = before.kept_darts(node, is_kept)
   claim before.is_next_wall(kept[at], kept[if at + 1 < kept.size { at + 1 } else { 0 }], is_kept)
-
-  a_filter_keeps_the_order(before, is_kept, before.darts_at(node))
-  prove every dart in kept {
-    before.is_wall_dart(dart, is_kept) and before.tail(dart) == node
-  }
-
-  prove every j in 0..kept.size {
-    every i in 0..j {
-      before.nodes.position_of(kept[i]) < before.nodes.position_of(kept[j])
-    }
-  }
-
-  next = kept[if at + 1 < kept.size { at + 1 } else { 0 }]
-  prove every other in kept {
-    before.turns_after(kept[at], next) <= before.turns_after(kept[at], other)
-  }
-
-  prove every other: Dart {
-    if before.is_wall_dart(other, is_kept) and before.tail(other) == node { kept.has(other) }
-  }
 }
 
 proof fn a_new_face_is_in_one_region(
@@ -122,7 +76,6 @@ proof fn a_new_face_is_in_one_region(
   if at > 0 {
     a_new_face_is_in_one_region(before, is_kept, remains, regions, face, at - 1)
     back = boundary[at - 1].reversed()
-    prove boundary[at] == remains.surface.next_in_face(boundary[at - 1])
     prove boundary[at] == remains.surface.next_at_node(back)
     the_next_dart_is_the_next_wall(before, is_kept, remains, back)
     next = lifted(remains.edges, boundary[at])
@@ -152,7 +105,6 @@ proof fn a_rim_is_in_one_new_face(
     prove lifted(remains.edges, previous.reversed()) == rim[at - 1].reversed()
     prove next == remains.surface.next_at_node(previous.reversed())
     prove lifted(remains.edges, next) == rim[at]
-    prove renumbered(rim[at], remains.new_edges) == next
   }
 }
 
@@ -166,12 +118,8 @@ proof fn a_wall_is_in_a_rim_of_its_region(
   require regions.lists_rims_of(surface, is_wall), surface.is_wall_dart(dart, is_wall)
   claim any rim in regions.list[regions.region_of(surface.right_face(dart))].rims { rim.has(dart) }
 
-  prove regions.list.sum(region => listings_of(dart, region.rims)) == 1
-  prove any region in regions.list { listings_of(dart, region.rims) > 0 }
-
   if regions.list.find_where(region => listings_of(dart, region.rims) > 0) is some(number) {
     prove any rim in regions.list[number].rims { rim.has(dart) }
-    prove number == regions.region_of(surface.right_face(dart))
   }
 }
 
