@@ -101,7 +101,7 @@ The counts, lookups, `region_of` and `dual()` take constant time. The other call
 With many handles, the result of `handle_loops()` can grow as the square of the graph. On a twisted ladder of 20,000 nodes, it had 100 million darts and took 0.9 GB. To get those loops one at a time, keep a `tree_pair()`, and call `loop_of` on each of its `edges(:leftover)`.
 
 ## What's proved
-These hold for every call that returns. They're stated in src/laws.stet and on the calls themselves, and src/proofs/ has the reasons.
+These hold whenever a call gives an answer. A call can also refuse, as "Building and refusing" says. For most calls it's only tested that they don't panic, and "Finishing" names those for which it's proved. The rules are stated in src/laws.stet and on the calls themselves, and src/proofs/ has the reasons.
 
 **Faces and the dual**
 - Each side of every edge is in exactly one face, once, and the faces follow the order at the nodes. There are as many faces with no boundary as nodes with no edges. That goes for duals and pieces too.
@@ -109,33 +109,37 @@ These hold for every call that returns. They're stated in src/laws.stet and on t
 
 **Counts and handles**
 - `component_count()` is the number of parts that no path of edges joins. `handle_count()` meets Euler's formula exactly: nodes − edges + faces = 2 × components − 2 × handles.
-- There are two handle loops for each handle, and each is simple. They're independent: each has an edge that the others don't, and even all of them together separate no two faces.
-- A tree pair has nodes − components edges in its tree, and faces − components in its dual tree. Two edges are left over for each handle.
+- There are two handle loops for each handle, and each is simple. None of them separates, and nor do they all together. Each has an edge that the others don't, so they're independent.
+- A tree pair has nodes − components edges in its tree, and faces − components in its dual tree. Two edges are left over for each handle. That the edges it reports form trees is only tested.
 
 **Loops and cuts**
 - A simple loop is called separating exactly when the faces on its two sides can't be joined without crossing it, wherever along the loop those faces are. A simple loop around one face is always called separating.
 - After a cut along a loop, or a split, each face is in exactly one piece, once, with its darts in the same circular order. Each node and edge is there once, or twice if it's on the loop, and each edge has the ends that it had.
-- Such a cut comes apart along the loop and nowhere else: each copy of the loop's edges has a cap on just one side, and no other edge has one. Each cap is a left or a right one. The proofs don't say how many pieces or caps there are, what order they're in, or which cap is the left one.
+- The surface comes apart along the loop and nowhere else: each copy of the loop's edges has a left or a right cap on just one side, and no other edge has a cap. How many pieces that makes is only tested.
 
 **Walls**
 - Two faces are in the same region, and the same piece, exactly when they can be joined without crossing a wall. Each region lists just its own faces, lowest first, and none is empty.
 - Each dart of a wall is in exactly one rim, once, and no other dart is in any. A rim is closed, leaves each node by the next wall counterclockwise, and has its region on its right.
 - `cut_along` gives one connected piece for each region, under the region's number. Each face is in exactly one piece, once, with its darts in the same circular order. Each wall is there twice and each other edge once, with the ends that it had. Each node is there once for each wall dart that leaves it, or once if none does.
-- That cut comes apart at the walls and nowhere else: each copy of a wall has a cap on just one side, and no other edge has one. The proofs don't say which rim a cap names.
+- The surface comes apart at the walls and nowhere else: each copy of a wall has a cap on just one side, and no other edge has one.
 - The seam separates no two faces. Cutting along it leaves one piece for each connected part, with no handles and at most one cap. Its edges are listed lowest first, and none ends loose.
 
 **Erasing**
-- Each old face is part of exactly one new face. Two are part of the same one exactly when they could be joined by crossing only erased edges. Each side of a remaining edge has the face that its old one is now part of, and every new face has an old one.
-- Just the edges that you didn't list are still there, in their original order, each in the same direction between the same nodes. Each node lists them as it did. Just the nodes that have one of them, or never had any, are still there, in their original order.
+- Each old face is part of exactly one new face, and each new face is made of at least one old face. Two old faces are part of the same one exactly when they could be joined by crossing only erased edges.
+- `new_faces` matches the new surface: if an old face was on one side of a remaining edge, its new face is on that side now.
+- The edges that remain are exactly those that you didn't list. They keep their order, their directions and their nodes, and each node lists them as it did.
+- A node goes exactly when it had edges and lost them all. The rest keep their order.
 
 **Building and refusing**
 - The three builders keep the order that they're given.
 - They refuse exactly the lists that have a fault. `check_loop`, `is_separating` and `cut` refuse exactly the darts that aren't a simple loop. The reason is always true, down to the node, edge or position that it names.
 - `regions` and `cut_along` refuse exactly the walls that have a number that's no edge, and name the first one.
-- `erase` refuses such a number in the same way. Otherwise it refuses exactly when, with the remaining edges as walls, `regions` puts a face that has edges in a region with several rims or none. It names the lowest such face, and says truly which it is.
+- `erase` refuses such a number in the same way. Otherwise it refuses exactly when a group of merged faces would have several rims or none, as `regions` finds them with the remaining edges as walls. A node that never had an edge is no reason to refuse. The refusal names the lowest face that's in such a group, and is right about whether its group has several rims or none.
 - `loop_through` returns a simple loop through your nodes, and never chooses among parallel edges. If it refuses, its reason is true.
 
-It's also proved that the builders, `cut`, `split`, `regions`, `cut_along` and `erase` can't run forever. Nor can `tree_pair`, `handle_loops`, `check_loop`, `loop_through`, `is_separating` or `seam`. Those six and `handle_count` can't panic either, unless memory runs out.
+**Finishing**
+- `tree_pair`, `handle_loops`, `check_loop`, `loop_through`, `is_separating` and `seam` can't run forever. They can't panic unless memory runs out, and nor can `handle_count`.
+- The builders, `cut`, `split`, `regions`, `cut_along` and `erase` can't run forever.
 
 ## What's checked on every call
 `from_neighbors`, `cut`, `cut_along`, `split` and `erase` rearrange darts, and then check that none was lost or repeated. They'd panic if one was. The proofs above rely on that check, and it's only tested that it never fails.
@@ -143,12 +147,12 @@ It's also proved that the builders, `cut`, `split`, `regions`, `cut_along` and `
 ## What's only tested
 Most of these are tested on generated graphs of up to 40 nodes, against slow models, and the builders on every small input.
 - Each piece of `cut` or `split` is connected, and `cut` either adds a piece or takes away a handle.
-- Each rim has one cap, with the right name or number.
+- After either kind of cut, each rim has exactly one cap, with the right name: left, right or the rim's number.
 - A region's `handle_count` is right, and is that of its piece.
 - The seam has walls in just the parts that have handles.
 - When `erase` refuses to merge faces, an old face really would be part of several new ones, or of none.
 - The order of the regions, of their rims and of the pieces of `cut` and `split`, where a rim starts, and how faces, edges and a piece's parts are numbered and directed.
 - The edges that `tree_pair()` reports span the graph and its dual, breadth first.
 - The wording of each refusal.
-- The other calls don't panic on good input.
-- The times. test/large.stet runs the calls on awkward graphs of 100,000 nodes, with long bad inputs too, and fails if one takes 250 times as long as filling a map of that size, to which `cut_along` adds its walls. That catches a quadratic step on those shapes, but not a small slowdown.
+- The calls that aren't proved free of panics don't panic on good input.
+- The times. test/large.stet runs the calls on awkward graphs of 100,000 nodes, with long bad inputs too, and fails if one takes 250 times as long as filling a `Map` with an entry for each node. For `cut_along`, there's an entry for each wall too. That catches a quadratic step on those shapes, but not a small slowdown.
