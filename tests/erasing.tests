@@ -1,4 +1,4 @@
-import surfaces { Erasure, Surface }
+import surfaces { Erasure, MergeError, Surface }
 import ./model { numbers_below }
 import ./samples { NewEdge, Sample, board, random_walls, sample, torus, walls_through }
 
@@ -95,6 +95,11 @@ test "all the edges of a part are refused" {
 
 test "a number that's no edge is refused before faces that can't merge" {
   expect board(4).erase(spokes() + [32]) fails :unknown_edge(32)
+}
+
+test "faces that would have a handle within them are refused" {
+  expect Surface.from_edges([[0, 1, 0, 1, 2, 2]]).erase([0, 1]) fails MergeError
+  expect board(4).erase(numbers_below(32)[1..]) fails MergeError
 }
 
 test "a handle within a merged face is gone" {
