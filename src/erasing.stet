@@ -113,6 +113,10 @@ pub fn Surface.erase(self, erased: [Int]) -> Erasure fails WallError | MergeErro
     }
   }
 
+  // Erasing changes the drawing, and never what it's drawn on.
+  claim if succeeds { result.surface.component_count() == @component_count() }
+  claim if succeeds { result.surface.handle_count() == @handle_count() }
+
   claim if @are_edges(erased) and @regions(@edges_besides(erased)) returns regions {
     succeeds == (every face in 0..@face_count() { @can_merge(face, regions) })
       and if fails MergeError(reason) { @is_fault_of_merge(reason, regions) }

@@ -151,6 +151,20 @@ test "erasing agrees with the model, in the dual too" (
   expect_as_modeled(surface, accepted_among(surface, erased))
 }
 
+test "erasing never changes the number of handles or of parts" (
+  edges: List<NewEdge>,
+  seed: u32,
+  wall_seed: u32,
+) {
+  surface = sample(each(Sample.all), edges, seed)
+  erased = random_walls(surface, wall_seed)
+  for list in [erased, accepted_among(surface, erased)] {
+    erasure = surface.erase(list) catch _ { continue }
+    expect erasure.surface.handle_count() == surface.handle_count()
+    expect erasure.surface.component_count() == surface.component_count()
+  }
+}
+
 test "every set of a small board's edges agrees with the model" {
   for set in 0..1 << 12 {
     expect_as_modeled(torus(3, 2), numbers_below(12).filter(edge => ((set >> edge) & 1) == 1))
