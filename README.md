@@ -88,11 +88,12 @@ Cutting along the seam leaves one piece for each connected part, with no handles
 
 `erase` returns the new `surface`, lists of what its `nodes` and `edges` were before, and `new_faces`, which has for each old face the new one that it's now part of. A node that loses all its edges goes with them, and one that never had any stays. The rest keep their order and directions, and are numbered from 0 with no gaps. Faces are numbered as in a newly built surface, even if you erase from a dual.
 
-A face has one boundary, so faces can only become one if they have exactly one rim together, with the remaining edges as walls. Otherwise `erase` fails with a `MergeError`, which names the lowest such face:
+A face has one boundary, and no handle within it, so faces can only become one if together they have exactly one rim and no handle, with the remaining edges as walls. Otherwise `erase` fails with a `MergeError`, which names the lowest such face:
 - `:several_rims(face)` is for a ring of faces around others, a band around a handle, or the only link between two parts of the graph. Keep edges that link the rims. `regions`, given the edges that would remain, shows them.
-- `:no_rim(face)` is for all the edges of a connected part.
+- `:handle(face)` is for faces that would have a whole handle within them, unless they have several rims too.
+- `:no_rim(face)` is for all the edges of a connected part that has no handles.
 
-If the merged faces have one rim and a whole handle within it, the new surface doesn't have that handle.
+Erasing never changes the number of handles or of connected parts.
 
 A bad order or loop is a failure that says what's wrong, and so is a number that's no edge, among walls or edges to erase, where the first one is named. Asking about a node, face or dart that doesn't exist is a panic, as a bad index is, and `has(dart)` tests for that.
 

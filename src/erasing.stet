@@ -6,14 +6,17 @@ part of surfaces
 pub data Erasure { surface: Surface, nodes: List<Int>, edges: List<Int>, new_faces: List<Int> }
 
 // A face has one boundary, so merged faces need exactly one rim. With several, an old face would be
-// part of several new ones, and with none it would be part of none. Each case names that old face.
-pub type MergeError = several_rims(Size) | no_rim(Size)
+// part of several new ones, and with none it would be part of none. A face is also a disc, so a
+// handle within it would be lost. Each case names an old face.
+pub type MergeError = several_rims(Size) | handle(Size) | no_rim(Size)
 
 MergeError is Shown {
   fn text(self) -> Text {
     match self {
       :several_rims(face) =>
         "face {face} would be in a region with several rims, so keep edges that link them"
+      :handle(face) =>
+        "face {face} would be in a region with a handle, so keep edges that go around it"
       :no_rim(face) => "face {face} would be in a part with no edges left, so keep some of them"
     }
   }
@@ -74,11 +77,12 @@ pub spec fn Surface.edges_besides(self, erased: [Int]) -> [Int] {
   range_list(0, @edge_count()).filter(edge => not erased.has(edge))
 }
 
-// Whether a face's region has one rim, or is around a node that never had an edge.
+// Whether a face's region is a disc, or is around a node that never had an edge.
 pub spec fn Surface.can_merge(self, face: Size, regions: Regions) -> Bool {
   require regions.lists_faces_of(self), face < @face_count()
 
-  @is_bare_face(face) or regions.list[regions.region_of(face)].rims.size == 1
+  region = regions.list[regions.region_of(face)]
+  @is_bare_face(face) or (region.rims.size == 1 and region.handle_count == 0)
 }
 
 // Whether a refusal names the lowest face that can't be merged, and says truly why.
@@ -86,10 +90,13 @@ pub spec fn Surface.is_fault_of_merge(self, reason: MergeError, regions: Regions
   require regions.lists_faces_of(self)
 
   match reason {
-    :several_rims(face) | :no_rim(face) => face < @face_count()
+    :several_rims(face) | :handle(face) | :no_rim(face) => face < @face_count()
       and not @can_merge(face, regions)
       and (every earlier in 0..face { @can_merge(earlier, regions) })
-      and (reason is :no_rim(_)) == (regions.list[regions.region_of(face)].rims.size == 0)
+      and (reason is :several_rims(_)) == (regions.list[regions.region_of(face)].rims.size > 1)
+      and (reason is :no_rim(_))
+        == (regions.list[regions.region_of(face)].rims.size == 0
+          and regions.list[regions.region_of(face)].handle_count == 0)
   }
 }
 
@@ -206,11 +213,11 @@ fn Surface.new_faces(self, remains: Remains, regions: Regions) -> List<Int> fail
       continue
     }
 
-    match regions.list[regions.region_of(face)].rims {
-      [rim] => new_faces.push(remains.surface.right_face(renumbered(rim[0], remains.new_edges)))
-      [] => fail :no_rim(face)
-      else => fail :several_rims(face)
-    }
+    region = regions.list[regions.region_of(face)]
+    if region.rims.size > 1 { fail :several_rims(face) }
+    if region.handle_count > 0 { fail :handle(face) }
+    rim = region.rims.first() else fail :no_rim(face)
+    new_faces.push(remains.surface.right_face(renumbered(rim[0], remains.new_edges)))
   }
 
   new_faces

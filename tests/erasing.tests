@@ -1,4 +1,4 @@
-import surfaces { Erasure, MergeError, Surface }
+import surfaces { Erasure, Surface }
 import ./model { numbers_below }
 import ./samples { NewEdge, Sample, board, random_walls, sample, torus, walls_through }
 
@@ -89,7 +89,6 @@ test "the only link between two parts is refused, but a loose end isn't" {
 }
 
 test "all the edges of a part are refused" {
-  expect board(4).erase(numbers_below(32)) fails :no_rim(0)
   expect Surface.from_edges([[0, 0], [1], [1], []]).erase([1]) fails :no_rim(2)
 }
 
@@ -98,24 +97,31 @@ test "a number that's no edge is refused before faces that can't merge" {
 }
 
 test "faces that would have a handle within them are refused" {
-  expect Surface.from_edges([[0, 1, 0, 1, 2, 2]]).erase([0, 1]) fails MergeError
-  expect board(4).erase(numbers_below(32)[1..]) fails MergeError
+  expect Surface.from_edges([[0, 1, 0, 1, 2, 2]]).erase([0, 1]) fails :handle(0)
+  expect counts(Surface.from_edges([[0, 1, 0, 1, 2, 2]]).erase([2]).surface) == [1, 2, 1, 1]
+  expect board(4).erase(numbers_below(32)[1..]) fails :handle(0)
+  expect board(4).erase(numbers_below(32)) fails :handle(0)
+
+  square = walls_through(board(4), [[0, 1, 5, 4]])
+  expect board(4).erase(model.edges_left(board(4), square)) fails :handle(0)
 }
 
-test "a handle within a merged face is gone" {
-  square = walls_through(board(4), [[0, 1, 5, 4]])
-  erasure = board(4).erase(model.edges_left(board(4), square))
-  expect counts(erasure.surface) == [4, 4, 2, 0]
-  expect erasure.new_faces == [0, 1] + List.filled(14, 0)
+test "the reason is the rims if there's a handle too" {
+  expect board(4).erase(model.edges_left(board(4), [0, 15])) fails :several_rims(0)
 }
 
 fn expect_as_modeled(surface: Surface, erased: [Int]) {
   new_faces = model.new_faces(surface, erased)
-  if new_faces.find_where(faces => faces.size != 1) is some(face) {
-    if new_faces[face].is_empty() {
+  has_handle = model.merges_a_handle(surface, erased)
+  for face, faces in new_faces {
+    if faces.size > 1 {
+      expect surface.erase(erased) fails :several_rims(face)
+    } else if has_handle[face] {
+      expect surface.erase(erased) fails :handle(face)
+    } else if faces.is_empty() {
       expect surface.erase(erased) fails :no_rim(face)
     } else {
-      expect surface.erase(erased) fails :several_rims(face)
+      continue
     }
 
     return

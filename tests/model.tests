@@ -150,6 +150,18 @@ pub fn new_faces(surface: Surface, erased: [Int]) -> List<List<Int>> {
   })
 }
 
+// Says of each old face whether there's a handle within the faces that it would be merged with.
+pub fn merges_a_handle(surface: Surface, erased: [Int]) -> List<Bool> {
+  edges = edges_left(surface, erased)
+  labels = regions(surface, edges.map(edge => Dart.forward(edge)))
+  has_handle = Map.of(Set.of(labels).keys(), label => {
+    faces = numbers_below(surface.face_count()).filter(face => labels[face] == label)
+    (label, free_loop_count_within(surface, edges, faces) > 0)
+  })
+
+  labels.map(label => has_handle[label])
+}
+
 fn bare_faces(surface: Surface) -> List<Int> {
   numbers_below(surface.face_count()).filter(face => surface.boundary(face).is_empty())
 }
