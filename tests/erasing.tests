@@ -92,6 +92,26 @@ test "all the edges of a part are refused" {
   expect Surface.from_edges([[0, 0], [1], [1], []]).erase([1]) fails :no_rim(2)
 }
 
+fn two_triangles() -> Surface {
+  Surface.from_neighbors([[1, 2], [2, 0], [0, 1], [4, 5], [5, 3], [3, 4]])
+}
+
+test "an island that's erased leaves its lowest node, and an empty face" {
+  second = two_triangles().erase([3, 4, 5])
+  expect second.nodes == [0, 1, 2, 3] and second.surface.component_count() == 2
+  expect second.new_faces == [0, 1, 2, 2]
+
+  first = two_triangles().erase([0, 1, 2])
+  expect first.nodes == [0, 3, 4, 5] and first.new_faces == [2, 2, 0, 1]
+}
+
+test "empty faces are in the order of their nodes, whether they're new or old" {
+  erasure = Surface.from_edges([[0, 0], []]).erase([0])
+  expect erasure.surface == Surface.from_edges([[], []]) and erasure.nodes == [0, 1]
+  expect erasure.new_faces == [0, 0, 1]
+  expect Surface.from_edges([[], [0, 0]]).erase([0]).new_faces == [1, 1, 0]
+}
+
 test "a number that's no edge is refused before faces that can't merge" {
   expect board(4).erase(spokes() + [32]) fails :unknown_edge(32)
 }
