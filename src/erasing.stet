@@ -77,12 +77,12 @@ pub spec fn Surface.edges_besides(self, erased: [Int]) -> [Int] {
   range_list(0, @edge_count()).filter(edge => not erased.has(edge))
 }
 
-// Whether a face's region is a disc, or is around a node that never had an edge.
+// Whether a face's region is a disc or a whole sphere, either of which can be one face.
 pub spec fn Surface.can_merge(self, face: Size, regions: Regions) -> Bool {
   require regions.lists_faces_of(self), face < @face_count()
 
   region = regions.list[regions.region_of(face)]
-  @is_bare_face(face) or (region.rims.size == 1 and region.handle_count == 0)
+  region.rims.size <= 1 and region.handle_count == 0
 }
 
 // Whether a refusal names the lowest face that can't be merged, and says truly why.

@@ -1,3 +1,4 @@
+import random
 import surfaces { Erasure, Surface }
 import ./model { numbers_below }
 import ./samples { NewEdge, Sample, board, random_walls, sample, torus, walls_through }
@@ -189,6 +190,22 @@ test "erasing never changes the number of handles or of parts" (
     expect erasure.surface.handle_count() == surface.handle_count()
     expect erasure.surface.component_count() == surface.component_count()
   }
+}
+
+test "any parts that have no handles can be erased whole" (
+  edges: List<NewEdge>,
+  seed: u32,
+  wall_seed: u32,
+) {
+  surface = sample(each(Sample.all), edges, seed)
+  var rng = random.new(wall_seed), erased = List<Int>()
+  for part in surface.split() {
+    if part.surface.handle_count() == 0 and rng.below(3) > 0 { erased.extend(part.edges) }
+  }
+
+  erasure = surface.erase(erased)
+  expect erasure.edges == model.edges_left(surface, erased)
+  expect erasure.surface.component_count() == surface.component_count()
 }
 
 test "every set of a small board's edges agrees with the model" {
