@@ -1,9 +1,7 @@
 # Notes
 
 ## Open questions about the spec
-1. **What should `erase` do when the merged faces can't be one face?** A face has exactly one boundary (rule 1), so for two kinds of list no surface meets rule 11. For now both are refused, and the reason names an old face.
-   - The merged faces would have several rims. That happens when countries unite in a ring around another, when rooms are knocked together all the way around the board, or when the erased edge was the only link between two parts of the graph. Each rim would be a face, so an old face would be part of several. Leaving edges that link the rims gets it accepted. The alternatives are to keep such edges unasked, or to give each old face a list of new ones.
-   - They'd have no rim, because every edge of a connected part is listed. Its nodes would all go, and its faces would be part of nothing. The alternative is to keep one of its nodes, though the ticket says that they go.
+1. **What should `erase` do when the merged faces would have several rims?** That happens when countries unite in a ring around another, when rooms are knocked together all the way around the board, or when the erased edge was the only link between two parts of the graph. For now it's refused, and the reason names an old face. Leaving edges that link the rims gets it accepted.
 
 ## Rules that must always hold
 1. Each side of every edge belongs to exactly one face, and the faces follow the order that I gave.
@@ -44,6 +42,6 @@
 - A cut along walls gives one connected piece for each region, in the regions' order. Each wall is doubled, and both copies keep its direction. A node is there once for each wall dart that leaves it, or once if none does. Each rim has one cap, which says which of its region's rims it closes.
 - Such a piece numbers its nodes and edges in their original order. A wall's copy for its right side comes before the one for its left. A node's copies are in the order of the wall darts that leave it, and each has the corners from that dart counterclockwise to the next wall.
 - The seam lists its edges lowest first, has no loose end, and needn't be the shortest. It leaves exactly one rim in a part that had handles, and has no walls in a part that had none.
-- Edges to erase are listed as walls are, and a number that's no edge is refused in the same way, before any other fault. Otherwise a refusal names the lowest old face whose group of merged faces has several rims, a handle or no rim, and gives the first of those reasons that applies.
-- Erasing takes away every listed edge, and each node that loses all its edges. A node that never had any stays, with its empty face.
-- The nodes and edges that remain keep their order, and are numbered from 0 with no gaps. Edges keep their directions, and each node lists its remaining edges as it did. Faces are numbered as in a newly built surface, even after erasing from a dual, and empty faces keep their order.
+- Edges to erase are listed as walls are, and a number that's no edge is refused in the same way, before any other fault. Otherwise a refusal names the lowest old face whose group of merged faces has several rims or a handle, and the reason is the rims if it has both.
+- Erasing takes away every listed edge, and each node that loses all its edges. But a part that loses all its edges, or never had any, leaves its lowest node, with one empty face that all its old faces are part of.
+- The nodes and edges that remain keep their order, and are numbered from 0 with no gaps. Edges keep their directions, and each node lists its remaining edges as it did. Faces are numbered as in a newly built surface, even after erasing from a dual, so empty faces come last, in the order of their nodes.

@@ -86,12 +86,11 @@ After `cut_along`, the face `:rim_cap(n)` closes the region's `rims[n]`. Each wa
 
 Cutting along the seam leaves one piece for each connected part, with no handles. A part that had handles gets exactly one rim, and one that had none gets no walls. No wall of the seam ends loose.
 
-`erase` returns the new `surface`, lists of what its `nodes` and `edges` were before, and `new_faces`, which has for each old face the new one that it's now part of. A node that loses all its edges goes with them, and one that never had any stays. The rest keep their order and directions, and are numbered from 0 with no gaps. Faces are numbered as in a newly built surface, even if you erase from a dual.
+`erase` returns the new `surface`, lists of what its `nodes` and `edges` were before, and `new_faces`, which has for each old face the new one that it's now part of. A node that loses all its edges goes with them, and one that never had any stays. But a connected part that loses all its edges, such as an island, leaves its lowest node, with one empty face that all its old faces are part of. The nodes and edges that remain keep their order and directions, and are numbered from 0 with no gaps. Faces are numbered as in a newly built surface, even if you erase from a dual, so the empty ones come last, in the order of their nodes.
 
-A face has one boundary, and no handle within it, so faces can only become one if together they have exactly one rim and no handle, with the remaining edges as walls. Otherwise `erase` fails with a `MergeError`, which names the lowest such face:
+A face has one boundary, and no handle within it, so faces can only become one if together they have at most one rim and no handle, with the remaining edges as walls. Otherwise `erase` fails with a `MergeError`, which names the lowest such face:
 - `:several_rims(face)` is for a ring of faces around others, a band around a handle, or the only link between two parts of the graph. Keep edges that link the rims. `regions`, given the edges that would remain, shows them.
-- `:handle(face)` is for faces that would have a whole handle within them, unless they have several rims too.
-- `:no_rim(face)` is for all the edges of a connected part that has no handles.
+- `:handle(face)` is for faces that would have a whole handle within them, unless they have several rims too. That includes erasing all the edges of a part that has handles.
 
 Erasing never changes the number of handles or of connected parts.
 

@@ -5,10 +5,9 @@ part of surfaces
 // number, `new_faces` has the face that it's now part of.
 pub data Erasure { surface: Surface, nodes: List<Int>, edges: List<Int>, new_faces: List<Int> }
 
-// A face has one boundary, so merged faces need exactly one rim. With several, an old face would be
-// part of several new ones, and with none it would be part of none. A face is also a disc, so a
-// handle within it would be lost. Each case names an old face.
-pub type MergeError = several_rims(Size) | handle(Size) | no_rim(Size)
+// A face is a disc with one boundary. If merged faces had several rims, an old face would be part
+// of several new ones, and a handle within them would be lost. Each case names an old face.
+pub type MergeError = several_rims(Size) | handle(Size)
 
 MergeError is Shown {
   fn text(self) -> Text {
@@ -17,13 +16,12 @@ MergeError is Shown {
         "face {face} would be in a region with several rims, so keep edges that link them"
       :handle(face) =>
         "face {face} would be in a region with a handle, so keep edges that go around it"
-      :no_rim(face) => "face {face} would be in a part with no edges left, so keep some of them"
     }
   }
 }
 
 // Whether just the edges that weren't erased are there, in their order, and likewise the nodes that
-// have one of them or never had any.
+// have one of them or are all that's left of a part.
 pub spec fn Erasure.lists_the_rest(self, before: Surface, erased: [Int]) -> Bool {
   @edges.size == @surface.edge_count()
     and @nodes.size == @surface.node_count()
@@ -32,9 +30,18 @@ pub spec fn Erasure.lists_the_rest(self, before: Surface, erased: [Int]) -> Bool
     and (every edge in 0..before.edge_count() { @edges.has(edge) == not erased.has(edge) })
     and every node in 0..before.node_count() {
       @nodes.has(node)
-        == (before.darts_at(node).size == 0
+        == (before.is_lowest_of_erased_part(node, erased)
           or any dart in before.darts_at(node) { not erased.has(dart.edge) })
     }
+}
+
+// Whether a node is the lowest of a connected part that loses all its edges, or never had any.
+pub spec fn Surface.is_lowest_of_erased_part(self, node: Int, erased: [Int]) -> Bool {
+  every other in 0..@node_count() {
+    if @can_reach(node, other) {
+      node <= other and every dart in @darts_at(other) { erased.has(dart.edge) }
+    }
+  }
 }
 
 // Whether each dart leaves the node that it did, and each node lists its remaining darts as it did.
@@ -52,14 +59,15 @@ pub spec fn Erasure.keeps_the_orders(self, before: Surface, erased: [Int]) -> Bo
     }
 }
 
-// Whether each old face is part of a new one, which is beside its remaining edges and is empty just
-// if it was, and each new face has an old one.
+// Whether each old face is part of a new one, which is beside its remaining edges or is empty if
+// its node has none left, and each new face has an old one.
 pub spec fn Erasure.places_the_faces(self, before: Surface, erased: [Int]) -> Bool {
   require @lists_the_rest(before, erased)
 
   @new_faces.size == before.face_count()
     and (every face, new in @new_faces {
-      0 <= new < @surface.face_count() and @surface.is_bare_face(new) == before.is_bare_face(face)
+      0 <= new < @surface.face_count()
+        and if before.is_bare_face(face) { @surface.is_bare_face(new) }
     })
     and (every new in 0..@surface.face_count() { @new_faces.has(new) })
     and every dart: Dart {
@@ -90,19 +98,17 @@ pub spec fn Surface.is_fault_of_merge(self, reason: MergeError, regions: Regions
   require regions.lists_faces_of(self)
 
   match reason {
-    :several_rims(face) | :handle(face) | :no_rim(face) => face < @face_count()
+    :several_rims(face) | :handle(face) => face < @face_count()
       and not @can_merge(face, regions)
       and (every earlier in 0..face { @can_merge(earlier, regions) })
       and (reason is :several_rims(_)) == (regions.list[regions.region_of(face)].rims.size > 1)
-      and (reason is :no_rim(_))
-        == (regions.list[regions.region_of(face)].rims.size == 0
-          and regions.list[regions.region_of(face)].handle_count == 0)
   }
 }
 
-// Erases edges, which are listed as walls are, and the nodes that lose all their edges. The rest
-// keep their order and directions. The edges that are kept are the walls of the new faces, so
-// `regions` of those shows the rims behind a MergeError. This takes linear time.
+// Erases edges, which are listed as walls are, and the nodes that lose all their edges, except that
+// each part keeps its lowest node if it would have no other. The rest keep their order and
+// directions. The edges that are kept are the walls of the new faces, so `regions` of those shows
+// the rims and handles behind a MergeError. This takes linear time.
 pub fn Surface.erase(self, erased: [Int]) -> Erasure fails WallError | MergeError {
   claim (fails WallError) == not @are_edges(erased)
   claim if fails WallError(reason) { @is_fault_of_walls(reason, erased) }
@@ -132,9 +138,10 @@ pub fn Surface.erase(self, erased: [Int]) -> Erasure fails WallError | MergeErro
   claim terminates
 
   is_kept = @wall_marks(erased).map(is_erased => not is_erased)
-  remains = @remains(is_kept)
   prove is_kept == @marks_of(@edges_besides(erased))
   regions = @regions_within(is_kept)
+  @check_merge(regions)
+  remains = @remains(is_kept, regions)
   new_faces = @new_faces(remains, regions)
   proof faces_are_the_regions(self, is_kept, remains, regions, new_faces)
   proof regions_are_what_can_be_joined(
@@ -150,13 +157,32 @@ pub fn Surface.erase(self, erased: [Int]) -> Erasure fails WallError | MergeErro
   erasure
 }
 
-// The graph of the edges that are kept. `new_edges` has their new numbers, by their old ones.
-data Remains { surface: Surface, nodes: List<Int>, edges: List<Int>, new_edges: List<Size> }
+fn Surface.check_merge(self, regions: Regions) fails MergeError {
+  proved require regions.lists_faces_of(self)
+  claim succeeds == every face in 0..@face_count() { @can_merge(face, regions) }
+  claim if fails MergeError(reason) { @is_fault_of_merge(reason, regions) }
 
-fn Surface.remains(self, is_kept: [Bool]) -> Remains {
+  for face in 0..@face_count() {
+    region = regions.list[regions.region_of(face)]
+    if region.rims.size > 1 { fail :several_rims(face) }
+    if region.handle_count > 0 { fail :handle(face) }
+  }
+}
+
+// The graph of the edges that are kept. `new_edges` has their new numbers, by their old ones. A
+// region with no rim is a whole part, and `lone_nodes` has the new node that's left of each of
+// those.
+data Remains {
+  surface: Surface,
+  nodes: List<Int>,
+  edges: List<Int>,
+  new_edges: List<Size>,
+  lone_nodes: List<Size?>,
+}
+
+fn Surface.remains(self, is_kept: [Bool], regions: Regions) -> Remains {
   proved require is_kept.size == @edge_count()
   claim result.are_left_of(self, is_kept)
-  claim result.surface.nodes.bare_count() == @nodes.bare_count()
 
   var edges = List<Int>(), new_edges = List<Size>()
   for edge, stays in is_kept {
@@ -167,13 +193,18 @@ fn Surface.remains(self, is_kept: [Bool]) -> Remains {
   }
 
   var nodes = List<Int>(), orders = List<List<Dart>>()
-  for node, order in @nodes.lists {
+  var lone_nodes: List<Size?> = List.filled(regions.list.size, none)
+  for node, face in @faces_at_nodes() {
     invariant @are_nodes_kept(nodes, is_kept, node)
     invariant @are_orders_kept(orders, nodes, edges, is_kept)
-    invariant empty_count(orders) == empty_count(@nodes.lists[..node])
 
-    kept = order.filter(dart => is_kept[dart.edge])
-    if kept.is_empty() and not order.is_empty() { continue }
+    kept = @darts_at(node).filter(dart => is_kept[dart.edge])
+    if kept.is_empty() {
+      region = regions.region_of(face)
+      if not regions.list[region].rims.is_empty() or lone_nodes[region] is not none { continue }
+      lone_nodes[region] = nodes.size
+    }
+
     new_order = kept.map(dart => renumbered(dart, new_edges))
     proof renumbering_can_be_undone(self, is_kept, edges, new_edges, node, new_order)
     nodes.push(node)
@@ -182,43 +213,22 @@ fn Surface.remains(self, is_kept: [Bool]) -> Remains {
 
   spec all = orders
   surface = Surface.from_darts(orders) catch _ { panic("each edge that's kept has both its ends") }
-  proof no_edge_is_lost(self, is_kept, all, Remains { surface, nodes, edges, new_edges })
-  Remains { surface, nodes, edges, new_edges }
+  remains = Remains { surface, nodes, edges, new_edges, lone_nodes }
+  proof no_edge_is_lost(self, is_kept, all, remains)
+  remains
 }
 
 fn renumbered(dart: Dart, new_edges: [Size]) -> Dart { Dart { ..dart, edge: new_edges[dart.edge] } }
 
-// A region becomes the face that its rim goes around. Faces with no darts keep their order.
-fn Surface.new_faces(self, remains: Remains, regions: Regions) -> List<Int> fails MergeError {
-  proved require regions.lists_faces_of(self)
-  claim succeeds == every face in 0..@face_count() { @can_merge(face, regions) }
-  claim if fails MergeError(reason) { @is_fault_of_merge(reason, regions) }
-  claim if succeeds {
-    result.size == @face_count() and @follow_rims(result, remains, regions)
-  }
-
-  claim if succeeds and remains.surface.faces.bare_count() == @faces.bare_count() {
-    @pair_bare_faces(result, remains.surface, [])
-  }
-
-  var bare_faces = remains.surface.bare_faces(), new_faces = List<Int>()
-  for face, boundary in @faces.lists {
-    invariant new_faces.size == face and @follow_rims(new_faces, remains, regions)
-    invariant @pair_bare_faces(new_faces, remains.surface, bare_faces.items())
-    invariant bare_faces.size
-      == remains.surface.faces.bare_count() - empty_count(@faces.lists[..face])
-
-    if boundary.is_empty() {
-      new_faces.push(bare_faces.pop_front() else panic("each bare node has stayed"))
-      continue
-    }
-
-    region = regions.list[regions.region_of(face)]
-    if region.rims.size > 1 { fail :several_rims(face) }
-    if region.handle_count > 0 { fail :handle(face) }
-    rim = region.rims.first() else fail :no_rim(face)
-    new_faces.push(remains.surface.right_face(renumbered(rim[0], remains.new_edges)))
-  }
-
-  new_faces
+// A region becomes the face that its rim goes around, or the empty face of its lone node.
+fn Surface.new_faces(self, remains: Remains, regions: Regions) -> List<Int> {
+  after = remains.surface
+  faces_at_nodes = after.faces_at_nodes()
+  List.filled_by(@face_count(), face => {
+    region = regions.region_of(face)
+    Int(match remains.lone_nodes[region] {
+      some(node) => faces_at_nodes[node]
+      none => after.right_face(renumbered(regions.list[region].rims[0][0], remains.new_edges))
+    })
+  })
 }

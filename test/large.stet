@@ -144,14 +144,9 @@ fn exercise_walls(name: Str, size: Size, surface: Surface) {
   exercise_erasing(name, size, surface)
 }
 
-// Each edge of a tree in the dual merges two faces. A node's first edge is spared, so that no part
-// loses them all.
+// Each edge of a tree in the dual merges two faces.
 fn exercise_erasing(name: Str, size: Size, surface: Surface) {
-  borders = surface.tree_pair().edges(:dual_tree).map(edge => Int(edge)).filter(edge => {
-    ends = [Dart.forward(edge), Dart.backward(edge)]
-    ends.all(dart => surface.darts_at(surface.tail(dart))[0] != dart)
-  })
-
+  borders = surface.tree_pair().edges(:dual_tree)
   for erased in [borders[..borders.size / 2], borders[..]] {
     erasure = in_linear_time("{name}, erase {erased.size}", size, () => surface.erase(erased))
     if erasure.surface.face_count() != surface.face_count() - erased.size {
@@ -160,7 +155,12 @@ fn exercise_erasing(name: Str, size: Size, surface: Surface) {
   }
 
   all = List.filled_by(surface.edge_count(), edge => Int(edge))
-  expect_refusal("{name}, erase every edge", size, () => surface.erase(all))
+  if surface.handle_count() > 0 {
+    expect_refusal("{name}, erase every edge", size, () => surface.erase(all))
+  } else {
+    erasure = in_linear_time("{name}, erase every edge", size, () => surface.erase(all))
+    if erasure.nodes.size != surface.component_count() { panic("a part didn't leave one node") }
+  }
 }
 
 // Erasing the edge that goes north from each odd node of a board pairs off its squares.

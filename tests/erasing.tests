@@ -89,10 +89,6 @@ test "the only link between two parts is refused, but a loose end isn't" {
   expect path.erase([0, 1]).nodes == [2, 3]
 }
 
-test "all the edges of a part are refused" {
-  expect Surface.from_edges([[0, 0], [1], [1], []]).erase([1]) fails :no_rim(2)
-}
-
 fn two_triangles() -> Surface {
   Surface.from_neighbors([[1, 2], [2, 0], [0, 1], [4, 5], [5, 3], [3, 4]])
 }
@@ -111,6 +107,7 @@ test "empty faces are in the order of their nodes, whether they're new or old" {
   expect erasure.surface == Surface.from_edges([[], []]) and erasure.nodes == [0, 1]
   expect erasure.new_faces == [0, 0, 1]
   expect Surface.from_edges([[], [0, 0]]).erase([0]).new_faces == [1, 1, 0]
+  expect Surface.from_edges([[0, 0], [1], [1], []]).erase([1]).new_faces == [0, 1, 2, 3]
 }
 
 test "a number that's no edge is refused before faces that can't merge" {
@@ -139,8 +136,6 @@ fn expect_as_modeled(surface: Surface, erased: [Int]) {
       expect surface.erase(erased) fails :several_rims(face)
     } else if has_handle[face] {
       expect surface.erase(erased) fails :handle(face)
-    } else if faces.is_empty() {
-      expect surface.erase(erased) fails :no_rim(face)
     } else {
       continue
     }

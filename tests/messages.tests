@@ -35,6 +35,4 @@ test "a refusal to merge faces names one, and says what to do" {
     == "face 4 would be in a region with several rims, so keep edges that link them"
   expect "{MergeError.handle(4)}"
     == "face 4 would be in a region with a handle, so keep edges that go around it"
-  expect "{MergeError.no_rim(4)}"
-    == "face 4 would be in a part with no edges left, so keep some of them"
 }

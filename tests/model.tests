@@ -114,11 +114,13 @@ pub fn was(piece: Piece, dart: Dart) -> Dart { Dart { ..dart, edge: piece.edges[
 
 pub fn numbers_below(count: Size) -> List<Int> { List.filled_by(count, number => Int(number)) }
 
-// The nodes that still have an edge after erasing, or never had one.
+// The nodes that still have an edge after erasing, and the lowest of each part that has none.
 pub fn nodes_left(surface: Surface, erased: [Int]) -> List<Int> {
+  parts = node_groups(surface)
+  linked = numbers_below(surface.node_count())
+    .filter(node => surface.darts_at(node).any(dart => not erased.has(dart.edge)))
   numbers_below(surface.node_count()).filter(node => {
-    order = surface.darts_at(node)
-    order.is_empty() or order.any(dart => not erased.has(dart.edge))
+    linked.has(node) or (parts[node] == node and linked.all(other => parts[other] != node))
   })
 }
 
@@ -136,12 +138,15 @@ pub fn rebuilt(surface: Surface, erased: [Int]) -> Surface {
 }
 
 // For each old face, all the faces of the rebuilt surface that it would be part of. Those are the
-// ones beside a remaining edge that it can get to by crossing only erased edges.
+// ones beside a remaining edge that it can get to by crossing only erased edges. If
+// its part has no edges left, it's the empty face of that part's node.
 pub fn new_faces(surface: Surface, erased: [Int]) -> List<List<Int>> {
   (after, edges) = (rebuilt(surface, erased), edges_left(surface, erased))
   labels = regions(surface, edges.map(edge => Dart.forward(edge)))
+  (parts, nodes) = (node_groups(surface), nodes_left(surface, erased))
+  lone_nodes = bare_faces(after.dual()).map(node => nodes[node])
   numbers_below(surface.face_count()).map(face => {
-    if bare_faces(surface).find(face) is some(at) { return [bare_faces(after)[at]] }
+    if lone_nodes.find(parts[node_at(surface, face)]) is some(at) { return [bare_faces(after)[at]] }
     numbers_below(after.face_count()).filter(new => {
       after.boundary(new).any(dart => {
         labels[surface.right_face(Dart { ..dart, edge: edges[dart.edge] })] == labels[face]
@@ -160,6 +165,14 @@ pub fn merges_a_handle(surface: Surface, erased: [Int]) -> List<Bool> {
   })
 
   labels.map(label => has_handle[label])
+}
+
+// A node that a face touches. The empty faces and the nodes with no edges are in the same order.
+fn node_at(surface: Surface, face: Size) -> Int {
+  match bare_faces(surface).find(face) {
+    some(at) => bare_faces(surface.dual())[at]
+    none => surface.tail(surface.boundary(face)[0])
+  }
 }
 
 fn bare_faces(surface: Surface) -> List<Int> {
