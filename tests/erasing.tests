@@ -1,5 +1,5 @@
 import random
-import surfaces { Erasure, Surface }
+import surfaces { Erasure, MergeError, Surface }
 import ./model { numbers_below }
 import ./samples { NewEdge, Sample, board, random_walls, sample, torus, walls_through }
 
@@ -108,6 +108,17 @@ test "empty faces are in the order of their nodes, whether they're new or old" {
   expect erasure.new_faces == [0, 0, 1]
   expect Surface.from_edges([[], [0, 0]]).erase([0]).new_faces == [1, 1, 0]
   expect Surface.from_edges([[0, 0], [1], [1], []]).erase([1]).new_faces == [0, 1, 2, 3]
+}
+
+fn refusal(surface: Surface, erased: [Int]) -> MergeError {
+  _ = surface.erase(erased) catch MergeError(reason) { return reason }
+  panic("the list was accepted")
+}
+
+test "two countries around a third are told which edge to keep" {
+  map = Surface.from_edges([[0, 2, 1], [2, 3, 4], [5, 4, 3], [0, 1, 5]])
+  message = "{refusal(map, [2, 5])}"
+  expect message.ends_with("[2]") or message.ends_with("[5]")
 }
 
 test "a number that's no edge is refused before faces that can't merge" {
