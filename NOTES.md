@@ -17,6 +17,7 @@
 11. After erasing, each old face is part of exactly one new face. Two are part of the same one exactly when they could be joined by crossing only erased edges.
 12. After erasing, every edge that I didn't list is still there, between the same nodes, and in the same order around them.
 13. Erasing never changes the number of handles or of connected parts.
+14. When faces can't be merged, erasing my list without the edges to keep succeeds, and merges just the faces that I asked for.
 
 ## Other rules that a user would notice
 - Each connected part lies on a surface of its own, and their handles are added up.

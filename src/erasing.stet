@@ -6,17 +6,21 @@ part of surfaces
 pub data Erasure { surface: Surface, nodes: List<Int>, edges: List<Int>, new_faces: List<Int> }
 
 // A face is a disc with one boundary. If merged faces had several rims, an old face would be part
-// of several new ones, and a handle within them would be lost. Each case names an old face.
-pub type MergeError = several_rims(Size) | handle(Size)
+// of several new ones, and a handle within them would be lost.
+pub type MergeFault = several_rims | handle
+
+// `face` is the lowest old face whose group can't be one face. The edges to keep are from the list,
+// lowest first, and are for all the groups. Erasing the list without them merges the same faces.
+pub data MergeError { face: Size, fault: MergeFault, edges_to_keep: List<Int> }
 
 MergeError is Shown {
   fn text(self) -> Text {
-    match self {
-      :several_rims(face) =>
-        "face {face} would be in a region with several rims, so keep edges that link them"
-      :handle(face) =>
-        "face {face} would be in a region with a handle, so keep edges that go around it"
+    fault = match @fault {
+      :several_rims => "several rims"
+      :handle => "a handle"
     }
+
+    "face {@face} would be in a region with {fault}, so keep the edges {@edges_to_keep}"
   }
 }
 
@@ -77,6 +81,16 @@ pub spec fn Erasure.places_the_faces(self, before: Surface, erased: [Int]) -> Bo
     }
 }
 
+// Whether two old faces are part of the same new one just if crossing only these edges joins them.
+pub spec fn Erasure.merges_across(self, before: Surface, erased: [Int]) -> Bool {
+  @new_faces.size == before.face_count() and every a in 0..before.face_count() {
+    every b in 0..before.face_count() {
+      (@new_faces[a] == @new_faces[b])
+        == before.can_join(a, b, before.darts_along(before.edges_besides(erased)))
+    }
+  }
+}
+
 // The edges that aren't in a list.
 pub spec fn Surface.edges_besides(self, erased: [Int]) -> [Int] {
   claim result.size <= @edge_count() and @are_edges(result)
@@ -97,12 +111,11 @@ pub spec fn Surface.can_merge(self, face: Size, regions: Regions) -> Bool {
 pub spec fn Surface.is_fault_of_merge(self, reason: MergeError, regions: Regions) -> Bool {
   require regions.lists_faces_of(self)
 
-  match reason {
-    :several_rims(face) | :handle(face) => face < @face_count()
-      and not @can_merge(face, regions)
-      and (every earlier in 0..face { @can_merge(earlier, regions) })
-      and (reason is :several_rims(_)) == (regions.list[regions.region_of(face)].rims.size > 1)
-  }
+  reason.face < @face_count()
+    and not @can_merge(reason.face, regions)
+    and (every earlier in 0..reason.face { @can_merge(earlier, regions) })
+    and (reason.fault == :several_rims)
+      == (regions.list[regions.region_of(reason.face)].rims.size > 1)
 }
 
 // Erases edges, which are listed as walls are, and the nodes that lose all their edges, except that
@@ -117,14 +130,7 @@ pub fn Surface.erase(self, erased: [Int]) -> Erasure fails WallError | MergeErro
   }
 
   claim if succeeds { result.places_the_faces(self, erased) }
-  claim if succeeds {
-    every a in 0..@face_count() {
-      every b in 0..@face_count() {
-        (result.new_faces[a] == result.new_faces[b])
-          == @can_join(a, b, @darts_along(@edges_besides(erased)))
-      }
-    }
-  }
+  claim if succeeds { result.merges_across(self, erased) }
 
   // Erasing changes the drawing, and never what it's drawn on.
   claim if succeeds { result.surface.component_count() == @component_count() }
@@ -133,6 +139,11 @@ pub fn Surface.erase(self, erased: [Int]) -> Erasure fails WallError | MergeErro
   claim if @are_edges(erased) and @regions(@edges_besides(erased)) returns regions {
     succeeds == (every face in 0..@face_count() { @can_merge(face, regions) })
       and if fails MergeError(reason) { @is_fault_of_merge(reason, regions) }
+  }
+
+  claim if fails MergeError(reason) {
+    is_rising_below(reason.edges_to_keep, @edge_count())
+      and every edge in reason.edges_to_keep { erased.has(edge) }
   }
 
   claim terminates
@@ -157,6 +168,19 @@ pub fn Surface.erase(self, erased: [Int]) -> Erasure fails WallError | MergeErro
   erasure
 }
 
+// After a refusal, the same list without the edges to keep is accepted, and merges just the faces
+// that the whole list would have.
+pub proof fn one_more_try_is_enough(surface: Surface, erased: [Int], second: [Int]) {
+  claim if surface.erase(erased) fails MergeError(reason)
+      and is_without(second, erased, reason.edges_to_keep) {
+    surface.erase(second).merges_across(surface, erased)
+  }
+}
+
+pub spec fn is_without(rest: [Int], all: [Int], left_out: [Int]) -> Bool {
+  every edge: Int { rest.has(edge) == (all.has(edge) and not left_out.has(edge)) }
+}
+
 fn Surface.check_merge(self, regions: Regions) fails MergeError {
   proved require regions.lists_faces_of(self)
   claim succeeds == every face in 0..@face_count() { @can_merge(face, regions) }
@@ -164,8 +188,9 @@ fn Surface.check_merge(self, regions: Regions) fails MergeError {
 
   for face in 0..@face_count() {
     region = regions.list[regions.region_of(face)]
-    if region.rims.size > 1 { fail :several_rims(face) }
-    if region.handle_count > 0 { fail :handle(face) }
+    if region.rims.size <= 1 and region.handle_count == 0 { continue }
+    fault: MergeFault = if region.rims.size > 1 { :several_rims } else { :handle }
+    fail MergeError { face, fault, edges_to_keep: [] }
   }
 }
 

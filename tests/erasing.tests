@@ -1,5 +1,5 @@
 import random
-import surfaces { Erasure, MergeError, Surface }
+import surfaces { Dart, Erasure, MergeError, MergeFault, Surface }
 import ./model { numbers_below }
 import ./samples { NewEdge, Sample, board, random_walls, sample, torus, walls_through }
 
@@ -11,6 +11,16 @@ fn counts(surface: Surface) -> List<Int> {
 // The old numbers of the nodes that a new face's darts leave.
 fn corners(erasure: Erasure, face: Size) -> List<Int> {
   erasure.surface.boundary(face).map(dart => erasure.nodes[erasure.surface.tail(dart)])
+}
+
+fn refusal(surface: Surface, erased: [Int]) -> MergeError {
+  _ = surface.erase(erased) catch MergeError(reason) { return reason }
+  panic("the list was accepted")
+}
+
+fn fault(surface: Surface, erased: [Int]) -> (Size, MergeFault) {
+  reason = refusal(surface, erased)
+  (reason.face, reason.fault)
 }
 
 test "two squares become one, and an edge that's listed twice counts once" {
@@ -73,19 +83,19 @@ fn spokes() -> List<Int> {
 }
 
 test "a ring of faces is refused, unless an edge still links its rims" {
-  expect board(4).erase(spokes()) fails :several_rims(1)
+  expect fault(board(4), spokes()) == (1, :several_rims)
   expect counts(board(4).erase(spokes()[1..]).surface) == [16, 25, 9, 1]
 }
 
 test "a band around a handle is refused" {
   rungs = [0, 1, 2, 3].map(node => Int(board(4).darts_at(node)[1].edge))
-  expect board(4).erase(rungs) fails :several_rims(1)
-  expect Surface.from_edges([[0, 1, 0, 1]]).erase([0]) fails :several_rims(0)
+  expect fault(board(4), rungs) == (1, :several_rims)
+  expect fault(Surface.from_edges([[0, 1, 0, 1]]), [0]) == (0, :several_rims)
 }
 
 test "the only link between two parts is refused, but a loose end isn't" {
   path = Surface.from_edges([[0], [0, 1], [1, 2], [2]])
-  expect path.erase([1]) fails :several_rims(0)
+  expect fault(path, [1]) == (0, :several_rims)
   expect path.erase([0, 1]).nodes == [2, 3]
 }
 
@@ -110,11 +120,6 @@ test "empty faces are in the order of their nodes, whether they're new or old" {
   expect Surface.from_edges([[0, 0], [1], [1], []]).erase([1]).new_faces == [0, 1, 2, 3]
 }
 
-fn refusal(surface: Surface, erased: [Int]) -> MergeError {
-  _ = surface.erase(erased) catch MergeError(reason) { return reason }
-  panic("the list was accepted")
-}
-
 test "two countries around a third are told which edge to keep" {
   map = Surface.from_edges([[0, 2, 1], [2, 3, 4], [5, 4, 3], [0, 1, 5]])
   message = "{refusal(map, [2, 5])}"
@@ -126,32 +131,46 @@ test "a number that's no edge is refused before faces that can't merge" {
 }
 
 test "faces that would have a handle within them are refused" {
-  expect Surface.from_edges([[0, 1, 0, 1, 2, 2]]).erase([0, 1]) fails :handle(0)
+  expect fault(Surface.from_edges([[0, 1, 0, 1, 2, 2]]), [0, 1]) == (0, :handle)
   expect counts(Surface.from_edges([[0, 1, 0, 1, 2, 2]]).erase([2]).surface) == [1, 2, 1, 1]
-  expect board(4).erase(numbers_below(32)[1..]) fails :handle(0)
-  expect board(4).erase(numbers_below(32)) fails :handle(0)
+  expect fault(board(4), numbers_below(32)[1..]) == (0, :handle)
+  expect fault(board(4), numbers_below(32)) == (0, :handle)
 
   square = walls_through(board(4), [[0, 1, 5, 4]])
-  expect board(4).erase(model.edges_left(board(4), square)) fails :handle(0)
+  expect fault(board(4), model.edges_left(board(4), square)) == (0, :handle)
 }
 
 test "the reason is the rims if there's a handle too" {
-  expect board(4).erase(model.edges_left(board(4), [0, 15])) fails :several_rims(0)
+  expect fault(board(4), model.edges_left(board(4), [0, 15])) == (0, :several_rims)
+}
+
+fn expect_a_way_out(surface: Surface, erased: [Int], keep: [Int]) {
+  // They're from the list, lowest first, each once, and the list's order makes no difference.
+  listed = Set.of(erased).keys().sorted()
+  expect keep == listed.filter(edge => keep.has(edge))
+  expect refusal(surface, listed).edges_to_keep == keep
+
+  // One more try is enough, and merges the same faces.
+  rest = erased.filter(edge => not keep.has(edge))
+  new_faces = surface.erase(rest).new_faces
+  walls = model.edges_left(surface, erased).map(edge => Dart.forward(edge))
+  expect new_faces.map(new => new_faces.find(new) else -1) == model.regions(surface, walls)
+
+  // None is needless.
+  for edge in keep { expect surface.erase(rest + [edge]) fails MergeError }
 }
 
 fn expect_as_modeled(surface: Surface, erased: [Int]) {
   new_faces = model.new_faces(surface, erased)
   has_handle = model.merges_a_handle(surface, erased)
   for face, faces in new_faces {
-    if faces.size > 1 {
-      expect surface.erase(erased) fails :several_rims(face)
-    } else if has_handle[face] {
-      expect surface.erase(erased) fails :handle(face)
-    } else {
-      continue
+    if faces.size > 1 or has_handle[face] {
+      reason = refusal(surface, erased)
+      expect reason.face == face
+      expect reason.fault == if faces.size > 1 { :several_rims } else { :handle }
+      expect_a_way_out(surface, erased, reason.edges_to_keep)
+      return
     }
-
-    return
   }
 
   erasure = surface.erase(erased)

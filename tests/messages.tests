@@ -31,8 +31,8 @@ test "a refusal of walls names the number" {
 }
 
 test "a refusal to merge faces names one, and says what to do" {
-  expect "{MergeError.several_rims(4)}"
-    == "face 4 would be in a region with several rims, so keep edges that link them"
-  expect "{MergeError.handle(4)}"
-    == "face 4 would be in a region with a handle, so keep edges that go around it"
+  expect "{MergeError { face: 4, fault: :several_rims, edges_to_keep: [7] }}"
+    == "face 4 would be in a region with several rims, so keep the edges [7]"
+  expect "{MergeError { face: 4, fault: :handle, edges_to_keep: [0, 9] }}"
+    == "face 4 would be in a region with a handle, so keep the edges [0, 9]"
 }
