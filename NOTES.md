@@ -1,7 +1,7 @@
 # Notes
 
 ## Open questions about the spec
-1. **What should `erase` do when the merged faces would have several rims?** That happens when countries unite in a ring around another, when rooms are knocked together all the way around the board, or when the erased edge was the only link between two parts of the graph. For now it's refused, and the reason names an old face. Leaving edges that link the rims gets it accepted.
+None.
 
 ## Rules that must always hold
 1. Each side of every edge belongs to exactly one face, and the faces follow the order that I gave.
@@ -44,5 +44,6 @@
 - Such a piece numbers its nodes and edges in their original order. A wall's copy for its right side comes before the one for its left. A node's copies are in the order of the wall darts that leave it, and each has the corners from that dart counterclockwise to the next wall.
 - The seam lists its edges lowest first, has no loose end, and needn't be the shortest. It leaves exactly one rim in a part that had handles, and has no walls in a part that had none.
 - Edges to erase are listed as walls are, and a number that's no edge is refused in the same way, before any other fault. Otherwise a refusal names the lowest old face whose group of merged faces has several rims or a handle, and the reason is the rims if it has both.
+- A refusal's edges to keep are from the list, lowest first, each once, and cover every group. Erasing any one of them as well would be refused. They needn't be the fewest, but the same surface and set of edges always give the same ones.
 - Erasing takes away every listed edge, and each node that loses all its edges. But a part that loses all its edges, or never had any, leaves its lowest node, with one empty face that all its old faces are part of.
 - The nodes and edges that remain keep their order, and are numbered from 0 with no gaps. Edges keep their directions, and each node lists its remaining edges as it did. Faces are numbered as in a newly built surface, even after erasing from a dual, so empty faces come last, in the order of their nodes.

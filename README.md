@@ -88,11 +88,27 @@ Cutting along the seam leaves one piece for each connected part, with no handles
 
 `erase` returns the new `surface`, lists of what its `nodes` and `edges` were before, and `new_faces`, which has for each old face the new one that it's now part of. A node that loses all its edges goes with them, and one that never had any stays. But a connected part that loses all its edges, such as an island, leaves its lowest node, with one empty face that all its old faces are part of. The nodes and edges that remain keep their order and directions, and are numbered from 0 with no gaps. Faces are numbered as in a newly built surface, even if you erase from a dual, so the empty ones come last, in the order of their nodes.
 
-A face has one boundary, and no handle within it, so faces can only become one if together they have at most one rim and no handle, with the remaining edges as walls. Otherwise `erase` fails with a `MergeError`, which names the lowest such face:
-- `:several_rims(face)` is for a ring of faces around others, a band around a handle, or the only link between two parts of the graph. Keep edges that link the rims. `regions`, given the edges that would remain, shows them.
-- `:handle(face)` is for faces that would have a whole handle within them, unless they have several rims too. That includes erasing all the edges of a part that has handles.
+Erasing never changes the number of handles or of connected parts. A face has one boundary and no handle within it, so a group of faces can only become one if it has at most one rim and no handle, with the remaining edges as walls. Otherwise `erase` fails with a `MergeError`, which has:
+- `face`, the lowest old face that's in such a group.
+- `fault`, which is `:several_rims` for a ring of faces around others, a band around a handle, or the only link between two parts of the graph. Otherwise it's `:handle`, as it is for all the edges of a part that has handles.
+- `edges_to_keep`, which are from your list, lowest first, each once. They cover every group, so erasing your list without them succeeds, and merges just the faces that the whole list would have. Each of them then has the same face on both sides. Erasing any one of them as well would be refused. They needn't be the fewest, but the same surface and set of edges always give the same ones.
 
-Erasing never changes the number of handles or of connected parts.
+```stet
+import local/surfaces { Erasure, MergeError, Surface }
+
+fn unite(map: Surface, borders: [Int]) -> Erasure {
+  map.erase(borders) catch MergeError(refusal) {
+    keep = Set.of(refusal.edges_to_keep)
+    map.erase(borders.filter(edge => not keep.has(edge)))
+  }
+}
+
+fn main() {
+  // Faces 1 and 2 meet at edges 2 and 5, and surround face 3.
+  map = Surface.from_edges([[0, 2, 1], [2, 3, 4], [5, 4, 3], [0, 1, 5]])
+  Console.print("{unite(map, [2, 5]).new_faces}")  // [0, 1, 1, 2]
+}
+```
 
 A bad order or loop is a failure that says what's wrong, and so is a number that's no edge, among walls or edges to erase, where the first one is named. Asking about a node, face or dart that doesn't exist is a panic, as a bad index is, and `has(dart)` tests for that.
 

@@ -151,7 +151,7 @@ pub fn Surface.erase(self, erased: [Int]) -> Erasure fails WallError | MergeErro
   is_kept = @wall_marks(erased).map(is_erased => not is_erased)
   prove is_kept == @marks_of(@edges_besides(erased))
   regions = @regions_within(is_kept)
-  @check_merge(regions)
+  @check_merge(is_kept, regions)
   remains = @remains(is_kept, regions)
   new_faces = @new_faces(remains, regions)
   proof faces_are_the_regions(self, is_kept, remains, regions, new_faces)
@@ -181,7 +181,7 @@ pub spec fn is_without(rest: [Int], all: [Int], left_out: [Int]) -> Bool {
   every edge: Int { rest.has(edge) == (all.has(edge) and not left_out.has(edge)) }
 }
 
-fn Surface.check_merge(self, regions: Regions) fails MergeError {
+fn Surface.check_merge(self, is_kept: [Bool], regions: Regions) fails MergeError {
   proved require regions.lists_faces_of(self)
   claim succeeds == every face in 0..@face_count() { @can_merge(face, regions) }
   claim if fails MergeError(reason) { @is_fault_of_merge(reason, regions) }
@@ -190,7 +190,7 @@ fn Surface.check_merge(self, regions: Regions) fails MergeError {
     region = regions.list[regions.region_of(face)]
     if region.rims.size <= 1 and region.handle_count == 0 { continue }
     fault: MergeFault = if region.rims.size > 1 { :several_rims } else { :handle }
-    fail MergeError { face, fault, edges_to_keep: [] }
+    fail MergeError { face, fault, edges_to_keep: @seam_within(is_kept, regions.forest) }
   }
 }
 

@@ -14,19 +14,31 @@ pub fn Surface.seam(self) -> List<Int> {
   claim never panics
   claim terminates
 
-  // Faces that are joined only along a tree make a disc, so all the other edges are a seam already.
   dual_tree = Forest.of(@faces)
-  var is_wall = List.filled(@edge_count(), true)
+  seam = @seam_within(List.filled(@edge_count(), false), dual_tree)
+  proof a_seam_opens_flat(self, seam, dual_tree)
+  seam
+}
+
+// The walls to add to some fixed ones, lowest first, so that each region opens flat and none is
+// parted. The dual tree has to span those regions. None of the walls that are added ends loose.
+fn Surface.seam_within(self, is_fixed: [Bool], dual_tree: Forest) -> List<Int> {
+  proved require dual_tree.spans(@faces, is_fixed)
+
+  // Faces that are joined only along a tree make a disc, so all the other edges are a seam already.
+  var is_wall = is_fixed.map(fixed => not fixed)
   for at, visit in dual_tree.visits {
     invariant is_wall.size == @edge_count() and every edge, is_left in is_wall {
-      is_left == not any face in 0..at { dual_tree.visits[face].up is some(up) and up.edge == edge }
+      is_left
+        == (not is_fixed[edge]
+          and not any face in 0..at { dual_tree.visits[face].up is some(up) and up.edge == edge })
     }
 
     if visit.up is some(up) { is_wall[up.edge] = false }
   }
 
   spec untrimmed = is_wall
-  @trim_loose_ends(edit is_wall)
+  @trim_loose_ends(edit is_wall, is_fixed)
   var seam = List<Int>()
   for edge, is_in_seam in is_wall {
     invariant is_rising_below(seam, edge)
@@ -41,14 +53,14 @@ pub fn Surface.seam(self) -> List<Int> {
     }
   }
 
-  proof a_seam_opens_flat(self, seam, dual_tree)
   seam
 }
 
 pub spec fn Piece.cap_count(self) -> Int { @faces.count(source => source is not :original(_)) }
 
-// Takes away walls that end loose until none does. Closing up such a slit can't make a handle.
-fn Surface.trim_loose_ends(self, edit is_wall: [Bool]) {
+// Takes away walls that end loose until none does. Closing up such a slit can't make a handle. An
+// end that meets a fixed wall isn't loose.
+fn Surface.trim_loose_ends(self, edit is_wall: [Bool], is_fixed: [Bool]) {
   proved require is_wall.size == @edge_count()
   claim any trimming: Trimming { @is_trimmed_to(old is_wall, is_wall, trimming.darts) }
   claim every node in 0..@node_count() { @wall_count(node, is_wall) != 1 }
@@ -62,8 +74,9 @@ fn Surface.trim_loose_ends(self, edit is_wall: [Bool]) {
 
     var node = start
 
-    // This leaves a node with no walls, so each node's darts are searched once at most.
-    while wall_counts[node] == 1 {
+    // A node comes here at its own turn, or on losing all its walls but one. So each node's darts
+    // are searched just a few times.
+    while wall_counts[node] == 1 and not @touches_wall(node, is_fixed) {
       invariant @is_trimmed_to(old is_wall, is_wall, trimmed) and wall_counts.size == @node_count()
       invariant every each, count in wall_counts { count == @wall_count(each, is_wall) }
       invariant 0 <= node < @node_count()

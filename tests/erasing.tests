@@ -120,10 +120,40 @@ test "empty faces are in the order of their nodes, whether they're new or old" {
   expect Surface.from_edges([[0, 0], [1], [1], []]).erase([1]).new_faces == [0, 1, 2, 3]
 }
 
+// Erases a list that's refused, without the edges to keep.
+fn second_try(surface: Surface, erased: [Int]) -> Erasure {
+  keep = refusal(surface, erased).edges_to_keep
+  surface.erase(erased.filter(edge => not keep.has(edge)))
+}
+
 test "two countries around a third are told which edge to keep" {
   map = Surface.from_edges([[0, 2, 1], [2, 3, 4], [5, 4, 3], [0, 1, 5]])
-  message = "{refusal(map, [2, 5])}"
-  expect message.ends_with("[2]") or message.ends_with("[5]")
+  reason = refusal(map, [2, 5])
+  expect reason.face == 1 and reason.fault == :several_rims
+  expect reason.edges_to_keep == [2] or reason.edges_to_keep == [5]
+  expect "{reason}".ends_with("{reason.edges_to_keep}")
+  expect second_try(map, [2, 5]).new_faces == [0, 1, 1, 2]
+}
+
+test "the edges to keep are for every group, and not just the one that's named" {
+  rows: List<Int> = [1, 5, 8, 10, 21, 24, 26, 27]
+  expect fault(board(4), rows) == (1, :several_rims)
+  keep = refusal(board(4), rows).edges_to_keep
+  expect keep.size == 2 and rows[..4].has(keep[0]) and rows[4..].has(keep[1])
+  expect counts(second_try(board(4), rows).surface) == [16, 26, 10, 1]
+}
+
+test "the edges to keep save a handle" {
+  expect refusal(Surface.from_edges([[0, 1, 0, 1, 2, 2]]), [0, 1]).edges_to_keep == [0, 1]
+  after = second_try(board(4), numbers_below(32)[each(0, 1)..]).surface
+  expect after.face_count() == 1 and after.handle_count() == 1
+}
+
+test "an island needs no edges kept, even when another part does" {
+  surface = Surface.from_edges([[0, 1], [1, 0], [2, 3, 2, 3]])
+  expect refusal(surface, [0, 1, 2, 3])
+    == MergeError { face: 2, fault: :handle, edges_to_keep: [2, 3] }
+  expect second_try(surface, [0, 1, 2, 3]).new_faces == [1, 1, 0]
 }
 
 test "a number that's no edge is refused before faces that can't merge" {
