@@ -1,7 +1,7 @@
 // Runs each call on large graphs of awkward shapes, and fails if one is too slow to be linear. Deep
 // recursion would show here too. An argument sets the number of nodes.
 import random
-import surfaces { Dart, Surface }
+import surfaces { Dart, Erasure, MergeError, Surface }
 
 fn board(side: Size) -> Surface {
   Surface.from_neighbors(List.filled_by(side * side, node => {
@@ -155,12 +155,50 @@ fn exercise_erasing(name: Str, size: Size, surface: Surface) {
   }
 
   all = List.filled_by(surface.edge_count(), edge => Int(edge))
-  if surface.handle_count() > 0 {
-    expect_refusal("{name}, erase every edge", size, () => surface.erase(all))
-  } else {
-    erasure = in_linear_time("{name}, erase every edge", size, () => surface.erase(all))
-    if erasure.nodes.size != surface.component_count() { panic("a part didn't leave one node") }
+  bare = erase_in_two_tries("{name}, erase every edge", size, surface, all)
+  if bare.surface.face_count() != surface.component_count() { panic("a part has several faces") }
+  for step in [2, 1000] {
+    erased = all.filter(edge => edge % step != 0)
+    _ = erase_in_two_tries("{name}, erase all but 1 edge in {step}", size, surface, erased)
   }
+}
+
+fn edges_to_keep(surface: Surface, erased: [Int]) -> List<Int> {
+  _ = surface.erase(erased) catch MergeError(reason) { return reason.edges_to_keep }
+  []
+}
+
+fn erase_in_two_tries(name: Str, size: Size, surface: Surface, erased: [Int]) -> Erasure {
+  keep = Set.of(in_linear_time(name, size, () => edges_to_keep(surface, erased)))
+  rest = erased.filter(edge => not keep.has(edge))
+  erasure = in_linear_time("{name}, second try", size, () => surface.erase(rest))
+  if erasure.surface.handle_count() != surface.handle_count()
+      or erasure.surface.component_count() != surface.component_count() {
+    panic("erasing changed the surface")
+  }
+
+  erasure
+}
+
+// Erasing the edge that goes north from every node of a board would make each row a band.
+fn knock_rows_together(side: Size) {
+  surface = board(side)
+  erased = List.filled_by(side * side, node => Int(surface.darts_at(node)[1].edge))
+  _ = surface.erase(erased) catch MergeError(reason) {
+    if reason.face != 0 or reason.fault != :several_rims or reason.edges_to_keep.size != side {
+      panic("the refusal is wrong")
+    }
+
+    rows = erase_in_two_tries("board, erase to make rows", side * side, surface, erased).surface
+    if rows.node_count() != side * side or rows.edge_count() != side * side + side {
+      panic("the wrong nodes or edges are left")
+    }
+
+    if rows.face_count() != side or rows.handle_count() != 1 { panic("the wrong faces") }
+    return
+  }
+
+  panic("bands were accepted")
 }
 
 // Erasing the edge that goes north from each odd node of a board pairs off its squares.
@@ -248,6 +286,7 @@ fn main() {
   exercise_walls("star", size, Surface.from_neighbors(star_neighbors(size)))
   wall_in_every_square(300)
   pair_off_squares(300)
+  knock_rows_together(300)
   follow_long_route(size)
   refuse_large_inputs(size)
 }
