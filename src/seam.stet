@@ -14,8 +14,9 @@ pub fn Surface.seam(self) -> List<Int> {
   claim never panics
   claim terminates
 
-  dual_tree = Forest.of(@faces)
-  seam = @seam_within(List.filled(@edge_count(), false), dual_tree)
+  is_fixed = List.filled(@edge_count(), false)
+  dual_tree = Forest.avoiding(@faces, is_fixed)
+  seam = @seam_within(is_fixed, dual_tree)
   proof a_seam_opens_flat(self, seam, dual_tree)
   seam
 }
@@ -26,12 +27,10 @@ fn Surface.seam_within(self, is_fixed: [Bool], dual_tree: Forest) -> List<Int> {
   proved require dual_tree.spans(@faces, is_fixed)
 
   // Faces that are joined only along a tree make a disc, so all the other edges are a seam already.
-  var is_wall = is_fixed.map(fixed => not fixed)
+  var is_wall = List.filled(@edge_count(), true)
   for at, visit in dual_tree.visits {
     invariant is_wall.size == @edge_count() and every edge, is_left in is_wall {
-      is_left
-        == (not is_fixed[edge]
-          and not any face in 0..at { dual_tree.visits[face].up is some(up) and up.edge == edge })
+      is_left == not any face in 0..at { dual_tree.visits[face].up is some(up) and up.edge == edge }
     }
 
     if visit.up is some(up) { is_wall[up.edge] = false }
@@ -44,7 +43,7 @@ fn Surface.seam_within(self, is_fixed: [Bool], dual_tree: Forest) -> List<Int> {
     invariant is_rising_below(seam, edge)
     invariant every earlier in 0..edge { seam.has(earlier) == is_wall[earlier] }
 
-    if is_in_seam { seam.push(edge) }
+    if is_in_seam and not is_fixed[edge] { seam.push(edge) }
   }
 
   prove every trimming: Trimming {
@@ -58,8 +57,8 @@ fn Surface.seam_within(self, is_fixed: [Bool], dual_tree: Forest) -> List<Int> {
 
 pub spec fn Piece.cap_count(self) -> Int { @faces.count(source => source is not :original(_)) }
 
-// Takes away walls that end loose until none does. Closing up such a slit can't make a handle. An
-// end that meets a fixed wall isn't loose.
+// Takes away walls that end loose, until only fixed ones do. Closing up such a slit can't make a
+// handle.
 fn Surface.trim_loose_ends(self, edit is_wall: [Bool], is_fixed: [Bool]) {
   proved require is_wall.size == @edge_count()
   claim any trimming: Trimming { @is_trimmed_to(old is_wall, is_wall, trimming.darts) }
@@ -75,8 +74,8 @@ fn Surface.trim_loose_ends(self, edit is_wall: [Bool], is_fixed: [Bool]) {
     var node = start
 
     // A node comes here at its own turn, or on losing all its walls but one. So each node's darts
-    // are searched just a few times.
-    while wall_counts[node] == 1 and not @touches_wall(node, is_fixed) {
+    // are searched twice at most.
+    while wall_counts[node] == 1 {
       invariant @is_trimmed_to(old is_wall, is_wall, trimmed) and wall_counts.size == @node_count()
       invariant every each, count in wall_counts { count == @wall_count(each, is_wall) }
       invariant 0 <= node < @node_count()
@@ -85,6 +84,7 @@ fn Surface.trim_loose_ends(self, edit is_wall: [Bool], is_fixed: [Bool]) {
 
       loose =
         @darts_at(node).first_where(dart => is_wall[dart.edge]) else panic("the node has a wall")
+      if is_fixed[loose.edge] { break }
       proof a_wall_counts_at_its_ends(self, is_wall, loose)
       spec trimmed = trimmed.with_item_at(node, loose)
       is_wall[loose.edge] = false
