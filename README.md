@@ -50,7 +50,31 @@ demo/main.stet is a longer program, which builds walls on a wraparound board, an
 - A **rim** is a closed walk along the walls, with its region on its right. It leaves each node by the next wall counterclockwise from the one that it came by, so it turns back at a loose end.
 - **Left** and **right** suppose that your orders are counterclockwise. If they're clockwise, the two words trade places.
 
-Self-loops, parallel edges, nodes with no edges and graphs in several parts all work. Each part lies on a surface of its own. An order at each node can only describe a surface that has two sides, so a board that wraps with a flip, as a Möbius strip does, can't be given.
+Self-loops, parallel edges, nodes with no edges and graphs in several parts all work. Each part lies on a surface of its own, which matters for islands, as the next section says. An order at each node can only describe a surface that has two sides, so a board that wraps with a flip, as a Möbius strip does, can't be given.
+
+## Islands and enclaves
+The lists can't say which face a part lies in. So an island isn't placed in the sea around it, nor an enclave in its country, and that face is counted again for each one. One triangle inside another gives four faces, where the picture has three. The copies are separate faces: the dual has no path between them, `regions` never joins them, and `erase` can't merge them.
+
+To notice this, look at `component_count()`. If your map is one picture, it should be 1, and each part beyond the first is one face too many.
+
+To cure it, draw one linking edge for each island or enclave, across the face that it lies in, from one of its nodes to a node on that face's outer border. At both ends, list the link where it falls in the counterclockwise order.
+
+```stet
+import local/surfaces { Dart, Surface }
+
+fn main() {
+  // The triangle 3, 4, 5 is inside the triangle 0, 1, 2.
+  apart = Surface.from_neighbors([[1, 2], [2, 0], [0, 1], [4, 5], [5, 3], [3, 4]])
+  Console.print("{apart.face_count()} faces, {apart.component_count()} parts")  // 4 faces, 2 parts
+
+  // Now edge 1 links nodes 0 and 3.
+  linked = Surface.from_neighbors([[1, 3, 2], [2, 0], [0, 1], [4, 5, 0], [5, 3], [3, 4]])
+  Console.print("{linked.face_count()} faces, {linked.component_count()} part")  // 3 faces, 1 part
+  link = Dart.forward(1)
+  Console.print("{linked.left_face(link)}, {linked.right_face(link)}")  // 1, 1
+}
+```
+The link has the same face on both sides, so it's a self-loop in the dual. Skip it when you list a country's neighbors or color the map.
 
 ## Calls
 | Call | What it does |

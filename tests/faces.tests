@@ -24,6 +24,17 @@ test "a node with no edges has a face with no boundary, after the other faces" {
   expect List.filled_by(surface.face_count(), face => surface.boundary(face).size) == [1, 1, 0]
 }
 
+test "the face around an enclave is counted twice, until an edge links them" {
+  apart = Surface.from_neighbors([[1, 2], [2, 0], [0, 1], [4, 5], [5, 3], [3, 4]])
+  expect apart.face_count() == 4 and apart.component_count() == 2
+
+  linked = Surface.from_neighbors([[1, 3, 2], [2, 0], [0, 1], [4, 5, 0], [5, 3], [3, 4]])
+  expect linked.face_count() == 3 and linked.component_count() == 1
+  link = Dart.forward(1)
+  expect linked.left_face(link) == 1 and linked.right_face(link) == 1
+  expect linked.dual().tail(link) == linked.dual().head(link)
+}
+
 expect Surface.from_darts([]).face_count() == 0
 expect Surface.from_darts([[Dart.forward(0)]]) fails :missing(Dart.backward(0))
 
