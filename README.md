@@ -50,7 +50,7 @@ demo/main.stet is a longer program, which builds walls on a wraparound board, an
 - A **rim** is a closed walk along the walls, with its region on its right. It leaves each node by the next wall counterclockwise from the one that it came by, so it turns back at a loose end.
 - **Left** and **right** suppose that your orders are counterclockwise. If they're clockwise, the two words trade places.
 
-Self-loops, parallel edges, nodes with no edges and graphs in several parts all work. Each part lies on a surface of its own, which matters for islands, as the next section says. An order at each node can only describe a surface that has two sides, so a board that wraps with a flip, as a Möbius strip does, can't be given.
+Self-loops, parallel edges, nodes with no edges and graphs in several parts all work. Each part lies on a surface of its own, which matters for islands, as the next section says.
 
 ## Islands and enclaves
 The lists can't say which face a part lies in. So an island isn't placed in the sea around it, nor an enclave in its country, and that face is counted again for each one. One triangle inside another gives four faces, where the picture has three. The copies are separate faces: the dual has no path between them, `regions` never joins them, and `erase` can't merge them.
@@ -75,6 +75,11 @@ fn main() {
 }
 ```
 The link has the same face on both sides, so it's a self-loop in the dual. Skip it when you list a country's neighbors or color the map.
+
+## Boards that wrap with a flip
+An order at each node can only describe a surface that has two sides. So a board that wraps with a flip, as a Möbius strip or a Klein bottle does, is taken for a different surface. **It isn't refused,** since its lists describe that other surface perfectly well. Take the demo's 4 by 4 board, and join the east end of row y to the west end of row 3 − y. You get two handles and 14 faces for your 16 squares, and every later answer is about that surface.
+
+To check that you got the surface that you meant, compare `face_count()` and `handle_count()` with your picture. The demo's board has 16 faces and one handle. To be sure, also check that each `boundary(face)` goes around one of your cells. On the flipped board, two of them have eight sides.
 
 ## Calls
 | Call | What it does |

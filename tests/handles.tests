@@ -19,6 +19,18 @@ test "seven countries that all touch each other fit on a torus" {
   expect map.face_count() == 14 and map.handle_count() == 1
 }
 
+test "a board that wraps with a flip is taken for a different surface" {
+  flipped = Surface.from_neighbors(List.filled_by(16, node => {
+    (x, y) = (node % 4, node / 4)
+    east = if x == 3 { (3 - y) * 4 } else { node + 1 }
+    west = if x == 0 { (3 - y) * 4 + 3 } else { node - 1 }
+    [east, (node + 4) % 16, west, (node + 12) % 16]
+  }))
+
+  expect flipped.face_count() == 14 and flipped.handle_count() == 2
+  expect model.boundaries(flipped).count(darts => darts.size == 8) == 2
+}
+
 test "the handles of separate parts add up" {
   surface = Surface.from_edges([[0, 1, 0, 1], [], [2, 3, 2, 3]])
   expect surface.component_count() == 3 and surface.handle_count() == 2
