@@ -9,7 +9,8 @@ pub module
 import ./src/darts
 import ./src/forest { Forest }
 import ./src/proofs/components {
-  bare_rings_are_alone, is_whole, roots_are_counted, trees_are_as_many,
+  bare_rings_are_alone, is_whole, root_is_in_same_tree, roots_are_counted, trees_are_as_many,
+  trees_share_a_label,
 }
 import ./src/proofs/counting {
   a_circle_cannot_change_once, has_one_place, is_listed_once, is_renamed, only_one_term_counts,
@@ -30,6 +31,7 @@ part src/proofs/regions
 part src/proofs/wall_cutting
 part src/proofs/pieces
 part src/proofs/seam
+part src/proofs/islands
 part src/proofs/erasing
 part src/proofs/merging
 
@@ -177,9 +179,12 @@ pub fn Surface.next_in_face(self, dart: Dart) -> Dart {
 // The faces that have no darts, lowest first.
 fn Surface.bare_faces(self) -> Deque<Size> {
   claim @are_bare_faces_below(result.items(), @face_count())
+  claim result.items() == @bare_faces_below(@face_count())
 
   var bare_faces = Deque<Size>()
   for face, boundary in @faces.lists {
+    invariant bare_faces.items() == @bare_faces_below(face)
+
     if boundary.is_empty() { bare_faces.push_back(face) }
   }
 
@@ -190,11 +195,15 @@ fn Surface.bare_faces(self) -> Deque<Size> {
 // that have none.
 fn Surface.faces_at_nodes(self) -> List<Size> {
   claim @are_faces_at_nodes(result)
+  claim every node, face in result { face == @face_at(node) }
 
   var bare_faces = @bare_faces(), faces = List<Size>()
   for node, order in @nodes.lists {
     invariant @are_at_nodes(faces, node) and @leaves_bare_faces(faces, bare_faces.items())
     invariant bare_faces.size == @nodes.bare_count() - empty_count(@nodes.lists[..node])
+    invariant bare_faces.items()
+      == @bare_faces_below(@face_count())[empty_count(@nodes.lists[..node])..]
+    invariant every earlier, face in faces { face == @face_at(earlier) }
 
     faces.push(match order.first() {
       some(dart) => @right_face(dart)

@@ -164,7 +164,7 @@ pub fn Surface.erase(self, erased: [Int]) -> Erasure fails WallError | MergeErro
   spec kept = remains
   Remains { surface, nodes, edges, .. } = take remains
   erasure = Erasure { surface, nodes, edges, new_faces }
-  proof the_rest_is_kept(self, erased, is_kept, kept, erasure)
+  proof the_rest_is_kept(self, erased, is_kept, kept, regions, erasure)
   erasure
 }
 
@@ -182,9 +182,13 @@ pub spec fn is_without(rest: [Int], all: [Int], left_out: [Int]) -> Bool {
 }
 
 fn Surface.check_merge(self, is_kept: [Bool], regions: Regions) fails MergeError {
-  proved require regions.lists_faces_of(self)
+  proved require regions.are_of(self, is_kept)
   claim succeeds == every face in 0..@face_count() { @can_merge(face, regions) }
   claim if fails MergeError(reason) { @is_fault_of_merge(reason, regions) }
+  claim if fails MergeError(reason) {
+    is_rising_below(reason.edges_to_keep, @edge_count())
+      and every edge in reason.edges_to_keep { not is_kept[edge] }
+  }
 
   for face in 0..@face_count() {
     region = regions.list[regions.region_of(face)]
@@ -206,8 +210,8 @@ data Remains {
 }
 
 fn Surface.remains(self, is_kept: [Bool], regions: Regions) -> Remains {
-  proved require is_kept.size == @edge_count()
-  claim result.are_left_of(self, is_kept)
+  proved require regions.are_of(self, is_kept)
+  claim result.has_lone_nodes(self, is_kept, regions)
 
   var edges = List<Int>(), new_edges = List<Size>()
   for edge, stays in is_kept {
@@ -222,6 +226,12 @@ fn Surface.remains(self, is_kept: [Bool], regions: Regions) -> Remains {
   for node, face in @faces_at_nodes() {
     invariant @are_nodes_kept(nodes, is_kept, node)
     invariant @are_orders_kept(orders, nodes, edges, is_kept)
+    invariant @are_lone_nodes(lone_nodes, nodes, is_kept, regions, node)
+
+    prove face == @face_at(node)
+    proof if regions.list[regions.region_of(face)].rims.size == 0 {
+      no_wall_touches_a_rimless_node(self, is_kept, regions, node)
+    }
 
     kept = @darts_at(node).filter(dart => is_kept[dart.edge])
     if kept.is_empty() {
@@ -247,6 +257,9 @@ fn renumbered(dart: Dart, new_edges: [Size]) -> Dart { Dart { ..dart, edge: new_
 
 // A region becomes the face that its rim goes around, or the empty face of its lone node.
 fn Surface.new_faces(self, remains: Remains, regions: Regions) -> List<Int> {
+  proved require regions.lists_faces_of(self) and remains.lone_nodes.size == regions.list.size
+  claim @are_new_faces(result, remains, regions)
+
   after = remains.surface
   faces_at_nodes = after.faces_at_nodes()
   List.filled_by(@face_count(), face => {

@@ -164,8 +164,7 @@ fn Surface.wall_marks(self, walls: [Int]) -> List<Bool> fails WallError {
 
 fn Surface.regions_within(self, is_wall: [Bool]) -> Regions {
   proved require is_wall.size == @edge_count()
-  claim result.forest.spans(@faces, is_wall) and result.list.size == result.forest.roots.size
-  claim result.lists_faces_of(self) and result.lists_rims_of(self, is_wall)
+  claim result.are_of(self, is_wall)
 
   forest = Forest.avoiding(@faces, is_wall)
   var list = List.filled(forest.roots.size, Region { faces: [], rims: [], handle_count: 0 })

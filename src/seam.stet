@@ -25,6 +25,11 @@ pub fn Surface.seam(self) -> List<Int> {
 // parted. The dual tree has to span those regions. None of the walls that are added ends loose.
 fn Surface.seam_within(self, is_fixed: [Bool], dual_tree: Forest) -> List<Int> {
   proved require dual_tree.spans(@faces, is_fixed)
+  claim is_rising_below(result, @edge_count()) and every edge in result { not is_fixed[edge] }
+  claim any trimming: Trimming { @is_seam_within(result, is_fixed, dual_tree, trimming.darts) }
+  claim every node in 0..@node_count() {
+    @darts_at(node).count(dart => result.has(dart.edge)) != 1 or @has_wall(node, is_fixed)
+  }
 
   // Faces that are joined only along a tree make a disc, so all the other edges are a seam already.
   var is_wall = List.filled(@edge_count(), true)
@@ -41,14 +46,16 @@ fn Surface.seam_within(self, is_fixed: [Bool], dual_tree: Forest) -> List<Int> {
   var seam = List<Int>()
   for edge, is_in_seam in is_wall {
     invariant is_rising_below(seam, edge)
-    invariant every earlier in 0..edge { seam.has(earlier) == is_wall[earlier] }
+    invariant every earlier in 0..edge {
+      seam.has(earlier) == (is_wall[earlier] and not is_fixed[earlier])
+    }
 
     if is_in_seam and not is_fixed[edge] { seam.push(edge) }
   }
 
   prove every trimming: Trimming {
     if @is_trimmed_to(untrimmed, is_wall, trimming.darts) {
-      @is_seam_of(seam, dual_tree, trimming.darts)
+      @is_seam_within(seam, is_fixed, dual_tree, trimming.darts)
     }
   }
 
@@ -60,16 +67,24 @@ pub spec fn Piece.cap_count(self) -> Int { @faces.count(source => source is not 
 // Takes away walls that end loose, until only fixed ones do. Closing up such a slit can't make a
 // handle.
 fn Surface.trim_loose_ends(self, edit is_wall: [Bool], is_fixed: [Bool]) {
-  proved require is_wall.size == @edge_count()
+  proved require is_wall.size == @edge_count() and is_fixed.size == @edge_count()
   claim any trimming: Trimming { @is_trimmed_to(old is_wall, is_wall, trimming.darts) }
-  claim every node in 0..@node_count() { @wall_count(node, is_wall) != 1 }
+  claim every node in 0..@node_count() {
+    @wall_count(node, is_wall) != 1 or @has_wall(node, is_fixed)
+  }
+
+  claim every edge, fixed in is_fixed {
+    if fixed { is_wall[edge] == (old is_wall)[edge] }
+  }
 
   spec var trimmed: [Dart?] = @nodes.lists.map(_ => none)
   var wall_counts = @nodes.lists.map(order => Int(order.count(dart => is_wall[dart.edge])))
   for start in 0..@node_count() {
     invariant @is_trimmed_to(old is_wall, is_wall, trimmed) and wall_counts.size == @node_count()
     invariant every each, count in wall_counts { count == @wall_count(each, is_wall) }
-    invariant every earlier in 0..start { wall_counts[earlier] != 1 }
+    invariant every earlier in 0..start {
+      wall_counts[earlier] != 1 or @has_wall(earlier, is_fixed)
+    }
 
     var node = start
 
@@ -79,7 +94,10 @@ fn Surface.trim_loose_ends(self, edit is_wall: [Bool], is_fixed: [Bool]) {
       invariant @is_trimmed_to(old is_wall, is_wall, trimmed) and wall_counts.size == @node_count()
       invariant every each, count in wall_counts { count == @wall_count(each, is_wall) }
       invariant 0 <= node < @node_count()
-      invariant every earlier in 0..=start { earlier == node or wall_counts[earlier] != 1 }
+      invariant every earlier in 0..=start {
+        earlier == node or wall_counts[earlier] != 1 or @has_wall(earlier, is_fixed)
+      }
+
       decreases is_wall.count(is_left => is_left)
 
       loose =

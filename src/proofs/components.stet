@@ -92,7 +92,7 @@ spec fn root_of(forest: Forest, rings: Rings, dart: Dart) -> Int {
 }
 
 // Climbing to the root in one forest stays within a tree of the other.
-proof fn root_is_in_same_tree(
+pub proof fn root_is_in_same_tree(
   a: Rings,
   b: Rings,
   of_a: Forest,
@@ -122,6 +122,39 @@ proof fn face_is_in_one_tree(nodes: Rings, faces: Rings, forest: Forest, face: S
   decreases at
 
   if at > 0 { face_is_in_one_tree(nodes, faces, forest, face, at - 1) }
+}
+
+// If only edges that are blocked have different labels at their ends, each tree has one label.
+pub proof fn trees_share_a_label(forest: Forest, rings: Rings, is_blocked: [Bool], labels: [Int]) {
+  require forest.spans(rings, is_blocked), labels_agree(rings, is_blocked, labels)
+  claim every ring, visit in forest.visits { labels[ring] == labels[forest.roots[visit.tree]] } by {
+    a_ring_has_its_roots_label(forest, rings, is_blocked, labels, ring)
+  }
+}
+
+pub spec fn labels_agree(rings: Rings, is_blocked: [Bool], labels: [Int]) -> Bool {
+  labels.size == rings.lists.size and is_blocked.size == rings.edge_count and every dart: Dart {
+    if dart.edge < rings.edge_count and not is_blocked[dart.edge] {
+      labels[rings.ring_of(dart)] == labels[rings.ring_of(dart.reversed())]
+    }
+  }
+}
+
+proof fn a_ring_has_its_roots_label(
+  forest: Forest,
+  rings: Rings,
+  is_blocked: [Bool],
+  labels: [Int],
+  ring: Size,
+) {
+  require forest.spans(rings, is_blocked), labels_agree(rings, is_blocked, labels)
+  require ring < rings.lists.size
+  claim labels[ring] == labels[forest.roots[forest.visits[ring].tree]]
+  decreases forest.visits[ring].depth
+
+  if forest.visits[ring].up is some(up) {
+    a_ring_has_its_roots_label(forest, rings, is_blocked, labels, rings.ring_of(up.reversed()))
+  }
 }
 
 pub proof fn bare_rings_are_alone(forest: Forest, rings: Rings, is_blocked: [Bool]) {

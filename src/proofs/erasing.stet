@@ -18,13 +18,42 @@ spec fn Surface.kept_darts(self, node: Int, is_kept: [Bool]) -> [Dart] {
   @darts_at(node).filter(dart => is_kept[dart.edge])
 }
 
-// Whether the nodes that stay, below some number, are listed in order.
+// Whether some nodes below a number are listed in order, with all those that keep an edge.
 spec fn Surface.are_nodes_kept(self, nodes: [Int], is_kept: [Bool], limit: Int) -> Bool {
   require limit <= @node_count(), is_kept.size == @edge_count()
 
   is_rising_below(nodes, limit) and every node in 0..limit {
-    nodes.has(node) == (@darts_at(node).size == 0 or @kept_darts(node, is_kept).size > 0)
+    if @kept_darts(node, is_kept).size > 0 { nodes.has(node) }
   }
+}
+
+// Whether the listed nodes that keep no edge are the lone ones below a number, by their regions.
+spec fn Surface.are_lone_nodes(
+  self,
+  lone_nodes: [Size?],
+  nodes: [Int],
+  is_kept: [Bool],
+  regions: Regions,
+  limit: Int,
+) -> Bool {
+  require limit <= @node_count(), is_kept.size == @edge_count()
+  require is_rising_below(nodes, limit), regions.lists_faces_of(self)
+
+  lone_nodes.size == regions.list.size
+    and (every region, lone in lone_nodes {
+      if lone is some(at) {
+        at < nodes.size
+          and @region_at(nodes[at], regions.forest) == region
+          and @is_lone(nodes[at], regions)
+      }
+    })
+    and (every node in 0..limit {
+      region = @region_at(node, regions.forest)
+      regions.list[region].rims.size > 0 or lone_nodes[region] is not none
+    })
+    and every at, node in nodes {
+      @kept_darts(node, is_kept).size > 0 or lone_nodes[@region_at(node, regions.forest)] == at
+    }
 }
 
 // Whether one list has the darts of another, under their new numbers.
@@ -56,6 +85,12 @@ spec fn Remains.are_left_of(self, before: Surface, is_kept: [Bool]) -> Bool {
     and are_edges_kept(@edges, @new_edges, is_kept, before.edge_count())
     and before.are_nodes_kept(@nodes, is_kept, before.node_count())
     and before.are_orders_kept(@surface.nodes.lists, @nodes, @edges, is_kept)
+}
+
+spec fn Remains.has_lone_nodes(self, before: Surface, is_kept: [Bool], regions: Regions) -> Bool {
+  @are_left_of(before, is_kept)
+    and regions.are_of(before, is_kept)
+    and before.are_lone_nodes(@lone_nodes, @nodes, is_kept, regions, before.node_count())
 }
 
 proof fn renumbering_can_be_undone(
@@ -111,14 +146,32 @@ proof fn a_dart_keeps_its_tail(before: Surface, is_kept: [Bool], remains: Remain
   claim before.tail(lifted(remains.edges, dart)) == node
 }
 
+proof fn a_node_stays_if_linked_or_lone(
+  before: Surface,
+  is_kept: [Bool],
+  remains: Remains,
+  regions: Regions,
+  node: Size,
+) {
+  require remains.has_lone_nodes(before, is_kept, regions), node < before.node_count()
+  claim remains.nodes.has(node)
+    == (before.is_lone(node, regions) or before.kept_darts(node, is_kept).size > 0)
+
+  if remains.lone_nodes[before.region_at(node, regions.forest)] is some(at) {
+    prove before.is_lone(remains.nodes[at], regions)
+    prove before.is_lone(node, regions) == (remains.nodes[at] == node)
+  }
+}
+
 proof fn the_rest_is_kept(
   before: Surface,
   erased: [Int],
   is_kept: [Bool],
   remains: Remains,
+  regions: Regions,
   erasure: Erasure,
 ) {
-  require remains.are_left_of(before, is_kept)
+  require remains.has_lone_nodes(before, is_kept, regions)
   require every edge, stays in is_kept { stays == not erased.has(edge) }
   require identical(erasure.surface, remains.surface)
   require erasure.nodes == remains.nodes, erasure.edges == remains.edges
@@ -133,6 +186,15 @@ proof fn the_rest_is_kept(
       dart => is_kept[dart.edge],
       dart => not erased.has(dart.edge),
     )
+  }
+
+  prove every node in 0..before.node_count() {
+    erasure.nodes.has(node)
+      == (before.is_lowest_of_erased_part(node, erased)
+        or before.kept_darts(node, is_kept).size > 0)
+  } by {
+    a_lone_node_is_lowest_of_its_part(before, erased, is_kept, regions, node)
+    a_node_stays_if_linked_or_lone(before, is_kept, remains, regions, node)
   }
 
   prove every dart: Dart {

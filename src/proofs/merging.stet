@@ -1,14 +1,17 @@
 // Why the faces after erasing are the regions that the remaining edges wall in.
 part of surfaces
 
-// Whether each of the first faces is now on the right of its region's only rim, or else is bare.
-spec fn Surface.follow_rims(self, new_faces: [Int], remains: Remains, regions: Regions) -> Bool {
-  require regions.lists_faces_of(self), new_faces.size <= @face_count()
+// Whether each face is now that of its region's lone node, or else is on the right of its first
+// rim.
+spec fn Surface.are_new_faces(self, new_faces: [Int], remains: Remains, regions: Regions) -> Bool {
+  require regions.lists_faces_of(self), remains.lone_nodes.size == regions.list.size
 
-  every face, new in new_faces {
+  new_faces.size == @face_count() and every face, new in new_faces {
     rims = regions.list[regions.region_of(face)].rims
-    @is_bare_face(face)
-      or (rims.size == 1 and rims[0].size > 0 and remains.is_beside(new, rims[0][0]))
+    match remains.lone_nodes[regions.region_of(face)] {
+      some(node) => node < remains.surface.node_count() and new == remains.surface.face_at(node)
+      none => rims.size > 0 and rims[0].size > 0 and remains.is_beside(new, rims[0][0])
+    }
   }
 }
 
@@ -17,17 +20,6 @@ spec fn Remains.is_beside(self, face: Int, dart: Dart) -> Bool {
   dart.edge < @new_edges.size
     and @surface.has(renumbered(dart, @new_edges))
     and @surface.right_face(renumbered(dart, @new_edges)) == face
-}
-
-// Whether each bare new face has just one old face, which is bare, or else is waiting for one.
-spec fn Surface.pair_bare_faces(self, new_faces: [Int], after: Surface, waiting: [Size]) -> Bool {
-  (every face, new in new_faces {
-    0 <= new < after.face_count() and after.is_bare_face(new) == @is_bare_face(face)
-  })
-    and (every new in waiting { after.is_bare_face(new) })
-    and every new: Size {
-      if after.is_bare_face(new) { new_faces.count_of(new) + waiting.count_of(new) == 1 }
-    }
 }
 
 // The next dart at a new node was the next one there that's kept.
@@ -131,13 +123,9 @@ spec fn Surface.is_merged_to(
   regions: Regions,
   new_faces: [Int],
 ) -> Bool {
-  remains.are_left_of(self, is_kept)
-    and regions.forest.spans(@faces, is_kept)
-    and regions.lists_faces_of(self)
-    and regions.lists_rims_of(self, is_kept)
-    and new_faces.size == @face_count()
-    and @follow_rims(new_faces, remains, regions)
-    and @pair_bare_faces(new_faces, remains.surface, [])
+  remains.has_lone_nodes(self, is_kept, regions)
+    and (every face in 0..@face_count() { @can_merge(face, regions) })
+    and @are_new_faces(new_faces, remains, regions)
 }
 
 proof fn a_dart_keeps_its_face(
@@ -154,8 +142,8 @@ proof fn a_dart_keeps_its_face(
 
   was = lifted(remains.edges, dart)
   face = before.right_face(was)
-  prove not before.is_bare_face(face)
   a_wall_is_in_a_rim_of_its_region(before, is_kept, regions, was)
+  prove before.can_merge(face, regions) and remains.lone_nodes[regions.region_of(face)] is none
   rim = regions.list[regions.region_of(face)].rims[0]
   prove rim.has(was)
   if rim.find(was) is some(at) {
@@ -174,7 +162,7 @@ proof fn a_face_keeps_its_region(
   face: Size,
 ) {
   require before.is_merged_to(is_kept, remains, regions, new_faces)
-  require face < before.face_count(), not before.is_bare_face(face)
+  require face < before.face_count(), remains.lone_nodes[regions.region_of(face)] is none
 
   spec boundary = remains.surface.boundary(new_faces[face])
   claim boundary.size > 0
@@ -197,6 +185,97 @@ proof fn a_face_keeps_its_region(
   )
 }
 
+proof fn a_lone_node_is_bare(
+  before: Surface,
+  is_kept: [Bool],
+  remains: Remains,
+  regions: Regions,
+  region: Size,
+  node: Size,
+) {
+  require remains.has_lone_nodes(before, is_kept, regions)
+  require region < regions.list.size, remains.lone_nodes[region] == node
+  claim node < remains.surface.node_count() and remains.surface.darts_at(node).size == 0
+
+  no_wall_touches_a_rimless_node(before, is_kept, regions, remains.nodes[node])
+  prove before.kept_darts(remains.nodes[node], is_kept).size == 0
+}
+
+proof fn a_new_face_has_an_old_one(
+  before: Surface,
+  is_kept: [Bool],
+  remains: Remains,
+  regions: Regions,
+  new_faces: [Int],
+  new: Size,
+) {
+  require before.is_merged_to(is_kept, remains, regions, new_faces)
+  require new < remains.surface.face_count()
+  claim new_faces.has(new)
+
+  after = remains.surface
+  if after.boundary(new).first() is some(dart) {
+    a_dart_keeps_its_face(before, is_kept, remains, regions, new_faces, dart)
+  } else {
+    a_bare_face_has_a_node(after, new)
+    if range_list(0, after.node_count()).first_where(node => after.face_at(node) == new)
+        is some(node) {
+      prove after.darts_at(node).size == 0
+      prove before.kept_darts(remains.nodes[node], is_kept).size == 0
+      prove new_faces[before.face_at(remains.nodes[node])] == new
+    }
+  }
+}
+
+proof fn a_new_face_has_one_region(
+  before: Surface,
+  is_kept: [Bool],
+  remains: Remains,
+  regions: Regions,
+  new_faces: [Int],
+  a: Size,
+  b: Size,
+) {
+  require before.is_merged_to(is_kept, remains, regions, new_faces)
+  require a < before.face_count(), b < before.face_count(), new_faces[a] == new_faces[b]
+  claim regions.region_of(a) == regions.region_of(b)
+
+  if remains.lone_nodes[regions.region_of(a)] is some(node) {
+    a_lone_node_is_bare(before, is_kept, remains, regions, regions.region_of(a), node)
+    if remains.lone_nodes[regions.region_of(b)] is some(other) {
+      bare_nodes_have_their_own_faces(remains.surface, node, other)
+    } else {
+      a_face_keeps_its_region(before, is_kept, remains, regions, new_faces, b)
+    }
+  } else {
+    a_face_keeps_its_region(before, is_kept, remains, regions, new_faces, a)
+    if remains.lone_nodes[regions.region_of(b)] is some(other) {
+      a_lone_node_is_bare(before, is_kept, remains, regions, regions.region_of(b), other)
+    } else {
+      a_face_keeps_its_region(before, is_kept, remains, regions, new_faces, b)
+    }
+  }
+}
+
+proof fn a_bare_face_stays_bare(
+  before: Surface,
+  is_kept: [Bool],
+  remains: Remains,
+  regions: Regions,
+  new_faces: [Int],
+  face: Size,
+) {
+  require before.is_merged_to(is_kept, remains, regions, new_faces), before.is_bare_face(face)
+  claim remains.surface.is_bare_face(new_faces[face])
+
+  if remains.lone_nodes[regions.region_of(face)] is some(node) {
+    a_lone_node_is_bare(before, is_kept, remains, regions, regions.region_of(face), node)
+  } else {
+    a_face_keeps_its_region(before, is_kept, remains, regions, new_faces, face)
+    bare_rings_are_alone(regions.forest, before.faces, is_kept)
+  }
+}
+
 proof fn faces_are_the_regions(
   before: Surface,
   is_kept: [Bool],
@@ -215,12 +294,16 @@ proof fn faces_are_the_regions(
     a_dart_keeps_its_face(before, is_kept, remains, regions, new_faces, dart)
   }
 
-  claim every new in 0..after.face_count() { new_faces.has(new) } by {
-    if after.boundary(new).first() is some(dart) {
-      a_dart_keeps_its_face(before, is_kept, remains, regions, new_faces, dart)
-    } else {
-      prove after.is_bare_face(new)
+  claim every face, new in new_faces {
+    0 <= new < after.face_count() and if before.is_bare_face(face) { after.is_bare_face(new) }
+  } by {
+    if before.is_bare_face(face) {
+      a_bare_face_stays_bare(before, is_kept, remains, regions, new_faces, face)
     }
+  }
+
+  claim every new in 0..after.face_count() { new_faces.has(new) } by {
+    a_new_face_has_an_old_one(before, is_kept, remains, regions, new_faces, new)
   }
 
   claim every a in 0..before.face_count() {
@@ -228,15 +311,8 @@ proof fn faces_are_the_regions(
       (new_faces[a] == new_faces[b]) == (regions.region_of(a) == regions.region_of(b))
     }
   } by {
-    if before.is_bare_face(a) or before.is_bare_face(b) {
-      bare_rings_are_alone(regions.forest, before.faces, is_kept)
-      if new_faces[a] == new_faces[b] {
-        prove after.is_bare_face(new_faces[a])
-        has_one_place(new_faces, a, b)
-      }
-    } else {
-      a_face_keeps_its_region(before, is_kept, remains, regions, new_faces, a)
-      a_face_keeps_its_region(before, is_kept, remains, regions, new_faces, b)
+    if new_faces[a] == new_faces[b] {
+      a_new_face_has_one_region(before, is_kept, remains, regions, new_faces, a, b)
     }
   }
 }

@@ -24,6 +24,12 @@ spec fn Surface.are_rims_placed(self, list: [Region], forest: Forest, is_wall: [
   }
 }
 
+spec fn Surface.has_wall(self, node: Int, is_wall: [Bool]) -> Bool {
+  require 0 <= node < @node_count(), is_wall.size == @edge_count()
+
+  any dart in @darts_at(node) { is_wall[dart.edge] }
+}
+
 spec fn is_set(flags: [Bool], dart: Dart) -> Bool {
   dart.index() < flags.size and flags[dart.index()]
 }

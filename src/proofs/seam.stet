@@ -75,22 +75,31 @@ spec fn Surface.climbs(self, dart: Dart, dual_tree: Forest) -> Bool {
   dual_tree.visits[@right_face(dart)].up == dart
 }
 
-// Whether the walls are what's left of the edges outside a dual tree, once some have been trimmed.
-spec fn Surface.is_seam_of(self, walls: [Int], dual_tree: Forest, trimmed: [Dart?]) -> Bool {
-  dual_tree.spans(@faces, List.filled(@edge_count(), false))
-    and trimmed.size == @node_count()
-    and every dart: Dart {
-      if @has(dart) {
-        if walls.has(dart.edge) {
-          not @climbs(dart, dual_tree) and trimmed[@tail(dart)] is none
-        } else {
-          @climbs(dart, dual_tree)
-            or @climbs(dart.reversed(), dual_tree)
-            or @is_trimmed(dart, trimmed)
-            or @is_trimmed(dart.reversed(), trimmed)
-        }
+// Whether the walls, with the fixed ones, are what's left of the edges outside a dual tree, once
+// some have been trimmed.
+spec fn Surface.is_seam_within(
+  self,
+  walls: [Int],
+  is_fixed: [Bool],
+  dual_tree: Forest,
+  trimmed: [Dart?],
+) -> Bool {
+  dual_tree.spans(@faces, is_fixed) and trimmed.size == @node_count() and every dart: Dart {
+    if @has(dart) {
+      if is_fixed[dart.edge] or walls.has(dart.edge) {
+        not @climbs(dart, dual_tree) and trimmed[@tail(dart)] is none
+      } else {
+        @climbs(dart, dual_tree)
+          or @climbs(dart.reversed(), dual_tree)
+          or @is_trimmed(dart, trimmed)
+          or @is_trimmed(dart.reversed(), trimmed)
       }
     }
+  }
+}
+
+spec fn Surface.is_seam_of(self, walls: [Int], dual_tree: Forest, trimmed: [Dart?]) -> Bool {
+  @is_seam_within(walls, List.filled(@edge_count(), false), dual_tree, trimmed)
 }
 
 // Whether a piece is one of a cut along these walls.

@@ -1,0 +1,273 @@
+// Why a region that has no rim is a whole connected part, with no walls.
+part of surfaces
+
+// Whether these are the regions that some walls make.
+spec fn Regions.are_of(self, surface: Surface, is_wall: [Bool]) -> Bool {
+  @forest.spans(surface.faces, is_wall)
+    and @list.size == @forest.roots.size
+    and @lists_faces_of(surface)
+    and @lists_rims_of(surface, is_wall)
+}
+
+spec fn Surface.bare_faces_below(self, limit: Int) -> [Size] {
+  require 0 <= limit <= @face_count()
+  claim result.size == empty_count(@faces.lists[..limit])
+  claim every j, face in result {
+    face < limit and @is_bare_face(face) and every i in 0..j { result[i] < face }
+  }
+
+  claim every face in 0..limit {
+    if @is_bare_face(face) { result.has(face) }
+  }
+
+  if limit == 0 { return [] }
+  lower = @bare_faces_below(limit - 1)
+  if @is_bare_face(limit - 1) { lower + [Size(limit - 1)] } else { lower }
+}
+
+// The face that `faces_at_nodes` gives for a node.
+spec fn Surface.face_at(self, node: Int) -> Size {
+  opaque
+
+  require 0 <= node < @node_count()
+  claim match @darts_at(node).first() {
+    some(dart) => result == @right_face(dart)
+    none => @is_bare_face(result)
+  }
+
+  match @darts_at(node).first() {
+    some(dart) => @right_face(dart)
+    none => @bare_faces_below(@face_count())[empty_count(@nodes.lists[..node])]
+  }
+}
+
+// A region that touches a node, which is the only one unless a wall touches it too.
+spec fn Surface.region_at(self, node: Int, regions: Forest) -> Size {
+  require 0 <= node < @node_count(), regions.visits.size == @face_count()
+
+  regions.visits[@face_at(node)].tree
+}
+
+// Whether a node is the lowest in a region that has no rim.
+spec fn Surface.is_lone(self, node: Int, regions: Regions) -> Bool {
+  require 0 <= node < @node_count(), regions.lists_faces_of(self)
+
+  region = @region_at(node, regions.forest)
+  regions.list[region].rims.size == 0
+    and every earlier in 0..node { @region_at(earlier, regions.forest) != region }
+}
+
+proof fn bare_nodes_have_their_own_faces(surface: Surface, a: Size, b: Size) {
+  require a < surface.node_count(), b < surface.node_count()
+  require surface.darts_at(a).size == 0, surface.face_at(a) == surface.face_at(b)
+  claim a == b
+
+  prove surface.darts_at(b).size == 0
+  prove empty_count(surface.nodes.lists[..a]) == empty_count(surface.nodes.lists[..b])
+}
+
+// Finds the node of a bare face, which is among those below a number.
+spec fn Surface.node_of_bare_face(self, at: Int, limit: Int) -> Size {
+  require 0 <= limit <= @node_count(), 0 <= at < empty_count(@nodes.lists[..limit])
+  claim result < limit and @darts_at(result).size == 0
+  claim empty_count(@nodes.lists[..result]) == at
+
+  if empty_count(@nodes.lists[..limit - 1]) > at {
+    @node_of_bare_face(at, limit - 1)
+  } else {
+    Size(limit - 1)
+  }
+}
+
+proof fn a_bare_face_has_a_node(surface: Surface, face: Size) {
+  require surface.is_bare_face(face)
+  claim any node in 0..surface.node_count() { surface.face_at(node) == face }
+
+  if surface.bare_faces_below(surface.face_count()).find(face) is some(at) {
+    prove surface.face_at(surface.node_of_bare_face(at, surface.node_count())) == face
+  }
+}
+
+// A node that has no edges is alone in its region.
+proof fn a_bare_node_is_alone(surface: Surface, is_wall: [Bool], regions: Forest, node: Size) {
+  require regions.spans(surface.faces, is_wall)
+  require node < surface.node_count(), surface.darts_at(node).size == 0
+
+  spec region = surface.region_at(node, regions)
+  claim every dart: Dart {
+    if surface.has(dart) { regions.visits[surface.right_face(dart)].tree != region }
+  }
+
+  claim every other in 0..surface.node_count() {
+    if surface.region_at(other, regions) == region { other == node }
+  } by {
+    if surface.region_at(other, regions) == region {
+      bare_nodes_have_their_own_faces(surface, node, other)
+    }
+  }
+
+  bare_rings_are_alone(regions, surface.faces, is_wall)
+}
+
+// If no edge at a node has different labels on its two sides, all the faces there have one label.
+proof fn corners_share_a_label(surface: Surface, labels: [Int], dart: Dart) {
+  require labels.size == surface.face_count(), surface.has(dart)
+  require every each in surface.darts_at(surface.tail(dart)) {
+    labels[surface.right_face(each)] == labels[surface.left_face(each)]
+  }
+
+  claim labels[surface.right_face(dart)] == labels[surface.face_at(surface.tail(dart))]
+  decreases surface.nodes.position_of(dart)
+
+  at = surface.nodes.position_of(dart)
+  if at > 0 {
+    previous = surface.darts_at(surface.tail(dart))[at - 1]
+    prove dart == surface.next_in_face(previous.reversed())
+    corners_share_a_label(surface, labels, previous)
+  }
+}
+
+// A wall has a rim on each side, so no edge leads out of a region that has none.
+proof fn no_edge_leaves_a_rimless_region(
+  surface: Surface,
+  is_wall: [Bool],
+  regions: Regions,
+  region: Size,
+) {
+  require regions.are_of(surface, is_wall), region < regions.list.size
+  require regions.list[region].rims.size == 0
+
+  spec labels = regions.forest.visits.map(visit => Int(visit.tree == region))
+  claim every dart: Dart {
+    if surface.has(dart) {
+      is_within = regions.region_of(surface.right_face(dart)) == region
+      is_within == (surface.region_at(surface.tail(dart), regions.forest) == region)
+        and is_within == (surface.region_at(surface.head(dart), regions.forest) == region)
+        and not (is_within and is_wall[dart.edge])
+    }
+  } by {
+    corners_share_a_label(surface, labels, dart)
+    corners_share_a_label(surface, labels, dart.reversed())
+  }
+
+  prove every dart: Dart {
+    if surface.is_wall_dart(dart, is_wall) { labels[surface.right_face(dart)] == 0 }
+  } by {
+    a_wall_is_in_a_rim_of_its_region(surface, is_wall, regions, dart)
+  }
+
+  prove every dart: Dart {
+    if surface.has(dart) {
+      labels[surface.right_face(dart)] == labels[surface.left_face(dart)]
+    }
+  }
+}
+
+proof fn no_wall_touches_a_rimless_node(
+  surface: Surface,
+  is_wall: [Bool],
+  regions: Regions,
+  node: Size,
+) {
+  require regions.are_of(surface, is_wall), node < surface.node_count()
+  require regions.list[surface.region_at(node, regions.forest)].rims.size == 0
+  claim every dart in surface.darts_at(node) { not is_wall[dart.edge] }
+
+  no_edge_leaves_a_rimless_region(
+    surface,
+    is_wall,
+    regions,
+    surface.region_at(node, regions.forest),
+  )
+}
+
+proof fn a_region_is_in_one_part(
+  surface: Surface,
+  is_wall: [Bool],
+  regions: Forest,
+  parts: Forest,
+  node: Size,
+  dart: Dart,
+) {
+  require regions.spans(surface.faces, is_wall), node < surface.node_count(), surface.has(dart)
+  require parts.spans(surface.nodes, List.filled(surface.edge_count(), false))
+  require regions.visits[surface.right_face(dart)].tree == surface.region_at(node, regions)
+  claim parts.visits[surface.tail(dart)].tree == parts.visits[node].tree
+
+  if surface.darts_at(node).first() is some(first) {
+    root_is_in_same_tree(surface.nodes, surface.faces, parts, regions, is_wall, dart)
+    root_is_in_same_tree(surface.nodes, surface.faces, parts, regions, is_wall, first)
+  } else {
+    a_bare_node_is_alone(surface, is_wall, regions, node)
+  }
+}
+
+proof fn a_rimless_region_is_a_part(
+  surface: Surface,
+  is_wall: [Bool],
+  regions: Regions,
+  parts: Forest,
+  node: Size,
+) {
+  require regions.are_of(surface, is_wall), node < surface.node_count()
+  require parts.spans(surface.nodes, List.filled(surface.edge_count(), false))
+
+  spec region = surface.region_at(node, regions.forest)
+
+  require regions.list[region].rims.size == 0
+
+  claim every other, visit in parts.visits {
+    (surface.region_at(other, regions.forest) == region) == (visit.tree == parts.visits[node].tree)
+  } by {
+    if surface.region_at(other, regions.forest) == region {
+      if surface.darts_at(other).first() is some(dart) {
+        a_region_is_in_one_part(surface, is_wall, regions.forest, parts, node, dart)
+      } else {
+        a_bare_node_is_alone(surface, is_wall, regions.forest, other)
+      }
+    }
+  }
+
+  no_edge_leaves_a_rimless_region(surface, is_wall, regions, region)
+  labels = range_list(0, surface.node_count())
+    .map(each => Int(surface.region_at(each, regions.forest) == region))
+  trees_share_a_label(parts, surface.nodes, List.filled(surface.edge_count(), false), labels)
+}
+
+proof fn a_lone_node_is_lowest_of_its_part(
+  surface: Surface,
+  erased: [Int],
+  is_kept: [Bool],
+  regions: Regions,
+  node: Size,
+) {
+  require regions.are_of(surface, is_kept), node < surface.node_count()
+  require every edge, stays in is_kept { stays == not erased.has(edge) }
+  claim surface.is_lone(node, regions) == surface.is_lowest_of_erased_part(node, erased)
+
+  parts = Forest.of(surface.nodes)
+  regions_are_what_can_be_joined(
+    surface.dual(),
+    [],
+    parts,
+    List.filled(surface.edge_count(), false),
+  )
+  prove every other, visit in parts.visits {
+    surface.can_reach(node, other) == (visit.tree == parts.visits[node].tree)
+  }
+
+  region = surface.region_at(node, regions.forest)
+  if regions.list[region].rims.first() is some(rim) {
+    prove surface.is_rim(rim, is_kept)
+    prove surface.is_wall_dart(rim[0].reversed(), is_kept)
+    a_region_is_in_one_part(surface, is_kept, regions.forest, parts, node, rim[0])
+    prove surface.can_reach(node, surface.tail(rim[0]))
+    prove surface.darts_at(surface.tail(rim[0])).has(rim[0]) and not erased.has(rim[0].edge)
+  } else {
+    a_rimless_region_is_a_part(surface, is_kept, regions, parts, node)
+    no_edge_leaves_a_rimless_region(surface, is_kept, regions, region)
+    prove every other in 0..surface.node_count() {
+      surface.can_reach(node, other) == (surface.region_at(other, regions.forest) == region)
+    }
+  }
+}
