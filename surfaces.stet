@@ -9,12 +9,13 @@ pub module
 import ./src/darts
 import ./src/forest { Forest }
 import ./src/proofs/components {
-  bare_rings_are_alone, is_whole, root_is_in_same_tree, roots_are_counted, trees_are_as_many,
-  trees_share_a_label,
+  bare_rings_are_alone, each_tree_has_a_ring, is_whole, labels_agree, root_is_in_same_tree,
+  roots_are_counted, trees_are_as_many, trees_share_a_label,
 }
 import ./src/proofs/counting {
-  a_circle_cannot_change_once, has_one_place, is_listed_once, is_renamed, only_one_term_counts,
-  pairing_bounds_count, renamed_lists_keep_counts,
+  a_circle_cannot_change_once, first_with, group_alike, has_one_place, is_listed_once, is_renamed,
+  labels_are_as_many, only_one_term_counts, pairing_bounds_count, renamed_lists_keep_counts,
+  uses_each_label,
 }
 import ./src/proofs/parity { euler_characteristic_is_even }
 import ./src/rings { Rings }
@@ -34,6 +35,7 @@ part src/proofs/seam
 part src/proofs/islands
 part src/proofs/erasing
 part src/proofs/merging
+part src/proofs/shape
 
 pub type Dart = darts.Dart
 pub type OrderError = rings.OrderError

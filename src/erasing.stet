@@ -161,6 +161,7 @@ pub fn Surface.erase(self, erased: [Int]) -> Erasure fails WallError | MergeErro
     regions.forest,
     is_kept,
   )
+  proof the_parts_are_as_many(self, is_kept, remains, regions.forest, new_faces)
   spec kept = remains
   Remains { surface, nodes, edges, .. } = take remains
   erasure = Erasure { surface, nodes, edges, new_faces }

@@ -24,6 +24,9 @@ pub spec fn Forest.spans(self, rings: Rings, is_blocked: [Bool]) -> Bool {
     }
 }
 
+// Says of each ring which tree it's in.
+pub spec fn Forest.trees(self) -> [Int] { @visits.map(visit => Int(visit.tree)) }
+
 pub spec fn Forest.is_root(self, tree: Int, ring: Size) -> Bool {
   ring < @visits.size and @visits[ring].tree == tree and @visits[ring].up is none
 }

@@ -2,7 +2,7 @@
 import ../darts { Dart }
 import ../forest { Forest }
 import ../rings { Rings }
-import ./counting { pairing_bounds_count }
+import ./counting { pairing_bounds_count, uses_each_label }
 
 // Whether the two ends of every edge are in one tree, even if the forest had to avoid that edge.
 pub spec fn is_whole(forest: Forest, rings: Rings) -> Bool {
@@ -122,6 +122,13 @@ proof fn face_is_in_one_tree(nodes: Rings, faces: Rings, forest: Forest, face: S
   decreases at
 
   if at > 0 { face_is_in_one_tree(nodes, faces, forest, face, at - 1) }
+}
+
+pub proof fn each_tree_has_a_ring(forest: Forest, rings: Rings, is_blocked: [Bool]) {
+  require forest.spans(rings, is_blocked)
+  claim uses_each_label(forest.trees(), forest.roots.size)
+
+  prove every tree, root in forest.roots { forest.trees()[root] == tree }
 }
 
 // If only edges that are blocked have different labels at their ends, each tree has one label.

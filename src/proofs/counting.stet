@@ -137,3 +137,34 @@ pub proof fn only_one_term_counts<T: Exact>(items: [T], term: fn(T) -> Int, a: I
   require items.sum(term) == 1
   claim a == b
 }
+
+// Whether the labels are the numbers below a count, each at least once.
+pub spec fn uses_each_label(labels: [Int], count: Int) -> Bool {
+  count >= 0
+    and (every label in labels { 0 <= label < count })
+    and every label in 0..count { labels.has(label) }
+}
+
+// Whether two items have the same label in one list exactly when they do in the other.
+pub spec fn group_alike(a: [Int], b: [Int]) -> Bool {
+  a.size == b.size and every i in 0..a.size {
+    every j in 0..a.size { (a[i] == a[j]) == (b[i] == b[j]) }
+  }
+}
+
+pub spec fn first_with(labels: [Int], label: Int) -> Int {
+  require labels.has(label)
+  claim 0 <= result < labels.size and labels[result] == label
+
+  labels.find(label) else 0
+}
+
+pub proof fn labels_are_as_many(a: [Int], a_count: Int, b: [Int], b_count: Int) {
+  require uses_each_label(a, a_count), uses_each_label(b, b_count), group_alike(a, b)
+  claim a_count == b_count
+
+  in_b = range_list(0, a_count).map(label => b[first_with(a, label)])
+  pigeonhole_in_range(in_b, label => label, 0, b_count)
+  in_a = range_list(0, b_count).map(label => a[first_with(b, label)])
+  pigeonhole_in_range(in_a, label => label, 0, a_count)
+}

@@ -1,0 +1,114 @@
+// Why erasing changes neither the number of parts nor the number of handles.
+part of surfaces
+
+// Whether the old faces are mapped onto the new ones, with one new face for each region.
+spec fn Remains.has_regions_as_faces(
+  self,
+  before: Surface,
+  is_kept: [Bool],
+  regions: Forest,
+  new_faces: [Int],
+) -> Bool {
+  @are_left_of(before, is_kept)
+    and regions.spans(before.faces, is_kept)
+    and new_faces.size == before.face_count()
+    and uses_each_label(new_faces, @surface.face_count())
+    and group_alike(new_faces, regions.trees())
+    and every dart: Dart {
+      if @surface.has(dart) {
+        @surface.right_face(dart) == new_faces[before.right_face(lifted(@edges, dart))]
+      }
+    }
+}
+
+// An edge that's erased has one new face on both sides, and any other still joins its faces.
+proof fn no_part_comes_apart(
+  before: Surface,
+  is_kept: [Bool],
+  remains: Remains,
+  regions: Forest,
+  new_faces: [Int],
+  new_parts: Forest,
+) {
+  require remains.has_regions_as_faces(before, is_kept, regions, new_faces)
+  require new_parts.spans(remains.surface.faces, List.filled(remains.surface.edge_count(), false))
+
+  spec labels = new_faces.map(new => Int(new_parts.visits[new].tree))
+  claim labels_agree(before.faces, List.filled(before.edge_count(), false), labels)
+
+  prove every dart: Dart {
+    if before.has(dart) {
+      labels[before.right_face(dart)] == labels[before.left_face(dart)]
+    }
+  } by {
+    if is_kept[dart.edge] {
+      new = renumbered(dart, remains.new_edges)
+      prove remains.surface.has(new) and lifted(remains.edges, new) == dart
+      prove lifted(remains.edges, new.reversed()) == dart.reversed()
+    } else {
+      prove regions.trees()[before.right_face(dart)] == regions.trees()[before.left_face(dart)]
+    }
+  }
+}
+
+// Each new face lies in one old part, and so do the two sides of each edge that's left.
+proof fn no_parts_are_joined(
+  before: Surface,
+  is_kept: [Bool],
+  remains: Remains,
+  regions: Forest,
+  new_faces: [Int],
+  parts: Forest,
+  new_parts: Forest,
+) {
+  require remains.has_regions_as_faces(before, is_kept, regions, new_faces)
+  require parts.spans(before.faces, List.filled(before.edge_count(), false))
+  require new_parts.spans(remains.surface.faces, List.filled(remains.surface.edge_count(), false))
+  claim every a, new_a in new_faces {
+    every b, new_b in new_faces {
+      if new_parts.visits[new_a].tree == new_parts.visits[new_b].tree {
+        parts.visits[a].tree == parts.visits[b].tree
+      }
+    }
+  }
+
+  after = remains.surface
+  trees_share_a_label(regions, before.faces, is_kept, parts.trees())
+  labels = range_list(0, after.face_count()).map(new => parts.trees()[first_with(new_faces, new)])
+  prove every face, new in new_faces { labels[new] == parts.visits[face].tree }
+  prove every dart: Dart {
+    if after.has(dart) {
+      labels[after.right_face(dart)] == labels[after.left_face(dart)]
+    }
+  } by {
+    was = lifted(remains.edges, dart)
+    prove lifted(remains.edges, dart.reversed()) == was.reversed()
+    prove labels[after.right_face(dart)] == parts.visits[before.right_face(was)].tree
+    prove labels[after.left_face(dart)] == parts.visits[before.left_face(was)].tree
+  }
+
+  trees_share_a_label(new_parts, after.faces, List.filled(after.edge_count(), false), labels)
+}
+
+proof fn the_parts_are_as_many(
+  before: Surface,
+  is_kept: [Bool],
+  remains: Remains,
+  regions: Forest,
+  new_faces: [Int],
+) {
+  require remains.has_regions_as_faces(before, is_kept, regions, new_faces)
+  claim remains.surface.components == before.components
+
+  (parts, new_parts) = (Forest.of(before.faces), Forest.of(remains.surface.faces))
+  labels = new_faces.map(new => Int(new_parts.visits[new].tree))
+  no_part_comes_apart(before, is_kept, remains, regions, new_faces, new_parts)
+  trees_share_a_label(parts, before.faces, List.filled(before.edge_count(), false), labels)
+  no_parts_are_joined(before, is_kept, remains, regions, new_faces, parts, new_parts)
+  prove every tree, root in new_parts.roots { labels.has(tree) } by {
+    prove labels[first_with(new_faces, root)] == tree
+  }
+
+  each_tree_has_a_ring(parts, before.faces, List.filled(before.edge_count(), false))
+  labels_are_as_many(parts.trees(), parts.roots.size, labels, new_parts.roots.size)
+}
