@@ -17,6 +17,7 @@ import ./src/proofs/counting {
   labels_are_as_many, only_one_term_counts, pairing_bounds_count, renamed_lists_keep_counts,
   uses_each_label,
 }
+import ./src/proofs/linking { Pair, a_pair_has_one_leader, joining_takes_pairs, leader }
 import ./src/proofs/parity { euler_characteristic_is_even }
 import ./src/rings { Rings }
 
@@ -35,6 +36,7 @@ part src/proofs/seam
 part src/proofs/islands
 part src/proofs/erasing
 part src/proofs/merging
+part src/proofs/characteristic
 part src/proofs/shape
 
 pub type Dart = darts.Dart

@@ -164,12 +164,15 @@ fn Surface.wall_marks(self, walls: [Int]) -> List<Bool> fails WallError {
 
 fn Surface.regions_within(self, is_wall: [Bool]) -> Regions {
   proved require is_wall.size == @edge_count()
-  claim result.are_of(self, is_wall)
+  claim result.are_of(self, is_wall) and result.counts_handles_of(self, is_wall)
 
   forest = Forest.avoiding(@faces, is_wall)
   var list = List.filled(forest.roots.size, Region { faces: [], rims: [], handle_count: 0 })
   for face, visit in forest.visits {
     invariant are_faces_dealt(list, forest, face) and every region in list { region.rims.size == 0 }
+    invariant every tree, region in list {
+      region.faces.size == forest.trees()[..face].count_of(tree)
+    }
 
     list[visit.tree].faces.push(face)
   }
@@ -179,6 +182,7 @@ fn Surface.regions_within(self, is_wall: [Bool]) -> Regions {
   for at, rim in take rims {
     invariant are_faces_dealt(list, forest, @face_count())
     invariant @are_rims_placed(list, forest, is_wall)
+    invariant every tree, region in list { region.faces.size == forest.trees().count_of(tree) }
     invariant every dart: Dart {
       list.sum(region => listings_of(dart, region.rims)) == listings_of(dart, all[..at])
     }
@@ -195,21 +199,46 @@ fn Surface.regions_within(self, is_wall: [Bool]) -> Regions {
       list.sum(region => listings_of(dart, region.rims)) == listings_of(dart, all)
     }
 
+    invariant every each, region in list { region.faces.size == forest.trees().count_of(each) }
+    invariant every earlier in 0..tree {
+      list[earlier].has_characteristic(@open_characteristic(is_wall, forest, earlier))
+    }
+
     edit region = list[tree]
     region.handle_count = 1 - (surplus + region.faces.size + region.rims.size) / 2
   }
 
-  Regions { list, forest }
+  regions = Regions { list, forest }
+  prove every region in 0..regions.list.size {
+    @open_characteristic(is_wall, regions.forest, region) + regions.list[region].rims.size <= 2
+  } by {
+    the_characteristic_is_two_at_most(self, is_wall, regions, region)
+  }
+
+  regions
 }
 
 // For each region, the nodes that no wall touches, less the edges that aren't walls.
 fn Surface.inland_surpluses(self, is_wall: [Bool], regions: Forest) -> List<Int> {
+  proved require regions.spans(@faces, is_wall)
+
+  spec nodes = @inland_nodes(is_wall, regions)
+  spec edges = @inland_edges(is_wall, regions)
+  claim result.size == regions.roots.size
+    and every tree, surplus in result { surplus == nodes.count_of(tree) - edges.count_of(tree) }
+
   var surpluses = List.filled(regions.roots.size, 0)
   for node, face in @faces_at_nodes() {
+    invariant every tree, surplus in surpluses { surplus == nodes[..node].count_of(tree) }
+
     if not @touches_wall(node, is_wall) { surpluses[regions.visits[face].tree] += 1 }
   }
 
   for edge in 0..@edge_count() {
+    invariant every tree, surplus in surpluses {
+      surplus == nodes.count_of(tree) - edges[..edge].count_of(tree)
+    }
+
     if not is_wall[edge] {
       surpluses[regions.visits[@right_face(Dart.forward(edge))].tree] -= 1
     }
