@@ -162,6 +162,7 @@ pub fn Surface.erase(self, erased: [Int]) -> Erasure fails WallError | MergeErro
     is_kept,
   )
   proof the_parts_are_as_many(self, is_kept, remains, regions.forest, new_faces)
+  proof the_characteristic_is_kept(self, is_kept, remains, regions, new_faces)
   spec kept = remains
   Remains { surface, nodes, edges, .. } = take remains
   erasure = Erasure { surface, nodes, edges, new_faces }
@@ -213,10 +214,12 @@ data Remains {
 fn Surface.remains(self, is_kept: [Bool], regions: Regions) -> Remains {
   proved require regions.are_of(self, is_kept)
   claim result.has_lone_nodes(self, is_kept, regions)
+  claim result.is_counted(self, is_kept, regions.forest)
 
   var edges = List<Int>(), new_edges = List<Size>()
   for edge, stays in is_kept {
     invariant are_edges_kept(edges, new_edges, is_kept, edge)
+    invariant edges.size == @inland_edges(is_kept, regions.forest)[..edge].count_of(-1)
 
     new_edges.push(edges.size)
     if stays { edges.push(edge) }
@@ -228,6 +231,8 @@ fn Surface.remains(self, is_kept: [Bool], regions: Regions) -> Remains {
     invariant @are_nodes_kept(nodes, is_kept, node)
     invariant @are_orders_kept(orders, nodes, edges, is_kept)
     invariant @are_lone_nodes(lone_nodes, nodes, is_kept, regions, node)
+    invariant nodes.size
+      == @inland_nodes(is_kept, regions.forest)[..node].count_of(-1) + lone_count(lone_nodes)
 
     prove face == @face_at(node)
     proof if regions.list[regions.region_of(face)].rims.size == 0 {

@@ -112,3 +112,89 @@ proof fn the_parts_are_as_many(
   each_tree_has_a_ring(parts, before.faces, List.filled(before.edge_count(), false))
   labels_are_as_many(parts.trees(), parts.roots.size, labels, new_parts.roots.size)
 }
+
+// Whether the nodes that stay are those with a wall and the lone ones, and the edges are the walls.
+spec fn Remains.is_counted(self, before: Surface, is_kept: [Bool], regions: Forest) -> Bool {
+  require regions.spans(before.faces, is_kept)
+
+  @nodes.size == before.inland_nodes(is_kept, regions).count_of(-1) + lone_count(@lone_nodes)
+    and @edges.size == before.inland_edges(is_kept, regions).count_of(-1)
+}
+
+spec fn lone_count(lone_nodes: [Size?]) -> Int { lone_nodes.count(lone => lone is not none) }
+
+// How many nodes, edges or faces are inland in the regions below a number.
+spec fn count_below(regions: [Int], limit: Int) -> Int {
+  regions.count(region => 0 <= region < limit)
+}
+
+proof fn one_more_region_is_counted(regions: [Int], last: Int) {
+  require last >= 0
+  claim count_below(regions, last + 1) == count_below(regions, last) + regions.count_of(last)
+}
+
+// A disc counts for one face, and a sphere for a face and its lone node.
+proof fn the_regions_add_up(
+  nodes: [Int],
+  edges: [Int],
+  faces: [Int],
+  lone_nodes: [Size?],
+  limit: Int,
+) {
+  require 0 <= limit <= lone_nodes.size
+  require every region, lone in lone_nodes {
+    nodes.count_of(region) - edges.count_of(region) + faces.count_of(region)
+      == 1 + Int(lone is not none)
+  }
+
+  claim count_below(nodes, limit) - count_below(edges, limit) + count_below(faces, limit)
+    == limit + lone_count(lone_nodes[..limit])
+  decreases limit
+
+  if limit > 0 {
+    the_regions_add_up(nodes, edges, faces, lone_nodes, limit - 1)
+    one_more_region_is_counted(nodes, limit - 1)
+    one_more_region_is_counted(edges, limit - 1)
+    one_more_region_is_counted(faces, limit - 1)
+  }
+}
+
+proof fn the_rest_are_inland(regions: [Int], limit: Int) {
+  require every region in regions { -1 <= region < limit }
+  claim count_below(regions, limit) == regions.size - regions.count_of(-1)
+}
+
+proof fn the_characteristic_is_kept(
+  before: Surface,
+  is_kept: [Bool],
+  remains: Remains,
+  regions: Regions,
+  new_faces: [Int],
+) {
+  require before.is_merged_to(is_kept, remains, regions, new_faces)
+  require remains.has_regions_as_faces(before, is_kept, regions.forest, new_faces)
+  require regions.counts_handles_of(before, is_kept),
+    remains.is_counted(before, is_kept, regions.forest)
+
+  spec after = remains.surface
+  claim after.node_count() - after.edge_count() + after.face_count()
+    == before.node_count() - before.edge_count() + before.face_count()
+
+  count = regions.list.size
+  each_tree_has_a_ring(regions.forest, before.faces, is_kept)
+  labels_are_as_many(new_faces, after.face_count(), regions.forest.trees(), count)
+  prove every region, lone in remains.lone_nodes {
+    before.open_characteristic(is_kept, regions.forest, region) == 1 + Int(lone is not none)
+  } by {
+    face = regions.forest.roots[region]
+    prove regions.region_of(face) == region and before.can_merge(face, regions)
+    prove 0 <= new_faces[face] and (lone is none) == (regions.list[region].rims.size == 1)
+  }
+
+  nodes = before.inland_nodes(is_kept, regions.forest)
+  edges = before.inland_edges(is_kept, regions.forest)
+  the_regions_add_up(nodes, edges, regions.forest.trees(), remains.lone_nodes, count)
+  the_rest_are_inland(nodes, count)
+  the_rest_are_inland(edges, count)
+  prove count_below(regions.forest.trees(), count) == before.face_count()
+}
