@@ -38,6 +38,7 @@ part src/proofs/erasing
 part src/proofs/merging
 part src/proofs/characteristic
 part src/proofs/shape
+part src/proofs/keeping
 
 pub type Dart = darts.Dart
 pub type OrderError = rings.OrderError

@@ -146,6 +146,8 @@ pub fn Surface.erase(self, erased: [Int]) -> Erasure fails WallError | MergeErro
       and every edge in reason.edges_to_keep { erased.has(edge) }
   }
 
+  // `one_more_try_is_enough` says what this means for a caller.
+  claim if fails MergeError(reason) { @is_refused_with(reason.edges_to_keep, erased) }
   claim terminates
 
   is_kept = @wall_marks(erased).map(is_erased => not is_erased)
@@ -170,13 +172,20 @@ pub fn Surface.erase(self, erased: [Int]) -> Erasure fails WallError | MergeErro
   erasure
 }
 
-// After a refusal, the same list without the edges to keep is accepted, and merges just the faces
+// After a refusal, the same list without the edges to keep isn't refused, and merges just the faces
 // that the whole list would have.
-pub proof fn one_more_try_is_enough(surface: Surface, erased: [Int], second: [Int]) {
-  claim if surface.erase(erased) fails MergeError(reason)
-      and is_without(second, erased, reason.edges_to_keep) {
-    surface.erase(second).merges_across(surface, erased)
-  }
+pub proof fn one_more_try_is_enough(surface: Surface, erased: [Int], keep: [Int], second: [Int]) {
+  require surface.erase(erased) fails MergeError(reason) and reason.edges_to_keep == keep
+  require is_without(second, erased, keep)
+  claim not surface.erase(second) fails
+  claim if surface.erase(second) returns erasure { erasure.merges_across(surface, erased) }
+
+  prove surface.are_edges(erased)
+  prove surface.are_edges(second)
+
+  a_second_try_has_no_fault(surface, erased, keep, second)
+  prove not surface.erase(second) fails WallError
+  prove not surface.erase(second) fails MergeError
 }
 
 pub spec fn is_without(rest: [Int], all: [Int], left_out: [Int]) -> Bool {
@@ -190,6 +199,7 @@ fn Surface.check_merge(self, is_kept: [Bool], regions: Regions) fails MergeError
   claim if fails MergeError(reason) {
     is_rising_below(reason.edges_to_keep, @edge_count())
       and every edge in reason.edges_to_keep { not is_kept[edge] }
+      and @is_way_out(reason.edges_to_keep, is_kept, regions.forest)
   }
 
   for face in 0..@face_count() {

@@ -26,7 +26,7 @@ pub fn Surface.seam(self) -> List<Int> {
 fn Surface.seam_within(self, is_fixed: [Bool], dual_tree: Forest) -> List<Int> {
   proved require dual_tree.spans(@faces, is_fixed)
   claim is_rising_below(result, @edge_count()) and every edge in result { not is_fixed[edge] }
-  claim any trimming: Trimming { @is_seam_within(result, is_fixed, dual_tree, trimming.darts) }
+  claim @is_way_out(result, is_fixed, dual_tree)
   claim every node in 0..@node_count() {
     @darts_at(node).count(dart => result.has(dart.edge)) != 1 or @has_wall(node, is_fixed)
   }
@@ -68,7 +68,10 @@ pub spec fn Piece.cap_count(self) -> Int { @faces.count(source => source is not 
 // handle.
 fn Surface.trim_loose_ends(self, edit is_wall: [Bool], is_fixed: [Bool]) {
   proved require is_wall.size == @edge_count() and is_fixed.size == @edge_count()
-  claim any trimming: Trimming { @is_trimmed_to(old is_wall, is_wall, trimming.darts) }
+  claim any trimming: Trimming {
+    @is_trimmed_to(old is_wall, is_wall, trimming.darts) and @is_in_turn(trimming)
+  }
+
   claim every node in 0..@node_count() {
     @wall_count(node, is_wall) != 1 or @has_wall(node, is_fixed)
   }
@@ -78,9 +81,11 @@ fn Surface.trim_loose_ends(self, edit is_wall: [Bool], is_fixed: [Bool]) {
   }
 
   spec var trimmed: [Dart?] = @nodes.lists.map(_ => none)
+  spec var ages: [Int] = @nodes.lists.map(_ => 0)
   var wall_counts = @nodes.lists.map(order => Int(order.count(dart => is_wall[dart.edge])))
   for start in 0..@node_count() {
     invariant @is_trimmed_to(old is_wall, is_wall, trimmed) and wall_counts.size == @node_count()
+    invariant @is_in_turn(Trimming { darts: trimmed, ages })
     invariant every each, count in wall_counts { count == @wall_count(each, is_wall) }
     invariant every earlier in 0..start {
       wall_counts[earlier] != 1 or @has_wall(earlier, is_fixed)
@@ -92,6 +97,7 @@ fn Surface.trim_loose_ends(self, edit is_wall: [Bool], is_fixed: [Bool]) {
     // are searched twice at most.
     while wall_counts[node] == 1 {
       invariant @is_trimmed_to(old is_wall, is_wall, trimmed) and wall_counts.size == @node_count()
+      invariant @is_in_turn(Trimming { darts: trimmed, ages })
       invariant every each, count in wall_counts { count == @wall_count(each, is_wall) }
       invariant 0 <= node < @node_count()
       invariant every earlier in 0..=start {
@@ -105,6 +111,7 @@ fn Surface.trim_loose_ends(self, edit is_wall: [Bool], is_fixed: [Bool]) {
       if is_fixed[loose.edge] { break }
       proof a_wall_counts_at_its_ends(self, is_wall, loose)
       spec trimmed = trimmed.with_item_at(node, loose)
+      spec ages = ages.map(age => age + 1).with_item_at(@head(loose), 0)
       is_wall[loose.edge] = false
       wall_counts[node] -= 1
       prove @wall_count(node, is_wall) == 0
@@ -113,5 +120,6 @@ fn Surface.trim_loose_ends(self, edit is_wall: [Bool], is_fixed: [Bool]) {
     }
   }
 
-  prove @is_trimmed_to(old is_wall, is_wall, Trimming { darts: trimmed }.darts)
+  spec done = Trimming { darts: trimmed, ages }
+  prove @is_trimmed_to(old is_wall, is_wall, done.darts) and @is_in_turn(done)
 }

@@ -4,8 +4,21 @@
 // nodes minus edges plus faces is more than the number of caps, and it's 2 less 2 for each handle.
 part of surfaces
 
-// For each node, the dart that was trimmed when it was a loose end.
-spec data Trimming { darts: List<Dart?> }
+// For each node, the dart that was trimmed when it was a loose end. A node's age is how many darts
+// have been trimmed since the last one that led to it.
+spec data Trimming { darts: List<Dart?>, ages: List<Int> }
+
+// Whether each trimmed dart leads to a younger node, so that they can't go around in a circle.
+spec fn Surface.is_in_turn(self, trimming: Trimming) -> Bool {
+  trimming.darts.size == @node_count()
+    and trimming.ages.size == @node_count()
+    and (every age in trimming.ages { age >= 0 })
+    and every dart: Dart {
+      if @has(dart) and @is_trimmed(dart, trimming.darts) {
+        trimming.ages[@head(dart)] < trimming.ages[@tail(dart)]
+      }
+    }
+}
 
 // Whether just the trimmed edges stopped being walls, and each left its loose end with none.
 spec fn Surface.is_trimmed_to(self, before: [Bool], after: [Bool], trimmed: [Dart?]) -> Bool {
