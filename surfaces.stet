@@ -188,8 +188,6 @@ fn Surface.bare_faces(self) -> Deque<Size> {
 
   var bare_faces = Deque<Size>()
   for face, boundary in @faces.lists {
-    invariant bare_faces.items() == @bare_faces_below(face)
-
     if boundary.is_empty() { bare_faces.push_back(face) }
   }
 

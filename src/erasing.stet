@@ -180,12 +180,9 @@ pub proof fn one_more_try_is_enough(surface: Surface, erased: [Int], keep: [Int]
   claim not surface.erase(second) fails
   claim if surface.erase(second) returns erasure { erasure.merges_across(surface, erased) }
 
-  prove surface.are_edges(erased)
   prove surface.are_edges(second)
 
   a_second_try_has_no_fault(surface, erased, keep, second)
-  prove not surface.erase(second) fails WallError
-  prove not surface.erase(second) fails MergeError
 }
 
 pub spec fn is_without(rest: [Int], all: [Int], left_out: [Int]) -> Bool {

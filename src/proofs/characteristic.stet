@@ -94,7 +94,6 @@ proof fn a_branch_has_one_color(
   prove every dart in boundary {
     dart == up or colors[surface.next_in_face(dart).index()] == colors[dart.index()]
   } by {
-    prove surface.is_within(dart, regions, region)
     if surface.climbs(dart.reversed(), regions) {
       prove regions.leads_to_root(surface.faces, is_wall, surface.left_face(dart))
       a_branch_has_one_color(surface, colors, is_wall, regions, region, dart.reversed())
@@ -137,7 +136,6 @@ proof fn a_face_has_one_color(
     if surface.climbs(previous, regions) {
       a_branch_has_one_color(surface, colors, is_wall, regions, region, previous)
     } else if surface.climbs(previous.reversed(), regions) {
-      prove regions.leads_to_root(surface.faces, is_wall, surface.left_face(previous))
       a_branch_has_one_color(surface, colors, is_wall, regions, region, previous.reversed())
     }
   }
@@ -178,7 +176,6 @@ proof fn a_region_has_one_color(
     }
   } by {
     prove surface.next_at_node(dart) == surface.next_in_face(dart.reversed())
-    prove surface.right_face(surface.next_at_node(dart)) == surface.left_face(dart)
     prove surface.is_within(surface.next_at_node(dart), regions, region)
       == surface.is_within(dart, regions, region)
   }
@@ -231,7 +228,6 @@ proof fn a_rim_is_one_site(
   claim surface.is_within(dart, regions.forest, region) and surface.wall_from(dart, is_wall) == dart
   claim surface.site_of(dart, is_wall, rims) == surface.node_count() + rim
 
-  prove surface.is_rim(rims[rim], is_wall)
   prove surface.is_wall_dart(dart.reversed(), is_wall)
   prove surface.is_wall_dart(dart, is_wall)
   prove 0 < listings_of(dart, rims) <= regions.list.sum(each => listings_of(dart, each.rims))
@@ -257,7 +253,6 @@ proof fn a_wall_keeps_its_site(
   a_wall_is_in_a_rim_of_its_region(surface, is_wall, regions, dart)
   if rims.find_where(each => each.has(dart)) is some(rim) and rims[rim].find(dart) is some(at) {
     next = rims[rim][if at + 1 < rims[rim].size { at + 1 } else { 0 }]
-    prove surface.is_rim(rims[rim], is_wall)
     the_next_wall_is_the_first(surface, is_wall, dart.reversed(), next)
     prove surface.next_in_face(dart) == surface.next_at_node(dart.reversed())
     a_rim_is_one_site(surface, is_wall, regions, region, rim, dart)
@@ -434,7 +429,6 @@ proof fn sites_need_spare_edges(surface: Surface, is_wall: [Bool], regions: Regi
   }
 
   joining_takes_pairs(pairs, sites)
-  prove pairs.size == is_spare.count(is_set => is_set)
 }
 
 proof fn faces_need_branches(surface: Surface, is_wall: [Bool], regions: Forest, region: Size) {
@@ -447,15 +441,7 @@ proof fn faces_need_branches(surface: Surface, is_wall: [Bool], regions: Forest,
 
   is_child = regions.trees().map(tree => tree == region).with_item_at(regions.roots[region], false)
   ups = regions.visits.map(visit => if visit.up is some(up) { Int(up.edge) } else { -1 })
-  prove every face, is_set in is_child {
-    if is_set {
-      0 <= ups[face] < inland.size and inland[ups[face]] == region and not is_spare[ups[face]]
-    }
-  } by {
-    prove regions.leads_to_root(surface.faces, is_wall, face)
-  }
 
-  has_an_edge_for_each_child(regions, surface.faces, is_wall)
   pairing_bounds_count(
     is_child + is_spare,
     inland.map(each => each == region),

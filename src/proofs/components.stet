@@ -127,8 +127,6 @@ proof fn face_is_in_one_tree(nodes: Rings, faces: Rings, forest: Forest, face: S
 pub proof fn each_tree_has_a_ring(forest: Forest, rings: Rings, is_blocked: [Bool]) {
   require forest.spans(rings, is_blocked)
   claim uses_each_label(forest.trees(), forest.roots.size)
-
-  prove every tree, root in forest.roots { forest.trees()[root] == tree }
 }
 
 // If only edges that are blocked have different labels at their ends, each tree has one label.

@@ -156,11 +156,6 @@ proof fn a_node_stays_if_linked_or_lone(
   require remains.has_lone_nodes(before, is_kept, regions), node < before.node_count()
   claim remains.nodes.has(node)
     == (before.is_lone(node, regions) or before.kept_darts(node, is_kept).size > 0)
-
-  if remains.lone_nodes[before.region_at(node, regions.forest)] is some(at) {
-    prove before.is_lone(remains.nodes[at], regions)
-    prove before.is_lone(node, regions) == (remains.nodes[at] == node)
-  }
 }
 
 proof fn the_rest_is_kept(

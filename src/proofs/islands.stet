@@ -61,9 +61,6 @@ proof fn bare_nodes_have_their_own_faces(surface: Surface, a: Size, b: Size) {
   require a < surface.node_count(), b < surface.node_count()
   require surface.darts_at(a).size == 0, surface.face_at(a) == surface.face_at(b)
   claim a == b
-
-  prove surface.darts_at(b).size == 0
-  prove empty_count(surface.nodes.lists[..a]) == empty_count(surface.nodes.lists[..b])
 }
 
 // Finds the node of a bare face, which is among those below a number.
@@ -100,10 +97,6 @@ proof fn a_bare_node_is_alone(surface: Surface, is_wall: [Bool], regions: Forest
 
   claim every other in 0..surface.node_count() {
     if surface.region_at(other, regions) == region { other == node }
-  } by {
-    if surface.region_at(other, regions) == region {
-      bare_nodes_have_their_own_faces(surface, node, other)
-    }
   }
 
   bare_rings_are_alone(regions, surface.faces, is_wall)

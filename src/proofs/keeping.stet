@@ -86,12 +86,6 @@ proof fn inland_edges_are_charged(
   is_charged = is_charged_node + is_charged_face
   charges =
     range_list(0, inland.size).map(edge => surface.inland_charge(edge, dual_tree, trimming.darts))
-  prove every edge, charge in charges {
-    if inland[edge] == region { 0 <= charge < is_charged.size and is_charged[charge] }
-  } by {
-    prove Dart.forward(edge).reversed() == Dart.backward(edge)
-    prove if inland[edge] == region { surface.is_within(Dart.backward(edge), regions, region) }
-  }
 
   prove every j in 0..inland.size {
     every i in 0..j {
@@ -121,8 +115,6 @@ proof fn a_region_is_flat(
   is_rimless = regions.list[region].rims.size == 0
   trees_share_a_label(dual_tree, surface.faces, is_wall, regions.forest.trees())
   root = dual_tree.roots[dual_tree.visits[face].tree]
-  prove dual_tree.is_root(dual_tree.visits[face].tree, root)
-    and regions.forest.trees()[root] == region
   faces = regions.forest.trees().map(tree => tree == region).with_item_at(root, false)
   prove faces.count(is_set => is_set) == regions.forest.trees().count_of(region) - 1
 
@@ -161,6 +153,8 @@ proof fn a_region_is_flat(
     inland_edges_are_charged(
       surface, is_wall, dual_tree, trimming, regions.forest, region, nodes, faces,
     )
+
+    // The characteristic is 2 at most with the caps, so this leaves room for one rim and no handle.
     prove surface.open_characteristic(is_wall, regions.forest, region) >= 1
   }
 }
@@ -200,18 +194,6 @@ proof fn a_seam_parts_no_region(
   require is_kept.size == is_wall.size,
     every edge, wall in is_wall { wall == (is_kept[edge] or keep.has(edge)) }
   claim dual_tree.spans(surface.faces, is_wall) and surface.is_way_out([], is_wall, dual_tree)
-
-  prove every face in 0..surface.face_count() {
-    dual_tree.leads_to_root(surface.faces, is_wall, face)
-  } by {
-    prove dual_tree.leads_to_root(surface.faces, is_kept, face)
-  }
-
-  prove every trimming: Trimming {
-    if surface.is_seam_within(keep, is_kept, dual_tree, trimming.darts) {
-      surface.is_seam_within([], is_wall, dual_tree, trimming.darts)
-    }
-  }
 }
 
 proof fn every_region_is_flat(
@@ -264,7 +246,6 @@ proof fn a_second_try_has_no_fault(surface: Surface, erased: [Int], keep: [Int],
   }
 
   (is_kept, is_wall) = (surface.marks_of(walls), surface.marks_of(more_walls))
-  prove every edge, wall in is_wall { wall == (is_kept[edge] or keep.has(edge)) }
   prove every groups: Regions {
     if surface.is_way_out(keep, is_kept, groups.forest) {
       (every regions: Regions { not surface.are_unmergeable(regions, second) })

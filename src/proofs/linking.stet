@@ -34,13 +34,8 @@ proof fn each_pair_ousts_one_leader(pairs: [Pair], is_counted: [Bool]) {
     each_pair_ousts_one_leader(rest, is_counted)
     (earlier, ousted) = (leaders(rest, is_counted), leader(rest, last.b))
     others = if 0 <= ousted < earlier.size { earlier.with_item_at(ousted, false) } else { earlier }
-    prove every item, is_set in others {
-      if is_set { leaders(pairs, is_counted)[item] }
-    }
 
     pairing_bounds_count(others, leaders(pairs, is_counted), range_list(0, others.size))
-  } else {
-    prove leaders(pairs, is_counted) == is_counted
   }
 }
 
@@ -54,5 +49,7 @@ pub proof fn joining_takes_pairs(pairs: [Pair], is_counted: [Bool]) {
   claim is_counted.count(is_set => is_set) <= pairs.size + 1
 
   each_pair_ousts_one_leader(pairs, is_counted)
+
+  // The items that are counted have just one leader between them.
   pairing_bounds_count(leaders(pairs, is_counted), [true], is_counted.map(_ => 0))
 }

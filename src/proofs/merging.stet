@@ -94,7 +94,6 @@ proof fn a_rim_is_in_one_new_face(
     previous = renumbered(rim[at - 1], remains.new_edges)
     next = remains.surface.next_in_face(previous)
     the_next_dart_is_the_next_wall(before, is_kept, remains, previous.reversed())
-    prove lifted(remains.edges, previous.reversed()) == rim[at - 1].reversed()
     prove next == remains.surface.next_at_node(previous.reversed())
     prove lifted(remains.edges, next) == rim[at]
   }
@@ -198,7 +197,6 @@ proof fn a_lone_node_is_bare(
   claim node < remains.surface.node_count() and remains.surface.darts_at(node).size == 0
 
   no_wall_touches_a_rimless_node(before, is_kept, regions, remains.nodes[node])
-  prove before.kept_darts(remains.nodes[node], is_kept).size == 0
 }
 
 proof fn a_new_face_has_an_old_one(

@@ -45,8 +45,6 @@ proof fn no_part_comes_apart(
       new = renumbered(dart, remains.new_edges)
       prove remains.surface.has(new) and lifted(remains.edges, new) == dart
       prove lifted(remains.edges, new.reversed()) == dart.reversed()
-    } else {
-      prove regions.trees()[before.right_face(dart)] == regions.trees()[before.left_face(dart)]
     }
   }
 }
@@ -80,11 +78,6 @@ proof fn no_parts_are_joined(
     if after.has(dart) {
       labels[after.right_face(dart)] == labels[after.left_face(dart)]
     }
-  } by {
-    was = lifted(remains.edges, dart)
-    prove lifted(remains.edges, dart.reversed()) == was.reversed()
-    prove labels[after.right_face(dart)] == parts.visits[before.right_face(was)].tree
-    prove labels[after.left_face(dart)] == parts.visits[before.left_face(was)].tree
   }
 
   trees_share_a_label(new_parts, after.faces, List.filled(after.edge_count(), false), labels)
@@ -109,7 +102,6 @@ proof fn the_parts_are_as_many(
     prove labels[first_with(new_faces, root)] == tree
   }
 
-  each_tree_has_a_ring(parts, before.faces, List.filled(before.edge_count(), false))
   labels_are_as_many(parts.trees(), parts.roots.size, labels, new_parts.roots.size)
 }
 
@@ -153,6 +145,8 @@ proof fn the_regions_add_up(
 
   if limit > 0 {
     the_regions_add_up(nodes, edges, faces, lone_nodes, limit - 1)
+
+    // The last region's nodes, edges and faces are added in the same way.
     one_more_region_is_counted(nodes, limit - 1)
     one_more_region_is_counted(edges, limit - 1)
     one_more_region_is_counted(faces, limit - 1)
