@@ -141,7 +141,7 @@ fn main() {
 
 A bad order or loop is a failure that says what's wrong, and so is a number that's no edge, among walls or edges to erase, where the first one is named. Asking about a node, face or dart that doesn't exist is a panic, as a bad index is, and `has(dart)` tests for that.
 
-The counts, lookups, `region_of` and `dual()` take constant time. The other calls take time in proportion to the graph, their arguments and their results, at most, even when they refuse. On a board of a million nodes, building, cutting along a loop and cutting along the seam each took about a second, and cutting along every edge took three or four. Erasing took less than half a second.
+The counts, lookups, `region_of` and `dual()` take constant time. The other calls take time in proportion to the graph, their arguments and their results, at most, even when they refuse. On a board of a million nodes, building, cutting along a loop and cutting along the seam each took about a second, and cutting along every edge took three or four. Erasing took about half a second, and refusing with the edges to keep took less.
 
 With many handles, the result of `handle_loops()` can grow as the square of the graph. On a twisted ladder of 20,000 nodes, it had 100 million darts and took 0.9 GB. To get those loops one at a time, keep a `tree_pair()`, and call `loop_of` on each of its `edges(:leftover)`.
 
@@ -173,13 +173,15 @@ These hold whenever a call gives an answer. A call can also refuse, as "Building
 - Each old face is part of exactly one new face, and each new face is made of at least one old face. Two old faces are part of the same one exactly when they could be joined by crossing only erased edges.
 - `new_faces` matches the new surface: if an old face was on one side of a remaining edge, its new face is on that side now.
 - The edges that remain are exactly those that you didn't list. They keep their order, their directions and their nodes, and each node lists them as it did.
-- A node goes exactly when it had edges and lost them all. The rest keep their order.
+- A node stays exactly when it still has an edge, or is the lowest of a part that has none left. The nodes that stay keep their order.
+- The number of handles and the number of connected parts never change.
+- A refusal's edges to keep are from your list, lowest first, each once. Your list without them is never refused, and merges exactly the faces that could be joined by crossing only the edges of your whole list.
 
 **Building and refusing**
 - The three builders keep the order that they're given.
 - They refuse exactly the lists that have a fault. `check_loop`, `is_separating` and `cut` refuse exactly the darts that aren't a simple loop. The reason is always true, down to the node, edge or position that it names.
 - `regions` and `cut_along` refuse exactly the walls that have a number that's no edge, and name the first one.
-- `erase` refuses such a number in the same way. Otherwise it refuses exactly when a group of merged faces would have several rims or none, as `regions` finds them with the remaining edges as walls. A node that never had an edge is no reason to refuse. The refusal names the lowest face that's in such a group, and is right about whether its group has several rims or none.
+- `erase` refuses such a number in the same way. Otherwise it refuses exactly when a group of merged faces would have several rims or a handle, as `regions` finds them with the remaining edges as walls. The refusal names the lowest face that's in such a group, and its fault is the rims exactly when that group has several.
 - `loop_through` returns a simple loop through your nodes, and never chooses among parallel edges. If it refuses, its reason is true.
 
 **Finishing**
@@ -195,8 +197,9 @@ Most of these are tested on generated graphs of up to 40 nodes, against slow mod
 - After either kind of cut, each rim has exactly one cap, with the right name: left, right or the rim's number.
 - A region's `handle_count` is right, and is that of its piece.
 - The seam has walls in just the parts that have handles.
-- When `erase` refuses to merge faces, an old face really would be part of several new ones, or of none.
-- The order of the regions, of their rims and of the pieces of `cut` and `split`, where a rim starts, and how faces, edges and a piece's parts are numbered and directed.
+- When `erase` refuses to merge faces, an old face really would be part of several new ones, or a handle really would be lost.
+- None of the edges to keep is needless, and they don't depend on the order of your list or on its repeats.
+- The order of the regions, of their rims and of the pieces of `cut` and `split`, where a rim starts, and how faces, edges and a piece's parts are numbered and directed. That includes the order of the empty faces after erasing.
 - The edges that `tree_pair()` reports span the graph and its dual, breadth first.
 - The wording of each refusal.
 - The calls that aren't proved free of panics don't panic on good input.

@@ -63,8 +63,8 @@ pub spec fn Erasure.keeps_the_orders(self, before: Surface, erased: [Int]) -> Bo
     }
 }
 
-// Whether each old face is part of a new one, which is beside its remaining edges or is empty if
-// its node has none left, and each new face has an old one.
+// Whether each old face is part of a new one, which is beside its remaining edges and is empty if
+// it was, and each new face has an old one.
 pub spec fn Erasure.places_the_faces(self, before: Surface, erased: [Int]) -> Bool {
   require @lists_the_rest(before, erased)
 
