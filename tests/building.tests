@@ -19,6 +19,17 @@ test "an edge runs forward from where it's first listed" {
   ])
 }
 
+test "a surface has the darts of its edges, and no others" {
+  triangle = Surface.from_neighbors([[1, 2], [2, 0], [0, 1]])
+  expect triangle.has(Dart.backward(2)) and not triangle.has(Dart.forward(3))
+}
+
+test "surfaces are equal if their lists are, and not if they merely have the same shape" {
+  (first, second) = (Surface.from_edges([[0, 1, 0, 1]]), Surface.from_edges([[1, 0, 1, 0]]))
+  expect [first, second].all(surface => surface.face_count() == 1 and surface.handle_count() == 1)
+  expect first != second and first == Surface.from_edges([[0, 1, 0, 1]])
+}
+
 expect Surface.from_edges([[0], []]) fails :missing(Dart.backward(0))
 expect Surface.from_edges([[0, 0], [0]]) fails :repeated(Dart.backward(0))
 expect Surface.from_edges([[0, 2], [2, 0]]) fails :missing(Dart.forward(1))

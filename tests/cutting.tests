@@ -29,6 +29,17 @@ test "cutting a waist leaves a handle on each side, and other components come la
   expect pieces.map(piece => piece.edges) == [[0, 1, 4], [2, 3, 4], []]
 }
 
+fn piece_sizes(neighbors: [List<Int>], route: [Int]) -> List<Int> {
+  surface = Surface.from_neighbors(neighbors)
+  surface.cut(surface.loop_through(route)).map(piece => Int(piece.nodes.size))
+}
+
+test "left and right trade places when each node's list is reversed" {
+  neighbors: List<List<Int>> = [[1, 2, 3], [0, 3, 2], [0, 1, 3], [0, 2, 1]]
+  expect piece_sizes(neighbors, [0, 1, 2]) == [3, 4]
+  expect piece_sizes(neighbors.map(around => around.reversed()), [0, 1, 2]) == [4, 3]
+}
+
 expect torus(3, 3).cut([Dart.forward(0)]) fails :gap_after(0)
 expect Surface.from_edges([]).split().is_empty()
 

@@ -174,6 +174,37 @@ test "the reason is the rims if there's a handle too" {
   expect fault(board(4), model.edges_left(board(4), [0, 15])) == (0, :several_rims)
 }
 
+fn linked_enclave() -> Surface {
+  Surface.from_neighbors([[1, 3, 2], [2, 0], [0, 1], [4, 5, 0], [5, 3], [3, 4]])
+}
+
+test "an enclave's link can't be erased alone" {
+  expect refusal(linked_enclave(), [1])
+    == MergeError { face: 1, fault: :several_rims, edges_to_keep: [1] }
+}
+
+test "an enclave's border can be erased, with its link or without" {
+  border = linked_enclave().erase([4, 5, 6])
+  expect border.nodes == [0, 1, 2, 3] and border.edges == [0, 1, 2, 3]
+  expect border.new_faces == [0, 1, 1]
+
+  both = linked_enclave().erase([1, 4, 5, 6])
+  expect both.nodes == [0, 1, 2] and both.edges == [0, 2, 3] and both.new_faces == [0, 1, 1]
+}
+
+test "the reason is that of the lowest face, though a later one has several rims" {
+  surface = Surface.from_edges([[0, 1, 0, 1], [2], [2, 3], [3, 4], [4]])
+  expect refusal(surface, [0, 1, 3])
+    == MergeError { face: 0, fault: :handle, edges_to_keep: [0, 1, 3] }
+  expect fault(surface, [3]) == (1, :several_rims)
+}
+
+test "a part can be erased whole from a dual that has a node with no edges" {
+  erasure = Surface.from_edges([[], [0, 1], [0, 1], [2, 2]]).dual().erase([0, 1])
+  expect erasure.nodes == [0, 2, 3, 4] and erasure.edges == [2]
+  expect erasure.surface.component_count() == 3 and erasure.new_faces == [2, 1, 1, 0]
+}
+
 fn expect_a_way_out(surface: Surface, erased: [Int], keep: [Int]) {
   // They're from the list, lowest first, each once, and the list's order makes no difference.
   listed = Set.of(erased).keys().sorted()

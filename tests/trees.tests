@@ -23,6 +23,12 @@ expect Surface.from_edges([[0, 0], []]).handle_loops().is_empty()
 expect pretzel(2).handle_loops()
   == [[Dart.forward(0)], [Dart.forward(1)], [Dart.forward(2)], [Dart.forward(3)]]
 
+test "a triangle's last edge is in the dual tree, and makes a loop with the other two" {
+  pair = Surface.from_neighbors([[1, 2], [2, 0], [0, 1]]).tree_pair()
+  expect pair.edges(:tree) == [0, 1] and pair.edges(:dual_tree) == [2]
+  expect pair.loop_of(2) == [Dart.forward(0), Dart.forward(2), Dart.backward(1)]
+}
+
 fn is_spanned(surface: Surface, edges: [Int]) -> Bool {
   links = edges.map(edge => (surface.tail(Dart.forward(edge)), surface.head(Dart.forward(edge))))
   edges.size == surface.node_count() - surface.component_count()

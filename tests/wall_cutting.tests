@@ -52,6 +52,14 @@ test "two handles open with two rims, or with one" {
   expect counts(surface.cut_along([0, 1, 2, 3, 4])) == [(10, 10, 2)]
 }
 
+test "cutting the edge between two handles makes a slit, and leaves both" {
+  surface = Surface.from_edges([[0, 1, 0, 1, 2], [2, 3, 4, 3, 4]])
+  [piece] = surface.cut_along([2]) else panic("there's one piece")
+  expect piece.surface.handle_count() == 2
+  expect piece.nodes == [0, 1] and piece.edges == [0, 1, 2, 2, 3, 4]
+  expect piece.faces == [:original(0), :rim_cap(0)]
+}
+
 test "with no walls, the pieces are those of a split" {
   surface = Surface.from_neighbors([[1, 2], [2, 0], [0, 1], []])
   expect surface.cut_along([]) == surface.split()
