@@ -22,7 +22,7 @@ import ./src/proofs/parity { euler_characteristic_is_even }
 import ./src/rings { Rings }
 
 part src/building, src/loops, src/separating, src/trees, src/opening, src/cutting
-part src/regions, src/wall_cutting, src/seam, src/erasing
+part src/walls, src/regions, src/wall_cutting, src/seam, src/erasing, src/older_terms
 part src/proofs/building
 part src/proofs/separating
 part src/proofs/trees
@@ -107,7 +107,7 @@ pub spec fn Surface.has_one_in_each_part(self, chosen: [Size]) -> Bool {
 }
 
 // Whether a path of edges joins two nodes, which is a journey between two faces of the dual.
-pub spec fn Surface.can_reach(self, from: Int, to: Int) -> Bool { @dual().can_join(from, to, []) }
+pub spec fn Surface.can_reach(self, from: Int, to: Int) -> Bool { @dual().are_joined(from, to, []) }
 
 // Nodes minus edges plus faces, which is 2 for a sphere and falls by 2 with each handle.
 pub fn Surface.euler_characteristic(self) -> Int { @node_count() - @edge_count() + @face_count() }

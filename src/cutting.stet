@@ -12,7 +12,9 @@ pub data Piece { surface: Surface, nodes: List<Int>, edges: List<Int>, faces: Li
 // Whether the pieces have each face once, and each node and edge once, or twice if it's on the
 // loop, and have come apart along the loop and nowhere else.
 pub spec fn Surface.is_shared_among(self, pieces: [Piece], darts: [Dart]) -> Bool {
-  (every piece in pieces { piece.is_true_to(self) and piece.is_capped_along(darts) })
+  (every piece in pieces {
+    piece.is_true_to(self) and piece.is_capped_at(edges_of(darts))
+  })
     and (every piece in pieces {
       every source in piece.faces { source is not :rim_cap(_) }
     })
@@ -21,16 +23,12 @@ pub spec fn Surface.is_shared_among(self, pieces: [Piece], darts: [Dart]) -> Boo
       node_copies(pieces, node) == 1 + Int(@passes(darts, node))
     })
     and every edge in 0..@edge_count() {
-      edge_copies(pieces, edge) == 1 + Int(uses_edge(darts, edge))
+      edge_copies(pieces, edge) == 1 + Int(edges_of(darts).has(edge))
     }
 }
 
 spec fn Surface.passes(self, darts: [Dart], node: Int) -> Bool {
   any dart in darts { @has(dart) and @tail(dart) == node }
-}
-
-spec fn uses_edge(darts: [Dart], edge: Int) -> Bool {
-  any dart in darts { dart.edge == edge }
 }
 
 spec fn face_copies(pieces: [Piece], face: Size) -> Int {
@@ -60,15 +58,15 @@ pub spec fn Piece.is_true_to(self, whole: Surface) -> Bool {
     }
 }
 
-// Whether each copy of a loop's edge has a cap on just one side, and no other edge has any. So no
-// two faces still meet across the loop.
-pub spec fn Piece.is_capped_along(self, darts: [Dart]) -> Bool {
+// Whether each copy of a wall has a cap on just one side, and no other edge has any. So no two
+// faces still meet across a wall.
+pub spec fn Piece.is_capped_at(self, walls: [Int]) -> Bool {
   require @edges.size == @surface.edge_count(), @faces.size == @surface.face_count()
 
   every dart: Dart {
     if @surface.has(dart) {
       Int(@is_cap(@surface.left_face(dart))) + Int(@is_cap(@surface.right_face(dart)))
-        == Int(uses_edge(darts, @edges[dart.edge]))
+        == Int(walls.has(@edges[dart.edge]))
     }
   }
 }

@@ -85,18 +85,9 @@ pub spec fn Erasure.places_the_faces(self, before: Surface, erased: [Int]) -> Bo
 pub spec fn Erasure.merges_across(self, before: Surface, erased: [Int]) -> Bool {
   @new_faces.size == before.face_count() and every a in 0..before.face_count() {
     every b in 0..before.face_count() {
-      (@new_faces[a] == @new_faces[b])
-        == before.can_join(a, b, before.darts_along(before.edges_besides(erased)))
+      (@new_faces[a] == @new_faces[b]) == before.are_joined(a, b, before.edges_besides(erased))
     }
   }
-}
-
-// The edges that aren't in a list.
-pub spec fn Surface.edges_besides(self, erased: [Int]) -> [Int] {
-  claim result.size <= @edge_count() and @are_edges(result)
-  claim every edge in 0..@edge_count() { result.has(edge) == not erased.has(edge) }
-
-  range_list(0, @edge_count()).filter(edge => not erased.has(edge))
 }
 
 // Whether a face's region is a disc or a whole sphere, either of which can be one face.
@@ -150,6 +141,7 @@ pub fn Surface.erase(self, erased: [Int]) -> Erasure fails WallError | MergeErro
   claim if fails MergeError(reason) { @is_refused_with(reason.edges_to_keep, erased) }
   claim terminates
 
+  @check_walls(erased)
   is_kept = @wall_marks(erased).map(is_erased => not is_erased)
   prove is_kept == @marks_of(@edges_besides(erased))
   regions = @regions_within(is_kept)
@@ -157,12 +149,7 @@ pub fn Surface.erase(self, erased: [Int]) -> Erasure fails WallError | MergeErro
   remains = @remains(is_kept, regions)
   new_faces = @new_faces(remains, regions)
   proof faces_are_the_regions(self, is_kept, remains, regions, new_faces)
-  proof regions_are_what_can_be_joined(
-    self,
-    @darts_along(@edges_besides(erased)),
-    regions.forest,
-    is_kept,
-  )
+  proof regions_are_what_can_be_joined(self, @edges_besides(erased), regions.forest, is_kept)
   proof the_parts_are_as_many(self, is_kept, remains, regions.forest, new_faces)
   proof the_characteristic_is_kept(self, is_kept, remains, regions, new_faces)
   spec kept = remains

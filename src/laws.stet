@@ -1,5 +1,5 @@
 // The package's laws, stated with its public calls alone. This file is only here for its proofs.
-import ../surfaces { Dart, Surface }
+import ../surfaces { Dart, Surface, edges_of }
 
 // Each side of every edge is in one face's boundary, at one position, and nowhere else.
 pub proof fn each_side_is_in_exactly_one_face(surface: Surface, dart: Dart) {
@@ -59,7 +59,7 @@ pub proof fn a_loop_around_one_face_encloses_it(surface: Surface, face: Size) {
   claim if surface.is_separating(surface.boundary(face)) returns answer { answer }
 
   darts = surface.boundary(face)
-  prove not surface.can_join(face, surface.left_face(darts[0]), darts)
+  prove not surface.are_joined(face, surface.left_face(darts[0]), edges_of(darts))
 }
 
 pub proof fn a_handle_loop_encloses_nothing(surface: Surface) {

@@ -1,43 +1,5 @@
-// Walls are any edges, and may branch, cross and end loose. They part the faces into regions.
+// Walls part the faces into regions.
 part of surfaces
-
-pub type WallError = unknown_edge(Int)
-
-WallError is Shown {
-  fn text(self) -> Text {
-    match self {
-      :unknown_edge(edge) => "there's no edge {edge}"
-    }
-  }
-}
-
-pub spec fn Surface.are_edges(self, walls: [Int]) -> Bool {
-  every edge in walls { 0 <= edge < @edge_count() }
-}
-
-// Whether a refusal names the first number that's no edge.
-pub spec fn Surface.is_fault_of_walls(self, reason: WallError, walls: [Int]) -> Bool {
-  match reason {
-    :unknown_edge(edge) => not 0 <= edge < @edge_count()
-      and any at, each in walls { each == edge and @are_edges(walls[..at]) }
-  }
-}
-
-// The walls as darts, which is how the claims about loops take them.
-pub spec fn Surface.darts_along(self, walls: [Int]) -> [Dart] {
-  require @are_edges(walls)
-  claim every edge: Int { uses_edge(result, edge) == walls.has(edge) }
-
-  walls.map(edge => Dart.forward(edge))
-}
-
-// Says of each edge whether it's a wall.
-pub spec fn Surface.marks_of(self, walls: [Int]) -> [Bool] {
-  claim result.size == @edge_count()
-    and every edge, is_marked in result { is_marked == walls.has(edge) }
-
-  range_list(0, @edge_count()).map(edge => walls.has(edge))
-}
 
 pub spec fn is_rising_below(numbers: [Int], limit: Int) -> Bool {
   every j, number in numbers {
@@ -74,6 +36,12 @@ pub spec fn Regions.lists_faces_of(self, surface: Surface) -> Bool {
 }
 
 // Whether each dart of a wall is in one rim, once, and that's a rim of the region on its right.
+pub spec fn Regions.lists_rims_along(self, surface: Surface, walls: [Int]) -> Bool {
+  require @lists_faces_of(surface)
+
+  @lists_rims_of(surface, surface.marks_of(walls))
+}
+
 pub spec fn Regions.lists_rims_of(self, surface: Surface, is_wall: [Bool]) -> Bool {
   require is_wall.size == surface.edge_count(), @forest.visits.size == surface.face_count()
 
@@ -127,39 +95,24 @@ pub fn Surface.regions(self, walls: [Int]) -> Regions fails WallError {
   claim succeeds == @are_edges(walls)
   claim if fails WallError(reason) { @is_fault_of_walls(reason, walls) }
   claim if succeeds {
-    result.lists_faces_of(self) and result.lists_rims_of(self, @marks_of(walls))
+    result.lists_faces_of(self) and result.lists_rims_along(self, walls)
   }
 
   claim if succeeds {
     every a in 0..@face_count() {
       every b in 0..@face_count() {
-        (result.region_of(a) == result.region_of(b)) == @can_join(a, b, @darts_along(walls))
+        (result.region_of(a) == result.region_of(b)) == @are_joined(a, b, walls)
       }
     }
   }
 
   claim terminates
 
+  @check_walls(walls)
   is_wall = @wall_marks(walls)
   regions = @regions_within(is_wall)
-  proof regions_are_what_can_be_joined(self, @darts_along(walls), regions.forest, is_wall)
+  proof regions_are_what_can_be_joined(self, walls, regions.forest, is_wall)
   regions
-}
-
-// Says of each edge whether it's a wall.
-fn Surface.wall_marks(self, walls: [Int]) -> List<Bool> fails WallError {
-  claim succeeds == @are_edges(walls)
-  claim if fails WallError(reason) { @is_fault_of_walls(reason, walls) }
-  claim if succeeds { result == @marks_of(walls) }
-
-  if walls.first_where(edge => not 0 <= edge < @edge_count()) is some(edge) {
-    fail :unknown_edge(edge)
-  }
-
-  var is_wall = List.filled(@edge_count(), false)
-  for edge in walls { is_wall[edge] = true }
-
-  is_wall
 }
 
 fn Surface.regions_within(self, is_wall: [Bool]) -> Regions {

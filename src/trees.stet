@@ -129,15 +129,16 @@ pub fn Surface.handle_loops(self) -> List<List<Dart>> {
   claim never panics
   claim terminates
   claim every darts in result {
-    @is_simple_loop(darts)
-      and any dart in darts { @can_join(@right_face(dart), @left_face(dart), darts) }
+    @is_simple_loop(darts) and any dart in darts {
+      @are_joined(@right_face(dart), @left_face(dart), edges_of(darts))
+    }
   }
 
   // These two make them independent, so that no sum of them is the boundary of some faces.
   claim every at in 0..result.size { has_its_own_edge(result, at) }
   claim every dart: Dart {
     if @has(dart) {
-      @can_join(@right_face(dart), @left_face(dart), result.flat_map(darts => darts))
+      @are_joined(@right_face(dart), @left_face(dart), edges_of(result.flat_map(darts => darts)))
     }
   }
 
@@ -146,7 +147,7 @@ pub fn Surface.handle_loops(self) -> List<List<Dart>> {
   var loops = List<List<Dart>>()
   for edge in leftover {
     darts = pair.loop_of(edge)
-    proof dual_tree_goes_around(pair, Dart.forward(edge), darts)
+    proof dual_tree_goes_around(pair, Dart.forward(edge), edges_of(darts))
     loops.push(darts)
   }
 

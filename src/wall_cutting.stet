@@ -5,9 +5,7 @@ part of surfaces
 pub spec fn Surface.is_cut_into(self, pieces: [Piece], walls: [Int]) -> Bool {
   @are_edges(walls)
     and (every piece in pieces {
-      piece.is_true_to(self)
-        and piece.is_capped_along(@darts_along(walls))
-        and piece.has_caps_first()
+      piece.is_true_to(self) and piece.is_capped_at(walls) and piece.has_caps_first()
     })
     and (every face in 0..@face_count() { face_copies(pieces, face) == 1 })
     and (every node in 0..@node_count() {
@@ -25,15 +23,6 @@ pub spec fn Piece.has_caps_first(self) -> Bool {
   every dart: Dart {
     if @surface.has(dart) and @is_cap(@surface.right_face(dart)) {
       @surface.darts_at(@surface.tail(dart))[0] == dart
-    }
-  }
-}
-
-// Whether the faces on the two sides of every edge can still be joined.
-pub spec fn Surface.separates_nothing(self, walls: [Int]) -> Bool {
-  @are_edges(walls) and every dart: Dart {
-    if @has(dart) {
-      @can_join(@right_face(dart), @left_face(dart), @darts_along(walls))
     }
   }
 }
@@ -56,7 +45,7 @@ pub fn Surface.cut_along(self, walls: [Int]) -> List<Piece> fails WallError {
     every a in 0..@face_count() {
       every b in 0..@face_count() {
         (any piece in result { piece.has_face(a) and piece.has_face(b) })
-          == @can_join(a, b, @darts_along(walls))
+          == @are_joined(a, b, walls)
       }
     }
   }
@@ -69,13 +58,14 @@ pub fn Surface.cut_along(self, walls: [Int]) -> List<Piece> fails WallError {
   claim if succeeds and @separates_nothing(walls) { result.size == @component_count() }
   claim terminates
 
+  @check_walls(walls)
   is_wall = @wall_marks(walls)
   regions = @regions_within(is_wall)
   opening = @opened_at(is_wall, regions)
   pieces = @pieces(opening)
   proof walls_are_cut(self, walls, regions.forest, opening, pieces)
   proof pieces_are_the_regions(self, walls, pieces, regions.forest)
-  proof regions_are_what_can_be_joined(self, @darts_along(walls), regions.forest, is_wall)
+  proof regions_are_what_can_be_joined(self, walls, regions.forest, is_wall)
   prove if @separates_nothing(walls) { pieces.size == @component_count() } by {
     trees_are_as_many(@nodes, @faces, Forest.of(@nodes), regions.forest, is_wall)
   }

@@ -101,7 +101,7 @@ proof fn rim_is_in_order(
   spec to = surface.closed(doubled, last)
 
   require surface.are_between(between, from, to), surface.tail(from) == surface.tail(to)
-  require every dart in between { not uses_edge(doubled, dart.edge) }
+  require every dart in between { not edges_of(doubled).has(dart.edge) }
   require surface.is_on_cap(doubled, first), not surface.is_on_cap(doubled, first.reversed())
   require surface.is_on_cap(doubled, last.reversed()), not surface.is_on_cap(doubled, last)
 
@@ -135,7 +135,7 @@ proof fn both_rims_are_in_order(
   prove every dart: Dart {
     if surface.has(dart)
         and surface.tail(dart) == surface.tail(onward)
-        and uses_edge(darts, dart.edge) {
+        and edges_of(darts).has(dart.edge) {
       dart == back or dart == onward
     }
   }
@@ -201,7 +201,7 @@ spec fn Surface.opens_loop(self, opening: Opening, darts: [Dart]) -> Bool {
       opening.nodes.count_of(node) == 1 + Int(@passes(darts, node))
     })
     and every edge in 0..@edge_count() {
-      opening.edges.count_of(edge) == 1 + Int(uses_edge(darts, edge))
+      opening.edges.count_of(edge) == 1 + Int(edges_of(darts).has(edge))
     }
 }
 
@@ -246,6 +246,6 @@ proof fn the_loop_is_listed_twice(surface: Surface, darts: [Dart], opening: Open
   }
 
   claim every edge in 0..surface.edge_count() {
-    opening.edges.count_of(edge) == 1 + Int(uses_edge(darts, edge))
+    opening.edges.count_of(edge) == 1 + Int(edges_of(darts).has(edge))
   }
 }

@@ -240,8 +240,7 @@ proof fn a_second_try_has_no_fault(surface: Surface, erased: [Int], keep: [Int],
   claim every regions: Regions { not surface.are_unmergeable(regions, second) }
   claim every a in 0..surface.face_count() {
     every b in 0..surface.face_count() {
-      surface.can_join(a, b, surface.darts_along(more_walls))
-        == surface.can_join(a, b, surface.darts_along(walls))
+      surface.are_joined(a, b, more_walls) == surface.are_joined(a, b, walls)
     }
   }
 
@@ -251,15 +250,14 @@ proof fn a_second_try_has_no_fault(surface: Surface, erased: [Int], keep: [Int],
       (every regions: Regions { not surface.are_unmergeable(regions, second) })
         and every a in 0..surface.face_count() {
           every b in 0..surface.face_count() {
-            surface.can_join(a, b, surface.darts_along(more_walls))
-              == surface.can_join(a, b, surface.darts_along(walls))
+            surface.are_joined(a, b, more_walls) == surface.are_joined(a, b, walls)
           }
         }
     }
   } by {
     a_seam_parts_no_region(surface, keep, is_kept, groups.forest, is_wall)
-    regions_are_what_can_be_joined(surface, surface.darts_along(walls), groups.forest, is_kept)
-    regions_are_what_can_be_joined(surface, surface.darts_along(more_walls), groups.forest, is_wall)
+    regions_are_what_can_be_joined(surface, walls, groups.forest, is_kept)
+    regions_are_what_can_be_joined(surface, more_walls, groups.forest, is_wall)
     prove every regions: Regions { not surface.are_unmergeable(regions, second) } by {
       if surface.are_unmergeable(regions, second) {
         every_region_is_flat(surface, is_wall, groups.forest, regions)

@@ -56,7 +56,7 @@ proof fn a_piece_is_connected(
 
   piece = pieces[at]
   inner = Forest.of(piece.surface.faces)
-  prove piece.is_true_to(surface) and piece.is_capped_along(surface.darts_along(walls))
+  prove piece.is_true_to(surface) and piece.is_capped_at(walls)
   if piece.faces.find(:original(regions.roots[at])) is some(root) {
     prove every face, visit in inner.visits { visit.tree == inner.visits[root].tree } by {
       if not piece.is_cap(face) {
@@ -139,7 +139,7 @@ proof fn a_face_keeps_its_edge(
       and pieces[holder].edges.find(dart.edge) is some(edge) {
     piece = pieces[holder]
     kept = Dart { ..dart, edge }
-    prove piece.is_true_to(surface) and piece.is_capped_along(surface.darts_along(walls))
+    prove piece.is_true_to(surface) and piece.is_capped_at(walls)
     prove piece.keeps_dart(surface, kept) and not piece.is_cap(piece.surface.right_face(kept))
   }
 }

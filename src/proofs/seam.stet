@@ -119,7 +119,7 @@ spec fn Surface.is_seam_of(self, walls: [Int], dual_tree: Forest, trimmed: [Dart
 spec fn Surface.has_piece(self, piece: Piece, walls: [Int]) -> Bool {
   @are_edges(walls)
     and piece.is_true_to(self)
-    and piece.is_capped_along(@darts_along(walls))
+    and piece.is_capped_at(walls)
     and piece.has_caps_first()
     and piece.surface.component_count() == 1
     and every edge in piece.edges { walls.has(edge) or piece.edges.count_of(edge) == 1 }
@@ -298,16 +298,15 @@ proof fn a_seam_separates_nothing(
   require surface.are_edges(walls), surface.is_seam_of(walls, dual_tree, trimmed)
   claim surface.separates_nothing(walls)
 
-  wall = surface.darts_along(walls)
   prove every dart: Dart {
     if surface.has(dart) {
-      surface.can_join(surface.right_face(dart), surface.left_face(dart), wall)
+      surface.are_joined(surface.right_face(dart), surface.left_face(dart), walls)
     }
   } by {
     (from, to) = (surface.right_face(dart), surface.left_face(dart))
     unblocked = List.filled(surface.edge_count(), false)
-    journey = Journey { steps: steps_between(surface, wall, dual_tree, unblocked, from, to) }
-    prove surface.joins(journey.steps, from, to, wall)
+    journey = Journey { steps: steps_between(surface, walls, dual_tree, unblocked, from, to) }
+    prove surface.is_journey(journey.steps, from, to, walls)
   }
 }
 

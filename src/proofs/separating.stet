@@ -1,30 +1,24 @@
 part of surfaces
 
-spec fn Surface.marks_edges(self, marks: [Bool], darts: [Dart]) -> Bool {
-  marks.size == @edge_count() and every edge, is_marked in marks {
-    is_marked == any dart in darts { dart.edge == edge }
-  }
-}
-
 proof fn regions_are_what_can_be_joined(
   surface: Surface,
-  wall: [Dart],
+  walls: [Int],
   regions: Forest,
-  marks: [Bool],
+  is_wall: [Bool],
 ) {
-  require surface.marks_edges(marks, wall), regions.spans(surface.faces, marks)
+  require is_wall == surface.marks_of(walls), regions.spans(surface.faces, is_wall)
   claim every from in 0..surface.face_count() {
     every to in 0..surface.face_count() {
-      surface.can_join(from, to, wall) == (regions.visits[from].tree == regions.visits[to].tree)
+      surface.are_joined(from, to, walls) == (regions.visits[from].tree == regions.visits[to].tree)
     }
   } by {
     if regions.visits[from].tree == regions.visits[to].tree {
-      journey = Journey { steps: steps_between(surface, wall, regions, marks, from, to) }
-      prove surface.joins(journey.steps, from, to, wall)
+      journey = Journey { steps: steps_between(surface, walls, regions, is_wall, from, to) }
+      prove surface.is_journey(journey.steps, from, to, walls)
     } else {
-      prove every journey: Journey { not surface.joins(journey.steps, from, to, wall) } by {
-        if surface.joins(journey.steps, from, to, wall) {
-          journey_stays_in_region(surface, wall, regions, marks, journey.steps, from, to)
+      prove every journey: Journey { not surface.is_journey(journey.steps, from, to, walls) } by {
+        if surface.is_journey(journey.steps, from, to, walls) {
+          journey_stays_in_region(surface, walls, regions, is_wall, journey.steps, from, to)
         }
       }
     }
@@ -50,28 +44,26 @@ proof fn roots_are_one_in_each_part(surface: Surface) {
 // The journey along a tree, which climbs from whichever end is deeper.
 spec fn steps_between(
   surface: Surface,
-  wall: [Dart],
+  walls: [Int],
   regions: Forest,
-  marks: [Bool],
+  is_wall: [Bool],
   from: Size,
   to: Size,
 ) -> [Dart] {
-  require regions.spans(surface.faces, marks)
+  require regions.spans(surface.faces, is_wall)
   require every visit in regions.visits {
-    if visit.up is some(up) {
-      every dart in wall { dart.edge != up.edge }
-    }
+    if visit.up is some(up) { not walls.has(up.edge) }
   }
 
   require from < surface.face_count(), to < surface.face_count()
   require regions.visits[from].tree == regions.visits[to].tree
-  claim surface.joins(result, from, to, wall)
+  claim surface.is_journey(result, from, to, walls)
   decreases regions.visits[from].depth + regions.visits[to].depth
 
   if regions.visits[from].up is some(up) {
-    [up] + steps_between(surface, wall, regions, marks, surface.left_face(up), to)
+    [up] + steps_between(surface, walls, regions, is_wall, surface.left_face(up), to)
   } else if regions.visits[to].up is some(up) {
-    steps_between(surface, wall, regions, marks, from, surface.left_face(up)) + [up.reversed()]
+    steps_between(surface, walls, regions, is_wall, from, surface.left_face(up)) + [up.reversed()]
   } else {
     []
   }
@@ -79,25 +71,25 @@ spec fn steps_between(
 
 proof fn journey_stays_in_region(
   surface: Surface,
-  wall: [Dart],
+  walls: [Int],
   regions: Forest,
-  marks: [Bool],
+  is_wall: [Bool],
   steps: [Dart],
   from: Size,
   to: Size,
 ) {
-  require surface.marks_edges(marks, wall), regions.spans(surface.faces, marks)
+  require is_wall == surface.marks_of(walls), regions.spans(surface.faces, is_wall)
   require from < surface.face_count(), to < surface.face_count()
-  require surface.joins(steps, from, to, wall)
+  require surface.is_journey(steps, from, to, walls)
   claim regions.visits[from].tree == regions.visits[to].tree
   decreases steps.size
 
   if steps.size > 0 {
     journey_stays_in_region(
       surface,
-      wall,
+      walls,
       regions,
-      marks,
+      is_wall,
       steps[1..],
       surface.left_face(steps[0]),
       to,
@@ -110,11 +102,11 @@ proof fn each_side_is_one_region(
   surface: Surface,
   darts: [Dart],
   regions: Forest,
-  marks: [Bool],
+  is_wall: [Bool],
   last: Int,
 ) {
   require surface.is_simple_loop(darts), 0 <= last < darts.size
-  require surface.marks_edges(marks, darts), regions.spans(surface.faces, marks)
+  require is_wall == surface.marks_of(edges_of(darts)), regions.spans(surface.faces, is_wall)
   claim every i in 0..=last {
     regions.visits[surface.right_face(darts[i])].tree
         == regions.visits[surface.right_face(darts[0])].tree
@@ -125,20 +117,20 @@ proof fn each_side_is_one_region(
   decreases last
 
   if last > 0 {
-    each_side_is_one_region(surface, darts, regions, marks, last - 1)
+    each_side_is_one_region(surface, darts, regions, is_wall, last - 1)
     back = darts[last - 1].reversed()
     onward = darts[last]
     prove surface.tail(back) == surface.tail(onward) and back != onward
 
     // This is why the loop has to be simple: it has no other dart at this node.
     prove every dart: Dart {
-      if surface.has(dart) and surface.tail(dart) == surface.tail(onward) and marks[dart.edge] {
+      if surface.has(dart) and surface.tail(dart) == surface.tail(onward) and is_wall[dart.edge] {
         dart == back or dart == onward
       }
     }
 
-    wedge_is_one_region(surface, regions, marks, back, onward, back)
-    wedge_is_one_region(surface, regions, marks, onward, back, onward)
+    wedge_is_one_region(surface, regions, is_wall, back, onward, back)
+    wedge_is_one_region(surface, regions, is_wall, onward, back, onward)
   }
 }
 
@@ -146,16 +138,16 @@ proof fn each_side_is_one_region(
 proof fn wedge_is_one_region(
   surface: Surface,
   regions: Forest,
-  marks: [Bool],
+  is_wall: [Bool],
   first: Dart,
   last: Dart,
   dart: Dart,
 ) {
-  require regions.spans(surface.faces, marks)
+  require regions.spans(surface.faces, is_wall)
   require surface.has(first), surface.has(last), surface.has(dart)
   require surface.tail(first) == surface.tail(last), surface.tail(dart) == surface.tail(last)
   require every other: Dart {
-    if surface.has(other) and surface.tail(other) == surface.tail(last) and marks[other.edge] {
+    if surface.has(other) and surface.tail(other) == surface.tail(last) and is_wall[other.edge] {
       other == first or other == last
     }
   }
@@ -168,7 +160,7 @@ proof fn wedge_is_one_region(
   next = surface.next_at_node(dart)
   prove next == surface.next_in_face(dart.reversed())
   if next != last {
-    wedge_is_one_region(surface, regions, marks, first, last, next)
+    wedge_is_one_region(surface, regions, is_wall, first, last, next)
   }
 }
 

@@ -34,25 +34,30 @@ spec fn is_inland(surface: Surface, regions: Forest, dart: Dart) -> Bool {
   regions.visits[surface.right_face(dart)].tree == regions.visits[surface.left_face(dart)].tree
 }
 
-// Whether each edge that's marked is in the tree.
-spec fn is_tree_only(marks: [Bool], tree: Forest) -> Bool {
-  every edge, is_marked in marks {
-    if is_marked {
+// Whether each wall is in the tree.
+spec fn is_tree_only(is_wall: [Bool], tree: Forest) -> Bool {
+  every edge, is_blocked in is_wall {
+    if is_blocked {
       any visit in tree.visits { visit.up is some(up) and up.edge == edge }
     }
   }
 }
 
-proof fn a_tree_separates_nothing(surface: Surface, tree: Forest, regions: Forest, marks: [Bool]) {
+proof fn a_tree_separates_nothing(
+  surface: Surface,
+  tree: Forest,
+  regions: Forest,
+  is_wall: [Bool],
+) {
   require tree.spans(surface.nodes, List.filled(surface.edge_count(), false))
-  require regions.spans(surface.faces, marks), is_tree_only(marks, tree)
+  require regions.spans(surface.faces, is_wall), is_tree_only(is_wall, tree)
   claim is_whole(regions, surface.faces)
 
   prove every visit in tree.visits {
     if visit.up is some(up) { is_inland(surface, regions, up) }
   } by {
     if visit.up is some(up) {
-      a_branch_separates_nothing(surface, tree, regions, marks, up)
+      a_branch_separates_nothing(surface, tree, regions, is_wall, up)
     }
   }
 }
@@ -62,20 +67,20 @@ proof fn a_branch_separates_nothing(
   surface: Surface,
   tree: Forest,
   regions: Forest,
-  marks: [Bool],
+  is_wall: [Bool],
   up: Dart,
 ) {
   require tree.spans(surface.nodes, List.filled(surface.edge_count(), false))
-  require regions.spans(surface.faces, marks), is_tree_only(marks, tree)
+  require regions.spans(surface.faces, is_wall), is_tree_only(is_wall, tree)
   require surface.has(up), tree.visits[surface.tail(up)].up == up
   claim is_inland(surface, regions, up)
   decreases (1 << 56) - tree.visits[surface.tail(up)].depth
 
   order = surface.darts_at(surface.tail(up))
   prove every dart in order { dart == up or is_inland(surface, regions, dart) } by {
-    if dart != up and marks[dart.edge] {
+    if dart != up and is_wall[dart.edge] {
       prove tree.visits[surface.head(dart)].up == dart.reversed()
-      a_branch_separates_nothing(surface, tree, regions, marks, dart.reversed())
+      a_branch_separates_nothing(surface, tree, regions, is_wall, dart.reversed())
     }
   }
 
@@ -145,28 +150,28 @@ proof fn start_climbs(
 }
 
 // The dual tree joins the two sides of any edge, and crosses no wall that keeps off its own edges.
-proof fn dual_tree_goes_around(pair: TreePair, dart: Dart, wall: [Dart]) {
+proof fn dual_tree_goes_around(pair: TreePair, dart: Dart, walls: [Int]) {
   require pair.surface.has(dart)
-  require every each in wall {
-    pair.surface.has(each) and pair.roles[each.edge] != :dual_tree
+  require every edge in walls {
+    0 <= edge < pair.roles.size and pair.roles[edge] != :dual_tree
   }
 
   spec surface = pair.surface
-  claim surface.can_join(surface.right_face(dart), surface.left_face(dart), wall)
+  claim surface.are_joined(surface.right_face(dart), surface.left_face(dart), walls)
 
-  marks = pair.roles.map(role => role == :tree)
+  is_wall = pair.roles.map(role => role == :tree)
   journey = Journey {
     steps: steps_between(
       surface,
-      wall,
+      walls,
       pair.dual_tree,
-      marks,
+      is_wall,
       surface.right_face(dart),
       surface.left_face(dart),
     ),
   }
 
-  prove surface.joins(journey.steps, surface.right_face(dart), surface.left_face(dart), wall)
+  prove surface.is_journey(journey.steps, surface.right_face(dart), surface.left_face(dart), walls)
 }
 
 spec fn TreePair.is_loop_of(self, darts: [Dart], edge: Int) -> Bool {
@@ -184,13 +189,13 @@ proof fn loops_are_independent(pair: TreePair, loops: [List<Dart>], edges: [Int]
   require every i, darts in loops { pair.is_loop_of(darts, edges[i]) }
 
   spec surface = pair.surface
-  spec wall = loops.flat_map(darts => darts)
+  spec walls = edges_of(loops.flat_map(darts => darts))
   claim every at in 0..loops.size { has_its_own_edge(loops, at) }
   claim every dart: Dart {
     if surface.has(dart) {
-      surface.can_join(surface.right_face(dart), surface.left_face(dart), wall)
+      surface.are_joined(surface.right_face(dart), surface.left_face(dart), walls)
     }
   } by {
-    dual_tree_goes_around(pair, dart, wall)
+    dual_tree_goes_around(pair, dart, walls)
   }
 }
