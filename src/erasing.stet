@@ -109,10 +109,19 @@ pub spec fn Surface.is_fault_of_merge(self, reason: MergeError, regions: Regions
       == (regions.list[regions.region_of(reason.face)].rims.size > 1)
 }
 
+// Whether a list would merge some faces that can't be one, and keeping these edges opens every
+// group of merged faces flat. `one_more_try_is_enough` says what that means for a caller.
+spec fn Surface.is_cured_by_keeping(self, erased: [Int], edges_to_keep: [Int]) -> Bool {
+  any regions: Regions {
+    @are_unmergeable(regions, erased)
+      and @is_seam_within(edges_to_keep, @marks_of(@edges_besides(erased)), regions.forest)
+  }
+}
+
 // Erases edges, which are listed as walls are, and the nodes that lose all their edges, except that
-// each part keeps its lowest node if it would have no other. The rest keep their order and
-// directions. The edges that are kept are the walls of the new faces, so `regions` of those shows
-// the rims and handles behind a MergeError. This takes linear time.
+// a part's lowest node stays if it would have no other. The rest have the same order and
+// directions. The edges that remain are the walls of the new faces, so `regions` of those shows the
+// rims and handles behind a MergeError. This takes linear time.
 pub fn Surface.erase(self, erased: [Int]) -> Erasure fails WallError | MergeError {
   claim (fails WallError) == not @are_edges(erased)
   claim if fails WallError(reason) { @is_fault_of_walls(reason, erased) }
@@ -137,25 +146,24 @@ pub fn Surface.erase(self, erased: [Int]) -> Erasure fails WallError | MergeErro
       and every edge in reason.edges_to_keep { erased.has(edge) }
   }
 
-  // `one_more_try_is_enough` says what this means for a caller.
-  claim if fails MergeError(reason) { @is_refused_with(reason.edges_to_keep, erased) }
+  claim if fails MergeError(reason) { @is_cured_by_keeping(erased, reason.edges_to_keep) }
   claim terminates
 
   @check_walls(erased)
-  is_kept = @wall_marks(erased).map(is_erased => not is_erased)
-  prove is_kept == @marks_of(@edges_besides(erased))
-  regions = @regions_within(is_kept)
-  @check_merge(is_kept, regions)
-  remains = @remains(is_kept, regions)
+  is_wall = @wall_marks(erased).map(is_erased => not is_erased)
+  prove is_wall == @marks_of(@edges_besides(erased))
+  regions = @regions_within(is_wall)
+  @check_merge(is_wall, regions)
+  remains = @remains(is_wall, regions)
   new_faces = @new_faces(remains, regions)
-  proof faces_are_the_regions(self, is_kept, remains, regions, new_faces)
-  proof regions_are_what_can_be_joined(self, @edges_besides(erased), regions.forest, is_kept)
-  proof the_parts_are_as_many(self, is_kept, remains, regions.forest, new_faces)
-  proof the_characteristic_is_kept(self, is_kept, remains, regions, new_faces)
+  proof faces_are_the_regions(self, is_wall, remains, regions, new_faces)
+  proof regions_are_what_can_be_joined(self, @edges_besides(erased), regions.forest, is_wall)
+  proof the_parts_are_as_many(self, is_wall, remains, regions.forest, new_faces)
+  proof the_characteristic_is_kept(self, is_wall, remains, regions, new_faces)
   spec kept = remains
   Remains { surface, nodes, edges, .. } = take remains
   erasure = Erasure { surface, nodes, edges, new_faces }
-  proof the_rest_is_kept(self, erased, is_kept, kept, regions, erasure)
+  proof the_rest_is_kept(self, erased, is_wall, kept, regions, erasure)
   erasure
 }
 
@@ -176,21 +184,21 @@ pub spec fn is_without(rest: [Int], all: [Int], left_out: [Int]) -> Bool {
   every edge: Int { rest.has(edge) == (all.has(edge) and not left_out.has(edge)) }
 }
 
-fn Surface.check_merge(self, is_kept: [Bool], regions: Regions) fails MergeError {
-  proved require regions.are_of(self, is_kept)
+fn Surface.check_merge(self, is_wall: [Bool], regions: Regions) fails MergeError {
+  proved require regions.are_of(self, is_wall)
   claim succeeds == every face in 0..@face_count() { @can_merge(face, regions) }
   claim if fails MergeError(reason) { @is_fault_of_merge(reason, regions) }
   claim if fails MergeError(reason) {
     is_rising_below(reason.edges_to_keep, @edge_count())
-      and every edge in reason.edges_to_keep { not is_kept[edge] }
-      and @is_way_out(reason.edges_to_keep, is_kept, regions.forest)
+      and every edge in reason.edges_to_keep { not is_wall[edge] }
+      and @is_seam_within(reason.edges_to_keep, is_wall, regions.forest)
   }
 
   for face in 0..@face_count() {
     region = regions.list[regions.region_of(face)]
     if region.rims.size <= 1 and region.handle_count == 0 { continue }
     fault: MergeFault = if region.rims.size > 1 { :several_rims } else { :handle }
-    fail MergeError { face, fault, edges_to_keep: @seam_within(is_kept, regions.forest) }
+    fail MergeError { face, fault, edges_to_keep: @seam_within(is_wall, regions.forest) }
   }
 }
 
@@ -205,15 +213,15 @@ data Remains {
   lone_nodes: List<Size?>,
 }
 
-fn Surface.remains(self, is_kept: [Bool], regions: Regions) -> Remains {
-  proved require regions.are_of(self, is_kept)
-  claim result.has_lone_nodes(self, is_kept, regions)
-  claim result.is_counted(self, is_kept, regions.forest)
+fn Surface.remains(self, is_wall: [Bool], regions: Regions) -> Remains {
+  proved require regions.are_of(self, is_wall)
+  claim result.has_lone_nodes(self, is_wall, regions)
+  claim result.is_counted(self, is_wall, regions.forest)
 
   var edges = List<Int>(), new_edges = List<Size>()
-  for edge, stays in is_kept {
-    invariant are_edges_kept(edges, new_edges, is_kept, edge)
-    invariant edges.size == @inland_edges(is_kept, regions.forest)[..edge].count_of(-1)
+  for edge, stays in is_wall {
+    invariant are_edges_kept(edges, new_edges, is_wall, edge)
+    invariant edges.size == @inland_edges(is_wall, regions.forest)[..edge].count_of(-1)
 
     new_edges.push(edges.size)
     if stays { edges.push(edge) }
@@ -222,18 +230,18 @@ fn Surface.remains(self, is_kept: [Bool], regions: Regions) -> Remains {
   var nodes = List<Int>(), orders = List<List<Dart>>()
   var lone_nodes: List<Size?> = List.filled(regions.list.size, none)
   for node, face in @faces_at_nodes() {
-    invariant @are_nodes_kept(nodes, is_kept, node)
-    invariant @are_orders_kept(orders, nodes, edges, is_kept)
-    invariant @are_lone_nodes(lone_nodes, nodes, is_kept, regions, node)
+    invariant @are_nodes_kept(nodes, is_wall, node)
+    invariant @are_orders_kept(orders, nodes, edges, is_wall)
+    invariant @are_lone_nodes(lone_nodes, nodes, is_wall, regions, node)
     invariant nodes.size
-      == @inland_nodes(is_kept, regions.forest)[..node].count_of(-1) + lone_count(lone_nodes)
+      == @inland_nodes(is_wall, regions.forest)[..node].count_of(-1) + lone_count(lone_nodes)
 
     prove face == @face_at(node)
     proof if regions.list[regions.region_of(face)].rims.size == 0 {
-      no_wall_touches_a_rimless_node(self, is_kept, regions, node)
+      no_wall_touches_a_rimless_node(self, is_wall, regions, node)
     }
 
-    kept = @darts_at(node).filter(dart => is_kept[dart.edge])
+    kept = @darts_at(node).filter(dart => is_wall[dart.edge])
     if kept.is_empty() {
       region = regions.region_of(face)
       if not regions.list[region].rims.is_empty() or lone_nodes[region] is not none { continue }
@@ -241,7 +249,7 @@ fn Surface.remains(self, is_kept: [Bool], regions: Regions) -> Remains {
     }
 
     new_order = kept.map(dart => renumbered(dart, new_edges))
-    proof renumbering_can_be_undone(self, is_kept, edges, new_edges, node, new_order)
+    proof renumbering_can_be_undone(self, is_wall, edges, new_edges, node, new_order)
     nodes.push(node)
     orders.push(new_order)
   }
@@ -249,7 +257,7 @@ fn Surface.remains(self, is_kept: [Bool], regions: Regions) -> Remains {
   spec all = orders
   surface = Surface.from_darts(orders) catch _ { panic("each edge that's kept has both its ends") }
   remains = Remains { surface, nodes, edges, new_edges, lone_nodes }
-  proof no_edge_is_lost(self, is_kept, all, remains)
+  proof no_edge_is_lost(self, is_wall, all, remains)
   remains
 }
 

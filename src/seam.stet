@@ -21,12 +21,20 @@ pub fn Surface.seam(self) -> List<Int> {
   seam
 }
 
+// Whether adding these walls to the fixed ones opens each region flat and parts none. That's so if
+// all the edges that aren't walls are in the dual tree, or were trimmed as loose ends.
+spec fn Surface.is_seam_within(self, seam: [Int], is_fixed: [Bool], dual_tree: Forest) -> Bool {
+  any trimming: Trimming {
+    @is_trimmed_seam(seam, is_fixed, dual_tree, trimming.darts) and @is_in_turn(trimming)
+  }
+}
+
 // The walls to add to some fixed ones, lowest first, so that each region opens flat and none is
 // parted. The dual tree has to span those regions. None of the walls that are added ends loose.
 fn Surface.seam_within(self, is_fixed: [Bool], dual_tree: Forest) -> List<Int> {
   proved require dual_tree.spans(@faces, is_fixed)
   claim is_rising_below(result, @edge_count()) and every edge in result { not is_fixed[edge] }
-  claim @is_way_out(result, is_fixed, dual_tree)
+  claim @is_seam_within(result, is_fixed, dual_tree)
   claim every node in 0..@node_count() {
     @darts_at(node).count(dart => result.has(dart.edge)) != 1 or @has_wall(node, is_fixed)
   }
@@ -55,7 +63,7 @@ fn Surface.seam_within(self, is_fixed: [Bool], dual_tree: Forest) -> List<Int> {
 
   prove every trimming: Trimming {
     if @is_trimmed_to(untrimmed, is_wall, trimming.darts) {
-      @is_seam_within(seam, is_fixed, dual_tree, trimming.darts)
+      @is_trimmed_seam(seam, is_fixed, dual_tree, trimming.darts)
     }
   }
 

@@ -230,12 +230,12 @@ proof fn a_rimless_region_is_a_part(
 proof fn a_lone_node_is_lowest_of_its_part(
   surface: Surface,
   erased: [Int],
-  is_kept: [Bool],
+  is_wall: [Bool],
   regions: Regions,
   node: Size,
 ) {
-  require regions.are_of(surface, is_kept), node < surface.node_count()
-  require every edge, stays in is_kept { stays == not erased.has(edge) }
+  require regions.are_of(surface, is_wall), node < surface.node_count()
+  require every edge, stays in is_wall { stays == not erased.has(edge) }
   claim surface.is_lone(node, regions) == surface.is_lowest_of_erased_part(node, erased)
 
   parts = Forest.of(surface.nodes)
@@ -251,14 +251,14 @@ proof fn a_lone_node_is_lowest_of_its_part(
 
   region = surface.region_at(node, regions.forest)
   if regions.list[region].rims.first() is some(rim) {
-    prove surface.is_rim(rim, is_kept)
-    prove surface.is_wall_dart(rim[0].reversed(), is_kept)
-    a_region_is_in_one_part(surface, is_kept, regions.forest, parts, node, rim[0])
+    prove surface.is_rim(rim, is_wall)
+    prove surface.is_wall_dart(rim[0].reversed(), is_wall)
+    a_region_is_in_one_part(surface, is_wall, regions.forest, parts, node, rim[0])
     prove surface.can_reach(node, surface.tail(rim[0]))
     prove surface.darts_at(surface.tail(rim[0])).has(rim[0]) and not erased.has(rim[0].edge)
   } else {
-    a_rimless_region_is_a_part(surface, is_kept, regions, parts, node)
-    no_edge_leaves_a_rimless_region(surface, is_kept, regions, region)
+    a_rimless_region_is_a_part(surface, is_wall, regions, parts, node)
+    no_edge_leaves_a_rimless_region(surface, is_wall, regions, region)
     prove every other in 0..surface.node_count() {
       surface.can_reach(node, other) == (surface.region_at(other, regions.forest) == region)
     }

@@ -6,7 +6,7 @@ part of surfaces
 
 // Whether the walls are the edges that are neither branches of a dual tree nor trimmed.
 spec fn Surface.opens_flat(self, is_wall: [Bool], dual_tree: Forest, trimming: Trimming) -> Bool {
-  @is_seam_within([], is_wall, dual_tree, trimming.darts) and @is_in_turn(trimming)
+  @is_trimmed_seam([], is_wall, dual_tree, trimming.darts) and @is_in_turn(trimming)
 }
 
 // Follows the trimmed edges from a node, to one that was never a loose end.
@@ -176,24 +176,17 @@ spec fn Surface.node_in_region(self, is_wall: [Bool], regions: Regions, face: Si
   Size(range_list(0, @node_count()).find_where(node => @face_at(node) == face) else 0)
 }
 
-// Whether these edges are a seam for the regions that the kept edges make.
-spec fn Surface.is_way_out(self, keep: [Int], is_kept: [Bool], regions: Forest) -> Bool {
-  any trimming: Trimming {
-    @is_seam_within(keep, is_kept, regions, trimming.darts) and @is_in_turn(trimming)
-  }
-}
-
 proof fn a_seam_parts_no_region(
   surface: Surface,
-  keep: [Int],
-  is_kept: [Bool],
+  seam: [Int],
+  is_fixed: [Bool],
   dual_tree: Forest,
   is_wall: [Bool],
 ) {
-  require surface.is_way_out(keep, is_kept, dual_tree)
-  require is_kept.size == is_wall.size,
-    every edge, wall in is_wall { wall == (is_kept[edge] or keep.has(edge)) }
-  claim dual_tree.spans(surface.faces, is_wall) and surface.is_way_out([], is_wall, dual_tree)
+  require surface.is_seam_within(seam, is_fixed, dual_tree)
+  require is_fixed.size == is_wall.size,
+    every edge, wall in is_wall { wall == (is_fixed[edge] or seam.has(edge)) }
+  claim dual_tree.spans(surface.faces, is_wall) and surface.is_seam_within([], is_wall, dual_tree)
 }
 
 proof fn every_region_is_flat(
@@ -202,7 +195,7 @@ proof fn every_region_is_flat(
   dual_tree: Forest,
   regions: Regions,
 ) {
-  require surface.is_way_out([], is_wall, dual_tree)
+  require surface.is_seam_within([], is_wall, dual_tree)
   require regions.are_of(surface, is_wall), regions.counts_handles_of(surface, is_wall)
   claim every face in 0..surface.face_count() { surface.can_merge(face, regions) } by {
     prove every trimming: Trimming {
@@ -215,52 +208,45 @@ proof fn every_region_is_flat(
 
 // Whether these are the groups of faces that a list would merge, and one of them can't be a face.
 spec fn Surface.are_unmergeable(self, regions: Regions, erased: [Int]) -> Bool {
-  is_kept = @marks_of(@edges_besides(erased))
-  regions.are_of(self, is_kept)
-    and regions.counts_handles_of(self, is_kept)
+  is_wall = @marks_of(@edges_besides(erased))
+  regions.are_of(self, is_wall)
+    and regions.counts_handles_of(self, is_wall)
     and not every face in 0..@face_count() { @can_merge(face, regions) }
-}
-
-spec fn Surface.is_refused_with(self, keep: [Int], erased: [Int]) -> Bool {
-  any regions: Regions {
-    @are_unmergeable(regions, erased)
-      and @is_way_out(keep, @marks_of(@edges_besides(erased)), regions.forest)
-  }
 }
 
 proof fn a_second_try_has_no_fault(surface: Surface, erased: [Int], keep: [Int], second: [Int]) {
   spec walls = surface.edges_besides(erased)
-  spec more_walls = surface.edges_besides(second)
+  spec second_walls = surface.edges_besides(second)
 
   require is_without(second, erased, keep)
   require any groups: Regions {
-    surface.is_way_out(keep, surface.marks_of(walls), groups.forest)
+    surface.is_seam_within(keep, surface.marks_of(walls), groups.forest)
   }
 
   claim every regions: Regions { not surface.are_unmergeable(regions, second) }
   claim every a in 0..surface.face_count() {
     every b in 0..surface.face_count() {
-      surface.are_joined(a, b, more_walls) == surface.are_joined(a, b, walls)
+      surface.are_joined(a, b, second_walls) == surface.are_joined(a, b, walls)
     }
   }
 
-  (is_kept, is_wall) = (surface.marks_of(walls), surface.marks_of(more_walls))
+  (is_wall, is_second_wall) = (surface.marks_of(walls), surface.marks_of(second_walls))
   prove every groups: Regions {
-    if surface.is_way_out(keep, is_kept, groups.forest) {
+    if surface.is_seam_within(keep, is_wall, groups.forest) {
       (every regions: Regions { not surface.are_unmergeable(regions, second) })
         and every a in 0..surface.face_count() {
           every b in 0..surface.face_count() {
-            surface.are_joined(a, b, more_walls) == surface.are_joined(a, b, walls)
+            surface.are_joined(a, b, second_walls) == surface.are_joined(a, b, walls)
           }
         }
     }
   } by {
-    a_seam_parts_no_region(surface, keep, is_kept, groups.forest, is_wall)
-    regions_are_what_can_be_joined(surface, walls, groups.forest, is_kept)
-    regions_are_what_can_be_joined(surface, more_walls, groups.forest, is_wall)
+    a_seam_parts_no_region(surface, keep, is_wall, groups.forest, is_second_wall)
+    regions_are_what_can_be_joined(surface, walls, groups.forest, is_wall)
+    regions_are_what_can_be_joined(surface, second_walls, groups.forest, is_second_wall)
     prove every regions: Regions { not surface.are_unmergeable(regions, second) } by {
       if surface.are_unmergeable(regions, second) {
-        every_region_is_flat(surface, is_wall, groups.forest, regions)
+        every_region_is_flat(surface, is_second_wall, groups.forest, regions)
       }
     }
   }

@@ -90,7 +90,7 @@ spec fn Surface.climbs(self, dart: Dart, dual_tree: Forest) -> Bool {
 
 // Whether the walls, with the fixed ones, are what's left of the edges outside a dual tree, once
 // some have been trimmed.
-spec fn Surface.is_seam_within(
+spec fn Surface.is_trimmed_seam(
   self,
   walls: [Int],
   is_fixed: [Bool],
@@ -112,7 +112,7 @@ spec fn Surface.is_seam_within(
 }
 
 spec fn Surface.is_seam_of(self, walls: [Int], dual_tree: Forest, trimmed: [Dart?]) -> Bool {
-  @is_seam_within(walls, List.filled(@edge_count(), false), dual_tree, trimmed)
+  @is_trimmed_seam(walls, List.filled(@edge_count(), false), dual_tree, trimmed)
 }
 
 // Whether a piece is one of a cut along these walls.

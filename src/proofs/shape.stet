@@ -5,12 +5,12 @@ part of surfaces
 spec fn Remains.has_regions_as_faces(
   self,
   before: Surface,
-  is_kept: [Bool],
+  is_wall: [Bool],
   regions: Forest,
   new_faces: [Int],
 ) -> Bool {
-  @are_left_of(before, is_kept)
-    and regions.spans(before.faces, is_kept)
+  @are_left_of(before, is_wall)
+    and regions.spans(before.faces, is_wall)
     and new_faces.size == before.face_count()
     and uses_each_label(new_faces, @surface.face_count())
     and group_alike(new_faces, regions.trees())
@@ -24,13 +24,13 @@ spec fn Remains.has_regions_as_faces(
 // An edge that's erased has one new face on both sides, and any other still joins its faces.
 proof fn no_part_comes_apart(
   before: Surface,
-  is_kept: [Bool],
+  is_wall: [Bool],
   remains: Remains,
   regions: Forest,
   new_faces: [Int],
   new_parts: Forest,
 ) {
-  require remains.has_regions_as_faces(before, is_kept, regions, new_faces)
+  require remains.has_regions_as_faces(before, is_wall, regions, new_faces)
   require new_parts.spans(remains.surface.faces, List.filled(remains.surface.edge_count(), false))
 
   spec labels = new_faces.map(new => Int(new_parts.visits[new].tree))
@@ -41,7 +41,7 @@ proof fn no_part_comes_apart(
       labels[before.right_face(dart)] == labels[before.left_face(dart)]
     }
   } by {
-    if is_kept[dart.edge] {
+    if is_wall[dart.edge] {
       new = renumbered(dart, remains.new_edges)
       prove remains.surface.has(new) and lifted(remains.edges, new) == dart
       prove lifted(remains.edges, new.reversed()) == dart.reversed()
@@ -52,14 +52,14 @@ proof fn no_part_comes_apart(
 // Each new face lies in one old part, and so do the two sides of each edge that's left.
 proof fn no_parts_are_joined(
   before: Surface,
-  is_kept: [Bool],
+  is_wall: [Bool],
   remains: Remains,
   regions: Forest,
   new_faces: [Int],
   parts: Forest,
   new_parts: Forest,
 ) {
-  require remains.has_regions_as_faces(before, is_kept, regions, new_faces)
+  require remains.has_regions_as_faces(before, is_wall, regions, new_faces)
   require parts.spans(before.faces, List.filled(before.edge_count(), false))
   require new_parts.spans(remains.surface.faces, List.filled(remains.surface.edge_count(), false))
   claim every a, new_a in new_faces {
@@ -71,7 +71,7 @@ proof fn no_parts_are_joined(
   }
 
   after = remains.surface
-  trees_share_a_label(regions, before.faces, is_kept, parts.trees())
+  trees_share_a_label(regions, before.faces, is_wall, parts.trees())
   labels = range_list(0, after.face_count()).map(new => parts.trees()[first_with(new_faces, new)])
   prove every face, new in new_faces { labels[new] == parts.visits[face].tree }
   prove every dart: Dart {
@@ -85,19 +85,19 @@ proof fn no_parts_are_joined(
 
 proof fn the_parts_are_as_many(
   before: Surface,
-  is_kept: [Bool],
+  is_wall: [Bool],
   remains: Remains,
   regions: Forest,
   new_faces: [Int],
 ) {
-  require remains.has_regions_as_faces(before, is_kept, regions, new_faces)
+  require remains.has_regions_as_faces(before, is_wall, regions, new_faces)
   claim remains.surface.components == before.components
 
   (parts, new_parts) = (Forest.of(before.faces), Forest.of(remains.surface.faces))
   labels = new_faces.map(new => Int(new_parts.visits[new].tree))
-  no_part_comes_apart(before, is_kept, remains, regions, new_faces, new_parts)
+  no_part_comes_apart(before, is_wall, remains, regions, new_faces, new_parts)
   trees_share_a_label(parts, before.faces, List.filled(before.edge_count(), false), labels)
-  no_parts_are_joined(before, is_kept, remains, regions, new_faces, parts, new_parts)
+  no_parts_are_joined(before, is_wall, remains, regions, new_faces, parts, new_parts)
   prove every tree, root in new_parts.roots { labels.has(tree) } by {
     prove labels[first_with(new_faces, root)] == tree
   }
@@ -106,11 +106,11 @@ proof fn the_parts_are_as_many(
 }
 
 // Whether the nodes that stay are those with a wall and the lone ones, and the edges are the walls.
-spec fn Remains.is_counted(self, before: Surface, is_kept: [Bool], regions: Forest) -> Bool {
-  require regions.spans(before.faces, is_kept)
+spec fn Remains.is_counted(self, before: Surface, is_wall: [Bool], regions: Forest) -> Bool {
+  require regions.spans(before.faces, is_wall)
 
-  @nodes.size == before.inland_nodes(is_kept, regions).count_of(-1) + lone_count(@lone_nodes)
-    and @edges.size == before.inland_edges(is_kept, regions).count_of(-1)
+  @nodes.size == before.inland_nodes(is_wall, regions).count_of(-1) + lone_count(@lone_nodes)
+    and @edges.size == before.inland_edges(is_wall, regions).count_of(-1)
 }
 
 spec fn lone_count(lone_nodes: [Size?]) -> Int { lone_nodes.count(lone => lone is not none) }
@@ -160,33 +160,33 @@ proof fn the_rest_are_inland(regions: [Int], limit: Int) {
 
 proof fn the_characteristic_is_kept(
   before: Surface,
-  is_kept: [Bool],
+  is_wall: [Bool],
   remains: Remains,
   regions: Regions,
   new_faces: [Int],
 ) {
-  require before.is_merged_to(is_kept, remains, regions, new_faces)
-  require remains.has_regions_as_faces(before, is_kept, regions.forest, new_faces)
-  require regions.counts_handles_of(before, is_kept),
-    remains.is_counted(before, is_kept, regions.forest)
+  require before.is_merged_to(is_wall, remains, regions, new_faces)
+  require remains.has_regions_as_faces(before, is_wall, regions.forest, new_faces)
+  require regions.counts_handles_of(before, is_wall),
+    remains.is_counted(before, is_wall, regions.forest)
 
   spec after = remains.surface
   claim after.node_count() - after.edge_count() + after.face_count()
     == before.node_count() - before.edge_count() + before.face_count()
 
   count = regions.list.size
-  each_tree_has_a_ring(regions.forest, before.faces, is_kept)
+  each_tree_has_a_ring(regions.forest, before.faces, is_wall)
   labels_are_as_many(new_faces, after.face_count(), regions.forest.trees(), count)
   prove every region, lone in remains.lone_nodes {
-    before.open_characteristic(is_kept, regions.forest, region) == 1 + Int(lone is not none)
+    before.open_characteristic(is_wall, regions.forest, region) == 1 + Int(lone is not none)
   } by {
     face = regions.forest.roots[region]
     prove regions.region_of(face) == region and before.can_merge(face, regions)
     prove 0 <= new_faces[face] and (lone is none) == (regions.list[region].rims.size == 1)
   }
 
-  nodes = before.inland_nodes(is_kept, regions.forest)
-  edges = before.inland_edges(is_kept, regions.forest)
+  nodes = before.inland_nodes(is_wall, regions.forest)
+  edges = before.inland_edges(is_wall, regions.forest)
   the_regions_add_up(nodes, edges, regions.forest.trees(), remains.lone_nodes, count)
   the_rest_are_inland(nodes, count)
   the_rest_are_inland(edges, count)
