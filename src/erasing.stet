@@ -151,19 +151,25 @@ pub fn Surface.erase(self, erased: [Int]) -> Erasure fails WallError | MergeErro
 
   @check_walls(erased)
   is_wall = @wall_marks(erased).map(is_erased => not is_erased)
-  prove is_wall == @marks_of(@edges_besides(erased))
+  spec marks = @marks_of(@edges_besides(erased))
+  prove is_wall == marks
   regions = @regions_within(is_wall)
   @check_merge(is_wall, regions)
-  remains = @remains(is_wall, regions)
-  new_faces = @new_faces(remains, regions)
-  proof faces_are_the_regions(self, is_wall, remains, regions, new_faces)
-  proof regions_are_what_can_be_joined(self, @edges_besides(erased), regions.forest, is_wall)
-  proof the_parts_are_as_many(self, is_wall, remains, regions.forest, new_faces)
-  proof the_characteristic_is_kept(self, is_wall, remains, regions, new_faces)
-  spec kept = remains
-  Remains { surface, nodes, edges, .. } = take remains
-  erasure = Erasure { surface, nodes, edges, new_faces }
-  proof the_rest_is_kept(self, erased, is_wall, kept, regions, erasure)
+
+  lone_nodes = @lone_nodes(regions)
+  nodes = Numbering.of(@node_marks(is_wall, lone_nodes))
+  edges = Numbering.of(is_wall)
+  surface = @rebuilt(nodes, edges)
+  new_faces = @new_faces(regions, lone_nodes, surface, nodes, edges)
+  erasure = Erasure { surface, nodes: nodes.old_numbers, edges: edges.old_numbers, new_faces }
+  proof {
+    the_rest_remains(self, erased, marks, regions, erasure)
+    faces_are_the_regions(self, marks, regions, erasure)
+    regions_are_what_can_be_joined(self, @edges_besides(erased), regions.forest, marks)
+    the_parts_are_as_many(self, marks, regions.forest, erasure)
+    the_characteristic_is_the_same(self, marks, regions, erasure)
+  }
+
   erasure
 }
 
@@ -202,79 +208,115 @@ fn Surface.check_merge(self, is_wall: [Bool], regions: Regions) fails MergeError
   }
 }
 
-// The graph of the edges that are kept. `new_edges` has their new numbers, by their old ones. A
-// region with no rim is a whole part, and `lone_nodes` has the new node that's left of each of
-// those.
-data Remains {
-  surface: Surface,
-  nodes: List<Int>,
-  edges: List<Int>,
-  new_edges: List<Size>,
-  lone_nodes: List<Size?>,
-}
+// A region with no rim is a whole part that loses all its edges, or never had any. For each such
+// region, this has its lowest node, which is all that will be left of it.
+fn Surface.lone_nodes(self, regions: Regions) -> List<Size?> {
+  proved require regions.lists_faces_of(self)
+  claim @are_lone_nodes(result, regions, @node_count())
 
-fn Surface.remains(self, is_wall: [Bool], regions: Regions) -> Remains {
-  proved require regions.are_of(self, is_wall)
-  claim result.has_lone_nodes(self, is_wall, regions)
-  claim result.is_counted(self, is_wall, regions.forest)
-
-  var edges = List<Int>(), new_edges = List<Size>()
-  for edge, stays in is_wall {
-    invariant are_edges_kept(edges, new_edges, is_wall, edge)
-    invariant edges.size == @inland_edges(is_wall, regions.forest)[..edge].count_of(-1)
-
-    new_edges.push(edges.size)
-    if stays { edges.push(edge) }
-  }
-
-  var nodes = List<Int>(), orders = List<List<Dart>>()
   var lone_nodes: List<Size?> = List.filled(regions.list.size, none)
   for node, face in @faces_at_nodes() {
-    invariant @are_nodes_kept(nodes, is_wall, node)
-    invariant @are_orders_kept(orders, nodes, edges, is_wall)
-    invariant @are_lone_nodes(lone_nodes, nodes, is_wall, regions, node)
-    invariant nodes.size
-      == @inland_nodes(is_wall, regions.forest)[..node].count_of(-1) + lone_count(lone_nodes)
+    invariant @are_lone_nodes(lone_nodes, regions, node)
 
-    prove face == @face_at(node)
-    proof if regions.list[regions.region_of(face)].rims.size == 0 {
-      no_wall_touches_a_rimless_node(self, is_wall, regions, node)
+    region = regions.region_of(face)
+    if regions.list[region].rims.is_empty() and lone_nodes[region] is none {
+      lone_nodes[region] = node
     }
+  }
 
-    kept = @darts_at(node).filter(dart => is_wall[dart.edge])
-    if kept.is_empty() {
-      region = regions.region_of(face)
-      if not regions.list[region].rims.is_empty() or lone_nodes[region] is not none { continue }
-      lone_nodes[region] = nodes.size
-    }
+  lone_nodes
+}
 
-    new_order = kept.map(dart => renumbered(dart, new_edges))
-    proof renumbering_can_be_undone(self, is_wall, edges, new_edges, node, new_order)
-    nodes.push(node)
-    orders.push(new_order)
+// Says of each node whether it stays, as it does if a wall touches it or it's a lone one.
+fn Surface.node_marks(self, is_wall: [Bool], lone_nodes: [Size?]) -> List<Bool> {
+  proved require is_wall.size == @edge_count()
+  claim result.size == @node_count()
+    and every node, stays in result { stays == (@has_wall(node, is_wall) or lone_nodes.has(node)) }
+
+  var stays = List.filled_by(@node_count(), node => @touches_wall(node, is_wall))
+  for lone in lone_nodes {
+    if lone is some(node) { stays[node] = true }
+  }
+
+  stays
+}
+
+// The nodes or the edges that stay, numbered afresh from 0 in their order.
+data Numbering {
+  stays: List<Bool>,        // By old number.
+  new_numbers: List<Size>,  // By old number, and only of use for those that stay.
+  old_numbers: List<Int>,   // By new number.
+}
+
+fn Numbering.of(take stays: List<Bool>) -> Numbering {
+  claim result.is_of(old stays)
+
+  var new_numbers = List<Size>(), old_numbers = List<Int>()
+  new_numbers.reserve(stays.size)
+  for number, is_staying in stays {
+    invariant are_marked(old_numbers, stays[..number]) and new_numbers.size == number
+    invariant every at, each in old_numbers { new_numbers[each] == at }
+
+    new_numbers.push(old_numbers.size)
+    if is_staying { old_numbers.push(number) }
+  }
+
+  Numbering { stays, new_numbers, old_numbers }
+}
+
+// Builds the surface that has just the nodes and edges that stay.
+fn Surface.rebuilt(self, nodes: Numbering, edges: Numbering) -> Surface {
+  proved require edges.is_of(edges.stays) and @has_ends_of_walls(nodes.old_numbers, edges.stays)
+  claim result.edge_count() == edges.old_numbers.size
+  claim @are_wall_orders(result.nodes.lists, nodes.old_numbers, edges.old_numbers, edges.stays)
+
+  var orders = List<List<Dart>>()
+  orders.reserve(nodes.old_numbers.size)
+  for at, node in nodes.old_numbers {
+    invariant @are_wall_orders(orders, nodes.old_numbers[..at], edges.old_numbers, edges.stays)
+
+    order = @darts_at(node)
+      .filter_map(dart => if edges.stays[dart.edge] { renumbered(dart, edges) } else { none })
+    proof renumbering_can_be_undone(self, edges.stays, edges, node, order)
+    orders.push(order)
   }
 
   spec all = orders
-  surface = Surface.from_darts(orders) catch _ { panic("each edge that's kept has both its ends") }
-  remains = Remains { surface, nodes, edges, new_edges, lone_nodes }
-  proof no_edge_is_lost(self, is_wall, all, remains)
-  remains
+  surface = Surface.from_darts(orders) catch _ { panic("each edge that stays has both its ends") }
+  proof no_edge_is_lost(self, edges.stays, all, nodes.old_numbers, edges.old_numbers, surface)
+  surface
 }
 
-fn renumbered(dart: Dart, new_edges: [Size]) -> Dart { Dart { ..dart, edge: new_edges[dart.edge] } }
+fn renumbered(dart: Dart, edges: Numbering) -> Dart {
+  Dart { ..dart, edge: edges.new_numbers[dart.edge] }
+}
 
 // A region becomes the face that its rim goes around, or the empty face of its lone node.
-fn Surface.new_faces(self, remains: Remains, regions: Regions) -> List<Int> {
-  proved require regions.lists_faces_of(self) and remains.lone_nodes.size == regions.list.size
-  claim @are_new_faces(result, remains, regions)
+fn Surface.new_faces(
+  self,
+  regions: Regions,
+  lone_nodes: [Size?],
+  after: Surface,
+  nodes: Numbering,
+  edges: Numbering,
+) -> List<Int> {
+  proved require regions.are_of(self, edges.stays)
+    and @are_lone_nodes(lone_nodes, regions, @node_count())
+  proved require nodes.is_of(@staying_nodes(edges.stays, regions)) and edges.is_of(edges.stays)
+  claim Erasure {
+    surface: after,
+    nodes: nodes.old_numbers,
+    edges: edges.old_numbers,
+    new_faces: result,
+  }.has_faces_of(self, regions)
 
-  after = remains.surface
+  proof lone_nodes_are_found(self, edges.stays, regions, lone_nodes, nodes)
   faces_at_nodes = after.faces_at_nodes()
   List.filled_by(@face_count(), face => {
     region = regions.region_of(face)
-    Int(match remains.lone_nodes[region] {
-      some(node) => faces_at_nodes[node]
-      none => after.right_face(renumbered(regions.list[region].rims[0][0], remains.new_edges))
+    Int(match lone_nodes[region] {
+      some(node) => faces_at_nodes[nodes.new_numbers[node]]
+      none => after.right_face(renumbered(regions.list[region].rims[0][0], edges))
     })
   })
 }

@@ -2,21 +2,20 @@
 part of surfaces
 
 // Whether the old faces are mapped onto the new ones, with one new face for each region.
-spec fn Remains.has_regions_as_faces(
+spec fn Erasure.has_regions_as_faces(
   self,
   before: Surface,
   is_wall: [Bool],
   regions: Forest,
-  new_faces: [Int],
 ) -> Bool {
-  @are_left_of(before, is_wall)
+  @has_walls_of(before, is_wall)
     and regions.spans(before.faces, is_wall)
-    and new_faces.size == before.face_count()
-    and uses_each_label(new_faces, @surface.face_count())
-    and group_alike(new_faces, regions.trees())
+    and @new_faces.size == before.face_count()
+    and uses_each_label(@new_faces, @surface.face_count())
+    and group_alike(@new_faces, regions.trees())
     and every dart: Dart {
       if @surface.has(dart) {
-        @surface.right_face(dart) == new_faces[before.right_face(lifted(@edges, dart))]
+        @surface.right_face(dart) == @new_faces[before.right_face(lifted(@edges, dart))]
       }
     }
 }
@@ -25,15 +24,14 @@ spec fn Remains.has_regions_as_faces(
 proof fn no_part_comes_apart(
   before: Surface,
   is_wall: [Bool],
-  remains: Remains,
   regions: Forest,
-  new_faces: [Int],
+  erasure: Erasure,
   new_parts: Forest,
 ) {
-  require remains.has_regions_as_faces(before, is_wall, regions, new_faces)
-  require new_parts.spans(remains.surface.faces, List.filled(remains.surface.edge_count(), false))
+  require erasure.has_regions_as_faces(before, is_wall, regions)
+  require new_parts.spans(erasure.surface.faces, List.filled(erasure.surface.edge_count(), false))
 
-  spec labels = new_faces.map(new => Int(new_parts.visits[new].tree))
+  spec labels = erasure.new_faces.map(new => Int(new_parts.visits[new].tree))
   claim labels_agree(before.faces, List.filled(before.edge_count(), false), labels)
 
   prove every dart: Dart {
@@ -42,9 +40,9 @@ proof fn no_part_comes_apart(
     }
   } by {
     if is_wall[dart.edge] {
-      new = renumbered(dart, remains.new_edges)
-      prove remains.surface.has(new) and lifted(remains.edges, new) == dart
-      prove lifted(remains.edges, new.reversed()) == dart.reversed()
+      new = erasure.new_dart(dart)
+      prove erasure.surface.has(new) and lifted(erasure.edges, new) == dart
+      prove lifted(erasure.edges, new.reversed()) == dart.reversed()
     }
   }
 }
@@ -53,27 +51,27 @@ proof fn no_part_comes_apart(
 proof fn no_parts_are_joined(
   before: Surface,
   is_wall: [Bool],
-  remains: Remains,
   regions: Forest,
-  new_faces: [Int],
+  erasure: Erasure,
   parts: Forest,
   new_parts: Forest,
 ) {
-  require remains.has_regions_as_faces(before, is_wall, regions, new_faces)
+  require erasure.has_regions_as_faces(before, is_wall, regions)
   require parts.spans(before.faces, List.filled(before.edge_count(), false))
-  require new_parts.spans(remains.surface.faces, List.filled(remains.surface.edge_count(), false))
-  claim every a, new_a in new_faces {
-    every b, new_b in new_faces {
+  require new_parts.spans(erasure.surface.faces, List.filled(erasure.surface.edge_count(), false))
+  claim every a, new_a in erasure.new_faces {
+    every b, new_b in erasure.new_faces {
       if new_parts.visits[new_a].tree == new_parts.visits[new_b].tree {
         parts.visits[a].tree == parts.visits[b].tree
       }
     }
   }
 
-  after = remains.surface
+  after = erasure.surface
   trees_share_a_label(regions, before.faces, is_wall, parts.trees())
-  labels = range_list(0, after.face_count()).map(new => parts.trees()[first_with(new_faces, new)])
-  prove every face, new in new_faces { labels[new] == parts.visits[face].tree }
+  labels =
+    range_list(0, after.face_count()).map(new => parts.trees()[first_with(erasure.new_faces, new)])
+  prove every face, new in erasure.new_faces { labels[new] == parts.visits[face].tree }
   prove every dart: Dart {
     if after.has(dart) {
       labels[after.right_face(dart)] == labels[after.left_face(dart)]
@@ -86,34 +84,58 @@ proof fn no_parts_are_joined(
 proof fn the_parts_are_as_many(
   before: Surface,
   is_wall: [Bool],
-  remains: Remains,
   regions: Forest,
-  new_faces: [Int],
+  erasure: Erasure,
 ) {
-  require remains.has_regions_as_faces(before, is_wall, regions, new_faces)
-  claim remains.surface.components == before.components
+  require erasure.has_regions_as_faces(before, is_wall, regions)
+  claim erasure.surface.components == before.components
 
-  (parts, new_parts) = (Forest.of(before.faces), Forest.of(remains.surface.faces))
-  labels = new_faces.map(new => Int(new_parts.visits[new].tree))
-  no_part_comes_apart(before, is_wall, remains, regions, new_faces, new_parts)
+  (parts, new_parts) = (Forest.of(before.faces), Forest.of(erasure.surface.faces))
+  labels = erasure.new_faces.map(new => Int(new_parts.visits[new].tree))
+  no_part_comes_apart(before, is_wall, regions, erasure, new_parts)
   trees_share_a_label(parts, before.faces, List.filled(before.edge_count(), false), labels)
-  no_parts_are_joined(before, is_wall, remains, regions, new_faces, parts, new_parts)
+  no_parts_are_joined(before, is_wall, regions, erasure, parts, new_parts)
   prove every tree, root in new_parts.roots { labels.has(tree) } by {
-    prove labels[first_with(new_faces, root)] == tree
+    prove labels[first_with(erasure.new_faces, root)] == tree
   }
 
   labels_are_as_many(parts.trees(), parts.roots.size, labels, new_parts.roots.size)
 }
 
-// Whether the nodes that stay are those with a wall and the lone ones, and the edges are the walls.
-spec fn Remains.is_counted(self, before: Surface, is_wall: [Bool], regions: Forest) -> Bool {
-  require regions.spans(before.faces, is_wall)
+// Says of each region whether it has no rim.
+spec fn rimless(regions: Regions) -> [Bool] { regions.list.map(region => region.rims.size == 0) }
 
-  @nodes.size == before.inland_nodes(is_wall, regions).count_of(-1) + lone_count(@lone_nodes)
-    and @edges.size == before.inland_edges(is_wall, regions).count_of(-1)
+// Each region with no rim has one lone node, which no wall touches.
+proof fn staying_nodes_are_counted(surface: Surface, is_wall: [Bool], regions: Regions) {
+  require regions.are_of(surface, is_wall)
+  claim surface.staying_nodes(is_wall, regions).count(is_set => is_set)
+    == surface.inland_nodes(is_wall, regions.forest).count_of(-1)
+      + rimless(regions).count(is_set => is_set)
+
+  nodes = range_list(0, surface.node_count())
+  is_lone = nodes.map(node => surface.is_lone(node, regions))
+  homes = nodes.map(node => Int(surface.region_at(node, regions.forest)))
+  pairing_bounds_count(is_lone, rimless(regions), homes)
+
+  prove every region, is_rimless in rimless(regions) {
+    if is_rimless { homes.has(region) }
+  } by {
+    if is_rimless {
+      prove homes[surface.node_in_region(is_wall, regions, regions.forest.roots[region])] == region
+    }
+  }
+
+  lowest = range_list(0, regions.list.size).map(region => Int(homes.find(region) else 0))
+  pairing_bounds_count(rimless(regions), is_lone, lowest)
+
+  prove every node in 0..surface.node_count() {
+    not (is_lone[node] and surface.has_wall(node, is_wall))
+  } by {
+    if is_lone[node] {
+      no_wall_touches_a_rimless_node(surface, is_wall, regions, node)
+    }
+  }
 }
-
-spec fn lone_count(lone_nodes: [Size?]) -> Int { lone_nodes.count(lone => lone is not none) }
 
 // How many nodes, edges or faces are inland in the regions below a number.
 spec fn count_below(regions: [Int], limit: Int) -> Int {
@@ -130,21 +152,20 @@ proof fn the_regions_add_up(
   nodes: [Int],
   edges: [Int],
   faces: [Int],
-  lone_nodes: [Size?],
+  is_rimless: [Bool],
   limit: Int,
 ) {
-  require 0 <= limit <= lone_nodes.size
-  require every region, lone in lone_nodes {
-    nodes.count_of(region) - edges.count_of(region) + faces.count_of(region)
-      == 1 + Int(lone is not none)
+  require 0 <= limit <= is_rimless.size
+  require every region, is_sphere in is_rimless {
+    nodes.count_of(region) - edges.count_of(region) + faces.count_of(region) == 1 + Int(is_sphere)
   }
 
   claim count_below(nodes, limit) - count_below(edges, limit) + count_below(faces, limit)
-    == limit + lone_count(lone_nodes[..limit])
+    == limit + is_rimless[..limit].count(is_set => is_set)
   decreases limit
 
   if limit > 0 {
-    the_regions_add_up(nodes, edges, faces, lone_nodes, limit - 1)
+    the_regions_add_up(nodes, edges, faces, is_rimless, limit - 1)
 
     // The last region's nodes, edges and faces are added in the same way.
     one_more_region_is_counted(nodes, limit - 1)
@@ -158,36 +179,34 @@ proof fn the_rest_are_inland(regions: [Int], limit: Int) {
   claim count_below(regions, limit) == regions.size - regions.count_of(-1)
 }
 
-proof fn the_characteristic_is_kept(
+proof fn the_characteristic_is_the_same(
   before: Surface,
   is_wall: [Bool],
-  remains: Remains,
   regions: Regions,
-  new_faces: [Int],
+  erasure: Erasure,
 ) {
-  require before.is_merged_to(is_wall, remains, regions, new_faces)
-  require remains.has_regions_as_faces(before, is_wall, regions.forest, new_faces)
-  require regions.counts_handles_of(before, is_wall),
-    remains.is_counted(before, is_wall, regions.forest)
+  require erasure.is_made_from(before, is_wall, regions)
+  require erasure.has_regions_as_faces(before, is_wall, regions.forest)
+  require regions.counts_handles_of(before, is_wall)
 
-  spec after = remains.surface
+  spec after = erasure.surface
   claim after.node_count() - after.edge_count() + after.face_count()
     == before.node_count() - before.edge_count() + before.face_count()
 
   count = regions.list.size
   each_tree_has_a_ring(regions.forest, before.faces, is_wall)
-  labels_are_as_many(new_faces, after.face_count(), regions.forest.trees(), count)
-  prove every region, lone in remains.lone_nodes {
-    before.open_characteristic(is_wall, regions.forest, region) == 1 + Int(lone is not none)
+  labels_are_as_many(erasure.new_faces, after.face_count(), regions.forest.trees(), count)
+  prove every region, is_sphere in rimless(regions) {
+    before.open_characteristic(is_wall, regions.forest, region) == 1 + Int(is_sphere)
   } by {
     face = regions.forest.roots[region]
     prove regions.region_of(face) == region and before.can_merge(face, regions)
-    prove 0 <= new_faces[face] and (lone is none) == (regions.list[region].rims.size == 1)
   }
 
   nodes = before.inland_nodes(is_wall, regions.forest)
   edges = before.inland_edges(is_wall, regions.forest)
-  the_regions_add_up(nodes, edges, regions.forest.trees(), remains.lone_nodes, count)
+  the_regions_add_up(nodes, edges, regions.forest.trees(), rimless(regions), count)
+  staying_nodes_are_counted(before, is_wall, regions)
   the_rest_are_inland(nodes, count)
   the_rest_are_inland(edges, count)
   prove count_below(regions.forest.trees(), count) == before.face_count()
