@@ -19,11 +19,12 @@ import ./src/proofs/counting {
 }
 import ./src/proofs/linking { Pair, a_pair_has_one_leader, joining_takes_pairs, leader }
 import ./src/proofs/parity { euler_characteristic_is_even }
-import ./src/rings { Rings }
+import ./src/rings { Rings, bare_count }
 
-part src/building, src/loops, src/separating, src/trees, src/opening, src/cutting
+part src/building, src/node_faces, src/loops, src/separating, src/trees, src/opening, src/cutting
 part src/walls, src/regions, src/wall_cutting, src/seam, src/erasing, src/older_terms
 part src/proofs/building
+part src/proofs/node_faces
 part src/proofs/separating
 part src/proofs/trees
 part src/proofs/opening
@@ -179,42 +180,6 @@ pub fn Surface.next_in_face(self, dart: Dart) -> Dart {
   require @has(dart)
 
   @faces.after(dart)
-}
-
-// The faces that have no darts, lowest first.
-fn Surface.bare_faces(self) -> Deque<Size> {
-  claim @are_bare_faces_below(result.items(), @face_count())
-  claim result.items() == @bare_faces_below(@face_count())
-
-  var bare_faces = Deque<Size>()
-  for face, boundary in @faces.lists {
-    if boundary.is_empty() { bare_faces.push_back(face) }
-  }
-
-  bare_faces
-}
-
-// A face that touches each node. The nodes that have no edges are paired in order with the faces
-// that have none.
-fn Surface.faces_at_nodes(self) -> List<Size> {
-  claim @are_faces_at_nodes(result)
-  claim every node, face in result { face == @face_at(node) }
-
-  var bare_faces = @bare_faces(), faces = List<Size>()
-  for node, order in @nodes.lists {
-    invariant @are_at_nodes(faces, node) and @leaves_bare_faces(faces, bare_faces.items())
-    invariant bare_faces.size == @nodes.bare_count() - empty_count(@nodes.lists[..node])
-    invariant bare_faces.items()
-      == @bare_faces_below(@face_count())[empty_count(@nodes.lists[..node])..]
-    invariant every earlier, face in faces { face == @face_at(earlier) }
-
-    faces.push(match order.first() {
-      some(dart) => @right_face(dart)
-      none => bare_faces.pop_front() else panic("each bare node has a face")
-    })
-  }
-
-  faces
 }
 
 // Returns the graph that has a node for each face and a face for each node, with the same numbers.

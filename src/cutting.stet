@@ -77,10 +77,6 @@ spec fn Piece.is_cap(self, face: Size) -> Bool {
   @faces[face] is not :original(_)
 }
 
-spec fn Surface.is_bare_face(self, face: Size) -> Bool {
-  face < @face_count() and @boundary(face).size == 0
-}
-
 // A dart leaves the node that it did. Unless it's on a cap, it has the same face and next dart.
 spec fn Piece.keeps_dart(self, whole: Surface, dart: Dart) -> Bool {
   require @surface.has(dart), @edges.size == @surface.edge_count()

@@ -131,8 +131,8 @@ pub fn Rings.ring_of(self, dart: Dart) -> Size {
   @places[dart.index()].ring
 }
 
-// How many of the rings have no darts.
-pub spec fn Rings.bare_count(self) -> Int { @lists.count(list => list.size == 0) }
+// How many of the lists have no darts.
+pub spec fn bare_count(lists: [List<Dart>]) -> Int { lists.count(list => list.size == 0) }
 
 // Where the dart is in its ring's list.
 pub fn Rings.position_of(self, dart: Dart) -> Size {
@@ -164,9 +164,11 @@ pub fn Rings.turn(self, dart: Dart) -> Dart {
 
 // Whether the faces follow from the order at these nodes, with an empty one for each bare node.
 pub spec fn Rings.has_faces(self, faces: Rings) -> Bool {
-  faces.edge_count == @edge_count and faces.bare_count() == @bare_count() and every dart: Dart {
-    if dart.edge < @edge_count { faces.after(dart) == @turn(dart) }
-  }
+  faces.edge_count == @edge_count
+    and bare_count(faces.lists) == bare_count(@lists)
+    and every dart: Dart {
+      if dart.edge < @edge_count { faces.after(dart) == @turn(dart) }
+    }
 }
 
 // Returns the faces of these nodes, in order of their lowest darts. After those come the faces of

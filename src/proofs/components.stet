@@ -1,7 +1,7 @@
 // Why the nodes and the faces have the same number of components.
 import ../darts { Dart }
 import ../forest { Forest }
-import ../rings { Rings }
+import ../rings { Rings, bare_count }
 import ./counting { pairing_bounds_count, uses_each_label }
 
 // Whether the two ends of every edge are in one tree, even if the forest had to avoid that edge.
@@ -44,7 +44,7 @@ pub proof fn roots_are_counted(forest: Forest, rings: Rings, is_blocked: [Bool])
   require forest.spans(rings, is_blocked)
   claim forest.roots.size == forest.visits.count(visit => visit.up is none)
   claim forest.roots.size
-    == linked_roots(forest, rings).count(is_set => is_set) + rings.bare_count()
+    == linked_roots(forest, rings).count(is_set => is_set) + bare_count(rings.lists)
 
   is_root = forest.visits.map(visit => visit.up is none)
   trees = forest.roots.map(_ => true)

@@ -12,43 +12,6 @@ spec fn Surface.is_on_right(self, opening: Opening, source: FaceSource, dart: Da
   }
 }
 
-// Whether these are the faces with no darts that are below some number, once each.
-spec fn Surface.are_bare_faces_below(self, faces: [Size], limit: Int) -> Bool {
-  require 0 <= limit <= @face_count()
-
-  faces.size == empty_count(@faces.lists[..limit])
-    and (every face in faces { @is_bare_face(face) })
-    and every face: Size {
-      faces.count_of(face) == Int(face < limit and @is_bare_face(face))
-    }
-}
-
-// Whether each of the first nodes has a face that touches it.
-spec fn Surface.are_at_nodes(self, faces: [Size], count: Int) -> Bool {
-  require count <= @node_count()
-
-  faces.size == count and every node, face in faces {
-    match @darts_at(node).first() {
-      some(dart) => face == @right_face(dart)
-      none => @is_bare_face(face)
-    }
-  }
-}
-
-// Whether each node has a face that touches it, and each face with no darts has just one node.
-spec fn Surface.are_faces_at_nodes(self, faces: [Size]) -> Bool {
-  @are_at_nodes(faces, @node_count()) and every face: Size {
-    if @is_bare_face(face) { faces.count_of(face) == 1 }
-  }
-}
-
-// Whether each face with no darts has been taken or is still waiting, and not both.
-spec fn Surface.leaves_bare_faces(self, taken: [Size], waiting: [Size]) -> Bool {
-  (every face in waiting { @is_bare_face(face) }) and every face: Size {
-    if @is_bare_face(face) { taken.count_of(face) + waiting.count_of(face) == 1 }
-  }
-}
-
 // The opened dart that a component's dart is.
 spec fn lifted(edges: [Int], dart: Dart) -> Dart {
   require dart.edge < edges.size, 0 <= edges[dart.edge] <= 1 << 56
@@ -358,7 +321,7 @@ proof fn bare_face_goes_with_its_node(
     prove every boundary in piece.surface.faces.lists { boundary.size == 0 }
   } else if piece.faces.find(:original(face)) is some(at) {
     first = component.nodes[0]
-    has_one_place(opening.faces_at_nodes, opening.nodes[first], opening.nodes[node])
+    bare_nodes_have_their_own_faces(whole, opening.nodes[node], opening.nodes[first])
     has_one_place(opening.nodes, first, node)
   }
 }
@@ -377,6 +340,7 @@ proof fn bare_face_is_in_one_piece(
   require whole.is_bare_face(face)
   claim face_copies(pieces, face) == 1
 
+  a_bare_face_has_a_node(whole, face)
   prove opening.faces_at_nodes.has(face)
 
   if opening.faces_at_nodes.find(face) is some(was) {

@@ -9,38 +9,6 @@ spec fn Regions.are_of(self, surface: Surface, is_wall: [Bool]) -> Bool {
     and @lists_rims_of(surface, is_wall)
 }
 
-spec fn Surface.bare_faces_below(self, limit: Int) -> [Size] {
-  require 0 <= limit <= @face_count()
-  claim result.size == empty_count(@faces.lists[..limit])
-  claim every j, face in result {
-    face < limit and @is_bare_face(face) and every i in 0..j { result[i] < face }
-  }
-
-  claim every face in 0..limit {
-    if @is_bare_face(face) { result.has(face) }
-  }
-
-  if limit == 0 { return [] }
-  lower = @bare_faces_below(limit - 1)
-  if @is_bare_face(limit - 1) { lower + [Size(limit - 1)] } else { lower }
-}
-
-// The face that `faces_at_nodes` gives for a node.
-spec fn Surface.face_at(self, node: Int) -> Size {
-  opaque
-
-  require 0 <= node < @node_count()
-  claim match @darts_at(node).first() {
-    some(dart) => result == @right_face(dart)
-    none => @is_bare_face(result)
-  }
-
-  match @darts_at(node).first() {
-    some(dart) => @right_face(dart)
-    none => @bare_faces_below(@face_count())[empty_count(@nodes.lists[..node])]
-  }
-}
-
 // A region that touches a node, which is the only one unless a wall touches it too.
 spec fn Surface.region_at(self, node: Int, regions: Forest) -> Size {
   require 0 <= node < @node_count(), regions.visits.size == @face_count()
@@ -55,34 +23,6 @@ spec fn Surface.is_lone(self, node: Int, regions: Regions) -> Bool {
   region = @region_at(node, regions.forest)
   regions.list[region].rims.size == 0
     and every earlier in 0..node { @region_at(earlier, regions.forest) != region }
-}
-
-proof fn bare_nodes_have_their_own_faces(surface: Surface, a: Size, b: Size) {
-  require a < surface.node_count(), b < surface.node_count()
-  require surface.darts_at(a).size == 0, surface.face_at(a) == surface.face_at(b)
-  claim a == b
-}
-
-// Finds the node of a bare face, which is among those below a number.
-spec fn Surface.node_of_bare_face(self, at: Int, limit: Int) -> Size {
-  require 0 <= limit <= @node_count(), 0 <= at < empty_count(@nodes.lists[..limit])
-  claim result < limit and @darts_at(result).size == 0
-  claim empty_count(@nodes.lists[..result]) == at
-
-  if empty_count(@nodes.lists[..limit - 1]) > at {
-    @node_of_bare_face(at, limit - 1)
-  } else {
-    Size(limit - 1)
-  }
-}
-
-proof fn a_bare_face_has_a_node(surface: Surface, face: Size) {
-  require surface.is_bare_face(face)
-  claim any node in 0..surface.node_count() { surface.face_at(node) == face }
-
-  if surface.bare_faces_below(surface.face_count()).find(face) is some(at) {
-    prove surface.face_at(surface.node_of_bare_face(at, surface.node_count())) == face
-  }
 }
 
 // A node that has no edges is alone in its region.

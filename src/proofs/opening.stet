@@ -139,6 +139,7 @@ proof fn each_face_is_at_a_node(surface: Surface, opening: Opening, face: Size) 
       }
     }
   } else {
+    a_bare_face_has_a_node(surface, face)
     prove opening.faces_at_nodes.has(face)
     if opening.faces_at_nodes.find(face) is some(was) {
       prove surface.darts_at(was).size == 0
@@ -197,8 +198,6 @@ spec fn Component.copies_orders(self, rings: Rings) -> Bool {
         and every at, dart in order { @is_renumbering(dart, rings.lists[@nodes[node]][at]) }
     }
 }
-
-spec fn empty_count(lists: [List<Dart>]) -> Int { lists.count(list => list.size == 0) }
 
 spec fn Component.is_taken_from(self, rings: Rings) -> Bool {
   @copies_orders(rings) and is_rising_below(@edges, rings.edge_count) and every dart: Dart {

@@ -2,7 +2,7 @@
 // swap builds for each dart but the first of its ring. One more swap for each edge turns the nodes
 // into the faces. And all the ways to reach a permutation take an even number of swaps, or all odd.
 import ../darts { Dart }
-import ../rings { Rings }
+import ../rings { Rings, bare_count }
 
 pub proof fn euler_characteristic_is_even(nodes: Rings, faces: Rings) {
   require nodes.has_faces(faces)
@@ -88,7 +88,7 @@ proof fn rings_take_swaps(rings: Rings, ring: Int, at: Int) {
   require at == 0 or (ring < rings.lists.size and 0 < at <= rings.lists[ring].size)
 
   spec linked = linked_before(rings, ring, at)
-  spec begun = ring - rings.lists[..ring].count(list => list.size == 0) + Int(at > 0)
+  spec begun = ring - bare_count(rings.lists[..ring]) + Int(at > 0)
   spec swaps = darts_of(rings.edge_count).count(dart => is_before(rings, dart, ring, at)) - begun
   claim linked.all_distinct(index => index)
   claim (inversions(linked) - inversions(range_list(0, 2 * rings.edge_count)) - swaps) % 2 == 0

@@ -299,7 +299,7 @@ proof fn doubled_walls_are_an_opening(
       if opening.rings.lists[other].first() is some(dart) {
         prove surface.region_beside(dart, doubling, regions) != home
       } else {
-        has_one_place(opening.faces_at_nodes, opening.nodes[node], opening.nodes[other])
+        bare_nodes_have_their_own_faces(surface, opening.nodes[node], opening.nodes[other])
         has_one_place(opening.nodes, node, other)
       }
     }
