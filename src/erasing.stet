@@ -149,7 +149,6 @@ pub fn Surface.erase(self, erased: [Int]) -> Erasure fails WallError | MergeErro
   claim if fails MergeError(reason) { @is_cured_by_keeping(erased, reason.edges_to_keep) }
   claim terminates
 
-  @check_walls(erased)
   is_wall = @wall_marks(erased).map(is_erased => not is_erased)
   spec marks = @marks_of(@edges_besides(erased))
   prove is_wall == marks
@@ -253,6 +252,7 @@ fn Numbering.of(take stays: List<Bool>) -> Numbering {
 
   var new_numbers = List<Size>(), old_numbers = List<Int>()
   new_numbers.reserve(stays.size)
+  old_numbers.reserve(stays.count(is_staying => is_staying))
   for number, is_staying in stays {
     invariant are_marked(old_numbers, stays[..number]) and new_numbers.size == number
     invariant every at, each in old_numbers { new_numbers[each] == at }

@@ -76,10 +76,8 @@ pub fn Surface.check_loop(self, darts: [Dart]) fails LoopError {
 
     next = darts[if at + 1 < darts.size { at + 1 } else { 0 }]
     if @head(dart) != @tail(next) { fail :gap_after(at) }
-    if nodes.has(@tail(dart)) { fail :repeated_node(@tail(dart)) }
-    if edges.has(dart.edge) { fail :repeated_edge(dart.edge) }
-    nodes.add(@tail(dart))
-    edges.add(dart.edge)
+    if not nodes.add(@tail(dart)) { fail :repeated_node(@tail(dart)) }
+    if not edges.add(dart.edge) { fail :repeated_edge(dart.edge) }
   }
 }
 

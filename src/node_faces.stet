@@ -57,6 +57,7 @@ fn Surface.faces_at_nodes(self) -> List<Size> {
 
   bare_faces = @bare_faces()
   var faces = List<Size>(), paired = 0
+  faces.reserve(@node_count())
   for node, order in @nodes.lists {
     invariant faces.size == node and every earlier, face in faces { face == @face_at(earlier) }
     invariant paired == bare_count(@nodes.lists[..node])

@@ -108,7 +108,6 @@ pub fn Surface.regions(self, walls: [Int]) -> Regions fails WallError {
 
   claim terminates
 
-  @check_walls(walls)
   is_wall = @wall_marks(walls)
   regions = @regions_within(is_wall)
   proof regions_are_what_can_be_joined(self, walls, regions.forest, is_wall)

@@ -18,7 +18,10 @@ pub fn Surface.is_separating(self, darts: [Dart]) -> Bool fails LoopError {
   }
 
   @check_loop(darts)
-  is_wall = @wall_marks(darts.map(dart => Int(dart.edge)))
+  is_wall = @wall_marks(darts.map(dart => Int(dart.edge))) catch _ {
+    panic("the loop's edges were checked")
+  }
+
   regions = Forest.avoiding(@faces, is_wall)
   proof regions_are_what_can_be_joined(self, edges_of(darts), regions, is_wall)
   proof each_side_is_one_region(self, darts, regions, is_wall, darts.size - 1)

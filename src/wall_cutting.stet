@@ -58,7 +58,6 @@ pub fn Surface.cut_along(self, walls: [Int]) -> List<Piece> fails WallError {
   claim if succeeds and @separates_nothing(walls) { result.size == @component_count() }
   claim terminates
 
-  @check_walls(walls)
   is_wall = @wall_marks(walls)
   regions = @regions_within(is_wall)
   opening = @opened_at(is_wall, regions)

@@ -66,15 +66,6 @@ pub spec fn Surface.separates_nothing(self, walls: [Int]) -> Bool {
   }
 }
 
-fn Surface.check_walls(self, walls: [Int]) fails WallError {
-  claim succeeds == @are_edges(walls)
-  claim if fails WallError(reason) { @is_fault_of_walls(reason, walls) }
-
-  if walls.first_where(edge => not 0 <= edge < @edge_count()) is some(edge) {
-    fail :unknown_edge(edge)
-  }
-}
-
 // Says of each edge whether it's a wall.
 pub spec fn Surface.marks_of(self, walls: [Int]) -> [Bool] {
   claim result.size == @edge_count()
@@ -83,9 +74,14 @@ pub spec fn Surface.marks_of(self, walls: [Int]) -> [Bool] {
   range_list(0, @edge_count()).map(edge => walls.has(edge))
 }
 
-fn Surface.wall_marks(self, walls: [Int]) -> List<Bool> {
-  proved require @are_edges(walls)
-  claim result == @marks_of(walls)
+fn Surface.wall_marks(self, walls: [Int]) -> List<Bool> fails WallError {
+  claim succeeds == @are_edges(walls)
+  claim if fails WallError(reason) { @is_fault_of_walls(reason, walls) }
+  claim if succeeds { result == @marks_of(walls) }
+
+  if walls.first_where(edge => not 0 <= edge < @edge_count()) is some(edge) {
+    fail :unknown_edge(edge)
+  }
 
   var is_wall = List.filled(@edge_count(), false)
   for edge in walls { is_wall[edge] = true }
