@@ -21,7 +21,14 @@ import ./src/proofs/linking { Pair, a_pair_has_one_leader, joining_takes_pairs, 
 import ./src/proofs/parity { euler_characteristic_is_even }
 import ./src/rings { Rings, bare_count }
 
-part src/building, src/node_faces, src/loops, src/separating, src/trees, src/opening, src/cutting
+part src/building
+part src/numbering
+part src/node_faces
+part src/loops
+part src/separating
+part src/trees
+part src/opening
+part src/cutting
 part src/walls, src/regions, src/wall_cutting, src/seam, src/erasing, src/older_terms
 part src/proofs/building
 part src/proofs/node_faces

@@ -83,17 +83,12 @@ spec fn Piece.keeps_dart(self, whole: Surface, dart: Dart) -> Bool {
   require @nodes.size == @surface.node_count(), @faces.size == @surface.face_count()
   require every edge in @edges { 0 <= edge < whole.edge_count() }
 
-  @nodes[@surface.tail(dart)] == whole.tail(@was(dart))
+  @nodes[@surface.tail(dart)] == whole.tail(old_dart(@edges, dart))
     and if @faces[@surface.right_face(dart)] is :original(face) {
-      face == whole.right_face(@was(dart))
-        and @was(@surface.next_in_face(dart)) == whole.next_in_face(@was(dart))
+      face == whole.right_face(old_dart(@edges, dart))
+        and old_dart(@edges, @surface.next_in_face(dart))
+          == whole.next_in_face(old_dart(@edges, dart))
     }
-}
-
-spec fn Piece.was(self, dart: Dart) -> Dart {
-  require dart.edge < @edges.size, 0 <= @edges[dart.edge] <= 1 << 56
-
-  Dart { ..dart, edge: @edges[dart.edge] }
 }
 
 // Returns a piece for each component, in order of their lowest nodes.

@@ -54,11 +54,11 @@ pub spec fn Erasure.keeps_the_orders(self, before: Surface, erased: [Int]) -> Bo
 
   (every dart: Dart {
     if @surface.has(dart) {
-      @nodes[@surface.tail(dart)] == before.tail(lifted(@edges, dart))
+      @nodes[@surface.tail(dart)] == before.tail(old_dart(@edges, dart))
     }
   })
     and every node, was in @nodes {
-      @surface.darts_at(node).map(dart => lifted(@edges, dart))
+      @surface.darts_at(node).map(dart => old_dart(@edges, dart))
         == before.darts_at(was).filter(dart => not erased.has(dart.edge))
     }
 }
@@ -76,7 +76,7 @@ pub spec fn Erasure.places_the_faces(self, before: Surface, erased: [Int]) -> Bo
     and (every new in 0..@surface.face_count() { @new_faces.has(new) })
     and every dart: Dart {
       if @surface.has(dart) {
-        @surface.right_face(dart) == @new_faces[before.right_face(lifted(@edges, dart))]
+        @surface.right_face(dart) == @new_faces[before.right_face(old_dart(@edges, dart))]
       }
     }
 }

@@ -1,12 +1,6 @@
 // Walls part the faces into regions.
 part of surfaces
 
-pub spec fn is_rising_below(numbers: [Int], limit: Int) -> Bool {
-  every j, number in numbers {
-    0 <= number < limit and every i in 0..j { numbers[i] < number }
-  }
-}
-
 // Faces that can be joined without crossing a wall, lowest first. A rim is a closed walk along the
 // walls, with the region on its right. It starts at its lowest dart, and the rims are in the order
 // of those darts. The handles are those that the region has once its rims are capped.

@@ -6,17 +6,10 @@ spec fn Surface.is_on_right(self, opening: Opening, source: FaceSource, dart: Da
   require opening.is_within(self), opening.has(dart)
 
   if source is :original(face) {
-    not opening.caps.has(dart) and face == @right_face(opening.was(dart))
+    not opening.caps.has(dart) and face == @right_face(old_dart(opening.edges, dart))
   } else {
     opening.caps.has(dart)
   }
-}
-
-// The opened dart that a component's dart is.
-spec fn lifted(edges: [Int], dart: Dart) -> Dart {
-  require dart.edge < edges.size, 0 <= edges[dart.edge] <= 1 << 56
-
-  Dart { ..dart, edge: edges[dart.edge] }
 }
 
 // Whether a face of a piece has the source that its first dart shows.
@@ -35,7 +28,7 @@ spec fn Surface.labels_face(
       and source == :original(opening.faces_at_nodes[opening.nodes[node]])
     some(dart) => dart.edge < component.edges.size
       and 0 <= component.edges[dart.edge] < opening.edges.size
-      and @is_on_right(opening, source, lifted(component.edges, dart))
+      and @is_on_right(opening, source, old_dart(component.edges, dart))
   }
 }
 
@@ -46,7 +39,7 @@ spec fn Surface.is_laid_over(self, opening: Opening, edges: [Int], piece: Surfac
     and is_rising_below(edges, opening.edges.size)
     and every dart: Dart {
       if piece.has(dart) {
-        opening.may_follow(self, lifted(edges, dart), lifted(edges, piece.next_at_node(dart)))
+        opening.may_follow(self, old_dart(edges, dart), old_dart(edges, piece.next_at_node(dart)))
       }
     }
 }
@@ -65,13 +58,13 @@ proof fn piece_is_laid_over(
   claim every dart: Dart {
     if piece.has(dart) {
       opening.nodes[component.nodes[piece.tail(dart)]]
-        == whole.tail(opening.was(lifted(edges, dart)))
+        == whole.tail(old_dart(opening.edges, old_dart(edges, dart)))
     }
   }
 
   opened = opening.rings
   if piece.edge_count() > 0 {
-    dart_is_lifted(opened, component, piece, Dart.forward(piece.edge_count() - 1))
+    a_dart_keeps_its_place(opened, component, piece, Dart.forward(piece.edge_count() - 1))
   }
 
   if edges.size > 0 {
@@ -84,22 +77,22 @@ proof fn piece_is_laid_over(
   prove piece.edge_count() == edges.size
   prove every dart: Dart {
     if piece.has(dart) {
-      opening.may_follow(whole, lifted(edges, dart), lifted(edges, piece.next_at_node(dart)))
+      opening.may_follow(whole, old_dart(edges, dart), old_dart(edges, piece.next_at_node(dart)))
         and opening.nodes[component.nodes[piece.tail(dart)]]
-          == whole.tail(opening.was(lifted(edges, dart)))
+          == whole.tail(old_dart(opening.edges, old_dart(edges, dart)))
     }
   } by {
-    dart_is_lifted(opened, component, piece, dart)
+    a_dart_keeps_its_place(opened, component, piece, dart)
   }
 }
 
-proof fn dart_is_lifted(opened: Rings, component: Component, piece: Surface, dart: Dart) {
+proof fn a_dart_keeps_its_place(opened: Rings, component: Component, piece: Surface, dart: Dart) {
   require component.is_taken_from(opened), piece.nodes.lists == component.orders, piece.has(dart)
   claim dart.edge < component.edges.size and piece.next_at_node(dart).edge < component.edges.size
-  claim opened.ring_of(lifted(component.edges, dart)) == component.nodes[piece.tail(dart)]
-  claim opened.position_of(lifted(component.edges, dart)) == piece.nodes.position_of(dart)
-  claim opened.after(lifted(component.edges, dart))
-    == lifted(component.edges, piece.next_at_node(dart))
+  claim opened.ring_of(old_dart(component.edges, dart)) == component.nodes[piece.tail(dart)]
+  claim opened.position_of(old_dart(component.edges, dart)) == piece.nodes.position_of(dart)
+  claim opened.after(old_dart(component.edges, dart))
+    == old_dart(component.edges, piece.next_at_node(dart))
 
   (node, at) = (piece.tail(dart), piece.nodes.position_of(dart))
   prove component.orders[node][at] == dart
@@ -109,10 +102,11 @@ proof fn dart_is_lifted(opened: Rings, component: Component, piece: Surface, dar
 proof fn step_is_kept(whole: Surface, opening: Opening, edges: [Int], piece: Surface, dart: Dart) {
   require whole.is_laid_over(opening, edges, piece), piece.has(dart)
 
-  spec from = lifted(edges, dart)
-  spec to = lifted(edges, piece.next_in_face(dart))
+  spec from = old_dart(edges, dart)
+  spec to = old_dart(edges, piece.next_in_face(dart))
   claim opening.caps.has(from) == opening.caps.has(to)
-  claim opening.caps.has(from) or opening.was(to) == whole.next_in_face(opening.was(from))
+  claim opening.caps.has(from)
+    or old_dart(opening.edges, to) == whole.next_in_face(old_dart(opening.edges, from))
 
   prove piece.next_in_face(dart) == piece.next_at_node(dart.reversed())
   prove opening.may_follow(whole, from.reversed(), to)
@@ -128,7 +122,7 @@ proof fn source_is_on_right(
 ) {
   require whole.is_laid_over(opening, component.edges, piece), piece.has(dart)
   require whole.labels_face(opening, component, piece.boundary(piece.right_face(dart)), source)
-  claim whole.is_on_right(opening, source, lifted(component.edges, dart))
+  claim whole.is_on_right(opening, source, old_dart(component.edges, dart))
   decreases piece.faces.position_of(dart)
 
   if piece.faces.position_of(dart) > 0 {
@@ -147,14 +141,14 @@ proof fn face_reaches_anchor(
   dart: Dart,
 ) {
   require whole.is_laid_over(opening, edges, piece), piece.has(dart)
-  require whole.is_on_right(opening, :original(face), lifted(edges, dart))
+  require whole.is_on_right(opening, :original(face), old_dart(edges, dart))
   claim any other in piece.boundary(piece.right_face(dart)) {
-    opening.keeps_side(lifted(edges, other), whole.boundary(face)[0])
+    opening.keeps_side(old_dart(edges, other), whole.boundary(face)[0])
   }
 
-  decreases steps_to_start(whole, opening.was(lifted(edges, dart)))
+  decreases steps_to_start(whole, old_dart(opening.edges, old_dart(edges, dart)))
 
-  if whole.faces.position_of(opening.was(lifted(edges, dart))) > 0 {
+  if whole.faces.position_of(old_dart(opening.edges, old_dart(edges, dart))) > 0 {
     step_is_kept(whole, opening, edges, piece, dart)
     face_reaches_anchor(whole, opening, edges, piece, face, piece.next_in_face(dart))
   }
@@ -187,7 +181,7 @@ proof fn face_goes_with_anchor(
 
   prove every at, source in piece.faces {
     if source == :original(face) {
-      any dart in piece.surface.boundary(at) { lifted(edges, dart) == anchor }
+      any dart in piece.surface.boundary(at) { old_dart(edges, dart) == anchor }
     }
   } by {
     face_reaches_anchor(whole, opening, edges, piece.surface, face, piece.surface.boundary(at)[0])
@@ -249,7 +243,7 @@ proof fn piece_is_capped(whole: Surface, opening: Opening, component: Component,
 
   prove every dart: Dart {
     if piece.surface.has(dart) {
-      piece.is_cap(piece.surface.right_face(dart)) == opening.caps.has(lifted(edges, dart))
+      piece.is_cap(piece.surface.right_face(dart)) == opening.caps.has(old_dart(edges, dart))
     }
   } by {
     source = piece.faces[piece.surface.right_face(dart)]
@@ -258,10 +252,10 @@ proof fn piece_is_capped(whole: Surface, opening: Opening, component: Component,
 
   prove every dart: Dart {
     if piece.surface.has(dart) {
-      piece.surface.nodes.position_of(dart) == opening.rings.position_of(lifted(edges, dart))
+      piece.surface.nodes.position_of(dart) == opening.rings.position_of(old_dart(edges, dart))
     }
   } by {
-    dart_is_lifted(opening.rings, component, piece.surface, dart)
+    a_dart_keeps_its_place(opening.rings, component, piece.surface, dart)
   }
 }
 

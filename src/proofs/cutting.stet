@@ -216,7 +216,7 @@ proof fn a_doubled_loop_is_an_opening(surface: Surface, darts: [Dart], opening: 
   prove opening.is_within(surface)
   prove every dart: Dart {
     if opening.has(dart) {
-      opening.was(dart) == surface.closed(darts, dart)
+      old_dart(opening.edges, dart) == surface.closed(darts, dart)
         and opening.caps.has(dart) == surface.is_on_cap(darts, dart)
     }
   }

@@ -142,8 +142,8 @@ proof fn a_dart_keeps_its_tail(before: Surface, is_wall: [Bool], erasure: Erasur
   spec node = erasure.nodes[erasure.surface.tail(dart)]
   spec walls = before.wall_darts_at(node, is_wall)
   claim walls.size == erasure.surface.darts_at(erasure.surface.tail(dart)).size
-  claim walls[erasure.surface.nodes.position_of(dart)] == lifted(erasure.edges, dart)
-  claim before.tail(lifted(erasure.edges, dart)) == node
+  claim walls[erasure.surface.nodes.position_of(dart)] == old_dart(erasure.edges, dart)
+  claim before.tail(old_dart(erasure.edges, dart)) == node
 }
 
 proof fn the_rest_remains(
@@ -177,7 +177,7 @@ proof fn the_rest_remains(
 
   prove every dart: Dart {
     if erasure.surface.has(dart) {
-      erasure.nodes[erasure.surface.tail(dart)] == before.tail(lifted(erasure.edges, dart))
+      erasure.nodes[erasure.surface.tail(dart)] == before.tail(old_dart(erasure.edges, dart))
     }
   } by {
     a_dart_keeps_its_tail(before, is_wall, erasure, dart)

@@ -65,8 +65,8 @@ proof fn the_next_dart_is_the_next_wall(
 ) {
   require erasure.has_walls_of(before, is_wall), erasure.surface.has(dart)
   claim before.is_next_wall(
-    lifted(erasure.edges, dart),
-    lifted(erasure.edges, erasure.surface.next_at_node(dart)),
+    old_dart(erasure.edges, dart),
+    old_dart(erasure.edges, erasure.surface.next_at_node(dart)),
     is_wall,
   )
 
@@ -94,8 +94,8 @@ proof fn a_new_face_is_in_one_region(
   require face < erasure.surface.face_count(), 0 <= at < erasure.surface.boundary(face).size
 
   spec boundary = erasure.surface.boundary(face)
-  claim regions.visits[before.right_face(lifted(erasure.edges, boundary[at]))].tree
-    == regions.visits[before.right_face(lifted(erasure.edges, boundary[0]))].tree
+  claim regions.visits[before.right_face(old_dart(erasure.edges, boundary[at]))].tree
+    == regions.visits[before.right_face(old_dart(erasure.edges, boundary[0]))].tree
 
   decreases at
 
@@ -104,8 +104,8 @@ proof fn a_new_face_is_in_one_region(
     back = boundary[at - 1].reversed()
     prove boundary[at] == erasure.surface.next_at_node(back)
     the_next_dart_is_the_next_wall(before, is_wall, erasure, back)
-    next = lifted(erasure.edges, boundary[at])
-    a_wedge_is_in_one_region(before, regions, is_wall, lifted(erasure.edges, back), next, next)
+    next = old_dart(erasure.edges, boundary[at])
+    a_wedge_is_in_one_region(before, regions, is_wall, old_dart(erasure.edges, back), next, next)
   }
 }
 
@@ -129,7 +129,7 @@ proof fn a_rim_is_in_one_new_face(
     next = erasure.surface.next_in_face(previous)
     the_next_dart_is_the_next_wall(before, is_wall, erasure, previous.reversed())
     prove next == erasure.surface.next_at_node(previous.reversed())
-    prove lifted(erasure.edges, next) == rim[at]
+    prove old_dart(erasure.edges, next) == rim[at]
   }
 }
 
@@ -164,9 +164,9 @@ proof fn a_dart_keeps_its_face(
 ) {
   require erasure.is_made_from(before, is_wall, regions), erasure.surface.has(dart)
   claim erasure.surface.right_face(dart)
-    == erasure.new_faces[before.right_face(lifted(erasure.edges, dart))]
+    == erasure.new_faces[before.right_face(old_dart(erasure.edges, dart))]
 
-  was = lifted(erasure.edges, dart)
+  was = old_dart(erasure.edges, dart)
   face = before.right_face(was)
   a_wall_is_in_a_rim_of_its_region(before, is_wall, regions, was)
   prove before.can_merge(face, regions)
@@ -193,7 +193,7 @@ proof fn a_face_keeps_its_region(
 
   spec boundary = erasure.surface.boundary(erasure.new_faces[face])
   claim boundary.size > 0
-    and regions.region_of(before.right_face(lifted(erasure.edges, boundary[0])))
+    and regions.region_of(before.right_face(old_dart(erasure.edges, boundary[0])))
       == regions.region_of(face)
 
   rim = regions.list[regions.region_of(face)].rims[0]
@@ -201,7 +201,7 @@ proof fn a_face_keeps_its_region(
   prove before.is_wall_dart(rim[0].reversed(), is_wall)
   prove regions.region_of(before.right_face(rim[0])) == regions.region_of(face)
   dart = erasure.new_dart(rim[0])
-  prove lifted(erasure.edges, dart) == rim[0]
+  prove old_dart(erasure.edges, dart) == rim[0]
   a_new_face_is_in_one_region(
     before,
     is_wall,
@@ -317,7 +317,7 @@ proof fn faces_are_the_regions(
   spec after = erasure.surface
   claim every dart: Dart {
     if after.has(dart) {
-      after.right_face(dart) == erasure.new_faces[before.right_face(lifted(erasure.edges, dart))]
+      after.right_face(dart) == erasure.new_faces[before.right_face(old_dart(erasure.edges, dart))]
     }
   } by {
     a_dart_keeps_its_face(before, is_wall, regions, erasure, dart)

@@ -3,13 +3,6 @@ part of surfaces
 
 spec fn Opening.has(self, dart: Dart) -> Bool { dart.edge < @edges.size }
 
-// The dart that an opened one was.
-spec fn Opening.was(self, dart: Dart) -> Dart {
-  require @has(dart), 0 <= @edges[dart.edge] <= 1 << 56
-
-  Dart { ..dart, edge: @edges[dart.edge] }
-}
-
 spec fn Opening.has_source(self, source: FaceSource) -> Bool {
   source is :original(_) or any _, cap in @caps { cap == source }
 }
@@ -46,7 +39,7 @@ spec fn Opening.may_follow(self, whole: Surface, dart: Dart, next: Dart) -> Bool
   require @is_within(whole), @has(dart), @has(next)
 
   @caps.has(dart.reversed()) == @caps.has(next)
-    and (@caps.has(next) or @was(next) == whole.next_at_node(@was(dart)))
+    and (@caps.has(next) or old_dart(@edges, next) == whole.next_at_node(old_dart(@edges, dart)))
 }
 
 spec fn Opening.is_in_order(self, whole: Surface) -> Bool {
@@ -54,7 +47,7 @@ spec fn Opening.is_in_order(self, whole: Surface) -> Bool {
 
   every dart: Dart {
     if @has(dart) {
-      @nodes[@rings.ring_of(dart)] == whole.tail(@was(dart))
+      @nodes[@rings.ring_of(dart)] == whole.tail(old_dart(@edges, dart))
         and @may_follow(whole, dart, @rings.after(dart))
         and (@rings.position_of(dart) == 0 or not @caps.has(dart))
     }
@@ -79,7 +72,7 @@ spec fn Opening.has_each_side_once(self, whole: Surface) -> Bool {
   })
     and every a: Dart {
       every b: Dart {
-        if @has(a) and not @caps.has(a) and @keeps_side(b, @was(a)) { a == b }
+        if @has(a) and not @caps.has(a) and @keeps_side(b, old_dart(@edges, a)) { a == b }
       }
     }
 }

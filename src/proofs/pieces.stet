@@ -79,7 +79,7 @@ spec fn Surface.source_of(self, piece: Piece, face: Size) -> Size {
   claim result < @face_count() and piece.faces[face] == :original(result)
 
   if piece.surface.boundary(face).first() is some(dart) {
-    @right_face(piece.was(dart))
+    @right_face(old_dart(piece.edges, dart))
   } else {
     if piece.faces[face] is :original(was) { was } else { 0 }
   }
@@ -113,7 +113,8 @@ proof fn a_face_reaches_its_root(
   a_face_has_one_place(surface, walls, pieces, was)
   if regions.visits[was].up is some(up) {
     a_face_keeps_its_edge(surface, walls, pieces, at, face, up)
-    if piece.surface.boundary(face).first_where(dart => piece.was(dart) == up) is some(dart) {
+    if piece.surface.boundary(face).first_where(dart => old_dart(piece.edges, dart) == up)
+        is some(dart) {
       parent = piece.surface.left_face(dart)
       prove piece.keeps_dart(surface, dart.reversed()) and not piece.is_cap(parent)
       a_face_reaches_its_root(surface, walls, pieces, regions, at, inner, root, parent)
@@ -132,7 +133,7 @@ proof fn a_face_keeps_its_edge(
   require surface.is_cut_into(pieces, walls), at < pieces.size, face < pieces[at].faces.size
   require surface.has(dart), not walls.has(dart.edge)
   require pieces[at].faces[face] == :original(surface.right_face(dart))
-  claim any kept in pieces[at].surface.boundary(face) { pieces[at].was(kept) == dart }
+  claim any kept in pieces[at].surface.boundary(face) { old_dart(pieces[at].edges, kept) == dart }
 
   a_face_has_one_place(surface, walls, pieces, surface.right_face(dart))
   if pieces.find_where(piece => piece.edges.count_of(dart.edge) > 0) is some(holder)

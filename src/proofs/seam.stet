@@ -136,9 +136,10 @@ spec fn Surface.charge(
   require piece.is_true_to(self), piece.surface.has(dart)
   require dual_tree.visits.size == @face_count(), trimmed.size == @node_count()
 
-  if piece.is_cap(piece.surface.right_face(dart)) or @is_trimmed(piece.was(dart), trimmed) {
+  if piece.is_cap(piece.surface.right_face(dart))
+      or @is_trimmed(old_dart(piece.edges, dart), trimmed) {
     Int(piece.surface.tail(dart))
-  } else if @climbs(piece.was(dart), dual_tree) {
+  } else if @climbs(old_dart(piece.edges, dart), dual_tree) {
     piece.nodes.size + piece.surface.right_face(dart)
   } else {
     none
@@ -184,12 +185,13 @@ proof fn nodes_and_faces_outnumber_edges(
   decreases dual_tree.visits[surface.source_of(piece, face)].depth
 
   boundary = piece.surface.boundary(face)
-  if boundary.first_where(dart => surface.climbs(piece.was(dart), dual_tree)) is some(up) {
+  if boundary.first_where(dart => surface.climbs(old_dart(piece.edges, dart), dual_tree))
+      is some(up) {
     parent = piece.surface.left_face(up)
     prove piece.keeps_dart(surface, up) and piece.keeps_dart(surface, up.reversed())
-    prove not walls.has(piece.was(up).edge) and not piece.is_cap(parent)
-    prove surface.source_of(piece, face) == surface.right_face(piece.was(up))
-    prove surface.source_of(piece, parent) == surface.left_face(piece.was(up))
+    prove not walls.has(old_dart(piece.edges, up).edge) and not piece.is_cap(parent)
+    prove surface.source_of(piece, face) == surface.right_face(old_dart(piece.edges, up))
+    prove surface.source_of(piece, parent) == surface.left_face(old_dart(piece.edges, up))
     nodes_and_faces_outnumber_edges(surface, walls, dual_tree, trimmed, piece, parent)
   } else {
     charges_are_counted(surface, walls, dual_tree, trimmed, piece, face)
@@ -221,7 +223,7 @@ proof fn charges_are_counted(
   require surface.is_seam_of(walls, dual_tree, trimmed), surface.has_piece(piece, walls)
   require root < piece.faces.size, not piece.is_cap(root)
   require every dart in piece.surface.boundary(root) {
-    not surface.climbs(piece.was(dart), dual_tree)
+    not surface.climbs(old_dart(piece.edges, dart), dual_tree)
   }
 
   claim piece.edges.size < piece.nodes.size + piece.faces.size - piece.cap_count()

@@ -15,7 +15,7 @@ spec fn Erasure.has_regions_as_faces(
     and group_alike(@new_faces, regions.trees())
     and every dart: Dart {
       if @surface.has(dart) {
-        @surface.right_face(dart) == @new_faces[before.right_face(lifted(@edges, dart))]
+        @surface.right_face(dart) == @new_faces[before.right_face(old_dart(@edges, dart))]
       }
     }
 }
@@ -41,8 +41,8 @@ proof fn no_part_comes_apart(
   } by {
     if is_wall[dart.edge] {
       new = erasure.new_dart(dart)
-      prove erasure.surface.has(new) and lifted(erasure.edges, new) == dart
-      prove lifted(erasure.edges, new.reversed()) == dart.reversed()
+      prove erasure.surface.has(new) and old_dart(erasure.edges, new) == dart
+      prove old_dart(erasure.edges, new.reversed()) == dart.reversed()
     }
   }
 }

@@ -18,15 +18,8 @@ spec fn Doubling.has(self, dart: Dart) -> Bool {
   dart.edge < @edges.size and 0 <= @edges[dart.edge] < @copies.size / 2
 }
 
-// The dart that a copy was.
-spec fn Doubling.was(self, dart: Dart) -> Dart {
-  require @has(dart)
-
-  Dart { ..dart, edge: @edges[dart.edge] }
-}
-
 spec fn Doubling.is_on_cap(self, dart: Dart) -> Bool {
-  @has(dart) and @copies[@was(dart).index()] != dart.edge
+  @has(dart) and @copies[old_dart(@edges, dart).index()] != dart.edge
 }
 
 spec fn Doubling.runs_back_along(self, dart: Dart, rim: [Dart]) -> Bool {
@@ -42,7 +35,7 @@ spec fn Surface.region_beside(self, dart: Dart, doubling: Doubling, regions: For
   require doubling.has(dart), doubling.copies.size == 2 * @edge_count()
   require regions.visits.size == @face_count()
 
-  was = doubling.was(dart)
+  was = old_dart(doubling.edges, dart)
   regions.visits[if doubling.is_on_cap(dart) { @left_face(was) } else { @right_face(was) }].tree
 }
 
@@ -59,14 +52,15 @@ spec fn Surface.is_copy_of_node(
 
   (every at, dart in order {
     doubling.has(dart)
-      and @tail(doubling.was(dart)) == node
+      and @tail(old_dart(doubling.edges, dart)) == node
       and @region_beside(dart, doubling, regions) == home
       and (at == 0 or not doubling.is_on_cap(dart))
   })
     and every at, dart in order {
       next = order[if at + 1 < order.size { at + 1 } else { 0 }]
       doubling.is_on_cap(dart.reversed()) == doubling.is_on_cap(next)
-        and (doubling.is_on_cap(next) or doubling.was(next) == @next_at_node(doubling.was(dart)))
+        and (doubling.is_on_cap(next)
+          or old_dart(doubling.edges, next) == @next_at_node(old_dart(doubling.edges, dart)))
     }
 }
 
@@ -185,11 +179,11 @@ spec fn Surface.is_wedge(
     and (every at, dart in order {
       doubling.has(dart)
         and doubling.is_on_cap(dart) == (at == 0)
-        and @tail(doubling.was(dart)) == @tail(first)
-        and (at == 0 or @turns_after(first, doubling.was(dart)) == at)
+        and @tail(old_dart(doubling.edges, dart)) == @tail(first)
+        and (at == 0 or @turns_after(first, old_dart(doubling.edges, dart)) == at)
     })
-    and doubling.was(order[0]) == first
-    and @is_next_wall(first, doubling.was(order[order.size - 1]), is_wall)
+    and old_dart(doubling.edges, order[0]) == first
+    and @is_next_wall(first, old_dart(doubling.edges, order[order.size - 1]), is_wall)
 }
 
 proof fn a_wedge_is_in_order(
@@ -206,17 +200,25 @@ proof fn a_wedge_is_in_order(
   spec home = regions.visits[surface.left_face(first)].tree
   claim surface.is_copy_of_node(order, surface.tail(first), home, doubling, regions)
 
-  last = doubling.was(order[order.size - 1])
+  last = old_dart(doubling.edges, order[order.size - 1])
   prove every at, dart in order { surface.region_beside(dart, doubling, regions) == home } by {
     if at > 0 {
-      a_wedge_is_in_one_region(surface, regions, is_wall, first, last, doubling.was(dart))
+      a_wedge_is_in_one_region(
+        surface,
+        regions,
+        is_wall,
+        first,
+        last,
+        old_dart(doubling.edges, dart),
+      )
     }
   }
 
-  prove every at in 1..order.size - 1 { not is_wall[doubling.was(order[at]).edge] }
+  prove every at in 1..order.size - 1 { not is_wall[old_dart(doubling.edges, order[at]).edge] }
 
   prove every at in 1..order.size {
-    doubling.was(order[at]) == surface.next_at_node(doubling.was(order[at - 1]))
+    old_dart(doubling.edges, order[at])
+      == surface.next_at_node(old_dart(doubling.edges, order[at - 1]))
   }
 }
 
@@ -268,7 +270,7 @@ proof fn doubled_walls_are_an_opening(
   prove every dart: Dart {
     if opening.has(dart) {
       doubling.has(dart)
-        and opening.was(dart) == doubling.was(dart)
+        and old_dart(opening.edges, dart) == old_dart(doubling.edges, dart)
         and opening.homes[opening.rings.ring_of(dart)]
           == surface.region_beside(dart, doubling, regions)
     }
@@ -322,7 +324,7 @@ proof fn rims_have_the_caps(
     }
   } by {
     if doubling.is_on_cap(dart) {
-      along = doubling.was(dart).reversed()
+      along = old_dart(doubling.edges, dart).reversed()
       prove regions.list.sum(region => listings_of(along, region.rims)) == 1
       prove any region in regions.list { listings_of(along, region.rims) > 0 }
       if regions.list.first_where(region => listings_of(along, region.rims) > 0) is some(region) {
