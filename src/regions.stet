@@ -71,13 +71,14 @@ spec fn Surface.is_next_wall(self, first: Dart, next: Dart, is_wall: [Bool]) -> 
     and @tail(next) == @tail(first)
     and every other: Dart {
       if @is_wall_dart(other, is_wall) and @tail(other) == @tail(first) {
-        @turns_after(first, next) <= @turns_after(first, other)
+        @turns_to_next(first, next) <= @turns_to_next(first, other)
       }
     }
 }
 
-// How many steps counterclockwise lead from one dart to another, which is a whole turn to itself.
-spec fn Surface.turns_after(self, from: Dart, to: Dart) -> Int {
+// How many steps counterclockwise from one dart it takes for another to come up next. For the same
+// dart, that's all the way around.
+spec fn Surface.turns_to_next(self, from: Dart, to: Dart) -> Int {
   require @has(from), @has(to)
 
   turns = @nodes.position_of(to) - @nodes.position_of(from)
@@ -256,11 +257,11 @@ fn Surface.next_wall(self, dart: Dart, is_wall: [Bool]) -> Dart {
     invariant @has(next) and @tail(next) == @tail(dart)
     invariant every other: Dart {
       if @is_wall_dart(other, is_wall) and @tail(other) == @tail(dart) {
-        @turns_after(dart, next) <= @turns_after(dart, other)
+        @turns_to_next(dart, next) <= @turns_to_next(dart, other)
       }
     }
 
-    decreases @darts_at(@tail(dart)).size - @turns_after(dart, next)
+    decreases @darts_at(@tail(dart)).size - @turns_to_next(dart, next)
 
     next = @next_at_node(next)
   }

@@ -189,16 +189,17 @@ spec fn Surface.wall_from(self, dart: Dart, is_wall: [Bool]) -> Dart? {
 
   require @has(dart), is_wall.size == @edge_count()
   claim (result is none) == not @has_wall(@tail(dart), is_wall)
-  claim if result is some(wall) {
+  claim if is_wall[dart.edge] { result == dart }
+  claim if not is_wall[dart.edge] and result is some(wall) {
     @is_wall_dart(wall, is_wall) and @tail(wall) == @tail(dart) and every other: Dart {
       if @is_wall_dart(other, is_wall) and @tail(other) == @tail(dart) {
-        turns_between(self, dart, wall) <= turns_between(self, dart, other)
+        @turns_to_next(dart, wall) <= @turns_to_next(dart, other)
       }
     }
   }
 
-  order = @darts_at(@tail(dart))
-  order.filter(each => is_wall[each.edge]).min_by(each => turns_between(self, dart, each))
+  if is_wall[dart.edge] { return dart }
+  @wall_darts_at(@tail(dart), is_wall).min_by(each => @turns_to_next(dart, each))
 }
 
 // The site of the corner that's clockwise from a dart. The rims are numbered after the nodes.

@@ -42,24 +42,6 @@ proof fn a_bare_node_is_alone(surface: Surface, is_wall: [Bool], regions: Forest
   bare_rings_are_alone(regions, surface.faces, is_wall)
 }
 
-// If no edge at a node has different labels on its two sides, all the faces there have one label.
-proof fn corners_share_a_label(surface: Surface, labels: [Int], dart: Dart) {
-  require labels.size == surface.face_count(), surface.has(dart)
-  require every each in surface.darts_at(surface.tail(dart)) {
-    labels[surface.right_face(each)] == labels[surface.left_face(each)]
-  }
-
-  claim labels[surface.right_face(dart)] == labels[surface.face_at(surface.tail(dart))]
-  decreases surface.nodes.position_of(dart)
-
-  at = surface.nodes.position_of(dart)
-  if at > 0 {
-    previous = surface.darts_at(surface.tail(dart))[at - 1]
-    prove dart == surface.next_in_face(previous.reversed())
-    corners_share_a_label(surface, labels, previous)
-  }
-}
-
 // A wall has a rim on each side, so no edge leads out of a region that has none.
 proof fn no_edge_leaves_a_rimless_region(
   surface: Surface,

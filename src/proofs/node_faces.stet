@@ -1,4 +1,4 @@
-// Why each bare face has exactly one node.
+// Why each bare face has exactly one node, and when one face at a node can stand for the others.
 part of surfaces
 
 proof fn bare_nodes_have_their_own_faces(surface: Surface, a: Size, b: Size) {
@@ -26,5 +26,23 @@ proof fn a_bare_face_has_a_node(surface: Surface, face: Size) {
 
   if surface.bare_faces_below(surface.face_count()).find(face) is some(at) {
     prove surface.face_at(surface.node_of_bare_face(at, surface.node_count())) == face
+  }
+}
+
+// If no edge at a node has different labels on its two sides, all the faces there have one label.
+proof fn corners_share_a_label(surface: Surface, labels: [Int], dart: Dart) {
+  require labels.size == surface.face_count(), surface.has(dart)
+  require every each in surface.darts_at(surface.tail(dart)) {
+    labels[surface.right_face(each)] == labels[surface.left_face(each)]
+  }
+
+  claim labels[surface.right_face(dart)] == labels[surface.face_at(surface.tail(dart))]
+  decreases surface.nodes.position_of(dart)
+
+  at = surface.nodes.position_of(dart)
+  if at > 0 {
+    previous = surface.darts_at(surface.tail(dart))[at - 1]
+    prove dart == surface.next_in_face(previous.reversed())
+    corners_share_a_label(surface, labels, previous)
   }
 }

@@ -99,10 +99,10 @@ proof fn a_wedge_is_in_one_region(
 ) {
   require regions.spans(surface.faces, is_wall), surface.is_next_wall(first, last, is_wall)
   require surface.has(dart), surface.tail(dart) == surface.tail(first)
-  require surface.turns_after(first, dart) <= surface.turns_after(first, last)
+  require surface.turns_to_next(first, dart) <= surface.turns_to_next(first, last)
   claim regions.visits[surface.right_face(dart)].tree
     == regions.visits[surface.left_face(first)].tree
-  decreases surface.turns_after(first, dart)
+  decreases surface.turns_to_next(first, dart)
 
   order = surface.darts_at(surface.tail(dart))
   at = surface.nodes.position_of(dart)

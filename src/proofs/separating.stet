@@ -129,44 +129,7 @@ proof fn each_side_is_one_region(
       }
     }
 
-    wedge_is_one_region(surface, regions, is_wall, back, onward, back)
-    wedge_is_one_region(surface, regions, is_wall, onward, back, onward)
+    a_wedge_is_in_one_region(surface, regions, is_wall, back, onward, onward)
+    a_wedge_is_in_one_region(surface, regions, is_wall, onward, back, back)
   }
-}
-
-// Turning around a node from one blocked dart to the only other crosses nothing that's blocked.
-proof fn wedge_is_one_region(
-  surface: Surface,
-  regions: Forest,
-  is_wall: [Bool],
-  first: Dart,
-  last: Dart,
-  dart: Dart,
-) {
-  require regions.spans(surface.faces, is_wall)
-  require surface.has(first), surface.has(last), surface.has(dart)
-  require surface.tail(first) == surface.tail(last), surface.tail(dart) == surface.tail(last)
-  require every other: Dart {
-    if surface.has(other) and surface.tail(other) == surface.tail(last) and is_wall[other.edge] {
-      other == first or other == last
-    }
-  }
-
-  require 0 < turns_between(surface, dart, last) <= turns_between(surface, first, last)
-  claim regions.visits[surface.left_face(dart)].tree
-    == regions.visits[surface.right_face(last)].tree
-  decreases turns_between(surface, dart, last)
-
-  next = surface.next_at_node(dart)
-  prove next == surface.next_in_face(dart.reversed())
-  if next != last {
-    wedge_is_one_region(surface, regions, is_wall, first, last, next)
-  }
-}
-
-spec fn turns_between(surface: Surface, from: Dart, to: Dart) -> Int {
-  require surface.has(from), surface.has(to)
-
-  turns = surface.nodes.position_of(to) - surface.nodes.position_of(from)
-  if turns < 0 { turns + surface.darts_at(surface.tail(to)).size } else { turns }
 }

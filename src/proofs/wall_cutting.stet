@@ -114,34 +114,10 @@ proof fn an_inland_node_is_in_order(
 
   claim surface.is_copy_of_node(order, node, regions.visits[face].tree, doubling, regions)
 
-  prove every at, dart in darts {
+  prove every dart in darts {
     regions.visits[surface.right_face(dart)].tree == regions.visits[face].tree
   } by {
-    an_inland_node_is_in_one_region(surface, regions, is_wall, node, at)
-  }
-}
-
-proof fn an_inland_node_is_in_one_region(
-  surface: Surface,
-  regions: Forest,
-  is_wall: [Bool],
-  node: Size,
-  at: Int,
-) {
-  require regions.spans(surface.faces, is_wall), node < surface.node_count()
-
-  spec darts = surface.darts_at(node)
-
-  require 0 <= at < darts.size, every dart in darts { not is_wall[dart.edge] }
-
-  claim regions.visits[surface.right_face(darts[at])].tree
-    == regions.visits[surface.right_face(darts[0])].tree
-
-  decreases at
-
-  if at > 0 {
-    an_inland_node_is_in_one_region(surface, regions, is_wall, node, at - 1)
-    prove darts[at] == surface.next_in_face(darts[at - 1].reversed())
+    corners_share_a_label(surface, regions.trees(), dart)
   }
 }
 
@@ -155,7 +131,7 @@ proof fn darts_between_are_in_turn(
   require surface.has(first), surface.has(last), surface.tail(first) == surface.tail(last)
   require surface.are_between(darts, first, last), 0 <= count <= darts.size
   claim every at in 0..=count {
-    surface.turns_after(first, darts.get(at) else last) == at + 1
+    surface.turns_to_next(first, darts.get(at) else last) == at + 1
   }
 
   decreases count
@@ -180,7 +156,7 @@ spec fn Surface.is_wedge(
       doubling.has(dart)
         and doubling.is_on_cap(dart) == (at == 0)
         and @tail(old_dart(doubling.edges, dart)) == @tail(first)
-        and (at == 0 or @turns_after(first, old_dart(doubling.edges, dart)) == at)
+        and (at == 0 or @turns_to_next(first, old_dart(doubling.edges, dart)) == at)
     })
     and old_dart(doubling.edges, order[0]) == first
     and @is_next_wall(first, old_dart(doubling.edges, order[order.size - 1]), is_wall)
