@@ -21,21 +21,21 @@ import ./src/proofs/linking { Pair, a_pair_has_one_leader, joining_takes_pairs, 
 import ./src/proofs/parity { euler_characteristic_is_even }
 import ./src/rings { Rings, bare_count }
 
-part src/building
-part src/numbering
-part src/node_faces
-part src/loops
-part src/separating
-part src/trees
-part src/opening
-part src/cutting
-part src/walls, src/regions, src/wall_cutting, src/seam, src/erasing, src/older_terms
+// What several of the calls share.
+part src/numbering, src/node_faces, src/walls, src/pieces, src/opening
+
+// The calls, each with its claims.
+part src/building, src/loops, src/separating, src/trees, src/loop_cutting
+part src/regions, src/wall_cutting, src/seam, src/erasing
+part src/older_terms
+
+// Why the claims hold.
 part src/proofs/building
 part src/proofs/node_faces
 part src/proofs/separating
 part src/proofs/trees
 part src/proofs/opening
-part src/proofs/cutting
+part src/proofs/loop_cutting
 part src/proofs/cut_faces
 part src/proofs/regions
 part src/proofs/wall_cutting

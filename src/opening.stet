@@ -13,6 +13,28 @@ data Opening {
   faces_at_nodes: List<Size>,
 }
 
+// Whether these darts are the whole way around a node from one dart to another, without those two.
+spec fn Surface.are_between(self, darts: [Dart], first: Dart, last: Dart) -> Bool {
+  require @has(first)
+
+  (every dart in darts {
+    @has(dart) and @tail(dart) == @tail(first) and dart != first and dart != last
+  })
+    and @next_at_node(first) == (darts.first() else last)
+    and every at, dart in darts { @next_at_node(dart) == (darts.get(at + 1) else last) }
+}
+
+// The darts that are counterclockwise from one and before another, at the same node. From a dart to
+// itself, that's all the others.
+fn Surface.darts_between(self, first: Dart, last: Dart) -> List<Dart> {
+  proved require @has(first) and @has(last) and @tail(first) == @tail(last)
+  claim @are_between(result, first, last)
+
+  order = @darts_at(@tail(first))
+  (from, to) = (@nodes.position_of(first), @nodes.position_of(last))
+  if from < to { copy order[from + 1..to] } else { order[from + 1..] + order[..to] }
+}
+
 fn Surface.pieces(self, opening: Opening) -> List<Piece> {
   proved require @is_opened_as(opening)
   claim @is_divided_among(result, opening)

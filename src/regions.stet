@@ -53,10 +53,6 @@ pub spec fn Regions.lists_rims_of(self, surface: Surface, is_wall: [Bool]) -> Bo
 
 spec fn listings_of(dart: Dart, rims: [List<Dart>]) -> Int { rims.sum(rim => rim.count_of(dart)) }
 
-spec fn Surface.is_wall_dart(self, dart: Dart, is_wall: [Bool]) -> Bool {
-  @has(dart) and is_wall.get(dart.edge) == true
-}
-
 // Whether these darts are a closed walk that leaves each node by the next wall.
 spec fn Surface.is_rim(self, darts: [Dart], is_wall: [Bool]) -> Bool {
   darts.size > 0 and every at, dart in darts {
@@ -83,6 +79,14 @@ spec fn Surface.turns_to_next(self, from: Dart, to: Dart) -> Int {
 
   turns = @nodes.position_of(to) - @nodes.position_of(from)
   if turns <= 0 { turns + @darts_at(@tail(from)).size } else { turns }
+}
+
+// Whether these are the regions that some walls make.
+spec fn Regions.are_of(self, surface: Surface, is_wall: [Bool]) -> Bool {
+  @forest.spans(surface.faces, is_wall)
+    and @list.size == @forest.roots.size
+    and @lists_faces_of(surface)
+    and @lists_rims_of(surface, is_wall)
 }
 
 // Takes edge numbers in any order, and counts one that's listed twice once. This takes linear time.
@@ -192,10 +196,6 @@ fn Surface.inland_surpluses(self, is_wall: [Bool], regions: Forest) -> List<Int>
   }
 
   surpluses
-}
-
-fn Surface.touches_wall(self, node: Size, is_wall: [Bool]) -> Bool {
-  @darts_at(node).any(dart => is_wall[dart.edge])
 }
 
 // The rims of all the regions, in order of their lowest darts.

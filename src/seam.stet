@@ -70,8 +70,6 @@ fn Surface.seam_within(self, is_fixed: [Bool], dual_tree: Forest) -> List<Int> {
   seam
 }
 
-pub spec fn Piece.cap_count(self) -> Int { @faces.count(source => source is not :original(_)) }
-
 // Takes away walls that end loose, until only fixed ones do. Closing up such a slit can't make a
 // handle.
 fn Surface.trim_loose_ends(self, edit is_wall: [Bool], is_fixed: [Bool]) {

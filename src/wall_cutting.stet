@@ -1,3 +1,4 @@
+// Cutting along any walls, which makes a piece of each region.
 part of surfaces
 
 // Whether the pieces have each face once, each wall twice and each other edge once, and each node
@@ -12,19 +13,6 @@ pub spec fn Surface.is_cut_into(self, pieces: [Piece], walls: [Int]) -> Bool {
       node_copies(pieces, node) == max(1, @darts_at(node).count(dart => walls.has(dart.edge)))
     })
     and every edge in 0..@edge_count() { edge_copies(pieces, edge) == 1 + Int(walls.has(edge)) }
-}
-
-pub spec fn Piece.has_face(self, face: Size) -> Bool { @faces.has(:original(face)) }
-
-// Whether only a node's first dart can have a cap on its right, so that caps pass it once at most.
-pub spec fn Piece.has_caps_first(self) -> Bool {
-  require @faces.size == @surface.face_count()
-
-  every dart: Dart {
-    if @surface.has(dart) and @is_cap(@surface.right_face(dart)) {
-      @surface.darts_at(@surface.tail(dart))[0] == dart
-    }
-  }
 }
 
 // Cuts along all the walls at once, and returns a piece for each region, in the regions' order.

@@ -88,3 +88,23 @@ fn Surface.wall_marks(self, walls: [Int]) -> List<Bool> fails WallError {
 
   is_wall
 }
+
+spec fn Surface.is_wall_dart(self, dart: Dart, is_wall: [Bool]) -> Bool {
+  @has(dart) and is_wall.get(dart.edge) == true
+}
+
+spec fn Surface.wall_darts_at(self, node: Int, is_wall: [Bool]) -> [Dart] {
+  require 0 <= node < @node_count(), is_wall.size == @edge_count()
+
+  @darts_at(node).filter(dart => is_wall[dart.edge])
+}
+
+spec fn Surface.has_wall(self, node: Int, is_wall: [Bool]) -> Bool {
+  require 0 <= node < @node_count(), is_wall.size == @edge_count()
+
+  any dart in @darts_at(node) { is_wall[dart.edge] }
+}
+
+fn Surface.touches_wall(self, node: Size, is_wall: [Bool]) -> Bool {
+  @darts_at(node).any(dart => is_wall[dart.edge])
+}

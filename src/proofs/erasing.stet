@@ -15,12 +15,6 @@ spec fn Numbering.is_of(self, stays: [Bool]) -> Bool {
     and every at, number in @old_numbers { @new_numbers[number] == at }
 }
 
-spec fn Surface.wall_darts_at(self, node: Int, is_wall: [Bool]) -> [Dart] {
-  require 0 <= node < @node_count(), is_wall.size == @edge_count()
-
-  @darts_at(node).filter(dart => is_wall[dart.edge])
-}
-
 // Whether some nodes are listed in order, with all those that a wall touches.
 spec fn Surface.has_ends_of_walls(self, nodes: [Int], is_wall: [Bool]) -> Bool {
   is_wall.size == @edge_count()

@@ -1,21 +1,6 @@
 // Why a region that has no rim is a whole connected part, with no walls.
 part of surfaces
 
-// Whether these are the regions that some walls make.
-spec fn Regions.are_of(self, surface: Surface, is_wall: [Bool]) -> Bool {
-  @forest.spans(surface.faces, is_wall)
-    and @list.size == @forest.roots.size
-    and @lists_faces_of(surface)
-    and @lists_rims_of(surface, is_wall)
-}
-
-// A region that touches a node, which is the only one unless a wall touches it too.
-spec fn Surface.region_at(self, node: Int, regions: Forest) -> Size {
-  require 0 <= node < @node_count(), regions.visits.size == @face_count()
-
-  regions.visits[@face_at(node)].tree
-}
-
 // Whether a node is the lowest in a region that has no rim.
 spec fn Surface.is_lone(self, node: Int, regions: Regions) -> Bool {
   require 0 <= node < @node_count(), regions.lists_faces_of(self)
@@ -94,6 +79,23 @@ proof fn no_wall_touches_a_rimless_node(
     regions,
     surface.region_at(node, regions.forest),
   )
+}
+
+// A node in a face's region, which has no rim.
+spec fn Surface.node_in_region(self, is_wall: [Bool], regions: Regions, face: Size) -> Size {
+  opaque
+
+  require regions.are_of(self, is_wall), face < @face_count()
+  require regions.list[regions.region_of(face)].rims.size == 0
+  claim result < @node_count() and @region_at(result, regions.forest) == regions.region_of(face)
+
+  if @boundary(face).first() is some(dart) {
+    proof no_edge_leaves_a_rimless_region(self, is_wall, regions, regions.region_of(face))
+    return @tail(dart)
+  }
+
+  proof a_bare_face_has_a_node(self, face)
+  Size(range_list(0, @node_count()).find_where(node => @face_at(node) == face) else 0)
 }
 
 proof fn a_region_is_in_one_part(

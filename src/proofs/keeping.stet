@@ -159,23 +159,6 @@ proof fn a_region_is_flat(
   }
 }
 
-// A node in a face's region, which has no rim.
-spec fn Surface.node_in_region(self, is_wall: [Bool], regions: Regions, face: Size) -> Size {
-  opaque
-
-  require regions.are_of(self, is_wall), face < @face_count()
-  require regions.list[regions.region_of(face)].rims.size == 0
-  claim result < @node_count() and @region_at(result, regions.forest) == regions.region_of(face)
-
-  if @boundary(face).first() is some(dart) {
-    proof no_edge_leaves_a_rimless_region(self, is_wall, regions, regions.region_of(face))
-    return @tail(dart)
-  }
-
-  proof a_bare_face_has_a_node(self, face)
-  Size(range_list(0, @node_count()).find_where(node => @face_at(node) == face) else 0)
-}
-
 proof fn a_seam_parts_no_region(
   surface: Surface,
   seam: [Int],

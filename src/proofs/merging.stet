@@ -133,21 +133,6 @@ proof fn a_rim_is_in_one_new_face(
   }
 }
 
-proof fn a_wall_is_in_a_rim_of_its_region(
-  surface: Surface,
-  is_wall: [Bool],
-  regions: Regions,
-  dart: Dart,
-) {
-  require is_wall.size == surface.edge_count(), regions.lists_faces_of(surface)
-  require regions.lists_rims_of(surface, is_wall), surface.is_wall_dart(dart, is_wall)
-  claim any rim in regions.list[regions.region_of(surface.right_face(dart))].rims { rim.has(dart) }
-
-  if regions.list.find_where(region => listings_of(dart, region.rims) > 0) is some(number) {
-    prove any rim in regions.list[number].rims { rim.has(dart) }
-  }
-}
-
 // All that's known of an erasure, once it's been made.
 spec fn Erasure.is_made_from(self, before: Surface, is_wall: [Bool], regions: Regions) -> Bool {
   @is_left_of(before, is_wall, regions)

@@ -1,6 +1,20 @@
 // Why each face and each rim is listed by its own region.
 part of surfaces
 
+// A region that touches a node, which is the only one unless a wall touches it too.
+spec fn Surface.region_at(self, node: Int, regions: Forest) -> Size {
+  require 0 <= node < @node_count(), regions.visits.size == @face_count()
+
+  regions.visits[@face_at(node)].tree
+}
+
+// Whether a dart leads from the face on its right to that face's parent.
+spec fn Surface.climbs(self, dart: Dart, dual_tree: Forest) -> Bool {
+  require @has(dart), dual_tree.visits.size == @face_count()
+
+  dual_tree.visits[@right_face(dart)].up == dart
+}
+
 // Whether the faces below some number are in their trees' regions, lowest first, and in no others.
 spec fn are_faces_dealt(list: [Region], forest: Forest, limit: Int) -> Bool {
   require limit <= forest.visits.size,
@@ -22,12 +36,6 @@ spec fn Surface.are_rims_placed(self, list: [Region], forest: Forest, is_wall: [
       @is_rim(rim, is_wall) and every dart in rim { forest.visits[@right_face(dart)].tree == tree }
     }
   }
-}
-
-spec fn Surface.has_wall(self, node: Int, is_wall: [Bool]) -> Bool {
-  require 0 <= node < @node_count(), is_wall.size == @edge_count()
-
-  any dart in @darts_at(node) { is_wall[dart.edge] }
 }
 
 spec fn is_set(flags: [Bool], dart: Dart) -> Bool {
@@ -138,5 +146,20 @@ proof fn a_rim_stays_in_one_region(
       rim[last],
       rim[last],
     )
+  }
+}
+
+proof fn a_wall_is_in_a_rim_of_its_region(
+  surface: Surface,
+  is_wall: [Bool],
+  regions: Regions,
+  dart: Dart,
+) {
+  require is_wall.size == surface.edge_count(), regions.lists_faces_of(surface)
+  require regions.lists_rims_of(surface, is_wall), surface.is_wall_dart(dart, is_wall)
+  claim any rim in regions.list[regions.region_of(surface.right_face(dart))].rims { rim.has(dart) }
+
+  if regions.list.find_where(region => listings_of(dart, region.rims) > 0) is some(number) {
+    prove any rim in regions.list[number].rims { rim.has(dart) }
   }
 }

@@ -82,12 +82,6 @@ proof fn a_wall_counts_at_its_ends(surface: Surface, before: [Bool], loose: Dart
   }
 }
 
-spec fn Surface.climbs(self, dart: Dart, dual_tree: Forest) -> Bool {
-  require @has(dart), dual_tree.visits.size == @face_count()
-
-  dual_tree.visits[@right_face(dart)].up == dart
-}
-
 // Whether the walls, with the fixed ones, are what's left of the edges outside a dual tree, once
 // some have been trimmed.
 spec fn Surface.is_trimmed_seam(

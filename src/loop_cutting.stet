@@ -1,13 +1,5 @@
+// Cutting along a simple loop. A split is a cut along an empty one.
 part of surfaces
-
-// A new face closes each rim of a cut. A loop leaves a rim on each of its sides. After a cut along
-// walls, a cap has the position of its rim among those of its region.
-pub type FaceSource = original(Size) | left_cap | right_cap | rim_cap(Size)
-
-// A connected surface, with what each of its nodes, edges and faces was before. Edges keep their
-// directions. A node or an edge is listed once for each time that the piece's rims pass it, if any
-// do.
-pub data Piece { surface: Surface, nodes: List<Int>, edges: List<Int>, faces: List<FaceSource> }
 
 // Whether the pieces have each face once, and each node and edge once, or twice if it's on the
 // loop, and have come apart along the loop and nowhere else.
@@ -29,66 +21,6 @@ pub spec fn Surface.is_shared_among(self, pieces: [Piece], darts: [Dart]) -> Boo
 
 spec fn Surface.passes(self, darts: [Dart], node: Int) -> Bool {
   any dart in darts { @has(dart) and @tail(dart) == node }
-}
-
-spec fn face_copies(pieces: [Piece], face: Size) -> Int {
-  pieces.sum(piece => piece.faces.count_of(:original(face)))
-}
-
-spec fn node_copies(pieces: [Piece], node: Int) -> Int {
-  pieces.sum(piece => piece.nodes.count_of(node))
-}
-
-spec fn edge_copies(pieces: [Piece], edge: Int) -> Int {
-  pieces.sum(piece => piece.edges.count_of(edge))
-}
-
-// Whether a piece's lists say truly what each of its nodes, edges and faces was.
-pub spec fn Piece.is_true_to(self, whole: Surface) -> Bool {
-  @nodes.size == @surface.node_count()
-    and @edges.size == @surface.edge_count()
-    and @faces.size == @surface.face_count()
-    and (every node in @nodes { 0 <= node < whole.node_count() })
-    and (every edge in @edges { 0 <= edge < whole.edge_count() })
-    and (every face, source in @faces {
-      if @surface.boundary(face).size == 0 { source is :original(was) and whole.is_bare_face(was) }
-    })
-    and every dart: Dart {
-      if @surface.has(dart) { @keeps_dart(whole, dart) }
-    }
-}
-
-// Whether each copy of a wall has a cap on just one side, and no other edge has any. So no two
-// faces still meet across a wall.
-pub spec fn Piece.is_capped_at(self, walls: [Int]) -> Bool {
-  require @edges.size == @surface.edge_count(), @faces.size == @surface.face_count()
-
-  every dart: Dart {
-    if @surface.has(dart) {
-      Int(@is_cap(@surface.left_face(dart))) + Int(@is_cap(@surface.right_face(dart)))
-        == Int(walls.has(@edges[dart.edge]))
-    }
-  }
-}
-
-spec fn Piece.is_cap(self, face: Size) -> Bool {
-  require face < @faces.size
-
-  @faces[face] is not :original(_)
-}
-
-// A dart leaves the node that it did. Unless it's on a cap, it has the same face and next dart.
-spec fn Piece.keeps_dart(self, whole: Surface, dart: Dart) -> Bool {
-  require @surface.has(dart), @edges.size == @surface.edge_count()
-  require @nodes.size == @surface.node_count(), @faces.size == @surface.face_count()
-  require every edge in @edges { 0 <= edge < whole.edge_count() }
-
-  @nodes[@surface.tail(dart)] == whole.tail(old_dart(@edges, dart))
-    and if @faces[@surface.right_face(dart)] is :original(face) {
-      face == whole.right_face(old_dart(@edges, dart))
-        and old_dart(@edges, @surface.next_in_face(dart))
-          == whole.next_in_face(old_dart(@edges, dart))
-    }
 }
 
 // Returns a piece for each component, in order of their lowest nodes.
@@ -143,17 +75,6 @@ fn Surface.opened_along(self, darts: [Dart]) -> Rings {
 
 fn Surface.left_copy(self, darts: [Dart], at: Size) -> Dart {
   Dart { ..darts[at], edge: @edge_count() + at }
-}
-
-// The darts that are counterclockwise from one and before another, at the same node. From a dart to
-// itself, that's all the others.
-fn Surface.darts_between(self, first: Dart, last: Dart) -> List<Dart> {
-  proved require @has(first) and @has(last) and @tail(first) == @tail(last)
-  claim @are_between(result, first, last)
-
-  order = @darts_at(@tail(first))
-  (from, to) = (@nodes.position_of(first), @nodes.position_of(last))
-  if from < to { copy order[from + 1..to] } else { order[from + 1..] + order[..to] }
 }
 
 // Takes the nodes of this surface, which have been opened along a loop unless that's empty.

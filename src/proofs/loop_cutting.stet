@@ -74,17 +74,6 @@ spec fn Surface.is_opened_before(self, darts: [Dart], orders: [List<Dart>], at: 
   }
 }
 
-// Whether these darts are the whole way around a node from one dart to another, without those two.
-spec fn Surface.are_between(self, darts: [Dart], first: Dart, last: Dart) -> Bool {
-  require @has(first)
-
-  (every dart in darts {
-    @has(dart) and @tail(dart) == @tail(first) and dart != first and dart != last
-  })
-    and @next_at_node(first) == (darts.first() else last)
-    and every at, dart in darts { @next_at_node(dart) == (darts.get(at + 1) else last) }
-}
-
 // A rim's order goes from one copy of the loop's darts at a node to a copy of the other.
 proof fn rim_is_in_order(
   surface: Surface,
