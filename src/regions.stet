@@ -1,4 +1,5 @@
-// Walls part the faces into regions.
+// Walls part the faces into regions. The search for those gives a `forest`, with a tree of faces
+// for each region.
 part of surfaces
 
 // Faces that can be joined without crossing a wall, lowest first. A rim is a closed walk along the
@@ -170,19 +171,19 @@ fn Surface.regions_within(self, is_wall: [Bool]) -> Regions {
 }
 
 // For each region, the nodes that no wall touches, less the edges that aren't walls.
-fn Surface.inland_surpluses(self, is_wall: [Bool], regions: Forest) -> List<Int> {
-  proved require regions.spans(@faces, is_wall)
+fn Surface.inland_surpluses(self, is_wall: [Bool], forest: Forest) -> List<Int> {
+  proved require forest.spans(@faces, is_wall)
 
-  spec nodes = @inland_nodes(is_wall, regions)
-  spec edges = @inland_edges(is_wall, regions)
-  claim result.size == regions.roots.size
+  spec nodes = @inland_nodes(is_wall, forest)
+  spec edges = @inland_edges(is_wall, forest)
+  claim result.size == forest.roots.size
     and every tree, surplus in result { surplus == nodes.count_of(tree) - edges.count_of(tree) }
 
-  var surpluses = List.filled(regions.roots.size, 0)
+  var surpluses = List.filled(forest.roots.size, 0)
   for node, face in @faces_at_nodes() {
     invariant every tree, surplus in surpluses { surplus == nodes[..node].count_of(tree) }
 
-    if not @touches_wall(node, is_wall) { surpluses[regions.visits[face].tree] += 1 }
+    if not @touches_wall(node, is_wall) { surpluses[forest.visits[face].tree] += 1 }
   }
 
   for edge in 0..@edge_count() {
@@ -191,7 +192,7 @@ fn Surface.inland_surpluses(self, is_wall: [Bool], regions: Forest) -> List<Int>
     }
 
     if not is_wall[edge] {
-      surpluses[regions.visits[@right_face(Dart.forward(edge))].tree] -= 1
+      surpluses[forest.visits[@right_face(Dart.forward(edge))].tree] -= 1
     }
   }
 

@@ -22,8 +22,8 @@ pub fn Surface.is_separating(self, darts: [Dart]) -> Bool fails LoopError {
     panic("the loop's edges were checked")
   }
 
-  regions = Forest.avoiding(@faces, is_wall)
-  proof regions_are_what_can_be_joined(self, edges_of(darts), regions, is_wall)
-  proof each_side_is_one_region(self, darts, regions, is_wall, darts.size - 1)
-  regions.visits[@right_face(darts[0])].tree != regions.visits[@left_face(darts[0])].tree
+  forest = Forest.avoiding(@faces, is_wall)
+  proof regions_are_what_can_be_joined(self, edges_of(darts), forest, is_wall)
+  proof each_side_is_one_region(self, darts, forest, is_wall, darts.size - 1)
+  forest.visits[@right_face(darts[0])].tree != forest.visits[@left_face(darts[0])].tree
 }

@@ -1,32 +1,33 @@
-// Why a region's Euler characteristic is 2 at most. Call its rims and its inland nodes its sites.
-// Its tree of faces takes an edge for each face but one. The other inland edges still join all the
-// sites, so there's one of those for each site but one.
+// Why a region's Euler characteristic is 2 at most. An edge is inland if it isn't a wall, and a
+// node is if no wall touches it. Call a region's rims and its inland nodes its sites. Its tree of
+// faces takes an edge for each face but one. The other inland edges still join all the sites, so
+// there's one of those for each site but one.
 part of surfaces
 
 // Says of each node which region it's in, or -1 if a wall touches it.
-spec fn Surface.inland_nodes(self, is_wall: [Bool], regions: Forest) -> [Int] {
-  require is_wall.size == @edge_count(), regions.visits.size == @face_count()
+spec fn Surface.inland_nodes(self, is_wall: [Bool], forest: Forest) -> [Int] {
+  require is_wall.size == @edge_count(), forest.visits.size == @face_count()
 
   range_list(0, @node_count())
-    .map(node => if @has_wall(node, is_wall) { -1 } else { Int(@region_at(node, regions)) })
+    .map(node => if @has_wall(node, is_wall) { -1 } else { Int(@region_at(node, forest)) })
 }
 
 // Says of each edge which region it's in, or -1 if it's a wall.
-spec fn Surface.inland_edges(self, is_wall: [Bool], regions: Forest) -> [Int] {
-  require is_wall.size == @edge_count(), regions.visits.size == @face_count()
+spec fn Surface.inland_edges(self, is_wall: [Bool], forest: Forest) -> [Int] {
+  require is_wall.size == @edge_count(), forest.visits.size == @face_count()
 
   range_list(0, @edge_count()).map(edge => {
-    if is_wall[edge] { -1 } else { Int(regions.visits[@right_face(Dart.forward(edge))].tree) }
+    if is_wall[edge] { -1 } else { Int(forest.visits[@right_face(Dart.forward(edge))].tree) }
   })
 }
 
 // A region's inland nodes, less its inland edges, plus its faces. Its caps aren't counted.
-spec fn Surface.open_characteristic(self, is_wall: [Bool], regions: Forest, region: Int) -> Int {
-  require is_wall.size == @edge_count(), regions.visits.size == @face_count()
+spec fn Surface.open_characteristic(self, is_wall: [Bool], forest: Forest, region: Int) -> Int {
+  require is_wall.size == @edge_count(), forest.visits.size == @face_count()
 
-  @inland_nodes(is_wall, regions).count_of(region)
-    - @inland_edges(is_wall, regions).count_of(region)
-    + regions.trees().count_of(region)
+  @inland_nodes(is_wall, forest).count_of(region)
+    - @inland_edges(is_wall, forest).count_of(region)
+    + forest.trees().count_of(region)
 }
 
 // Whether Euler's formula gives a region's handles, once its caps are counted.
@@ -43,16 +44,16 @@ spec fn Regions.counts_handles_of(self, surface: Surface, is_wall: [Bool]) -> Bo
   }
 }
 
-spec fn Surface.is_within(self, dart: Dart, regions: Forest, region: Int) -> Bool {
-  require regions.visits.size == @face_count()
+spec fn Surface.is_within(self, dart: Dart, forest: Forest, region: Int) -> Bool {
+  require forest.visits.size == @face_count()
 
-  @has(dart) and regions.visits[@right_face(dart)].tree == region
+  @has(dart) and forest.visits[@right_face(dart)].tree == region
 }
 
-spec fn Surface.is_branch(self, dart: Dart, regions: Forest) -> Bool {
-  require @has(dart), regions.visits.size == @face_count()
+spec fn Surface.is_branch(self, dart: Dart, forest: Forest) -> Bool {
+  require @has(dart), forest.visits.size == @face_count()
 
-  @climbs(dart, regions) or @climbs(dart.reversed(), regions)
+  @climbs(dart, forest) or @climbs(dart.reversed(), forest)
 }
 
 // Whether the colors of a region's darts stay the same across its inland edges, and along all its
@@ -61,13 +62,13 @@ spec fn Surface.is_coloring(
   self,
   colors: [Int],
   is_wall: [Bool],
-  regions: Forest,
+  forest: Forest,
   region: Int,
 ) -> Bool {
-  colors.size == 2 * @edge_count() and regions.spans(@faces, is_wall) and every dart: Dart {
-    if @is_within(dart, regions, region) {
+  colors.size == 2 * @edge_count() and forest.spans(@faces, is_wall) and every dart: Dart {
+    if @is_within(dart, forest, region) {
       (is_wall[dart.edge] or colors[@next_at_node(dart).index()] == colors[dart.index()])
-        and (@is_branch(dart, regions)
+        and (@is_branch(dart, forest)
           or colors[@next_in_face(dart).index()] == colors[dart.index()])
     }
   }
@@ -78,25 +79,25 @@ proof fn a_branch_has_one_color(
   surface: Surface,
   colors: [Int],
   is_wall: [Bool],
-  regions: Forest,
+  forest: Forest,
   region: Int,
   up: Dart,
 ) {
-  require surface.is_coloring(colors, is_wall, regions, region)
-  require surface.is_within(up, regions, region), surface.climbs(up, regions)
+  require surface.is_coloring(colors, is_wall, forest, region)
+  require surface.is_within(up, forest, region), surface.climbs(up, forest)
   claim every dart in [up, up.reversed()] {
     colors[surface.next_in_face(dart).index()] == colors[dart.index()]
   }
 
-  decreases (1 << 56) - regions.visits[surface.right_face(up)].depth
+  decreases (1 << 56) - forest.visits[surface.right_face(up)].depth
 
   boundary = surface.boundary(surface.right_face(up))
   prove every dart in boundary {
     dart == up or colors[surface.next_in_face(dart).index()] == colors[dart.index()]
   } by {
-    if surface.climbs(dart.reversed(), regions) {
-      prove regions.leads_to_root(surface.faces, is_wall, surface.left_face(dart))
-      a_branch_has_one_color(surface, colors, is_wall, regions, region, dart.reversed())
+    if surface.climbs(dart.reversed(), forest) {
+      prove forest.leads_to_root(surface.faces, is_wall, surface.left_face(dart))
+      a_branch_has_one_color(surface, colors, is_wall, forest, region, dart.reversed())
     }
   }
 
@@ -106,8 +107,8 @@ proof fn a_branch_has_one_color(
   }
 
   a_circle_cannot_change_once(around, surface.faces.position_of(up))
-  prove regions.leads_to_root(surface.faces, is_wall, surface.right_face(up))
-  prove surface.is_within(up.reversed(), regions, region)
+  prove forest.leads_to_root(surface.faces, is_wall, surface.right_face(up))
+  prove surface.is_within(up.reversed(), forest, region)
   prove surface.next_in_face(up) == surface.next_at_node(up.reversed())
   prove surface.next_in_face(up.reversed()) == surface.next_at_node(up)
 }
@@ -116,12 +117,12 @@ proof fn a_face_has_one_color(
   surface: Surface,
   colors: [Int],
   is_wall: [Bool],
-  regions: Forest,
+  forest: Forest,
   region: Int,
   dart: Dart,
 ) {
-  require surface.is_coloring(colors, is_wall, regions, region)
-  require surface.is_within(dart, regions, region)
+  require surface.is_coloring(colors, is_wall, forest, region)
+  require surface.is_within(dart, forest, region)
 
   spec boundary = surface.boundary(surface.right_face(dart))
   claim colors[dart.index()] == colors[boundary[0].index()]
@@ -131,12 +132,12 @@ proof fn a_face_has_one_color(
   at = surface.faces.position_of(dart)
   if at > 0 {
     previous = boundary[at - 1]
-    prove surface.is_within(previous, regions, region) and surface.next_in_face(previous) == dart
-    a_face_has_one_color(surface, colors, is_wall, regions, region, previous)
-    if surface.climbs(previous, regions) {
-      a_branch_has_one_color(surface, colors, is_wall, regions, region, previous)
-    } else if surface.climbs(previous.reversed(), regions) {
-      a_branch_has_one_color(surface, colors, is_wall, regions, region, previous.reversed())
+    prove surface.is_within(previous, forest, region) and surface.next_in_face(previous) == dart
+    a_face_has_one_color(surface, colors, is_wall, forest, region, previous)
+    if surface.climbs(previous, forest) {
+      a_branch_has_one_color(surface, colors, is_wall, forest, region, previous)
+    } else if surface.climbs(previous.reversed(), forest) {
+      a_branch_has_one_color(surface, colors, is_wall, forest, region, previous.reversed())
     }
   }
 }
@@ -145,17 +146,17 @@ proof fn a_region_has_one_color(
   surface: Surface,
   colors: [Int],
   is_wall: [Bool],
-  regions: Forest,
+  forest: Forest,
   region: Int,
   a: Dart,
   b: Dart,
 ) {
-  require surface.is_coloring(colors, is_wall, regions, region)
-  require surface.is_within(a, regions, region), surface.is_within(b, regions, region)
+  require surface.is_coloring(colors, is_wall, forest, region)
+  require surface.is_within(a, forest, region), surface.is_within(b, forest, region)
   claim colors[a.index()] == colors[b.index()]
 
   labels = range_list(0, surface.face_count()).map(face => {
-    if regions.visits[face].tree == region and surface.boundary(face).first() is some(first) {
+    if forest.visits[face].tree == region and surface.boundary(face).first() is some(first) {
       colors[first.index()]
     } else {
       0
@@ -163,11 +164,11 @@ proof fn a_region_has_one_color(
   })
 
   prove every dart: Dart {
-    if surface.is_within(dart, regions, region) {
+    if surface.is_within(dart, forest, region) {
       labels[surface.right_face(dart)] == colors[dart.index()]
     }
   } by {
-    a_face_has_one_color(surface, colors, is_wall, regions, region, dart)
+    a_face_has_one_color(surface, colors, is_wall, forest, region, dart)
   }
 
   prove every dart: Dart {
@@ -176,11 +177,11 @@ proof fn a_region_has_one_color(
     }
   } by {
     prove surface.next_at_node(dart) == surface.next_in_face(dart.reversed())
-    prove surface.is_within(surface.next_at_node(dart), regions, region)
-      == surface.is_within(dart, regions, region)
+    prove surface.is_within(surface.next_at_node(dart), forest, region)
+      == surface.is_within(dart, forest, region)
   }
 
-  trees_share_a_label(regions, surface.faces, is_wall, labels)
+  trees_share_a_label(forest, surface.faces, is_wall, labels)
 }
 
 // The first wall counterclockwise from a dart, which may be that dart.
@@ -272,11 +273,11 @@ proof fn an_inland_edge_parts_no_site(surface: Surface, is_wall: [Bool], dart: D
 }
 
 // Says of each edge whether it's inland in a region, and no branch of its tree.
-spec fn Surface.spare_edges(self, is_wall: [Bool], regions: Forest, region: Size) -> [Bool] {
-  require is_wall.size == @edge_count(), regions.visits.size == @face_count()
+spec fn Surface.spare_edges(self, is_wall: [Bool], forest: Forest, region: Size) -> [Bool] {
+  require is_wall.size == @edge_count(), forest.visits.size == @face_count()
 
   range_list(0, @edge_count()).map(edge => {
-    @inland_edges(is_wall, regions)[edge] == region and not @is_branch(Dart.forward(edge), regions)
+    @inland_edges(is_wall, forest)[edge] == region and not @is_branch(Dart.forward(edge), forest)
   })
 }
 
@@ -432,16 +433,16 @@ proof fn sites_need_spare_edges(surface: Surface, is_wall: [Bool], regions: Regi
   joining_takes_pairs(pairs, sites)
 }
 
-proof fn faces_need_branches(surface: Surface, is_wall: [Bool], regions: Forest, region: Size) {
-  require regions.spans(surface.faces, is_wall), region < regions.roots.size
+proof fn faces_need_branches(surface: Surface, is_wall: [Bool], forest: Forest, region: Size) {
+  require forest.spans(surface.faces, is_wall), region < forest.roots.size
 
-  spec inland = surface.inland_edges(is_wall, regions)
-  spec is_spare = surface.spare_edges(is_wall, regions, region)
-  claim regions.trees().count_of(region) - 1 + is_spare.count(is_set => is_set)
+  spec inland = surface.inland_edges(is_wall, forest)
+  spec is_spare = surface.spare_edges(is_wall, forest, region)
+  claim forest.trees().count_of(region) - 1 + is_spare.count(is_set => is_set)
     <= inland.count_of(region)
 
-  is_child = regions.trees().map(tree => tree == region).with_item_at(regions.roots[region], false)
-  ups = regions.visits.map(visit => if visit.up is some(up) { Int(up.edge) } else { -1 })
+  is_child = forest.trees().map(tree => tree == region).with_item_at(forest.roots[region], false)
+  ups = forest.visits.map(visit => if visit.up is some(up) { Int(up.edge) } else { -1 })
 
   pairing_bounds_count(
     is_child + is_spare,

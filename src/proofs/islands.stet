@@ -11,20 +11,20 @@ spec fn Surface.is_lone(self, node: Int, regions: Regions) -> Bool {
 }
 
 // A node that has no edges is alone in its region.
-proof fn a_bare_node_is_alone(surface: Surface, is_wall: [Bool], regions: Forest, node: Size) {
-  require regions.spans(surface.faces, is_wall)
+proof fn a_bare_node_is_alone(surface: Surface, is_wall: [Bool], forest: Forest, node: Size) {
+  require forest.spans(surface.faces, is_wall)
   require node < surface.node_count(), surface.darts_at(node).size == 0
 
-  spec region = surface.region_at(node, regions)
+  spec region = surface.region_at(node, forest)
   claim every dart: Dart {
-    if surface.has(dart) { regions.visits[surface.right_face(dart)].tree != region }
+    if surface.has(dart) { forest.visits[surface.right_face(dart)].tree != region }
   }
 
   claim every other in 0..surface.node_count() {
-    if surface.region_at(other, regions) == region { other == node }
+    if surface.region_at(other, forest) == region { other == node }
   }
 
-  bare_rings_are_alone(regions, surface.faces, is_wall)
+  bare_rings_are_alone(forest, surface.faces, is_wall)
 }
 
 // A wall has a rim on each side, so no edge leads out of a region that has none.
@@ -101,21 +101,21 @@ spec fn Surface.node_in_region(self, is_wall: [Bool], regions: Regions, face: Si
 proof fn a_region_is_in_one_part(
   surface: Surface,
   is_wall: [Bool],
-  regions: Forest,
+  forest: Forest,
   parts: Forest,
   node: Size,
   dart: Dart,
 ) {
-  require regions.spans(surface.faces, is_wall), node < surface.node_count(), surface.has(dart)
+  require forest.spans(surface.faces, is_wall), node < surface.node_count(), surface.has(dart)
   require parts.spans(surface.nodes, List.filled(surface.edge_count(), false))
-  require regions.visits[surface.right_face(dart)].tree == surface.region_at(node, regions)
+  require forest.visits[surface.right_face(dart)].tree == surface.region_at(node, forest)
   claim parts.visits[surface.tail(dart)].tree == parts.visits[node].tree
 
   if surface.darts_at(node).first() is some(first) {
-    root_is_in_same_tree(surface.nodes, surface.faces, parts, regions, is_wall, dart)
-    root_is_in_same_tree(surface.nodes, surface.faces, parts, regions, is_wall, first)
+    root_is_in_same_tree(surface.nodes, surface.faces, parts, forest, is_wall, dart)
+    root_is_in_same_tree(surface.nodes, surface.faces, parts, forest, is_wall, first)
   } else {
-    a_bare_node_is_alone(surface, is_wall, regions, node)
+    a_bare_node_is_alone(surface, is_wall, forest, node)
   }
 }
 

@@ -46,17 +46,17 @@ proof fn a_loose_end_is_inland(
   is_wall: [Bool],
   dual_tree: Forest,
   trimming: Trimming,
-  regions: Forest,
+  forest: Forest,
   dart: Dart,
 ) {
-  require surface.opens_flat(is_wall, dual_tree, trimming), regions.spans(surface.faces, is_wall)
+  require surface.opens_flat(is_wall, dual_tree, trimming), forest.spans(surface.faces, is_wall)
   require surface.has(dart), surface.is_trimmed(dart, trimming.darts)
-  claim surface.inland_nodes(is_wall, regions)[surface.tail(dart)]
-    == regions.visits[surface.right_face(dart)].tree
+  claim surface.inland_nodes(is_wall, forest)[surface.tail(dart)]
+    == forest.visits[surface.right_face(dart)].tree
 
   prove not surface.has_wall(surface.tail(dart), is_wall)
 
-  corners_share_a_label(surface, regions.trees(), dart)
+  corners_share_a_label(surface, forest.trees(), dart)
 }
 
 // The nodes and faces that may be charged are at least as many as a region's inland edges.
@@ -65,21 +65,21 @@ proof fn inland_edges_are_charged(
   is_wall: [Bool],
   dual_tree: Forest,
   trimming: Trimming,
-  regions: Forest,
+  forest: Forest,
   region: Size,
   is_charged_node: [Bool],
   is_charged_face: [Bool],
 ) {
-  require surface.opens_flat(is_wall, dual_tree, trimming), regions.spans(surface.faces, is_wall)
+  require surface.opens_flat(is_wall, dual_tree, trimming), forest.spans(surface.faces, is_wall)
   require is_charged_node.size == surface.node_count(), is_charged_face.size == surface.face_count()
   require every dart: Dart {
-    if surface.is_within(dart, regions, region) {
+    if surface.is_within(dart, forest, region) {
       (is_charged_node[surface.tail(dart)] or not surface.is_trimmed(dart, trimming.darts))
         and (is_charged_face[surface.right_face(dart)] or not surface.climbs(dart, dual_tree))
     }
   }
 
-  spec inland = surface.inland_edges(is_wall, regions)
+  spec inland = surface.inland_edges(is_wall, forest)
   claim inland.count_of(region)
     <= is_charged_node.count(is_set => is_set) + is_charged_face.count(is_set => is_set)
 

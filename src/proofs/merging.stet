@@ -86,26 +86,26 @@ proof fn a_new_face_is_in_one_region(
   before: Surface,
   is_wall: [Bool],
   erasure: Erasure,
-  regions: Forest,
+  forest: Forest,
   face: Size,
   at: Int,
 ) {
-  require erasure.has_walls_of(before, is_wall), regions.spans(before.faces, is_wall)
+  require erasure.has_walls_of(before, is_wall), forest.spans(before.faces, is_wall)
   require face < erasure.surface.face_count(), 0 <= at < erasure.surface.boundary(face).size
 
   spec boundary = erasure.surface.boundary(face)
-  claim regions.visits[before.right_face(old_dart(erasure.edges, boundary[at]))].tree
-    == regions.visits[before.right_face(old_dart(erasure.edges, boundary[0]))].tree
+  claim forest.visits[before.right_face(old_dart(erasure.edges, boundary[at]))].tree
+    == forest.visits[before.right_face(old_dart(erasure.edges, boundary[0]))].tree
 
   decreases at
 
   if at > 0 {
-    a_new_face_is_in_one_region(before, is_wall, erasure, regions, face, at - 1)
+    a_new_face_is_in_one_region(before, is_wall, erasure, forest, face, at - 1)
     back = boundary[at - 1].reversed()
     prove boundary[at] == erasure.surface.next_at_node(back)
     the_next_dart_is_the_next_wall(before, is_wall, erasure, back)
     next = old_dart(erasure.edges, boundary[at])
-    a_wedge_is_in_one_region(before, regions, is_wall, old_dart(erasure.edges, back), next, next)
+    a_wedge_is_in_one_region(before, forest, is_wall, old_dart(erasure.edges, back), next, next)
   }
 }
 

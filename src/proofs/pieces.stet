@@ -2,8 +2,8 @@
 part of surfaces
 
 // Whether each face is in the piece that has its region's number.
-spec fn has_regions_in(pieces: [Piece], regions: Forest) -> Bool {
-  pieces.size == regions.roots.size and every face, visit in regions.visits {
+spec fn has_regions_in(pieces: [Piece], forest: Forest) -> Bool {
+  pieces.size == forest.roots.size and every face, visit in forest.visits {
     visit.tree < pieces.size and pieces[visit.tree].faces.has(:original(face))
   }
 }
@@ -33,11 +33,11 @@ proof fn a_face_has_one_place(surface: Surface, walls: [Int], pieces: [Piece], f
   }
 }
 
-proof fn pieces_are_the_regions(surface: Surface, walls: [Int], pieces: [Piece], regions: Forest) {
-  require surface.is_cut_into(pieces, walls), has_regions_in(pieces, regions)
-  require regions.spans(surface.faces, surface.marks_of(walls))
+proof fn pieces_are_the_regions(surface: Surface, walls: [Int], pieces: [Piece], forest: Forest) {
+  require surface.is_cut_into(pieces, walls), has_regions_in(pieces, forest)
+  require forest.spans(surface.faces, surface.marks_of(walls))
   claim every face in 0..surface.face_count() {
-    every at, piece in pieces { piece.has_face(face) == (regions.visits[face].tree == at) }
+    every at, piece in pieces { piece.has_face(face) == (forest.visits[face].tree == at) }
   } by {
     a_face_has_one_place(surface, walls, pieces, face)
   }
@@ -47,23 +47,23 @@ proof fn a_piece_is_connected(
   surface: Surface,
   walls: [Int],
   pieces: [Piece],
-  regions: Forest,
+  forest: Forest,
   at: Size,
 ) {
-  require surface.is_cut_into(pieces, walls), has_regions_in(pieces, regions), at < pieces.size
-  require regions.spans(surface.faces, surface.marks_of(walls))
+  require surface.is_cut_into(pieces, walls), has_regions_in(pieces, forest), at < pieces.size
+  require forest.spans(surface.faces, surface.marks_of(walls))
   claim pieces[at].surface.component_count() == 1
 
   piece = pieces[at]
   inner = Forest.of(piece.surface.faces)
   prove piece.is_true_to(surface) and piece.is_capped_at(walls)
-  if piece.faces.find(:original(regions.roots[at])) is some(root) {
+  if piece.faces.find(:original(forest.roots[at])) is some(root) {
     prove every face, visit in inner.visits { visit.tree == inner.visits[root].tree } by {
       if not piece.is_cap(face) {
-        a_face_reaches_its_root(surface, walls, pieces, regions, at, inner, root, face)
+        a_face_reaches_its_root(surface, walls, pieces, forest, at, inner, root, face)
       } else if piece.surface.boundary(face).first() is some(dart) {
         beside = piece.surface.left_face(dart)
-        a_face_reaches_its_root(surface, walls, pieces, regions, at, inner, root, beside)
+        a_face_reaches_its_root(surface, walls, pieces, forest, at, inner, root, beside)
       }
     }
 
@@ -90,34 +90,34 @@ proof fn a_face_reaches_its_root(
   surface: Surface,
   walls: [Int],
   pieces: [Piece],
-  regions: Forest,
+  forest: Forest,
   at: Size,
   inner: Forest,
   root: Size,
   face: Size,
 ) {
-  require surface.is_cut_into(pieces, walls), has_regions_in(pieces, regions), at < pieces.size
-  require regions.spans(surface.faces, surface.marks_of(walls))
+  require surface.is_cut_into(pieces, walls), has_regions_in(pieces, forest), at < pieces.size
+  require forest.spans(surface.faces, surface.marks_of(walls))
 
   spec piece = pieces[at]
 
   require inner.spans(piece.surface.faces, List.filled(piece.surface.edge_count(), false))
-  require root < piece.faces.size, piece.faces[root] == :original(regions.roots[at])
+  require root < piece.faces.size, piece.faces[root] == :original(forest.roots[at])
   require face < piece.faces.size, not piece.is_cap(face)
 
   claim inner.visits[face].tree == inner.visits[root].tree
 
-  decreases regions.visits[surface.source_of(piece, face)].depth
+  decreases forest.visits[surface.source_of(piece, face)].depth
 
   was = surface.source_of(piece, face)
   a_face_has_one_place(surface, walls, pieces, was)
-  if regions.visits[was].up is some(up) {
+  if forest.visits[was].up is some(up) {
     a_face_keeps_its_edge(surface, walls, pieces, at, face, up)
     if piece.surface.boundary(face).first_where(dart => old_dart(piece.edges, dart) == up)
         is some(dart) {
       parent = piece.surface.left_face(dart)
       prove piece.keeps_dart(surface, dart.reversed()) and not piece.is_cap(parent)
-      a_face_reaches_its_root(surface, walls, pieces, regions, at, inner, root, parent)
+      a_face_reaches_its_root(surface, walls, pieces, forest, at, inner, root, parent)
     }
   }
 }

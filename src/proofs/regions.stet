@@ -2,10 +2,10 @@
 part of surfaces
 
 // A region that touches a node, which is the only one unless a wall touches it too.
-spec fn Surface.region_at(self, node: Int, regions: Forest) -> Size {
-  require 0 <= node < @node_count(), regions.visits.size == @face_count()
+spec fn Surface.region_at(self, node: Int, forest: Forest) -> Size {
+  require 0 <= node < @node_count(), forest.visits.size == @face_count()
 
-  regions.visits[@face_at(node)].tree
+  forest.visits[@face_at(node)].tree
 }
 
 // Whether a dart leads from the face on its right to that face's parent.
@@ -99,17 +99,16 @@ proof fn next_wall_is_one_to_one(surface: Surface, a: Dart, b: Dart, next: Dart,
 // The corners from one wall to the next are all in one region.
 proof fn a_wedge_is_in_one_region(
   surface: Surface,
-  regions: Forest,
+  forest: Forest,
   is_wall: [Bool],
   first: Dart,
   last: Dart,
   dart: Dart,
 ) {
-  require regions.spans(surface.faces, is_wall), surface.is_next_wall(first, last, is_wall)
+  require forest.spans(surface.faces, is_wall), surface.is_next_wall(first, last, is_wall)
   require surface.has(dart), surface.tail(dart) == surface.tail(first)
   require surface.turns_to_next(first, dart) <= surface.turns_to_next(first, last)
-  claim regions.visits[surface.right_face(dart)].tree
-    == regions.visits[surface.left_face(first)].tree
+  claim forest.visits[surface.right_face(dart)].tree == forest.visits[surface.left_face(first)].tree
   decreases surface.turns_to_next(first, dart)
 
   order = surface.darts_at(surface.tail(dart))
@@ -117,30 +116,29 @@ proof fn a_wedge_is_in_one_region(
   previous = order[if at > 0 { at - 1 } else { order.size - 1 }]
   prove dart == surface.next_in_face(previous.reversed())
   if previous != first {
-    a_wedge_is_in_one_region(surface, regions, is_wall, first, last, previous)
+    a_wedge_is_in_one_region(surface, forest, is_wall, first, last, previous)
   }
 }
 
 proof fn a_rim_stays_in_one_region(
   surface: Surface,
-  regions: Forest,
+  forest: Forest,
   is_wall: [Bool],
   rim: [Dart],
   last: Int,
 ) {
-  require regions.spans(surface.faces, is_wall), surface.is_rim(rim, is_wall), 0 <= last < rim.size
+  require forest.spans(surface.faces, is_wall), surface.is_rim(rim, is_wall), 0 <= last < rim.size
   claim every i in 0..=last {
-    regions.visits[surface.right_face(rim[i])].tree
-      == regions.visits[surface.right_face(rim[0])].tree
+    forest.visits[surface.right_face(rim[i])].tree == forest.visits[surface.right_face(rim[0])].tree
   }
 
   decreases last
 
   if last > 0 {
-    a_rim_stays_in_one_region(surface, regions, is_wall, rim, last - 1)
+    a_rim_stays_in_one_region(surface, forest, is_wall, rim, last - 1)
     a_wedge_is_in_one_region(
       surface,
-      regions,
+      forest,
       is_wall,
       rim[last - 1].reversed(),
       rim[last],

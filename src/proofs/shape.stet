@@ -6,13 +6,13 @@ spec fn Erasure.has_regions_as_faces(
   self,
   before: Surface,
   is_wall: [Bool],
-  regions: Forest,
+  forest: Forest,
 ) -> Bool {
   @has_walls_of(before, is_wall)
-    and regions.spans(before.faces, is_wall)
+    and forest.spans(before.faces, is_wall)
     and @new_faces.size == before.face_count()
     and uses_each_label(@new_faces, @surface.face_count())
-    and group_alike(@new_faces, regions.trees())
+    and group_alike(@new_faces, forest.trees())
     and every dart: Dart {
       if @surface.has(dart) {
         @surface.right_face(dart) == @new_faces[before.right_face(old_dart(@edges, dart))]
@@ -24,11 +24,11 @@ spec fn Erasure.has_regions_as_faces(
 proof fn no_part_comes_apart(
   before: Surface,
   is_wall: [Bool],
-  regions: Forest,
+  forest: Forest,
   erasure: Erasure,
   new_parts: Forest,
 ) {
-  require erasure.has_regions_as_faces(before, is_wall, regions)
+  require erasure.has_regions_as_faces(before, is_wall, forest)
   require new_parts.spans(erasure.surface.faces, List.filled(erasure.surface.edge_count(), false))
 
   spec labels = erasure.new_faces.map(new => Int(new_parts.visits[new].tree))
@@ -51,12 +51,12 @@ proof fn no_part_comes_apart(
 proof fn no_parts_are_joined(
   before: Surface,
   is_wall: [Bool],
-  regions: Forest,
+  forest: Forest,
   erasure: Erasure,
   parts: Forest,
   new_parts: Forest,
 ) {
-  require erasure.has_regions_as_faces(before, is_wall, regions)
+  require erasure.has_regions_as_faces(before, is_wall, forest)
   require parts.spans(before.faces, List.filled(before.edge_count(), false))
   require new_parts.spans(erasure.surface.faces, List.filled(erasure.surface.edge_count(), false))
   claim every a, new_a in erasure.new_faces {
@@ -68,7 +68,7 @@ proof fn no_parts_are_joined(
   }
 
   after = erasure.surface
-  trees_share_a_label(regions, before.faces, is_wall, parts.trees())
+  trees_share_a_label(forest, before.faces, is_wall, parts.trees())
   labels =
     range_list(0, after.face_count()).map(new => parts.trees()[first_with(erasure.new_faces, new)])
   prove every face, new in erasure.new_faces { labels[new] == parts.visits[face].tree }
@@ -81,20 +81,15 @@ proof fn no_parts_are_joined(
   trees_share_a_label(new_parts, after.faces, List.filled(after.edge_count(), false), labels)
 }
 
-proof fn the_parts_are_as_many(
-  before: Surface,
-  is_wall: [Bool],
-  regions: Forest,
-  erasure: Erasure,
-) {
-  require erasure.has_regions_as_faces(before, is_wall, regions)
+proof fn the_parts_are_as_many(before: Surface, is_wall: [Bool], forest: Forest, erasure: Erasure) {
+  require erasure.has_regions_as_faces(before, is_wall, forest)
   claim erasure.surface.components == before.components
 
   (parts, new_parts) = (Forest.of(before.faces), Forest.of(erasure.surface.faces))
   labels = erasure.new_faces.map(new => Int(new_parts.visits[new].tree))
-  no_part_comes_apart(before, is_wall, regions, erasure, new_parts)
+  no_part_comes_apart(before, is_wall, forest, erasure, new_parts)
   trees_share_a_label(parts, before.faces, List.filled(before.edge_count(), false), labels)
-  no_parts_are_joined(before, is_wall, regions, erasure, parts, new_parts)
+  no_parts_are_joined(before, is_wall, forest, erasure, parts, new_parts)
   prove every tree, root in new_parts.roots { labels.has(tree) } by {
     prove labels[first_with(erasure.new_faces, root)] == tree
   }
@@ -137,14 +132,14 @@ proof fn staying_nodes_are_counted(surface: Surface, is_wall: [Bool], regions: R
   }
 }
 
-// How many nodes, edges or faces are inland in the regions below a number.
-spec fn count_below(regions: [Int], limit: Int) -> Int {
-  regions.count(region => 0 <= region < limit)
+// How many nodes, edges or faces are labeled with the regions below a number.
+spec fn count_below(labels: [Int], limit: Int) -> Int {
+  labels.count(region => 0 <= region < limit)
 }
 
-proof fn one_more_region_is_counted(regions: [Int], last: Int) {
+proof fn one_more_region_is_counted(labels: [Int], last: Int) {
   require last >= 0
-  claim count_below(regions, last + 1) == count_below(regions, last) + regions.count_of(last)
+  claim count_below(labels, last + 1) == count_below(labels, last) + labels.count_of(last)
 }
 
 // A disc counts for one face, and a sphere for a face and its lone node.
@@ -174,9 +169,9 @@ proof fn the_regions_add_up(
   }
 }
 
-proof fn the_rest_are_inland(regions: [Int], limit: Int) {
-  require every region in regions { -1 <= region < limit }
-  claim count_below(regions, limit) == regions.size - regions.count_of(-1)
+proof fn the_rest_are_inland(labels: [Int], limit: Int) {
+  require every region in labels { -1 <= region < limit }
+  claim count_below(labels, limit) == labels.size - labels.count_of(-1)
 }
 
 proof fn the_characteristic_is_the_same(

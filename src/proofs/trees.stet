@@ -27,11 +27,10 @@ proof fn has_an_edge_for_each_child(forest: Forest, rings: Rings, is_blocked: [B
   roots_are_counted(forest, rings, is_blocked)
 }
 
-// Whether the faces on a dart's two sides are in one region.
-spec fn is_inland(surface: Surface, regions: Forest, dart: Dart) -> Bool {
-  require surface.has(dart), regions.visits.size == surface.face_count()
+spec fn has_one_region_on_both_sides(surface: Surface, forest: Forest, dart: Dart) -> Bool {
+  require surface.has(dart), forest.visits.size == surface.face_count()
 
-  regions.visits[surface.right_face(dart)].tree == regions.visits[surface.left_face(dart)].tree
+  forest.visits[surface.right_face(dart)].tree == forest.visits[surface.left_face(dart)].tree
 }
 
 // Whether each wall is in the tree.
@@ -43,21 +42,16 @@ spec fn is_tree_only(is_wall: [Bool], tree: Forest) -> Bool {
   }
 }
 
-proof fn a_tree_separates_nothing(
-  surface: Surface,
-  tree: Forest,
-  regions: Forest,
-  is_wall: [Bool],
-) {
+proof fn a_tree_separates_nothing(surface: Surface, tree: Forest, forest: Forest, is_wall: [Bool]) {
   require tree.spans(surface.nodes, List.filled(surface.edge_count(), false))
-  require regions.spans(surface.faces, is_wall), is_tree_only(is_wall, tree)
-  claim is_whole(regions, surface.faces)
+  require forest.spans(surface.faces, is_wall), is_tree_only(is_wall, tree)
+  claim is_whole(forest, surface.faces)
 
   prove every visit in tree.visits {
-    if visit.up is some(up) { is_inland(surface, regions, up) }
+    if visit.up is some(up) { has_one_region_on_both_sides(surface, forest, up) }
   } by {
     if visit.up is some(up) {
-      a_branch_separates_nothing(surface, tree, regions, is_wall, up)
+      a_branch_separates_nothing(surface, tree, forest, is_wall, up)
     }
   }
 }
@@ -66,28 +60,30 @@ proof fn a_tree_separates_nothing(
 proof fn a_branch_separates_nothing(
   surface: Surface,
   tree: Forest,
-  regions: Forest,
+  forest: Forest,
   is_wall: [Bool],
   up: Dart,
 ) {
   require tree.spans(surface.nodes, List.filled(surface.edge_count(), false))
-  require regions.spans(surface.faces, is_wall), is_tree_only(is_wall, tree)
+  require forest.spans(surface.faces, is_wall), is_tree_only(is_wall, tree)
   require surface.has(up), tree.visits[surface.tail(up)].up == up
-  claim is_inland(surface, regions, up)
+  claim has_one_region_on_both_sides(surface, forest, up)
   decreases (1 << 56) - tree.visits[surface.tail(up)].depth
 
   order = surface.darts_at(surface.tail(up))
-  prove every dart in order { dart == up or is_inland(surface, regions, dart) } by {
+  prove every dart in order {
+    dart == up or has_one_region_on_both_sides(surface, forest, dart)
+  } by {
     if dart != up and is_wall[dart.edge] {
       prove tree.visits[surface.head(dart)].up == dart.reversed()
-      a_branch_separates_nothing(surface, tree, regions, is_wall, dart.reversed())
+      a_branch_separates_nothing(surface, tree, forest, is_wall, dart.reversed())
     }
   }
 
-  around = order.map(dart => Int(regions.visits[surface.right_face(dart)].tree))
+  around = order.map(dart => Int(forest.visits[surface.right_face(dart)].tree))
   prove every at, dart in order {
     around[if at + 1 < order.size { at + 1 } else { 0 }]
-      == regions.visits[surface.left_face(dart)].tree
+      == forest.visits[surface.left_face(dart)].tree
   } by {
     prove surface.next_in_face(dart.reversed())
       == order[if at + 1 < order.size { at + 1 } else { 0 }]

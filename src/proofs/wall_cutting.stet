@@ -31,12 +31,12 @@ spec fn Doubling.runs_back_along(self, dart: Dart, rim: [Dart]) -> Bool {
 }
 
 // The region that a copy of a dart goes with, which is on its left if a cap is on its right.
-spec fn Surface.region_beside(self, dart: Dart, doubling: Doubling, regions: Forest) -> Int {
+spec fn Surface.region_beside(self, dart: Dart, doubling: Doubling, forest: Forest) -> Int {
   require doubling.has(dart), doubling.copies.size == 2 * @edge_count()
-  require regions.visits.size == @face_count()
+  require forest.visits.size == @face_count()
 
   was = old_dart(doubling.edges, dart)
-  regions.visits[if doubling.is_on_cap(dart) { @left_face(was) } else { @right_face(was) }].tree
+  forest.visits[if doubling.is_on_cap(dart) { @left_face(was) } else { @right_face(was) }].tree
 }
 
 // Whether these copies of darts are an order for a copy of a node, within one region.
@@ -46,14 +46,14 @@ spec fn Surface.is_copy_of_node(
   node: Int,
   home: Int,
   doubling: Doubling,
-  regions: Forest,
+  forest: Forest,
 ) -> Bool {
-  require doubling.copies.size == 2 * @edge_count(), regions.visits.size == @face_count()
+  require doubling.copies.size == 2 * @edge_count(), forest.visits.size == @face_count()
 
   (every at, dart in order {
     doubling.has(dart)
       and @tail(old_dart(doubling.edges, dart)) == node
-      and @region_beside(dart, doubling, regions) == home
+      and @region_beside(dart, doubling, forest) == home
       and (at == 0 or not doubling.is_on_cap(dart))
   })
     and every at, dart in order {
@@ -70,19 +70,19 @@ spec fn Surface.are_node_copies(
   nodes: [Int],
   homes: [Size],
   doubling: Doubling,
-  regions: Forest,
+  forest: Forest,
   faces_at_nodes: [Size],
 ) -> Bool {
-  require doubling.copies.size == 2 * @edge_count(), regions.visits.size == @face_count()
+  require doubling.copies.size == 2 * @edge_count(), forest.visits.size == @face_count()
   require @are_faces_at_nodes(faces_at_nodes)
 
   nodes.size == orders.size and homes.size == orders.size and every at, order in orders {
     0 <= nodes[at] < @node_count()
-      and homes[at] < regions.roots.size
-      and @is_copy_of_node(order, nodes[at], homes[at], doubling, regions)
+      and homes[at] < forest.roots.size
+      and @is_copy_of_node(order, nodes[at], homes[at], doubling, forest)
       and if order.size == 0 {
         @darts_at(nodes[at]).size == 0
-          and homes[at] == regions.visits[faces_at_nodes[nodes[at]]].tree
+          and homes[at] == forest.visits[faces_at_nodes[nodes[at]]].tree
       }
   }
 }
@@ -97,12 +97,12 @@ proof fn an_inland_node_is_in_order(
   surface: Surface,
   is_wall: [Bool],
   doubling: Doubling,
-  regions: Forest,
+  forest: Forest,
   node: Size,
   face: Size,
   order: [Dart],
 ) {
-  require regions.spans(surface.faces, is_wall),
+  require forest.spans(surface.faces, is_wall),
     doubling.doubles(is_wall),
     node < surface.node_count()
 
@@ -112,12 +112,12 @@ proof fn an_inland_node_is_in_order(
   require face < surface.face_count(), darts.size == 0 or face == surface.right_face(darts[0])
   require order.size == darts.size, every at, dart in darts { order[at] == doubling.copy_of(dart) }
 
-  claim surface.is_copy_of_node(order, node, regions.visits[face].tree, doubling, regions)
+  claim surface.is_copy_of_node(order, node, forest.visits[face].tree, doubling, forest)
 
   prove every dart in darts {
-    regions.visits[surface.right_face(dart)].tree == regions.visits[face].tree
+    forest.visits[surface.right_face(dart)].tree == forest.visits[face].tree
   } by {
-    corners_share_a_label(surface, regions.trees(), dart)
+    corners_share_a_label(surface, forest.trees(), dart)
   }
 }
 
@@ -166,22 +166,22 @@ proof fn a_wedge_is_in_order(
   surface: Surface,
   is_wall: [Bool],
   doubling: Doubling,
-  regions: Forest,
+  forest: Forest,
   first: Dart,
   order: [Dart],
 ) {
-  require regions.spans(surface.faces, is_wall), doubling.doubles(is_wall)
+  require forest.spans(surface.faces, is_wall), doubling.doubles(is_wall)
   require surface.has(first), surface.is_wedge(order, first, is_wall, doubling)
 
-  spec home = regions.visits[surface.left_face(first)].tree
-  claim surface.is_copy_of_node(order, surface.tail(first), home, doubling, regions)
+  spec home = forest.visits[surface.left_face(first)].tree
+  claim surface.is_copy_of_node(order, surface.tail(first), home, doubling, forest)
 
   last = old_dart(doubling.edges, order[order.size - 1])
-  prove every at, dart in order { surface.region_beside(dart, doubling, regions) == home } by {
+  prove every at, dart in order { surface.region_beside(dart, doubling, forest) == home } by {
     if at > 0 {
       a_wedge_is_in_one_region(
         surface,
-        regions,
+        forest,
         is_wall,
         first,
         last,
@@ -199,17 +199,17 @@ proof fn a_wedge_is_in_order(
 }
 
 // Whether an opening doubles just the walls, and sends each face to its region's piece.
-spec fn Surface.opens_walls(self, opening: Opening, is_wall: [Bool], regions: Forest) -> Bool {
-  require @is_opened_as(opening), regions.spans(@faces, is_wall)
+spec fn Surface.opens_walls(self, opening: Opening, is_wall: [Bool], forest: Forest) -> Bool {
+  require @is_opened_as(opening), forest.spans(@faces, is_wall)
 
-  opening.piece_count == regions.roots.size
+  opening.piece_count == forest.roots.size
     and (every node in 0..@node_count() {
       opening.nodes.count_of(node) == @copy_count(node, is_wall)
     })
     and (every edge, is_doubled in is_wall { opening.edges.count_of(edge) == 1 + Int(is_doubled) })
     and every node, home in opening.homes {
       every face: Size {
-        if @has_face_at(opening, node, face) { regions.visits[face].tree == home }
+        if @has_face_at(opening, node, face) { forest.visits[face].tree == home }
       }
     }
 }
@@ -223,15 +223,15 @@ proof fn doubled_walls_are_an_opening(
   surface: Surface,
   is_wall: [Bool],
   doubling: Doubling,
-  regions: Forest,
+  forest: Forest,
   opening: Opening,
 ) {
-  require regions.spans(surface.faces, is_wall), doubling.doubles(is_wall)
+  require forest.spans(surface.faces, is_wall), doubling.doubles(is_wall)
   require opening.edges == doubling.edges, opening.rings.edge_count == opening.edges.size
-  require opening.piece_count == regions.roots.size,
+  require opening.piece_count == forest.roots.size,
     surface.are_faces_at_nodes(opening.faces_at_nodes)
   require surface.are_node_copies(
-    opening.rings.lists, opening.nodes, opening.homes, doubling, regions, opening.faces_at_nodes,
+    opening.rings.lists, opening.nodes, opening.homes, doubling, forest, opening.faces_at_nodes,
   )
   require every node in 0..surface.node_count() {
     opening.nodes.count_of(node) == surface.copy_count(node, is_wall)
@@ -239,7 +239,7 @@ proof fn doubled_walls_are_an_opening(
 
   require every _, cap in opening.caps { cap is :rim_cap(_) }
   require every dart: Dart { opening.caps.has(dart) == doubling.is_on_cap(dart) }
-  claim surface.is_opened_as(opening) and surface.opens_walls(opening, is_wall, regions)
+  claim surface.is_opened_as(opening) and surface.opens_walls(opening, is_wall, forest)
 
   walls_are_listed_twice(doubling, is_wall)
   prove opening.is_within(surface)
@@ -248,7 +248,7 @@ proof fn doubled_walls_are_an_opening(
       doubling.has(dart)
         and old_dart(opening.edges, dart) == old_dart(doubling.edges, dart)
         and opening.homes[opening.rings.ring_of(dart)]
-          == surface.region_beside(dart, doubling, regions)
+          == surface.region_beside(dart, doubling, forest)
     }
   }
 
@@ -262,12 +262,12 @@ proof fn doubled_walls_are_an_opening(
   prove opening.keeps_bare_nodes(surface)
   prove every dart: Dart {
     if opening.has(dart) {
-      surface.region_beside(dart, doubling, regions)
-        == surface.region_beside(dart.reversed(), doubling, regions)
+      surface.region_beside(dart, doubling, forest)
+        == surface.region_beside(dart.reversed(), doubling, forest)
     }
   }
 
-  bare_rings_are_alone(regions, surface.faces, is_wall)
+  bare_rings_are_alone(forest, surface.faces, is_wall)
   prove every node, order in opening.rings.lists {
     every other, home in opening.homes {
       if order.size == 0 and home == opening.homes[node] { other == node }
@@ -275,7 +275,7 @@ proof fn doubled_walls_are_an_opening(
   } by {
     if order.size == 0 and home == opening.homes[node] {
       if opening.rings.lists[other].first() is some(dart) {
-        prove surface.region_beside(dart, doubling, regions) != home
+        prove surface.region_beside(dart, doubling, forest) != home
       } else {
         bare_nodes_have_their_own_faces(surface, opening.nodes[node], opening.nodes[other])
         has_one_place(opening.nodes, node, other)
@@ -316,20 +316,20 @@ proof fn rims_have_the_caps(
 proof fn walls_are_cut(
   surface: Surface,
   walls: [Int],
-  regions: Forest,
+  forest: Forest,
   opening: Opening,
   pieces: [Piece],
 ) {
   spec is_wall = surface.marks_of(walls)
 
-  require surface.are_edges(walls), regions.spans(surface.faces, is_wall)
-  require surface.is_opened_as(opening), surface.opens_walls(opening, is_wall, regions)
+  require surface.are_edges(walls), forest.spans(surface.faces, is_wall)
+  require surface.is_opened_as(opening), surface.opens_walls(opening, is_wall, forest)
   require surface.is_divided_among(pieces, opening)
 
   claim surface.is_cut_into(pieces, walls)
-  claim has_regions_in(pieces, regions)
+  claim has_regions_in(pieces, forest)
 
-  prove every face, visit in regions.visits { pieces[visit.tree].faces.has(:original(face)) } by {
+  prove every face, visit in forest.visits { pieces[visit.tree].faces.has(:original(face)) } by {
     each_face_is_at_a_node(surface, opening, face)
   }
 }
