@@ -8,6 +8,10 @@ part proofs/forest
 // Where a ring is in the forest. `up` leads from it to its parent, and a root has none.
 pub data Visit { tree: Size, depth: Size, up: Dart? }
 
+// A measure that falls at each step away from the root, for a proof that goes down a tree. A depth
+// is a Size, so this is never below 0.
+pub spec fn Visit.room_below(self) -> Int { Size.largest() - @depth }
+
 // There's a visit for each ring. The trees are in order of their lowest rings, which are the roots.
 pub data Forest { visits: List<Visit>, roots: List<Size> }
 

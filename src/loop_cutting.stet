@@ -3,7 +3,7 @@ part of surfaces
 
 // Whether the pieces have each face once, and each node and edge once, or twice if it's on the
 // loop, and have come apart along the loop and nowhere else.
-pub spec fn Surface.is_shared_among(self, pieces: [Piece], darts: [Dart]) -> Bool {
+pub spec fn Surface.is_cut_by_loop_into(self, pieces: [Piece], darts: [Dart]) -> Bool {
   (every piece in pieces {
     piece.is_true_to(self) and piece.is_capped_at(edges_of(darts))
   })
@@ -25,7 +25,7 @@ spec fn Surface.passes(self, darts: [Dart], node: Int) -> Bool {
 
 // Returns a piece for each component, in order of their lowest nodes.
 pub fn Surface.split(self) -> List<Piece> {
-  claim @is_shared_among(result, [])
+  claim @is_cut_by_loop_into(result, [])
   claim terminates
 
   @pieces(@loop_opening([], @nodes))
@@ -37,11 +37,11 @@ pub fn Surface.split(self) -> List<Piece> {
 pub fn Surface.cut(self, darts: [Dart]) -> List<Piece> fails LoopError {
   claim succeeds == @is_simple_loop(darts)
   claim if fails LoopError(reason) { @is_fault_of_loop(reason, darts) }
-  claim if succeeds { @is_shared_among(result, darts) }
+  claim if succeeds { @is_cut_by_loop_into(result, darts) }
   claim terminates
 
   @check_loop(darts)
-  var pieces = @pieces(@loop_opening(darts, Frozen.of(@opened_along(darts))))
+  var pieces = @pieces(@loop_opening(darts, Frozen.of(@rings_with_loop_doubled(darts))))
   pieces.sort_by_int(piece => {
     if piece.faces.has(:left_cap) { 0 } else if piece.faces.has(:right_cap) { 1 } else { 2 }
   })
@@ -51,7 +51,7 @@ pub fn Surface.cut(self, darts: [Dart]) -> List<Piece> fails LoopError {
 
 // Doubles a loop. Its own nodes and edges become the right rim. Those of the left rim are new, and
 // are numbered after all the others, in the loop's order.
-fn Surface.opened_along(self, darts: [Dart]) -> Rings {
+fn Surface.rings_with_loop_doubled(self, darts: [Dart]) -> Rings {
   proved require @is_simple_loop(darts)
   claim @opens_into(darts, result)
 

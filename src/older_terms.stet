@@ -22,3 +22,11 @@ pub spec fn Piece.is_capped_along(self, darts: [Dart]) -> Bool {
 
   @is_capped_at(edges_of(darts))
 }
+
+pub spec fn Surface.is_shared_among(self, pieces: [Piece], darts: [Dart]) -> Bool {
+  @is_cut_by_loop_into(pieces, darts)
+}
+
+pub spec fn Surface.is_cut_into(self, pieces: [Piece], walls: [Int]) -> Bool {
+  @is_cut_by_walls_into(pieces, walls)
+}

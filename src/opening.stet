@@ -37,7 +37,7 @@ fn Surface.darts_between(self, first: Dart, last: Dart) -> List<Dart> {
 
 fn Surface.pieces(self, opening: Opening) -> List<Piece> {
   proved require @is_opened_as(opening)
-  claim @is_divided_among(result, opening)
+  claim @is_cut_either_way_into(result, opening)
   claim every piece in result {
     every source in piece.faces { opening.has_source(source) }
   }

@@ -3,7 +3,7 @@ part of surfaces
 
 // Whether the pieces have each face once, each wall twice and each other edge once, and each node
 // once for each wall dart that leaves it, and have come apart at the walls and nowhere else.
-pub spec fn Surface.is_cut_into(self, pieces: [Piece], walls: [Int]) -> Bool {
+pub spec fn Surface.is_cut_by_walls_into(self, pieces: [Piece], walls: [Int]) -> Bool {
   @are_edges(walls)
     and (every piece in pieces {
       piece.is_true_to(self) and piece.is_capped_at(walls) and piece.has_caps_first()
@@ -24,7 +24,7 @@ pub spec fn Surface.is_cut_into(self, pieces: [Piece], walls: [Int]) -> Bool {
 pub fn Surface.cut_along(self, walls: [Int]) -> List<Piece> fails WallError {
   claim succeeds == @are_edges(walls)
   claim if fails WallError(reason) { @is_fault_of_walls(reason, walls) }
-  claim if succeeds { @is_cut_into(result, walls) }
+  claim if succeeds { @is_cut_by_walls_into(result, walls) }
   claim if succeeds {
     every piece in result { piece.surface.component_count() == 1 }
   }
@@ -48,7 +48,7 @@ pub fn Surface.cut_along(self, walls: [Int]) -> List<Piece> fails WallError {
 
   is_wall = @wall_marks(walls)
   regions = @regions_within(is_wall)
-  opening = @opened_at(is_wall, regions)
+  opening = @wall_opening(is_wall, regions)
   pieces = @pieces(opening)
   proof walls_are_cut(self, walls, regions.forest, opening, pieces)
   proof pieces_are_the_regions(self, walls, pieces, regions.forest)
@@ -64,7 +64,7 @@ pub fn Surface.cut_along(self, walls: [Int]) -> List<Piece> fails WallError {
   pieces
 }
 
-fn Surface.opened_at(self, is_wall: [Bool], regions: Regions) -> Opening {
+fn Surface.wall_opening(self, is_wall: [Bool], regions: Regions) -> Opening {
   proved require regions.forest.spans(@faces, is_wall) and regions.lists_rims_of(self, is_wall)
   proved require regions.list.size == regions.forest.roots.size
   claim @is_opened_as(result) and @opens_walls(result, is_wall, regions.forest)

@@ -36,7 +36,7 @@ expect Surface.from_edges([[0, 2], [2, 0]]) fails :missing(Dart.forward(1))
 expect Surface.from_edges([[-1, -1]]) fails :negative_edge(-1)
 
 test "64-bit ids in place of edge numbers leave a gap, and aren't called negative" {
-  id = each(1 << 56, (1 << 56) + 1, 1_234_567_890_123_456_789, Int.max_value())
+  id = each(Int(Size.largest()), Size.largest() + 1, 1_234_567_890_123_456_789, Int.max_value())
   expect Surface.from_edges([[id], [id]]) fails :missing(Dart.forward(0))
   expect Surface.from_edges([[0, 0, id], [id]]) fails :missing(Dart.forward(1))
 }

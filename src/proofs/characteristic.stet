@@ -89,7 +89,7 @@ proof fn a_branch_has_one_color(
     colors[surface.next_in_face(dart).index()] == colors[dart.index()]
   }
 
-  decreases (1 << 56) - forest.visits[surface.right_face(up)].depth
+  decreases forest.visits[surface.right_face(up)].room_below()
 
   boundary = surface.boundary(surface.right_face(up))
   prove every dart in boundary {

@@ -108,7 +108,7 @@ proof fn both_rims_are_in_order(
   require surface.is_simple_loop(darts),
     at < darts.size,
     before == if at > 0 { at - 1 } else { darts.size - 1 }
-  require surface.edge_count() + darts.size <= 1 << 56
+  require surface.edge_count() + darts.size <= Size.largest()  // So that each copy fits in a Dart.
 
   spec onward = darts[at]
   spec back = darts[before].reversed()

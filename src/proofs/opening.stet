@@ -145,8 +145,9 @@ proof fn each_face_is_at_a_node(surface: Surface, opening: Opening, face: Size) 
   }
 }
 
-// Whether the pieces have each face once, and the nodes, edges and caps that an opening has.
-spec fn Surface.is_divided_among(self, pieces: [Piece], opening: Opening) -> Bool {
+// Whether the pieces have each face once, and the nodes, edges and caps that an opening has. That
+// may be a loop's opening, or one at walls.
+spec fn Surface.is_cut_either_way_into(self, pieces: [Piece], opening: Opening) -> Bool {
   require @is_opened_as(opening)
 
   pieces.size == opening.piece_count
@@ -265,7 +266,7 @@ proof fn pieces_divide_the_surface(
   require surface.is_opened_as(opening), components.size == opening.piece_count
   require are_components_of(components, opening.rings, opening.homes)
   require surface.makes_pieces(opening, components, pieces)
-  claim surface.is_divided_among(pieces, opening)
+  claim surface.is_cut_either_way_into(pieces, opening)
 
   prove every at, piece in pieces { piece.is_true_to(surface) } by {
     piece_is_true(surface, opening, components[at], piece)

@@ -9,7 +9,7 @@ spec fn has_regions_in(pieces: [Piece], forest: Forest) -> Bool {
 }
 
 proof fn a_face_has_one_place(surface: Surface, walls: [Int], pieces: [Piece], face: Size) {
-  require surface.is_cut_into(pieces, walls), face < surface.face_count()
+  require surface.is_cut_by_walls_into(pieces, walls), face < surface.face_count()
   claim every p, piece in pieces {
     every q, other in pieces {
       if piece.has_face(face) and other.has_face(face) { p == q }
@@ -34,7 +34,7 @@ proof fn a_face_has_one_place(surface: Surface, walls: [Int], pieces: [Piece], f
 }
 
 proof fn pieces_are_the_regions(surface: Surface, walls: [Int], pieces: [Piece], forest: Forest) {
-  require surface.is_cut_into(pieces, walls), has_regions_in(pieces, forest)
+  require surface.is_cut_by_walls_into(pieces, walls), has_regions_in(pieces, forest)
   require forest.spans(surface.faces, surface.marks_of(walls))
   claim every face in 0..surface.face_count() {
     every at, piece in pieces { piece.has_face(face) == (forest.visits[face].tree == at) }
@@ -50,7 +50,9 @@ proof fn a_piece_is_connected(
   forest: Forest,
   at: Size,
 ) {
-  require surface.is_cut_into(pieces, walls), has_regions_in(pieces, forest), at < pieces.size
+  require surface.is_cut_by_walls_into(pieces, walls),
+    has_regions_in(pieces, forest),
+    at < pieces.size
   require forest.spans(surface.faces, surface.marks_of(walls))
   claim pieces[at].surface.component_count() == 1
 
@@ -96,7 +98,9 @@ proof fn a_face_reaches_its_root(
   root: Size,
   face: Size,
 ) {
-  require surface.is_cut_into(pieces, walls), has_regions_in(pieces, forest), at < pieces.size
+  require surface.is_cut_by_walls_into(pieces, walls),
+    has_regions_in(pieces, forest),
+    at < pieces.size
   require forest.spans(surface.faces, surface.marks_of(walls))
 
   spec piece = pieces[at]
@@ -130,7 +134,9 @@ proof fn a_face_keeps_its_edge(
   face: Size,
   dart: Dart,
 ) {
-  require surface.is_cut_into(pieces, walls), at < pieces.size, face < pieces[at].faces.size
+  require surface.is_cut_by_walls_into(pieces, walls),
+    at < pieces.size,
+    face < pieces[at].faces.size
   require surface.has(dart), not walls.has(dart.edge)
   require pieces[at].faces[face] == :original(surface.right_face(dart))
   claim any kept in pieces[at].surface.boundary(face) { old_dart(pieces[at].edges, kept) == dart }

@@ -251,7 +251,7 @@ proof fn a_seam_leaves_no_handles(
   pieces: [Piece],
   piece: Piece,
 ) {
-  require surface.is_seam_of(walls, dual_tree, trimmed), surface.is_cut_into(pieces, walls)
+  require surface.is_seam_of(walls, dual_tree, trimmed), surface.is_cut_by_walls_into(pieces, walls)
   require any each in pieces { identical(each, piece) }, piece.surface.component_count() == 1
   claim piece.surface.handle_count() == 0 and piece.cap_count() <= 1
 

@@ -41,7 +41,7 @@ proof fn roots_are_one_in_each_part(surface: Surface) {
   prove every node, visit in forest.visits { surface.can_reach(choice.nodes[visit.tree], node) }
 }
 
-// The journey along a tree, which climbs from whichever end is deeper.
+// A journey along a tree, up to its root and then down. It needn't be the shortest.
 spec fn steps_between(
   surface: Surface,
   walls: [Int],

@@ -68,7 +68,7 @@ proof fn a_branch_separates_nothing(
   require forest.spans(surface.faces, is_wall), is_tree_only(is_wall, tree)
   require surface.has(up), tree.visits[surface.tail(up)].up == up
   claim has_one_region_on_both_sides(surface, forest, up)
-  decreases (1 << 56) - tree.visits[surface.tail(up)].depth
+  decreases tree.visits[surface.tail(up)].room_below()
 
   order = surface.darts_at(surface.tail(up))
   prove every dart in order {

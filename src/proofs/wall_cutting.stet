@@ -324,9 +324,9 @@ proof fn walls_are_cut(
 
   require surface.are_edges(walls), forest.spans(surface.faces, is_wall)
   require surface.is_opened_as(opening), surface.opens_walls(opening, is_wall, forest)
-  require surface.is_divided_among(pieces, opening)
+  require surface.is_cut_either_way_into(pieces, opening)
 
-  claim surface.is_cut_into(pieces, walls)
+  claim surface.is_cut_by_walls_into(pieces, walls)
   claim has_regions_in(pieces, forest)
 
   prove every face, visit in forest.visits { pieces[visit.tree].faces.has(:original(face)) } by {
