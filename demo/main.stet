@@ -1,21 +1,7 @@
 // A game board that wraps both ways. A player builds walls on it, and wants to know which of them
 // fence anything in, alone or together.
 import surfaces { Surface }
-
-// The nodes are numbered row by row from the bottom left, and each lists its neighbors
-// counterclockwise: east, north, west and south. Both sizes have to be at least 3, or two edges
-// would join the same nodes.
-fn wraparound_board(width: Int, height: Int) -> Surface {
-  var neighbors = List<List<Int>>()
-  for y in 0..height {
-    for x in 0..width {
-      around = [(x + 1, y), (x, y + 1), (x - 1, y), (x, y - 1)]
-      neighbors.push(around.map(((i, j)) => j.floor_mod(height) * width + i.floor_mod(width)))
-    }
-  }
-
-  Surface.from_neighbors(neighbors)
-}
+import ./boards { wraparound_board }
 
 fn describe_wall(board: Surface, nodes: [Int]) {
   wall = board.loop_through(nodes)

@@ -2,14 +2,7 @@
 // recursion would show here too. An argument sets the number of nodes.
 import random
 import surfaces { Dart, Erasure, MergeError, Surface }
-
-fn board(side: Size) -> Surface {
-  Surface.from_neighbors(List.filled_by(side * side, node => {
-    [(1, 0), (0, 1), (-1, 0), (0, -1)].map(((dx, dy)) => {
-      (node / side + dy).floor_mod(side) * side + (node + dx).floor_mod(side)
-    })
-  }))
-}
+import ../demo/boards { wraparound_board }
 
 // A single loop through every node.
 fn necklace(size: Size) -> Surface {
@@ -182,7 +175,7 @@ fn erase_in_two_tries(name: Str, size: Size, surface: Surface, erased: [Int]) ->
 
 // Erasing the edge that goes north from every node of a board would make each row a band.
 fn knock_rows_together(side: Size) {
-  surface = board(side)
+  surface = wraparound_board(side, side)
   erased = List.filled_by(side * side, node => Int(surface.darts_at(node)[1].edge))
   _ = surface.erase(erased) catch MergeError(reason) {
     if reason.face != 0 or reason.fault != :several_rims or reason.edges_to_keep.size != side {
@@ -203,7 +196,7 @@ fn knock_rows_together(side: Size) {
 
 // Erasing the edge that goes north from each odd node of a board pairs off its squares.
 fn pair_off_squares(side: Size) {
-  surface = board(side)
+  surface = wraparound_board(side, side)
   erased = List.filled_by(side * side / 2, at => Int(surface.darts_at(2 * at + 1)[1].edge))
   erasure = in_linear_time("board, erase to make pairs", side * side, () => surface.erase(erased))
   pairs = erasure.surface
@@ -221,7 +214,7 @@ fn pair_off_squares(side: Size) {
 
 // With a wall on every edge of a board, each square is a disc.
 fn wall_in_every_square(side: Size) {
-  surface = board(side)
+  surface = wraparound_board(side, side)
   walls = List.filled_by(surface.edge_count(), edge => Int(edge))
   (regions, pieces) = (surface.regions(walls), surface.cut_along(walls))
   if regions.list.size != side * side or pieces.size != side * side { panic("a square is lost") }
@@ -276,7 +269,7 @@ fn main() {
     else => panic("give one size at most")
   }
 
-  exercise("board", size, () => board(size.isqrt()))
+  exercise("board", size, () => wraparound_board(size.isqrt(), size.isqrt()))
   exercise("necklace", size, () => necklace(size))
   exercise("tangle", size, () => tangle(size))
   exercise("islands", size, () => islands(size))

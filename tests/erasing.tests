@@ -1,17 +1,8 @@
 import random
 import surfaces { Dart, Erasure, MergeError, MergeFault, Surface }
+import ./helpers { corners, counts }
 import ./model { numbers_below }
 import ./samples { NewEdge, Sample, board, random_walls, sample, torus, walls_through }
-
-// The nodes, edges, faces and handles.
-fn counts(surface: Surface) -> List<Int> {
-  [surface.node_count(), surface.edge_count(), surface.face_count(), surface.handle_count()]
-}
-
-// The old numbers of the nodes that a new face's darts leave.
-fn corners(erasure: Erasure, face: Size) -> List<Int> {
-  erasure.surface.boundary(face).map(dart => erasure.nodes[erasure.surface.tail(dart)])
-}
 
 fn refusal(surface: Surface, erased: [Int]) -> MergeError {
   _ = surface.erase(erased) catch MergeError(reason) { return reason }
@@ -27,7 +18,7 @@ test "two squares become one, and an edge that's listed twice counts once" {
   erasure = board(4).erase([0, 0])
   expect counts(erasure.surface) == [16, 31, 15, 1]
   expect erasure.nodes == numbers_below(16) and erasure.edges == numbers_below(32)[1..]
-  expect corners(erasure, 0) == [0, 4, 5, 1, 13, 12]
+  expect corners(erasure.surface, 0).map(node => erasure.nodes[node]) == [0, 4, 5, 1, 13, 12]
   expect erasure.new_faces == [0] + numbers_below(15)
 }
 
@@ -35,7 +26,7 @@ test "a node that loses all its edges goes with them" {
   erasure = board(4).erase([15, 16, 12, 5])
   expect counts(erasure.surface) == [15, 28, 13, 1]
   expect erasure.nodes == [0, 1, 2, 3, 4, 6, 7, 8, 9, 10, 11, 12, 13, 14, 15]
-  expect corners(erasure, 1) == [1, 0, 4, 8, 9, 10, 6, 2]
+  expect corners(erasure.surface, 1).map(node => erasure.nodes[node]) == [1, 0, 4, 8, 9, 10, 6, 2]
   expect erasure.new_faces == [0, 1, 2, 3, 4, 1, 5, 6, 1, 7, 1, 8, 9, 10, 11, 12]
 }
 
@@ -214,7 +205,7 @@ fn expect_a_way_out(surface: Surface, erased: [Int], keep: [Int]) {
   // One more try is enough, and merges the same faces.
   rest = erased.filter(edge => not keep.has(edge))
   new_faces = surface.erase(rest).new_faces
-  walls = model.edges_left(surface, erased).map(edge => Dart.forward(edge))
+  walls = model.edges_left(surface, erased)
   expect new_faces.map(new => new_faces.find(new) else -1) == model.regions(surface, walls)
 
   // None is needless.

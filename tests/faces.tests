@@ -1,17 +1,14 @@
 import surfaces { Dart, Surface }
+import ./helpers { corners }
 import ./samples { NewEdge, all_darts, drawn, east, grown, north, orders_of, torus }
 
-fn corners(surface: Surface, face: Size) -> List<Size> {
-  surface.boundary(face).map(dart => surface.tail(dart))
-}
-
 test "a board's faces are its squares, each on the right of its darts" {
-  board = torus(4, 3)
-  expect (board.node_count(), board.edge_count(), board.face_count()) == (12, 24, 12)
-  expect corners(board, board.right_face(north(5))) == [6, 5, 9, 10]
-  expect board.left_face(east(5)) == board.right_face(north(5))
-  expect board.head(east(3)) == 0 and board.next_at_node(east(3)) == north(3)
-  expect board.next_in_face(north(5)) == east(9)
+  grid = torus(4, 3)
+  expect (grid.node_count(), grid.edge_count(), grid.face_count()) == (12, 24, 12)
+  expect corners(grid, grid.right_face(north(5))) == [6, 5, 9, 10]
+  expect grid.left_face(east(5)) == grid.right_face(north(5))
+  expect grid.head(east(3)) == 0 and grid.next_at_node(east(3)) == north(3)
+  expect grid.next_in_face(north(5)) == east(9)
 }
 
 test "a lone edge has one face on both sides" {

@@ -7,17 +7,17 @@ import ./samples {
 fn handles(pieces: [Piece]) -> List<Int> { pieces.map(piece => Int(piece.surface.handle_count())) }
 
 test "cutting around a square takes it out of the board" {
-  board = torus(4, 4)
-  darts = board.loop_through([5, 6, 10, 9])
-  pieces = board.cut(darts)
+  grid = torus(4, 4)
+  darts = grid.loop_through([5, 6, 10, 9])
+  pieces = grid.cut(darts)
   expect handles(pieces) == [0, 1]
   expect pieces[0].nodes == [5, 6, 10, 9] and pieces[1].nodes.size == 16
-  expect pieces[0].faces == [:left_cap, :original(board.left_face(darts[0]))]
+  expect pieces[0].faces == [:left_cap, :original(grid.left_face(darts[0]))]
 }
 
 test "cutting around the world makes a tube" {
-  board = torus(4, 3)
-  [tube] = board.cut(board.loop_through([0, 1, 2, 3])) else panic("it stays in one piece")
+  grid = torus(4, 3)
+  [tube] = grid.cut(grid.loop_through([0, 1, 2, 3])) else panic("it stays in one piece")
   expect tube.surface.handle_count() == 0 and tube.faces.size == 14
   expect tube.nodes == [0, 1, 2, 3, 4, 5, 6, 7, 8, 9, 10, 11, 0, 1, 2, 3]
 }

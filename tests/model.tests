@@ -50,26 +50,29 @@ pub fn free_loop_count(surface: Surface) -> Int {
   edges - rank(edges, stars) - rank(edges, boundaries(surface))
 }
 
-// Labels the faces, so that two are alike if they can be joined without crossing the wall.
-pub fn regions(surface: Surface, wall: [Dart]) -> List<Int> {
+// Labels the faces, so that two are alike if they can be joined without crossing a wall.
+pub fn regions(surface: Surface, walls: [Int]) -> List<Int> {
   var links = List<(Size, Size)>()
   for edge in 0..surface.edge_count() {
-    if wall.any(dart => dart.edge == edge) { continue }
+    if walls.has(edge) { continue }
     links.push((surface.left_face(Dart.forward(edge)), surface.right_face(Dart.forward(edge))))
   }
 
   groups(surface.face_count(), links)
 }
 
-// The faces that the walls would have if there were no other edges, from their lowest darts.
-pub fn rims(surface: Surface, walls: [Int]) -> List<List<Dart>> {
-  edges = Set.of(walls).keys().sorted()
-  skeleton = Surface.from_darts(List.filled_by(surface.node_count(), node => {
+// A surface with just these nodes and edges, which are numbered by their positions in the lists.
+fn restricted(surface: Surface, nodes: [Int], edges: [Int]) -> Surface {
+  Surface.from_darts(nodes.map(node => {
     surface.darts_at(node)
       .filter_map(dart => edges.find(dart.edge).map(edge => Dart { ..dart, edge }))
   }))
+}
 
-  boundaries(skeleton)
+// The faces that the walls would have if there were no other edges, from their lowest darts.
+pub fn rims(surface: Surface, walls: [Int]) -> List<List<Dart>> {
+  edges = Set.of(walls).keys().sorted()
+  boundaries(restricted(surface, numbers_below(surface.node_count()), edges))
     .filter(darts => not darts.is_empty())
     .map(darts => darts.map(dart => Dart { ..dart, edge: edges[dart.edge] }))
 }
@@ -130,19 +133,15 @@ pub fn edges_left(surface: Surface, erased: [Int]) -> List<Int> {
 
 // What's left after erasing, numbered afresh and built again.
 pub fn rebuilt(surface: Surface, erased: [Int]) -> Surface {
-  edges = edges_left(surface, erased)
-  Surface.from_darts(nodes_left(surface, erased).map(node => {
-    surface.darts_at(node)
-      .filter_map(dart => edges.find(dart.edge).map(edge => Dart { ..dart, edge }))
-  }))
+  restricted(surface, nodes_left(surface, erased), edges_left(surface, erased))
 }
 
 // For each old face, all the faces of the rebuilt surface that it would be part of. Those are the
-// ones beside a remaining edge that it can get to by crossing only erased edges. If
-// its part has no edges left, it's the empty face of that part's node.
+// ones beside a remaining edge that it can get to by crossing only erased edges. If its part has no
+// edges left, it's the empty face of that part's node.
 pub fn new_faces(surface: Surface, erased: [Int]) -> List<List<Int>> {
   (after, edges) = (rebuilt(surface, erased), edges_left(surface, erased))
-  labels = regions(surface, edges.map(edge => Dart.forward(edge)))
+  labels = regions(surface, edges)
   (parts, nodes) = (node_groups(surface), nodes_left(surface, erased))
   lone_nodes = bare_faces(after.dual()).map(node => nodes[node])
   numbers_below(surface.face_count()).map(face => {
@@ -158,7 +157,7 @@ pub fn new_faces(surface: Surface, erased: [Int]) -> List<List<Int>> {
 // Says of each old face whether there's a handle within the faces that it would be merged with.
 pub fn merges_a_handle(surface: Surface, erased: [Int]) -> List<Bool> {
   edges = edges_left(surface, erased)
-  labels = regions(surface, edges.map(edge => Dart.forward(edge)))
+  labels = regions(surface, edges)
   has_handle = Map.of(Set.of(labels).keys(), label => {
     faces = numbers_below(surface.face_count()).filter(face => labels[face] == label)
     (label, free_loop_count_within(surface, edges, faces) > 0)

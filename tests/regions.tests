@@ -79,7 +79,7 @@ test "regions agree with the model, in the dual too" (
   surface = sample(each(Sample.all), edges, seed)
   walls = random_walls(surface, wall_seed)
   regions = surface.regions(walls)
-  lowest_faces = model.regions(surface, walls.map(edge => Dart.forward(edge)))
+  lowest_faces = model.regions(surface, walls)
   expect regions.list.map(region => region.faces[0]) == Set.of(lowest_faces).keys()
   expect regions.list.sum(region => region.faces.size) == surface.face_count()
   for number, region in regions.list {

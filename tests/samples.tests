@@ -1,6 +1,7 @@
 // Surfaces for the tests to use.
 import random
 import surfaces { Dart, Surface }
+import ../demo/boards { wraparound_board }
 
 pub type Node = Int where 0 <= it < 5
 
@@ -96,8 +97,8 @@ pub fn wandering_loops(surface: Surface, seed: u32) -> List<List<Dart>> {
   copy Set.of(loops).keys().sorted_by(darts => -darts.size).first_items(10)
 }
 
-// A board that wraps both ways. Node n is at (n % width, n / width), and its edges 2n and 2n + 1
-// lead east and north.
+// A grid that wraps both ways, and may be too narrow to be a board. Node n is at (n % width,
+// n / width), and its edges 2n and 2n + 1 lead east and north.
 pub fn torus(width: Size, height: Size) -> Surface {
   Surface.from_darts(List.filled_by(width * height, node => {
     (x, y) = (node % width, node / width)
@@ -108,13 +109,7 @@ pub fn torus(width: Size, height: Size) -> Surface {
 }
 
 // The demo's board, whose edges are numbered as they're first listed.
-pub fn board(side: Size) -> Surface {
-  Surface.from_neighbors(List.filled_by(side * side, node => {
-    [(1, 0), (0, 1), (-1, 0), (0, -1)].map(((dx, dy)) => {
-      (node / side + dy).floor_mod(side) * side + (node + dx).floor_mod(side)
-    })
-  }))
-}
+pub fn board(side: Size) -> Surface { wraparound_board(side, side) }
 
 // The edges of the loops through these lists of nodes.
 pub fn walls_through(surface: Surface, routes: [List<Int>]) -> List<Int> {

@@ -3,11 +3,11 @@ import ./model
 import ./samples { FewEdges, drawn, grown, simple_loops, torus, wandering_loops }
 
 test "on a board, a ring of squares encloses something and a lap of the world doesn't" {
-  board = torus(4, 4)
-  expect board.is_separating(board.loop_through([0, 1, 2, 6, 10, 9, 8, 4]))
-  expect board.is_separating(board.loop_through([15, 12, 0, 3]))  // This crosses both seams.
-  expect not board.is_separating(board.loop_through([0, 1, 2, 3]))
-  expect not board.is_separating(board.loop_through([0, 1, 5, 6, 10, 11, 15, 12]))
+  grid = torus(4, 4)
+  expect grid.is_separating(grid.loop_through([0, 1, 2, 6, 10, 9, 8, 4]))
+  expect grid.is_separating(grid.loop_through([15, 12, 0, 3]))  // This crosses both seams.
+  expect not grid.is_separating(grid.loop_through([0, 1, 2, 3]))
+  expect not grid.is_separating(grid.loop_through([0, 1, 5, 6, 10, 11, 15, 12]))
 }
 
 test "the waist between two handles separates, though it bounds no disc" {
@@ -28,7 +28,7 @@ fn expect_model_answers(surface: Surface, loops: [List<Dart>]) {
   rank = model.rank(surface.edge_count(), boundaries)
   for darts in loops {
     is_separating = surface.is_separating(darts)
-    regions = model.regions(surface, darts)
+    regions = model.regions(surface, darts.map(dart => Int(dart.edge)))
     expect is_separating
       == darts.all(dart => regions[surface.left_face(dart)] != regions[surface.right_face(dart)])
     expect is_separating == (model.rank(surface.edge_count(), boundaries + [darts]) == rank)

@@ -62,7 +62,8 @@ test "the handle loops are independent, and together they separate nothing" (
   boundaries = model.boundaries(surface)
   expect model.rank(surface.edge_count(), boundaries + loops)
     == model.rank(surface.edge_count(), boundaries) + loops.size
-  expect model.regions(surface, loops.flat_map(darts => darts)) == model.regions(surface, [])
+  walls = loops.flat_map(darts => darts.map(dart => Int(dart.edge)))
+  expect model.regions(surface, walls) == model.regions(surface, [])
 }
 
 // How many edges each node is from the lowest node of its component.

@@ -1,31 +1,24 @@
 import surfaces { Dart, Piece, Region, Surface }
+import ./helpers { counts }
 import ./model { from_lowest, numbers_below, was }
 import ./samples { NewEdge, Sample, all_darts, board, random_walls, sample, walls_through }
-
-// The nodes, edges and faces of each piece.
-fn counts(pieces: [Piece]) -> List<(Int, Int, Int)> {
-  pieces.map(piece => {
-    surface = piece.surface
-    (Int(surface.node_count()), Int(surface.edge_count()), Int(surface.face_count()))
-  })
-}
 
 fn copies_of(piece: Piece, node: Int) -> Int { piece.nodes.count(each => each == node) }
 
 test "cutting along two rows of the board makes two bands" {
   pieces = board(4).cut_along(walls_through(board(4), [[0, 1, 2, 3], [8, 9, 10, 11]]))
-  expect counts(pieces) == [(12, 20, 10), (12, 20, 10)]
+  expect pieces.map(piece => counts(piece.surface)) == [[12, 20, 10, 0], [12, 20, 10, 0]]
 }
 
 test "cutting along a row and a column opens the board flat" {
   pieces = board(4).cut_along(walls_through(board(4), [[0, 1, 2, 3], [0, 4, 8, 12]]))
-  expect counts(pieces) == [(25, 40, 17)]
+  expect pieces.map(piece => counts(piece.surface)) == [[25, 40, 17, 0]]
   expect numbers_below(16).map(node => copies_of(pieces[0], node))
     == [4, 2, 2, 2, 2, 1, 1, 1, 2, 1, 1, 1, 2, 1, 1, 1]
 }
 
 test "cutting along one edge makes a slit" {
-  expect counts(board(4).cut_along([0, 0])) == [(16, 33, 17)]
+  expect board(4).cut_along([0, 0]).map(piece => counts(piece.surface)) == [[16, 33, 17, 1]]
 }
 
 test "the first number that's no edge is refused" {
@@ -35,7 +28,7 @@ test "the first number that's no edge is refused" {
 
 test "the corner where two squares touched is in the rest of the board twice" {
   pieces = board(4).cut_along(walls_through(board(4), [[0, 1, 5, 4], [5, 6, 10, 9]]))
-  expect counts(pieces) == [(17, 32, 15), (4, 4, 2), (4, 4, 2)]
+  expect pieces.map(piece => counts(piece.surface)) == [[17, 32, 15, 1], [4, 4, 2, 0], [4, 4, 2, 0]]
   expect copies_of(pieces[0], 5) == 2
 }
 
@@ -48,8 +41,8 @@ test "a torus with one node opens into a square" {
 
 test "two handles open with two rims, or with one" {
   surface = Surface.from_edges([[0, 1, 0, 1, 2], [2, 3, 4, 3, 4]])
-  expect counts(surface.cut_along([0, 1, 3, 4])) == [(8, 9, 3)]
-  expect counts(surface.cut_along([0, 1, 2, 3, 4])) == [(10, 10, 2)]
+  expect surface.cut_along([0, 1, 3, 4]).map(piece => counts(piece.surface)) == [[8, 9, 3, 0]]
+  expect surface.cut_along([0, 1, 2, 3, 4]).map(piece => counts(piece.surface)) == [[10, 10, 2, 0]]
 }
 
 test "cutting the edge between two handles makes a slit, and leaves both" {

@@ -1,0 +1,12 @@
+// Short ways for the tests to read an answer.
+import surfaces { Surface }
+
+// The nodes, edges, faces and handles.
+pub fn counts(surface: Surface) -> List<Int> {
+  [surface.node_count(), surface.edge_count(), surface.face_count(), surface.handle_count()]
+}
+
+// The nodes that a face's darts leave.
+pub fn corners(surface: Surface, face: Size) -> List<Int> {
+  surface.boundary(face).map(dart => Int(surface.tail(dart)))
+}
