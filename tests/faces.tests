@@ -1,6 +1,8 @@
 import surfaces { Dart, Surface }
 import ./helpers { corners }
-import ./samples { NewEdge, all_darts, drawn, east, grown, north, orders_of, torus }
+import ./samples {
+  NewEdge, all_darts, drawn, east, grown, linked_enclave, north, orders_of, torus, two_triangles,
+}
 
 test "a board's faces are its squares, each on the right of its darts" {
   grid = torus(4, 3)
@@ -22,10 +24,10 @@ test "a node with no edges has a face with no boundary, after the other faces" {
 }
 
 test "the face around an enclave is counted twice, until an edge links them" {
-  apart = Surface.from_neighbors([[1, 2], [2, 0], [0, 1], [4, 5], [5, 3], [3, 4]])
+  apart = two_triangles()
   expect apart.face_count() == 4 and apart.component_count() == 2
 
-  linked = Surface.from_neighbors([[1, 3, 2], [2, 0], [0, 1], [4, 5, 0], [5, 3], [3, 4]])
+  linked = linked_enclave()
   expect linked.face_count() == 3 and linked.component_count() == 1
   link = Dart.forward(1)
   expect linked.left_face(link) == 1 and linked.right_face(link) == 1

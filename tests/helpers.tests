@@ -1,5 +1,5 @@
 // Short ways for the tests to read an answer.
-import surfaces { Surface }
+import surfaces { MergeError, Surface }
 
 // The nodes, edges, faces and handles.
 pub fn counts(surface: Surface) -> List<Int> {
@@ -9,4 +9,10 @@ pub fn counts(surface: Surface) -> List<Int> {
 // The nodes that a face's darts leave.
 pub fn corners(surface: Surface, face: Size) -> List<Int> {
   surface.boundary(face).map(dart => Int(surface.tail(dart)))
+}
+
+// Why a list of edges can't be erased.
+pub fn refusal(surface: Surface, erased: [Int]) -> MergeError {
+  _ = surface.erase(erased) catch MergeError(reason) { return reason }
+  panic("the list was accepted")
 }

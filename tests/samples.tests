@@ -111,6 +111,24 @@ pub fn torus(width: Size, height: Size) -> Surface {
 // The demo's board, whose edges are numbered as they're first listed.
 pub fn board(side: Size) -> Surface { wraparound_board(side, side) }
 
+// The triangle 3, 4, 5 lies in the triangle 0, 1, 2, but no edge shows that.
+pub fn two_triangles() -> Surface {
+  Surface.from_neighbors([[1, 2], [2, 0], [0, 1], [4, 5], [5, 3], [3, 4]])
+}
+
+// The same two, with edge 1 as a link between them.
+pub fn linked_enclave() -> Surface {
+  Surface.from_neighbors([[1, 3, 2], [2, 0], [0, 1], [4, 5, 0], [5, 3], [3, 4]])
+}
+
+// The edges of `board(4)` that lead away from the square with the corners 5, 6, 10 and 9.
+pub fn spokes() -> List<Int> {
+  (surface, square) = (board(4), [5, 6, 10, 9])
+  square
+    .flat_map(node => surface.darts_at(node).filter(dart => not square.has(surface.head(dart))))
+    .map(dart => Int(dart.edge))
+}
+
 // The edges of the loops through these lists of nodes.
 pub fn walls_through(surface: Surface, routes: [List<Int>]) -> List<Int> {
   routes.flat_map(nodes => surface.loop_through(nodes).map(dart => Int(dart.edge)))
