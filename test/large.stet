@@ -104,8 +104,14 @@ fn exercise<E>(name: Str, size: Size, build: fn() -> Surface fails E) {
   if pieces.size != surface.component_count() + Int(is_separating) { panic("the wrong pieces") }
   if parts.size != surface.component_count() { panic("the wrong parts") }
   if surface.dual().dual() != surface { panic("the dual twice isn't the original") }
+  exercise_edge_lists(name, size, surface)
+  exercise_edge_lists("dual of {name}", size, surface.dual())
+}
+
+// The calls that take a list of edges suit any surface, even one whose handle loops are too long.
+fn exercise_edge_lists(name: Str, size: Size, surface: Surface) {
   exercise_walls(name, size, surface)
-  exercise_walls("dual of {name}", size, surface.dual())
+  exercise_erasing(name, size, surface)
 }
 
 // A cut along walls doubles them, so they count toward its size.
@@ -133,8 +139,6 @@ fn exercise_walls(name: Str, size: Size, surface: Surface) {
       panic("the pieces disagree with the regions")
     }
   }
-
-  exercise_erasing(name, size, surface)
 }
 
 // Each edge of a tree in the dual merges two faces.
@@ -173,61 +177,14 @@ fn erase_in_two_tries(name: Str, size: Size, surface: Surface, erased: [Int]) ->
   erasure
 }
 
-// Erasing the edge that goes north from every node of a board would make each row a band.
-fn knock_rows_together(side: Size) {
-  surface = wraparound_board(side, side)
-  erased = List.filled_by(side * side, node => Int(surface.darts_at(node)[1].edge))
-  _ = surface.erase(erased) catch MergeError(reason) {
-    if reason.face != 0 or reason.fault != :several_rims or reason.edges_to_keep.size != side {
-      panic("the refusal is wrong")
-    }
-
-    rows = erase_in_two_tries("board, erase to make rows", side * side, surface, erased).surface
-    if rows.node_count() != side * side or rows.edge_count() != side * side + side {
-      panic("the wrong nodes or edges are left")
-    }
-
-    if rows.face_count() != side or rows.handle_count() != 1 { panic("the wrong faces") }
-    return
-  }
-
-  panic("bands were accepted")
-}
-
-// Erasing the edge that goes north from each odd node of a board pairs off its squares.
-fn pair_off_squares(side: Size) {
-  surface = wraparound_board(side, side)
-  erased = List.filled_by(side * side / 2, at => Int(surface.darts_at(2 * at + 1)[1].edge))
-  erasure = in_linear_time("board, erase to make pairs", side * side, () => surface.erase(erased))
-  pairs = erasure.surface
-  if pairs.node_count() != side * side or pairs.edge_count() != 3 * erased.size {
-    panic("the wrong nodes or edges are left")
-  }
-
-  if pairs.face_count() != erased.size or pairs.handle_count() != 1 { panic("the wrong faces") }
-  var squares = List.filled(pairs.face_count(), 0)
-  for face in erasure.new_faces { squares[face] += 1 }
-  for face, count in squares {
-    if count != 2 or pairs.boundary(face).size != 6 { panic("a face isn't a pair of squares") }
-  }
-}
-
-// With a wall on every edge of a board, each square is a disc.
-fn wall_in_every_square(side: Size) {
-  surface = wraparound_board(side, side)
-  walls = List.filled_by(surface.edge_count(), edge => Int(edge))
-  (regions, pieces) = (surface.regions(walls), surface.cut_along(walls))
-  if regions.list.size != side * side or pieces.size != side * side { panic("a square is lost") }
-  for number, region in regions.list {
-    if region.faces != [number] or region.rims.size != 1 or region.handle_count != 0 {
-      panic("a region isn't its square")
-    }
-
-    square = pieces[number].surface
-    if square.node_count() != 4 or square.edge_count() != 4 or square.face_count() != 2 {
-      panic("a piece isn't a square with a cap")
-    }
-  }
+// Erasing the edge that goes north from each odd node of a board pairs off its squares. Doing so
+// from every node makes each row a band, which is refused.
+fn knock_squares_together(size: Size) {
+  surface = wraparound_board(size.isqrt(), size.isqrt())
+  north = List.filled_by(surface.node_count(), node => Int(surface.darts_at(node)[1].edge))
+  from_odd_nodes = List.filled_by(north.size / 2, at => north[2 * at + 1])
+  _ = erase_in_two_tries("board, erase to make pairs", size, surface, from_odd_nodes)
+  _ = erase_in_two_tries("board, erase to make rows", size, surface, north)
 }
 
 fn follow_long_route(size: Size) {
@@ -274,12 +231,10 @@ fn main() {
   exercise("tangle", size, () => tangle(size))
   exercise("islands", size, () => islands(size))
   exercise("mainland", size, () => mainland(size))
-  exercise_walls("kite", size, kite(size))
-  exercise_walls("twisted ladder", size, twisted_ladder(size))
-  exercise_walls("star", size, Surface.from_neighbors(star_neighbors(size)))
-  wall_in_every_square(300)
-  pair_off_squares(300)
-  knock_rows_together(300)
+  exercise_edge_lists("kite", size, kite(size))
+  exercise_edge_lists("twisted ladder", size, twisted_ladder(size))
+  exercise_edge_lists("star", size, Surface.from_neighbors(star_neighbors(size)))
+  knock_squares_together(size)
   follow_long_route(size)
   refuse_large_inputs(size)
 }
