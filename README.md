@@ -1,48 +1,35 @@
 # surfaces
-A Stet package for graphs drawn on surfaces, such as maps, wraparound game boards and woven patterns. Give it the circular order of the edges at each node. From that alone it traces the faces, builds the dual, counts the surface's handles and finds loops around them, says whether a loop encloses anything, and cuts along it. It also takes walls that branch, cross and end loose, finds their regions and cuts along them all, and finds a seam that opens the surface flat. And it erases borders, so that neighboring faces become one.
+This is a Stet package for graphs that are drawn on surfaces, such as maps, wraparound game boards and woven patterns. You give it the circular order of the edges at each node. From that alone it finds the faces, the dual graph and the surface's handles, and tells a loop that encloses something from one that doesn't. It can also cut the surface along a loop or along walls, and erase borders so that faces become one.
 
-Add it with `stet add PATH/TO/surfaces local/surfaces`, and then:
+## A first program
+In your own project, add the package with `stet add PATH/TO/surfaces local/surfaces`. Put this in src/main.stet, and run it with `stet run src/main.stet`.
 
 ```stet
 import local/surfaces { Surface }
 
 fn main() {
-  // Seven nodes that are all joined. Each lists its neighbors counterclockwise.
-  steps: List<Int> = [1, 3, 2, 6, 4, 5]
-  map = Surface.from_neighbors(List.filled_by(7, node => steps.map(step => (node + step) % 7)))
-  Console.print("{map.face_count()} faces, {map.handle_count()} handle")  // 14 faces, 1 handle
-  Console.print("{map.dual().node_count()}")  // 14
+  // A board of 3 by 3 nodes that wraps both ways, numbered row by row from the bottom left.
+  // Each node lists its neighbors counterclockwise: east, north, west and south.
+  board = Surface.from_neighbors([
+    [1, 3, 2, 6], [2, 4, 0, 7], [0, 5, 1, 8],
+    [4, 6, 5, 0], [5, 7, 3, 1], [3, 8, 4, 2],
+    [7, 0, 8, 3], [8, 1, 6, 4], [6, 2, 7, 5],
+  ])
+  Console.print("{board.face_count()} faces, {board.handle_count()} handle")  // 9 faces, 1 handle
 
-  triangle = map.loop_through([0, 1, 3])
-  Console.print("{map.is_separating(triangle)}")  // true
-  Console.print("{map.cut(triangle).map(piece => piece.surface.handle_count())}")  // [0, 1]
-
-  lap = map.handle_loops()[0]
-  Console.print("{map.is_separating(lap)}")  // false
-  Console.print("{map.cut(lap).map(piece => piece.surface.handle_count())}")  // [0]
-
-  // Walls are any edges. These are a triangle, and one more that ends loose.
-  walls = triangle.map(dart => Int(dart.edge)) + [2]
-  regions = map.regions(walls)
-  Console.print("{regions.list.map(region => region.faces.size)}")  // [13, 1]
-  Console.print("{regions.region_of(map.left_face(triangle[0]))}")  // 1
-  Console.print("{regions.list[0].rims.map(rim => rim.size)}")  // [5]
-  Console.print("{map.cut_along(walls).map(piece => piece.surface.handle_count())}")  // [1, 0]
-  Console.print("{map.cut_along(map.seam()).map(piece => piece.surface.handle_count())}")  // [0]
-
-  // Erasing two sides of that triangle unites three countries, and their people are added up.
-  union = map.erase(walls[..2])
-  Console.print("{union.surface.face_count()} faces, {union.surface.edge_count()} edges")  // 12 faces, 19 edges
-  people = List.filled(map.face_count(), 100)
-  var totals = List.filled(union.surface.face_count(), 0)
-  for face, new_face in union.new_faces { totals[new_face] += people[face] }
-  Console.print("{totals[union.new_faces[map.left_face(triangle[0])]]}")  // 300
+  // A loop around one square encloses it, but a lap of the board encloses nothing.
+  Console.print("{board.is_separating(board.loop_through([0, 1, 4, 3]))}")  // true
+  Console.print("{board.is_separating(board.loop_through([0, 1, 2]))}")  // false
 }
 ```
-demo/main.stet is a longer program, which builds walls on a wraparound board, and knocks its squares together.
+For a longer program, run `stet run demo/main.stet` in this folder. It builds walls on a wraparound board, cuts along them, and knocks squares together.
+
+If your map has islands or enclaves, or your board wraps with a flip, read the [two warnings](#two-warnings) first. Neither is refused, but the answers would be about a different surface than you meant.
 
 ## Words
 - Nodes, edges and faces are each numbered from 0.
+- A **face** is an area that the edges bound, such as a country or a square. A **handle** is what a torus has and a sphere lacks. A board that wraps both ways has one, and a flat map has none.
+- The **dual** has a node for each face, and an edge across each of the original edges.
 - A **dart** is an edge taken in one direction, `Dart.forward(edge)` or `Dart.backward(edge)`. It also stands for the side of the edge that's on its right.
 - A **loop** is a list of darts that ends where it began. It's **simple** if it has no node or edge twice.
 - **Walls** are any list of edge numbers. Their order doesn't matter, and an edge that's listed twice counts once.
@@ -50,36 +37,7 @@ demo/main.stet is a longer program, which builds walls on a wraparound board, an
 - A **rim** is a closed walk along the walls, with its region on its right. It leaves each node by the next wall counterclockwise from the one that it came by, so it turns back at a loose end.
 - **Left** and **right** suppose that your orders are counterclockwise. If they're clockwise, the two words trade places.
 
-Self-loops, parallel edges, nodes with no edges and graphs in several parts all work. Each part lies on a surface of its own, which matters for islands, as the next section says.
-
-## Islands and enclaves
-The lists can't say which face a part lies in. So an island isn't placed in the sea around it, nor an enclave in its country, and that face is counted again for each one. One triangle inside another gives four faces, where the picture has three. The copies are separate faces: the dual has no path between them, `regions` never joins them, and `erase` can't merge them.
-
-To notice this, look at `component_count()`. If your map is one picture, it should be 1, and each part beyond the first is one face too many.
-
-To cure it, draw one linking edge for each island or enclave, across the face that it lies in, from one of its nodes to a node on that face's outer border. At both ends, list the link where it falls in the counterclockwise order.
-
-```stet
-import local/surfaces { Dart, Surface }
-
-fn main() {
-  // The triangle 3, 4, 5 is inside the triangle 0, 1, 2.
-  apart = Surface.from_neighbors([[1, 2], [2, 0], [0, 1], [4, 5], [5, 3], [3, 4]])
-  Console.print("{apart.face_count()} faces, {apart.component_count()} parts")  // 4 faces, 2 parts
-
-  // Now edge 1 links nodes 0 and 3.
-  linked = Surface.from_neighbors([[1, 3, 2], [2, 0], [0, 1], [4, 5, 0], [5, 3], [3, 4]])
-  Console.print("{linked.face_count()} faces, {linked.component_count()} part")  // 3 faces, 1 part
-  link = Dart.forward(1)
-  Console.print("{linked.left_face(link)}, {linked.right_face(link)}")  // 1, 1
-}
-```
-The link has the same face on both sides, so it's a self-loop in the dual. Skip it when you list a country's neighbors or color the map.
-
-## Boards that wrap with a flip
-An order at each node can only describe a surface that has two sides. So a board that wraps with a flip, as a Möbius strip or a Klein bottle does, is taken for a different surface. **It isn't refused,** since its lists describe that other surface perfectly well. Take the demo's 4 by 4 board, and join the east end of row y to the west end of row 3 − y. You get two handles and 14 faces for your 16 squares, and every later answer is about that surface.
-
-To check that you got the surface that you meant, compare `face_count()` and `handle_count()` with your picture. The demo's board has 16 faces and one handle. To be sure, also check that each `boundary(face)` goes around one of your cells. On the flipped board, two of them have eight sides.
+Self-loops, parallel edges, nodes with no edges and graphs in several parts all work. Each part lies on a surface of its own, which matters for islands, as [the warning about them](#islands-and-enclaves) says.
 
 ## Calls
 | Call | What it does |
@@ -105,8 +63,25 @@ To check that you got the surface that you meant, compare `face_count()` and `ha
 | `seam()` | Returns walls that open the surface flat, lowest edge first. They needn't be the shortest. |
 | `erase(edges)` | Erases edges, which are listed as walls are, so that the faces on the two sides of each become one. |
 
+A bad order or loop is a failure that says what's wrong, and so is a number that's no edge, among walls or edges to erase, where the first one is named. Asking about a node, face or dart that doesn't exist is a panic, as a bad index is, and `has(dart)` tests for that.
+
+### Cutting along a loop
 A piece has a `surface`, and lists of what its `nodes`, `edges` and `faces` were before. A new face, `:left_cap` or `:right_cap`, closes each rim of a cut along a loop. So a loop bounds a disc exactly when it separates and one of the first two pieces has no handles.
 
+### Walls, regions and the seam
+```stet
+import local/surfaces { Surface }
+
+fn main() {
+  // Seven nodes that are all joined make 14 triangles on a torus. The walls go around one of them.
+  steps: List<Int> = [1, 3, 2, 6, 4, 5]
+  map = Surface.from_neighbors(List.filled_by(7, node => steps.map(step => (node + step) % 7)))
+  walls = map.loop_through([0, 1, 3]).map(dart => Int(dart.edge))
+  Console.print("{map.regions(walls).list.map(region => region.faces.size)}")  // [13, 1]
+  Console.print("{map.cut_along(walls).map(piece => piece.surface.handle_count())}")  // [1, 0]
+  Console.print("{map.cut_along(map.seam()).map(piece => piece.surface.handle_count())}")  // [0]
+}
+```
 A region has its `faces`, lowest first, its `rims`, and the `handle_count` that it has once those are capped. So a disc has one rim and no handles, and a band has two rims and none. A rim starts at its lowest dart, forward before backward, and the rims are in the order of those darts. A node with no edges has a region of its own.
 
 After `cut_along`, the face `:rim_cap(n)` closes the region's `rims[n]`. Each wall is doubled, and both copies keep its direction. A node is there once for each wall dart that leaves it, or once if none does. A piece numbers its nodes and edges in their original order, and copies of the same one like this:
@@ -115,12 +90,15 @@ After `cut_along`, the face `:rim_cap(n)` closes the region's `rims[n]`. Each wa
 
 Cutting along the seam leaves one piece for each connected part, with no handles. A part that had handles gets exactly one rim, and one that had none gets no walls. No wall of the seam ends loose.
 
+### Erasing
 `erase` returns the new `surface`, lists of what its `nodes` and `edges` were before, and `new_faces`, which has for each old face the new one that it's now part of. A node that loses all its edges goes with them, and one that never had any stays. But a connected part that loses all its edges, such as an island, leaves its lowest node, with one empty face that all its old faces are part of. The nodes and edges that remain keep their order and directions, and are numbered from 0 with no gaps. Faces are numbered as in a newly built surface, even if you erase from a dual, so the empty ones come last, in the order of their nodes.
 
 Erasing never changes the number of handles or of connected parts. A face has one boundary and no handle within it, so a group of faces can only become one if it has at most one rim and no handle, with the remaining edges as walls. Otherwise `erase` fails with a `MergeError`, which has:
 - `face`, the lowest old face that's in such a group.
 - `fault`, which is `:several_rims` for a ring of faces around others, a band around a handle, or the only link between two parts of the graph. Otherwise it's `:handle`, as it is for all the edges of a part that has handles.
 - `edges_to_keep`, which are from your list, lowest first, each once. They cover every group, so erasing your list without them succeeds, and merges just the faces that the whole list would have. Each of them then has the same face on both sides. Erasing any one of them as well would be refused. They needn't be the fewest, but the same surface and set of edges always give the same ones.
+
+This program erases some borders, and tries again without the edges to keep if that's refused.
 
 ```stet
 import local/surfaces { Erasure, MergeError, Surface }
@@ -139,11 +117,42 @@ fn main() {
 }
 ```
 
-A bad order or loop is a failure that says what's wrong, and so is a number that's no edge, among walls or edges to erase, where the first one is named. Asking about a node, face or dart that doesn't exist is a panic, as a bad index is, and `has(dart)` tests for that.
+## Two warnings
+### Islands and enclaves
+The lists can't say which face a part lies in. So an island isn't placed in the sea around it, nor an enclave in its country, and that face is counted again for each one. One triangle inside another gives four faces, where the picture has three. The copies are separate faces: the dual has no path between them, `regions` never joins them, and `erase` can't merge them.
 
-The counts, lookups, `region_of` and `dual()` take constant time. The other calls take time in proportion to the graph, their arguments and their results, at most, even when they refuse. On a board of a million nodes, building, cutting along a loop and cutting along the seam each took about a second, and cutting along every edge took three or four. Erasing took about half a second, and refusing with the edges to keep took less.
+To notice this, look at `component_count()`. If your map is one picture, it should be 1, and each part beyond the first is one face too many.
 
-With many handles, the result of `handle_loops()` can grow as the square of the graph. On a twisted ladder of 20,000 nodes, it had 100 million darts and took 0.9 GB. To get those loops one at a time, keep a `tree_pair()`, and call `loop_of` on each of its `edges(:leftover)`.
+To cure it, draw one linking edge for each island or enclave, across the face that it lies in, from one of its nodes to a node on that face's outer border. At both ends, list the link where it falls in the counterclockwise order.
+
+```stet
+import local/surfaces { Dart, Surface }
+
+fn main() {
+  // The triangle 3, 4, 5 is inside the triangle 0, 1, 2.
+  apart = Surface.from_neighbors([[1, 2], [2, 0], [0, 1], [4, 5], [5, 3], [3, 4]])
+  Console.print("{apart.face_count()} faces, {apart.component_count()} parts")  // 4 faces, 2 parts
+
+  // Now edge 1 links nodes 0 and 3.
+  linked = Surface.from_neighbors([[1, 3, 2], [2, 0], [0, 1], [4, 5, 0], [5, 3], [3, 4]])
+  Console.print("{linked.face_count()} faces, {linked.component_count()} part")  // 3 faces, 1 part
+  link = Dart.forward(1)
+  Console.print("{linked.left_face(link)}, {linked.right_face(link)}")  // 1, 1
+}
+```
+The link has the same face on both sides, so it's a self-loop in the dual. Skip it when you list a country's neighbors or color the map.
+
+### Boards that wrap with a flip
+An order at each node can only describe a surface that has two sides. So a board that wraps with a flip, as a Möbius strip or a Klein bottle does, is taken for a different surface. **It isn't refused,** since its lists describe that other surface perfectly well. Take the demo's 4 by 4 board, and join the east end of row y to the west end of row 3 − y. You get two handles and 14 faces for your 16 squares, and every later answer is about that surface.
+
+To check that you got the surface that you meant, compare `face_count()` and `handle_count()` with your picture. The demo's board has 16 faces and one handle. To be sure, also check that each `boundary(face)` goes around one of your cells. On the flipped board, two of them have eight sides.
+
+## Speed
+The counts, lookups, `region_of` and `dual()` take constant time. The other calls take time in proportion to the graph, their arguments and their results, at most, even when they refuse.
+
+These times are for a board of a million nodes that's numbered row by row. Building, cutting along a loop and cutting along the seam each took up to a second, and cutting along every edge took three or four. Erasing took about half a second, and refusing with the edges to keep took less. With the nodes shuffled, building, erasing and cutting each took over twice as long, and sometimes four or five times.
+
+With many handles, the result of `handle_loops()` can grow as the square of the graph. On the twisted ladder in test/large.stet, it had 25 million darts at 20,000 nodes. At 40,000 nodes it had 100 million, and took 0.9 GB. To get those loops one at a time, keep a `tree_pair()`, and call `loop_of` on each of its `edges(:leftover)`.
 
 ## What's proved
 These hold whenever a call gives an answer. A call can also refuse, as "Building and refusing" says. For most calls it's only tested that they don't panic, and "Finishing" names those for which it's proved. The rules are stated in src/laws.stet and on the calls themselves, and src/proofs/ has the reasons.
@@ -204,3 +213,6 @@ Most of these are tested on generated graphs of up to 40 nodes, against slow mod
 - The wording of each refusal.
 - The calls that aren't proved free of panics don't panic on good input.
 - The times. test/large.stet runs the calls on awkward graphs of 100,000 nodes, with long bad inputs too, and fails if one takes 250 times as long as filling a `Map` with an entry for each node. For `cut_along`, there's an entry for each wall too. That catches a quadratic step on those shapes, but not a small slowdown.
+
+## Working on the package
+Run `stet test --scripts` for the tests and the timings, and `stet prove` for the claims. Start reading at surfaces.stet, which lists the files in src/. Each call has its claims at the top of its body. The slow models are in tests/model.tests, and NOTES.md has the rules that must always hold.
