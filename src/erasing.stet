@@ -215,8 +215,6 @@ fn Surface.lone_nodes(self, regions: Regions) -> List<Size?> {
 
   var lone_nodes: List<Size?> = List.filled(regions.list.size, none)
   for node, face in @faces_at_nodes() {
-    invariant @are_lone_nodes(lone_nodes, regions, node)
-
     region = regions.region_of(face)
     if regions.list[region].rims.is_empty() and lone_nodes[region] is none {
       lone_nodes[region] = node
@@ -255,7 +253,6 @@ fn Numbering.of(take stays: List<Bool>) -> Numbering {
   old_numbers.reserve(stays.count(is_staying => is_staying))
   for number, is_staying in stays {
     invariant are_marked(old_numbers, stays[..number]) and new_numbers.size == number
-    invariant every at, each in old_numbers { new_numbers[each] == at }
 
     new_numbers.push(old_numbers.size)
     if is_staying { old_numbers.push(number) }

@@ -70,9 +70,6 @@ pub fn Surface.check_loop(self, darts: [Dart]) fails LoopError {
 
     invariant darts[..at].all_distinct(each => @tail(each))
       and darts[..at].all_distinct(each => each.edge)
-    invariant every i in 0..at {
-      @head(darts[i]) == @tail(darts[if i + 1 < darts.size { i + 1 } else { 0 }])
-    }
 
     next = darts[if at + 1 < darts.size { at + 1 } else { 0 }]
     if @head(dart) != @tail(next) { fail :gap_after(at) }

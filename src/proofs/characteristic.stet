@@ -230,8 +230,6 @@ proof fn a_rim_is_one_site(
   claim surface.is_within(dart, regions.forest, region) and surface.wall_from(dart, is_wall) == dart
   claim surface.site_of(dart, is_wall, rims) == surface.node_count() + rim
 
-  prove surface.is_wall_dart(dart.reversed(), is_wall)
-  prove surface.is_wall_dart(dart, is_wall)
   prove 0 < listings_of(dart, rims) <= regions.list.sum(each => listings_of(dart, each.rims))
   if rims.find_where(each => each.has(dart)) is some(first) {
     only_one_term_counts(rims, each => each.count_of(dart), first, rim)
@@ -257,7 +255,6 @@ proof fn a_wall_keeps_its_site(
     next = rims[rim][if at + 1 < rims[rim].size { at + 1 } else { 0 }]
     the_next_wall_is_the_first(surface, is_wall, dart.reversed(), next)
     prove surface.next_in_face(dart) == surface.next_at_node(dart.reversed())
-    a_rim_is_one_site(surface, is_wall, regions, region, rim, dart)
     a_rim_is_one_site(surface, is_wall, regions, region, rim, next)
   }
 }

@@ -305,7 +305,6 @@ proof fn bare_face_goes_with_its_node(
   spec face = opening.faces_at_nodes[opening.nodes[node]]
   claim piece.faces.count_of(:original(face)) == component.nodes.count_of(node)
 
-  prove whole.is_bare_face(face)
   prove every at, source in piece.faces {
     if source == :original(face) { piece.surface.boundary(at).size == 0 }
   }
@@ -370,6 +369,7 @@ proof fn face_goes_with_node(
 
   order = opening.rings.lists[node]
   if order.size == 0 {
+    // No dart shows this node's face.
     bare_face_goes_with_its_node(whole, opening, component, piece, opening.homes[node], node)
   } else if order.find_where(dart => whole.is_on_right(opening, :original(face), dart)) is some(at)
       and component.nodes.find(node) is some(renumbered) {

@@ -87,6 +87,7 @@ proof fn inland_edges_are_charged(
   charges =
     range_list(0, inland.size).map(edge => surface.inland_charge(edge, dual_tree, trimming.darts))
 
+  // No two edges have the same charge.
   prove every j in 0..inland.size {
     every i in 0..j {
       if inland[i] == region and inland[j] == region { charges[i] != charges[j] }

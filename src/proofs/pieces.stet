@@ -39,6 +39,7 @@ proof fn pieces_are_the_regions(surface: Surface, walls: [Int], pieces: [Piece],
   claim every face in 0..surface.face_count() {
     every at, piece in pieces { piece.has_face(face) == (forest.visits[face].tree == at) }
   } by {
+    // Its region's piece has the face, so no other does.
     a_face_has_one_place(surface, walls, pieces, face)
   }
 }

@@ -162,10 +162,9 @@ proof fn the_regions_add_up(
   if limit > 0 {
     the_regions_add_up(nodes, edges, faces, is_rimless, limit - 1)
 
-    // The last region's nodes, edges and faces are added in the same way.
-    one_more_region_is_counted(nodes, limit - 1)
-    one_more_region_is_counted(edges, limit - 1)
-    one_more_region_is_counted(faces, limit - 1)
+    one_more_region_is_counted(nodes, limit - 1)  // This adds the last region's nodes,
+    one_more_region_is_counted(edges, limit - 1)  // then its edges,
+    one_more_region_is_counted(faces, limit - 1)  // and then its faces.
   }
 }
 

@@ -242,7 +242,6 @@ proof fn doubled_walls_are_an_opening(
   claim surface.is_opened_as(opening) and surface.opens_walls(opening, is_wall, forest)
 
   walls_are_listed_twice(doubling, is_wall)
-  prove opening.is_within(surface)
   prove every dart: Dart {
     if opening.has(dart) {
       doubling.has(dart)
@@ -252,7 +251,7 @@ proof fn doubled_walls_are_an_opening(
     }
   }
 
-  prove opening.is_in_order(surface)
+  prove opening.is_in_order(surface)  // So each copy of a node has the corners that it had.
   prove every dart: Dart {
     if surface.has(dart) { opening.keeps_side(doubling.copy_of(dart), dart) }
   }
@@ -283,6 +282,7 @@ proof fn doubled_walls_are_an_opening(
     }
   }
 
+  // So neighbors go to the same piece, and a bare node goes alone.
   prove are_homes(opening.homes, opening.piece_count, opening.rings)
 }
 
