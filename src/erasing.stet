@@ -109,6 +109,14 @@ pub spec fn Surface.is_fault_of_merge(self, reason: MergeError, regions: Regions
       == (regions.list[regions.region_of(reason.face)].rims.size > 1)
 }
 
+// Whether these are the groups of faces that a list would merge, and one of them can't be a face.
+spec fn Surface.are_unmergeable(self, regions: Regions, erased: [Int]) -> Bool {
+  is_wall = @marks_of(@edges_besides(erased))
+  regions.are_of(self, is_wall)
+    and regions.counts_handles_of(self, is_wall)
+    and not every face in 0..@face_count() { @can_merge(face, regions) }
+}
+
 // Whether a list would merge some faces that can't be one, and keeping these edges opens every
 // group of merged faces flat. `one_more_try_is_enough` says what that means for a caller.
 spec fn Surface.is_cured_by_keeping(self, erased: [Int], edges_to_keep: [Int]) -> Bool {
@@ -149,6 +157,7 @@ pub fn Surface.erase(self, erased: [Int]) -> Erasure fails WallError | MergeErro
   claim if fails MergeError(reason) { @is_cured_by_keeping(erased, reason.edges_to_keep) }
   claim terminates
 
+  // The walls are the edges that aren't erased.
   is_wall = @wall_marks(erased).map(is_erased => not is_erased)
   spec marks = @marks_of(@edges_besides(erased))
   prove is_wall == marks

@@ -33,6 +33,7 @@ fn Surface.bare_faces(self) -> List<Size> {
   bare_faces
 }
 
+// The face that stands for a node, which is on the right of its first dart if it has one.
 spec fn Surface.face_at(self, node: Int) -> Size {
   opaque
 

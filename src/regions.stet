@@ -37,6 +37,7 @@ pub spec fn Regions.lists_rims_along(self, surface: Surface, walls: [Int]) -> Bo
   @lists_rims_of(surface, surface.marks_of(walls))
 }
 
+// The same rule, in the marks that the code has.
 pub spec fn Regions.lists_rims_of(self, surface: Surface, is_wall: [Bool]) -> Bool {
   require is_wall.size == surface.edge_count(), @forest.visits.size == surface.face_count()
 

@@ -1,5 +1,6 @@
 // Walls are any edges, and may branch, cross and end loose. The public calls and their claims take
-// them as edge numbers. The code works from a mark for each edge, which is always called `is_wall`.
+// them as edge numbers. The code and its proofs work from a mark for each edge, `is_wall`, and
+// `marks_of` is the one step between the two.
 part of surfaces
 
 pub type WallError = unknown_edge(Int)

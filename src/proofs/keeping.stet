@@ -190,14 +190,6 @@ proof fn every_region_is_flat(
   }
 }
 
-// Whether these are the groups of faces that a list would merge, and one of them can't be a face.
-spec fn Surface.are_unmergeable(self, regions: Regions, erased: [Int]) -> Bool {
-  is_wall = @marks_of(@edges_besides(erased))
-  regions.are_of(self, is_wall)
-    and regions.counts_handles_of(self, is_wall)
-    and not every face in 0..@face_count() { @can_merge(face, regions) }
-}
-
 proof fn a_second_try_has_no_fault(surface: Surface, erased: [Int], keep: [Int], second: [Int]) {
   spec walls = surface.edges_besides(erased)
   spec second_walls = surface.edges_besides(second)
