@@ -2,7 +2,7 @@
 part of surfaces
 
 // Where a region's lone node is among these, if it has one.
-spec fn Surface.find_lone(self, nodes: [Int], regions: Regions, region: Int) -> Size? {
+spec fn Surface.find_lone(self, nodes: [Int], regions: Regions, region: Int) -> Int? {
   require regions.lists_faces_of(self), is_rising_below(nodes, @node_count())
 
   nodes.find_where(node => @region_at(node, regions.forest) == region and @is_lone(node, regions))
